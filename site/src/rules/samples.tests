@@ -1,0 +1,35 @@
+// Small caseloads that the tests share.
+import ./caseload { Caseload }
+import ./tax_return { Document, Kind, ReturnId, TaxReturn }
+
+// It has two documents, and takes four hours to prepare and two to review.
+pub fn sample_return(client: Str, kind: Kind, needs: List<ReturnId> = []) -> TaxReturn {
+  documents: List<Document> = [Document { paper: :bank }, Document { paper: :books }]
+  TaxReturn { client, kind, documents, needs, prep_hours: 4, review_hours: 2 }
+}
+
+pub const mill = 0
+pub const holdings = 1
+pub const ada = 2
+pub const ben = 3
+
+// Ada owns part of Holdings, which owns part of the Mill. Ben has nothing to do with them.
+pub fn small_firm() -> Caseload {
+  var caseload = Caseload()
+  _ = caseload.add(sample_return("Mill", :partnership))
+  _ = caseload.add(sample_return("Holdings", :partnership, needs: [mill]))
+  _ = caseload.add(sample_return("Ada", :personal, needs: [holdings]))
+  _ = caseload.add(sample_return("Ben", :personal))
+  caseload
+}
+
+pub fn receive_all(edit caseload: Caseload, id: ReturnId) {
+  for document in 0..caseload.returns[id].documents.size { caseload.receive(id, document, 0) }
+}
+
+// Does all that the rules allow toward filing a return.
+pub fn push_through(edit caseload: Caseload, id: ReturnId) {
+  receive_all(edit caseload, id)
+  _ = caseload.prepare(id, 100)
+  _ = caseload.review(id, 100, 1)
+}

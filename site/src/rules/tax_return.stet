@@ -1,0 +1,62 @@
+// One client's return, and the documents that it needs.
+import ./calendar { Day }
+
+// A return is known by its position in the caseload.
+pub type ReturnId = Size
+pub type Hours = Int where 0 <= it <= 1000
+
+pub table Kind | label: Str {
+  partnership  | "Partnership"
+  corporation  | "S corporation"
+  personal     | "Personal"
+}
+
+pub table Paper | label: Str {
+  books         | "Year-end books"
+  bank          | "Bank statements"
+  payroll       | "Payroll summary"
+  assets        | "Equipment purchases"
+  inventory     | "Inventory count"
+  wages         | "Wage statement"
+  brokerage     | "Brokerage statement"
+  mortgage      | "Mortgage interest"
+  donations     | "Donation receipts"
+  childcare     | "Childcare receipts"
+  rental        | "Rental income"
+}
+
+pub data Document { paper: Paper, received_on: Day? = none, corrected_on: Day? = none }
+
+pub type Standing = open | filed(Day) | extended
+
+pub data TaxReturn {
+  client: Text,
+  kind: Kind,
+  documents: List<Document>,
+  // These are the business returns that have to be filed before this one can be reviewed.
+  needs: List<ReturnId>,
+  prep_hours: Hours,
+  review_hours: Hours,
+  prepared: Hours = 0,
+  reviewed: Hours = 0,
+  standing: Standing = :open,
+  was_reopened: Bool = false,
+}
+
+pub fn TaxReturn.is_business(self) -> Bool { @kind != :personal }
+pub fn TaxReturn.is_open(self) -> Bool { @standing is :open }
+pub fn TaxReturn.is_filed(self) -> Bool { @standing is :filed(_) }
+pub fn TaxReturn.is_extended(self) -> Bool { @standing is :extended }
+pub fn TaxReturn.is_prepared(self) -> Bool { @prepared == @prep_hours }
+
+pub fn TaxReturn.has_documents(self) -> Bool {
+  claim result == every document in @documents { document.received_on is not none }
+
+  @documents.all(document => document.received_on is not none)
+}
+
+pub fn TaxReturn.missing_count(self) -> Int {
+  @documents.count(document => document.received_on is none)
+}
+
+pub fn TaxReturn.hours_left(self) -> Int { @prep_hours - @prepared + @review_hours - @reviewed }
