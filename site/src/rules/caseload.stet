@@ -17,16 +17,22 @@ pub type Caseload { pub readonly returns: List<TaxReturn> }
   }
   // A return only needs earlier ones, so no two can wait for each other.
   claim every id, item in @returns { item.needs.all(need => need < id) }
+  // No return is left waiting for one that's been put on extension.
+  claim every item in @returns { item.is_extended() or not has_extended(@returns, item.needs) }
 
 fn are_filed(returns: [TaxReturn], ids: [ReturnId]) -> Bool {
   ids.all(id => id < returns.size and returns[id].is_filed())
+}
+
+fn has_extended(returns: [TaxReturn], ids: [ReturnId]) -> Bool {
+  ids.any(id => id < returns.size and returns[id].is_extended())
 }
 
 pub fn Caseload.new() -> Caseload { Caseload { returns: [] } }
 
 // Takes on a return, with no work done on it, and gives its id.
 pub fn Caseload.add(edit self, item: TaxReturn) -> ReturnId {
-  require item.needs.all(need => need < @returns.size)
+  require item.needs.all(need => need < @returns.size and not @returns[need].is_extended())
 
   @returns.push(TaxReturn { ..item, prepared: 0, reviewed: 0, standing: :open })
   @returns.size - 1
@@ -72,4 +78,82 @@ pub fn Caseload.review(edit self, id: ReturnId, available: Hours, today: Day) ->
   item.reviewed += used
   if item.reviewed == item.review_hours { item.standing = :filed(today) }
   used
+}
+
+// Whether a return is the source, or needs it through any number of others.
+pub spec fn rests_on(items: [TaxReturn], id: Int, source: Int) -> Bool {
+  decreases max(id, 0)
+
+  if not (0 <= id < items.size) { return false }
+  id == source or any need in items[id].needs { need < id and rests_on(items, need, source) }
+}
+
+// Says of each return whether it rests on the source.
+pub fn Caseload.downstream(self, source: ReturnId) -> List<Bool> {
+  claim result.size == @returns.size
+  claim every id in 0..@returns.size { result[id] == rests_on(@returns, id, source) }
+
+  var marks = List<Bool>()
+  for id, item in @returns {
+    marks.push(id == source or item.needs.any(need => marks[need]))
+  }
+
+  marks
+}
+
+// The returns that rest on this one, apart from itself.
+pub fn Caseload.dependents(self, source: ReturnId) -> List<ReturnId> {
+  var ids = List<ReturnId>()
+  for id, is_marked in @downstream(source) {
+    if is_marked and id != source { ids.push(id) }
+  }
+
+  ids
+}
+
+fn reopen(edit item: TaxReturn) {
+  if item.is_filed() { item.standing = :open }
+  if item.reviewed > 0 { item.was_reopened = true }
+  item.reviewed = 0
+}
+
+// A corrected document undoes the review of its own return, and of every return that rests on that.
+pub fn Caseload.correct(edit self, source: ReturnId, document: Size, today: Day) {
+  require @returns[source].documents[document].received_on is not none
+  claim @returns.size == old @returns.size
+  claim every id, item in @returns {
+    if rests_on(old @returns, id, source) {
+      not item.is_filed() and item.reviewed == 0 and item.prepared == (old @returns)[id].prepared
+    } else {
+      identical(item, (old @returns)[id])
+    }
+  }
+
+  marks = @downstream(source)
+  @returns[source].documents[document].corrected_on = today
+  for id, is_marked in marks {
+    if is_marked { reopen(edit @returns[id]) }
+  }
+}
+
+// Nothing that rests on an extended return could be filed in time, so those are extended with it.
+pub fn Caseload.extend(edit self, source: ReturnId) {
+  require @returns[source].is_open()
+  claim @returns.size == old @returns.size
+  claim every id, item in @returns {
+    if rests_on(old @returns, id, source) {
+      item.is_extended()
+    } else {
+      identical(item, (old @returns)[id])
+    }
+  }
+
+  // An extension never takes back a return that's been filed.
+  claim every id, item in old @returns {
+    if item.is_filed() { @returns[id].is_filed() }
+  }
+
+  for id, is_marked in @downstream(source) {
+    if is_marked { @returns[id].standing = :extended }
+  }
 }

@@ -32,3 +32,57 @@ test "a document that comes twice keeps its first date" {
   caseload.receive(ben, 0, 5)
   expect caseload.returns[ben].documents[0].received_on == 2
 }
+
+fn all_filed() -> Caseload {
+  var caseload = small_firm()
+  for id in [mill, holdings, ada, ben] { push_through(edit caseload, id) }
+  caseload
+}
+
+test "a correction reopens the whole chain below it, and nothing else" {
+  var caseload = all_filed()
+  caseload.correct(mill, 1, 7)
+  expect caseload.returns.map(item => item.is_filed()) == [false, false, false, true]
+  expect caseload.returns.map(item => item.was_reopened) == [true, true, true, false]
+  expect caseload.returns.map(item => item.hours_left()) == [2, 2, 2, 0]
+  expect caseload.returns[mill].documents[1].corrected_on == 7
+
+  // They have to be reviewed again in order.
+  expect caseload.review(ada, 8, 8) == 0
+}
+
+test "an owner's correction leaves her businesses filed" {
+  var caseload = all_filed()
+  caseload.correct(ada, 0, 7)
+  expect caseload.returns.map(item => item.is_filed()) == [true, true, false, true]
+}
+
+test "a review that's half done starts over after a correction" {
+  var caseload = small_firm()
+  push_through(edit caseload, mill)
+  receive_all(edit caseload, holdings)
+  _ = caseload.prepare(holdings, 8)
+  _ = caseload.review(holdings, 1, 2)
+  caseload.correct(mill, 0, 3)
+  expect caseload.returns[holdings].reviewed == 0
+  expect not caseload.returns[ada].was_reopened
+}
+
+test "extending a business extends its owners, and stops the work on them" {
+  var caseload = small_firm()
+  caseload.extend(holdings)
+  expect caseload.returns.map(item => item.is_extended()) == [false, true, true, false]
+  receive_all(edit caseload, ada)
+  expect caseload.prepare(ada, 8) == 0
+}
+
+test "a correction doesn't end an extension" {
+  var caseload = small_firm()
+  push_through(edit caseload, mill)
+  caseload.extend(ada)
+  caseload.correct(mill, 0, 3)
+  expect caseload.returns[ada].is_extended()
+}
+
+expect small_firm().dependents(mill) == [holdings, ada]
+expect small_firm().dependents(ben).is_empty()
