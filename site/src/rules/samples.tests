@@ -1,5 +1,6 @@
 // Small caseloads that the tests share.
 import ./caseload { Caseload }
+import ./office { Delivery }
 import ./tax_return { Document, Kind, ReturnId, TaxReturn }
 
 // It has two documents, and takes four hours to prepare and two to review.
@@ -32,4 +33,9 @@ pub fn push_through(edit caseload: Caseload, id: ReturnId) {
   receive_all(edit caseload, id)
   _ = caseload.prepare(id, 100)
   _ = caseload.review(id, 100, 1)
+}
+
+// Both documents of each of these sample returns.
+pub fn post_for(ids: [ReturnId]) -> List<Delivery> {
+  ids.flat_map(id => [Delivery { id, document: 0 }, Delivery { id, document: 1 }])
 }

@@ -1,0 +1,111 @@
+// Everything that the firm knows today, and what its owner can do about it. Nothing in an Office
+// says what a client will do next, which is why a forecast is given an Office and nothing else.
+import json { Json }
+import ./calendar { Day, deadline, last_extension_day, season_length }
+import ./caseload { Caseload }
+import ./staff { Help, Hire }
+import ./tax_return { ReturnId }
+
+pub const reminders_a_day = 2
+
+// A reminder is on a client's mind for this many days, and they can't be sent another until then.
+pub const reminder_days = 3
+
+pub type Decision = remind(ReturnId) | hire(Help) | extend(List<ReturnId>)
+pub Decision is Json
+
+// A document in the day's post, which is either new or a correction of one that came before.
+pub data Delivery { id: ReturnId, document: Size, is_correction: Bool = false }
+
+pub type Office {
+  pub readonly today: Day,
+  pub readonly caseload: Caseload,
+  // The days on which each return's client was reminded.
+  pub readonly reminders: List<List<Day>>,
+  pub readonly hires: List<Hire>,
+}
+
+pub fn Office.new(caseload: Caseload) -> Office {
+  Office { today: 0, caseload, reminders: caseload.returns.map(_ => List<Day>()), hires: [] }
+}
+
+pub fn Office.is_closed(self) -> Bool { @today == season_length }
+pub fn Office.days_left(self) -> Int { season_length - @today }
+pub fn Office.filed_count(self) -> Int { @caseload.returns.count(item => item.is_filed()) }
+pub fn Office.open_count(self) -> Int { @caseload.returns.count(item => item.is_open()) }
+pub fn Office.extended_count(self) -> Int { @caseload.returns.count(item => item.is_extended()) }
+
+pub fn Office.is_reminded(self, id: ReturnId, day: Day) -> Bool {
+  @reminders[id].any(sent_on => sent_on <= day < sent_on + reminder_days)
+}
+
+pub fn Office.reminders_left(self) -> Int {
+  reminders_a_day - @reminders.count(days => days.has(@today))
+}
+
+// Whether there's anything to ask this client for, leaving aside the day's limit on reminders.
+pub fn Office.needs_reminder(self, id: ReturnId) -> Bool {
+  item = @caseload.returns.get(id) else return false
+  item.is_open() and not item.has_documents() and not @is_reminded(id, @today)
+}
+
+pub fn Office.hire_of(self, help: Help) -> Hire? { @hires.first_where(hire => hire.help == help) }
+
+pub fn Office.takes_extensions(self) -> Bool { @today <= last_extension_day }
+
+pub fn Office.allows(self, decision: Decision) -> Bool {
+  if @is_closed() { return false }
+  match decision {
+    :remind(id) => @needs_reminder(id) and @reminders_left() > 0
+    :hire(help) => @hire_of(help) is none and @today + staff.days_to_start <= deadline
+    :extend(ids) => {
+      are_open = ids.all(id => id < @caseload.returns.size and @caseload.returns[id].is_open())
+      @takes_extensions() and not ids.is_empty() and are_open
+    }
+  }
+}
+
+// Returns false if the decision isn't allowed.
+pub fn Office.decide(edit self, decision: Decision) -> Bool {
+  claim result == old @allows(decision)
+  claim result or identical(self, old self)
+  claim if old @today > last_extension_day { identical(@caseload, old @caseload) }
+
+  if not @allows(decision) { return false }
+  match decision {
+    :remind(id) => @reminders[id].push(@today)
+    :hire(help) => @hires.push(Hire { help, starts_on: @today + staff.days_to_start })
+    :extend(ids) => {
+      // One of these may already have been extended along with an earlier one.
+      for id in ids {
+        if @caseload.returns[id].is_open() { @caseload.extend(id) }
+      }
+    }
+  }
+
+  true
+}
+
+// The office as it would be after a reminder, even if today's have all been sent.
+pub fn Office.supposing_reminder(self, id: ReturnId) -> Office {
+  var office = copy self
+  office.reminders[id].push(@today)
+  office
+}
+
+// Opens the post, does a day's work and moves on to the next morning.
+pub fn Office.work_day(edit self, post: [Delivery]) {
+  require not @is_closed()
+
+  for delivery in post {
+    if delivery.is_correction {
+      @caseload.correct(delivery.id, delivery.document, @today)
+    } else {
+      @caseload.receive(delivery.id, delivery.document, @today)
+    }
+  }
+
+  staff.prepare_for(edit @caseload, staff.prep_hours(@hires, @today))
+  staff.review_for(edit @caseload, staff.review_hours(@hires, @today), @today)
+  @today += 1
+}

@@ -1,0 +1,79 @@
+import ./samples { ada, ben, holdings, mill, post_for, sample_return, small_firm }
+
+fn wait_until(edit office: Office, day: Day) {
+  while office.today < day { office.work_day([]) }
+}
+
+fn standings(office: Office) -> List<Text> {
+  office.caseload.returns.map(item => "{item.prepared}+{item.reviewed}")
+}
+
+test "a day's work is twelve hours of preparation and five of review, businesses first" {
+  var office = Office(small_firm())
+  office.work_day(post_for([ben, ada, holdings, mill]))
+  expect standings(office) == ["4+2", "4+2", "4+1", "0+0"]
+  expect office.filed_count() == 2 and office.today == 1
+}
+
+test "personal returns are taken in the order that their papers were complete" {
+  var caseload = Caseload()
+  for name in ["A", "B", "C", "D", "E"] { _ = caseload.add(sample_return(name, :personal)) }
+  var office = Office(caseload)
+  office.work_day(post_for([1, 2, 3, 4]))
+  office.work_day(post_for([0]))
+  expect standings(office) == ["4+2", "4+2", "4+2", "4+2", "4+2"]
+
+  office = Office(caseload)
+  office.work_day(post_for([1, 2, 3, 4]))
+  office.work_day(post_for([0]) + [Delivery { id: 1, document: 0, is_correction: true }])
+  expect standings(office) == ["4+0", "4+2", "4+2", "4+2", "4+2"]
+}
+
+test "help starts two days after it's hired, and can be hired once" {
+  var office = Office(small_firm())
+  expect office.decide(:hire(:preparer)) and not office.decide(:hire(:preparer))
+  office.work_day([])
+  expect office.decide(:hire(:assistant))
+  expect [1, 2, 3].map(day => staff.prep_hours(office.hires, day)) == [12, 18, 18]
+  expect [1, 2, 3].map(day => staff.review_hours(office.hires, day)) == [5, 5, 7]
+  expect office.hires.map(hire => hire.wages()) == [160 * 28, 130 * 27]
+}
+
+test "nobody is hired who would start after the deadline" {
+  var office = Office(small_firm())
+  wait_until(edit office, 27)
+  expect office.allows(:hire(:preparer))
+  office.work_day([])
+  expect not office.allows(:hire(:preparer))
+}
+
+test "there are two reminders a day, and a client gets one every three days at most" {
+  var office = Office(small_firm())
+  expect office.decide(:remind(ada)) and not office.decide(:remind(ada))
+  expect office.decide(:remind(ben)) and not office.decide(:remind(mill))
+  wait_until(edit office, 2)
+  expect office.reminders_left() == 2 and not office.allows(:remind(ada))
+  office.work_day([])
+  expect office.allows(:remind(ada))
+}
+
+test "a client who owes nothing, is on extension or doesn't exist isn't reminded" {
+  var office = Office(small_firm())
+  office.work_day(post_for([ada]))
+  expect office.decide(:extend([ben]))
+  for id in [ada, ben, 99] { expect not office.allows(:remind(id)) }
+}
+
+test "extensions close a week before the deadline" {
+  var office = Office(small_firm())
+  wait_until(edit office, 24)
+  expect office.decide(:extend([holdings, ada])) and office.extended_count() == 2
+  office.work_day([])
+  expect not office.decide(:extend([ben]))
+}
+
+test "a filed return can't be extended" {
+  var office = Office(small_firm())
+  office.work_day(post_for([ben]))
+  expect not office.decide(:extend([ada, ben])) and office.extended_count() == 0
+}
