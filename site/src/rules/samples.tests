@@ -6,7 +6,7 @@ import ./tax_return { Document, Kind, ReturnId, TaxReturn }
 // It has two documents, and takes four hours to prepare and two to review.
 pub fn sample_return(client: Str, kind: Kind, needs: List<ReturnId> = []) -> TaxReturn {
   documents: List<Document> = [Document { paper: :bank }, Document { paper: :books }]
-  TaxReturn { client, kind, documents, needs, prep_hours: 4, review_hours: 2 }
+  TaxReturn { client, kind, last_year: :steady, documents, needs, prep_hours: 4, review_hours: 2 }
 }
 
 pub const mill = 0

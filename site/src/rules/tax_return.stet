@@ -1,5 +1,6 @@
 // One client's return, and the documents that it needs.
 import ./calendar { Day }
+import ./habits { Habit }
 
 // A return is known by its position in the caseload.
 pub type ReturnId = Size
@@ -32,6 +33,7 @@ pub type Standing = open | filed(Day) | extended
 pub data TaxReturn {
   client: Text,
   kind: Kind,
+  last_year: Habit,
   documents: List<Document>,
   // These are the business returns that have to be filed before this one can be reviewed.
   needs: List<ReturnId>,
