@@ -1,0 +1,47 @@
+// The record of what has happened in the live season.
+import ./calendar { Day }
+import ./caseload { Caseload }
+import ./office { Decision, Delivery }
+import ./staff { Help }
+import ./tax_return { Paper, ReturnId }
+
+pub type Event =
+  | arrived(id: ReturnId, paper: Paper)
+  | corrected(id: ReturnId, paper: Paper, reopened: List<ReturnId>)
+  | filed(id: ReturnId)
+  | reminded(id: ReturnId)
+  | hired(help: Help)
+  | extended(ids: List<ReturnId>)
+
+pub data Entry { day: Day, event: Event }
+
+fn ids_where(caseload: Caseload, is_wanted: fn(ReturnId) -> Bool) -> List<ReturnId> {
+  List.filled_by(caseload.returns.size, id => ReturnId(id)).filter(is_wanted)
+}
+
+pub fn of_decision(decision: Decision, before: Caseload, after: Caseload) -> Event {
+  match decision {
+    :remind(id) => :reminded(id)
+    :hire(help) => :hired(help)
+    :extend(_) =>
+      :extended(ids_where(after, id => after.returns[id].standing != before.returns[id].standing))
+  }
+}
+
+fn of_delivery(delivery: Delivery, before: Caseload) -> Event {
+  paper = before.returns[delivery.id].documents[delivery.document].paper
+  if not delivery.is_correction { return :arrived(delivery.id, paper) }
+
+  marks = before.downstream(delivery.id)
+  :corrected(
+    delivery.id,
+    paper,
+    ids_where(before, id => marks[id] and before.returns[id].reviewed > 0),
+  )
+}
+
+pub fn of_day(day: Day, post: [Delivery], before: Caseload, after: Caseload) -> List<Entry> {
+  filed = ids_where(after, id => after.returns[id].standing == :filed(day))
+  events = post.map(delivery => of_delivery(delivery, before)) + filed.map(id => Event.filed(id))
+  events.map(event => Entry { day, event })
+}

@@ -1,0 +1,77 @@
+// The live season: an office, and the future that its clients really have in store.
+import json { Json }
+import random
+import ./calendar { opening_day }
+import ./future { Future }
+import ./habits { Habit }
+import ./journal { Entry }
+import ./office { Decision, Office }
+import ./roster
+
+pub type Move = decide(Decision) | end_day
+pub Move is Json
+
+pub type Season {
+  pub readonly office: Office,
+  pub readonly journal: List<Entry>,
+  // How many returns stood filed on each morning so far.
+  pub readonly filed_by_morning: List<Int>,
+  // This is private, so no other module can see what the clients are going to do.
+  hidden: Future,
+}
+
+// The season as the console finds it, on the opening day.
+pub fn Season.new(seed: u32) -> Season {
+  var roster_rng = random.stream(seed, 0), future_rng = random.stream(seed, 1)
+  caseload = roster.draw(edit roster_rng)
+  odds = caseload.returns.map(item => item.last_year.next_year_odds())
+  hidden = future.draw(odds, edit future_rng)
+  var season = Season { office: Office(caseload), journal: [], filed_by_morning: [0], hidden }
+  for _ in 0..opening_day { season.end_day() }
+  season
+}
+
+// A seed and a list of moves are all that's needed to bring a season back.
+pub fn replay(seed: u32, moves: [Move]) -> Season {
+  var season = Season(seed)
+  for move in moves { season.play(move) }
+  season
+}
+
+pub fn Season.allows(self, move: Move) -> Bool {
+  match move {
+    :decide(decision) => @office.allows(decision)
+    :end_day => not @office.is_closed()
+  }
+}
+
+// A move that isn't allowed changes nothing.
+pub fn Season.play(edit self, move: Move) {
+  if not @allows(move) { return }
+  match move {
+    :decide(decision) => @decide(decision)
+    :end_day => @end_day()
+  }
+}
+
+fn Season.decide(edit self, decision: Decision) {
+  before = copy @office.caseload
+  _ = @office.decide(decision)
+  event = journal.of_decision(decision, before, @office.caseload)
+  @journal.push(Entry { day: @office.today, event })
+}
+
+fn Season.end_day(edit self) {
+  before = copy @office
+  post = @hidden.post_for(before)
+  @office.work_day(post)
+  @journal.extend(journal.of_day(before.today, post, before.caseload, @office.caseload))
+  @filed_by_morning.push(@office.filed_count())
+}
+
+// What the clients were really like, which isn't told until the season is over.
+pub fn Season.true_habits(self) -> List<Habit>? {
+  claim (result is none) == not @office.is_closed()
+
+  if @office.is_closed() { @hidden.habits } else { none }
+}
