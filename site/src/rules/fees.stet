@@ -5,7 +5,7 @@ import ./tax_return { TaxReturn }
 const hourly_rate = 150
 
 // A client who's put on extension pays this much of the fee. One whose return is late pays nothing.
-pub const percent_kept_on_extension = 70
+pub const percent_kept_on_extension = 60
 
 pub fn fee(item: TaxReturn) -> Int { (item.prep_hours + item.review_hours) * hourly_rate }
 

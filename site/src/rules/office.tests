@@ -8,10 +8,10 @@ fn standings(office: Office) -> List<Text> {
   office.caseload.returns.map(item => "{item.prepared}+{item.reviewed}")
 }
 
-test "a day's work is twelve hours of preparation and five of review, businesses first" {
+test "a day's work is ten hours of preparation, and businesses go first" {
   var office = Office(small_firm())
   office.work_day(post_for([ben, ada, holdings, mill]))
-  expect standings(office) == ["4+2", "4+2", "4+1", "0+0"]
+  expect standings(office) == ["4+2", "4+2", "2+0", "0+0"]
   expect office.filed_count() == 2 and office.today == 1
 }
 
@@ -21,12 +21,15 @@ test "personal returns are taken in the order that their papers were complete" {
   var office = Office(caseload)
   office.work_day(post_for([1, 2, 3, 4]))
   office.work_day(post_for([0]))
-  expect standings(office) == ["4+2", "4+2", "4+2", "4+2", "4+2"]
 
+  // The reviewer's five hours run out partway through A, who was last.
+  expect standings(office) == ["4+1", "4+2", "4+2", "4+2", "4+2"]
+
+  // A return that's reopened keeps its place ahead of them all.
   office = Office(caseload)
   office.work_day(post_for([1, 2, 3, 4]))
   office.work_day(post_for([0]) + [Delivery { id: 1, document: 0, is_correction: true }])
-  expect standings(office) == ["4+0", "4+2", "4+2", "4+2", "4+2"]
+  expect standings(office) == ["4+0", "4+2", "4+2", "4+2", "4+1"]
 }
 
 test "help starts two days after it's hired, and can be hired once" {
@@ -34,9 +37,9 @@ test "help starts two days after it's hired, and can be hired once" {
   expect office.decide(:hire(:preparer)) and not office.decide(:hire(:preparer))
   office.work_day([])
   expect office.decide(:hire(:assistant))
-  expect [1, 2, 3].map(day => staff.prep_hours(office.hires, day)) == [12, 18, 18]
+  expect [1, 2, 3].map(day => staff.prep_hours(office.hires, day)) == [10, 16, 16]
   expect [1, 2, 3].map(day => staff.review_hours(office.hires, day)) == [5, 5, 7]
-  expect office.hires.map(hire => hire.wages()) == [160 * 28, 130 * 27]
+  expect office.hires.map(hire => hire.wages()) == [90 * 28, 120 * 27]
 }
 
 test "nobody is hired who would start after the deadline" {

@@ -4,14 +4,14 @@ import ./calendar { Day, season_length }
 import ./caseload { Caseload }
 import ./tax_return { Hours, ReturnId, TaxReturn }
 
-pub const own_prep_hours = 12
+pub const own_prep_hours = 10
 pub const own_review_hours = 5
 pub const days_to_start = 2
 
 // Nobody can be hired to review. An assistant only takes other chores off the one reviewer.
 pub table Help | title: Str         | prep_hours: Hours | review_hours: Hours | daily_wage: Int {
-  preparer     | "Temp preparer"    | 6                 | 0                   | 160
-  assistant    | "Office assistant" | 0                 | 2                   | 130
+  preparer     | "Temp preparer"    | 6                 | 0                   | 90
+  assistant    | "Office assistant" | 0                 | 2                   | 120
 }
 
 pub Help is Json
