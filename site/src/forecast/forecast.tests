@@ -1,0 +1,57 @@
+import ../rules/samples { ada, ben, holdings, mill, post_for, small_firm }
+import ../rules/season { Move, Season }
+
+fn forecast_of(office: Office, runs: Runs) -> Forecast { of(office, imagine_futures(office, runs)) }
+
+fn idle_until(day: Int) -> Office {
+  var office = Office(small_firm())
+  while office.today < day { office.work_day([]) }
+  office
+}
+
+test "every future is counted once for each return that isn't on extension" {
+  var office = idle_until(24)
+  expect office.decide(:extend([ben]))
+  result = forecast_of(office, 50)
+  expect result.prospects.map(it => it.on_time() + it.late()) == [50, 50, 50, 0]
+  expect result.endings.sum(it => it.late) == result.prospects.sum(it => it.late())
+  expect result.endings.all(it => it.filed_by_morning.size == 7)
+}
+
+test "an owner's chance is never better than her business's" {
+  result = forecast_of(idle_until(20), 200)
+  expect 0.0 < result.chance(ada) < result.chance(holdings) < result.chance(mill) < 1.0
+}
+
+test "on the last day, a return's chance is that of both its documents coming" {
+  // After 29 silent days Ben is 73% likely to be last-minute and 26% to be slow. So his chance is
+  // near .73 × .22² + .26 × .15², or 4.2%.
+  expect 0.035 < forecast_of(idle_until(29), 4000).chance(ben) < 0.051
+}
+
+test "a late return is put down to the first thing that it's waiting for" {
+  var office = idle_until(29)
+  office.work_day(post_for([holdings, ada, ben]))
+  holdups = [mill, holdings, ada, ben].map(id => holdup(office.caseload, id))
+  expect holdups == [:documents, :business, :business, :preparer]
+}
+
+test "forecasts come true about as often as they say" {
+  set_time_limit(120s)
+
+  // Each fifth of the range of chances has how many returns fell in it, and how far they beat it.
+  var counts = [0.0; 5], surplus = [0.0; 5]
+  for seed in 0..60 {
+    result = forecast_of(season.replay(u32(seed), List.filled(10, Move.end_day)).office, 20)
+    ending = season.replay(u32(seed), List.filled(25, Move.end_day))
+    for id, item in ending.office.caseload.returns {
+      fifth = (result.chance(id) * 5.0).to_int_clamped(0, 4)
+      counts[fifth] += 1.0
+      surplus[fifth] += (if item.is_filed() { 1.0 } else { 0.0 }) - result.chance(id)
+    }
+  }
+
+  for fifth in 0..5 {
+    expect counts[fifth] > 100.0 and (surplus[fifth] / counts[fifth]).abs() < 0.1
+  }
+}
