@@ -38,6 +38,10 @@ pub fn Caseload.add(edit self, item: TaxReturn) -> ReturnId {
   @returns.size - 1
 }
 
+pub fn Caseload.ids_where(self, is_wanted: fn(ReturnId) -> Bool) -> List<ReturnId> {
+  List.filled_by(@returns.size, id => ReturnId(id)).filter(is_wanted)
+}
+
 pub fn Caseload.can_prepare(self, id: ReturnId) -> Bool {
   item = @returns[id]
   item.is_open() and not item.is_prepared() and item.has_documents()
@@ -103,12 +107,8 @@ pub fn Caseload.downstream(self, source: ReturnId) -> List<Bool> {
 
 // The returns that rest on this one, apart from itself.
 pub fn Caseload.dependents(self, source: ReturnId) -> List<ReturnId> {
-  var ids = List<ReturnId>()
-  for id, is_marked in @downstream(source) {
-    if is_marked and id != source { ids.push(id) }
-  }
-
-  ids
+  marks = @downstream(source)
+  @ids_where(id => marks[id] and id != source)
 }
 
 fn reopen(edit item: TaxReturn) {

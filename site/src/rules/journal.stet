@@ -15,16 +15,12 @@ pub type Event =
 
 pub data Entry { day: Day, event: Event }
 
-fn ids_where(caseload: Caseload, is_wanted: fn(ReturnId) -> Bool) -> List<ReturnId> {
-  List.filled_by(caseload.returns.size, id => ReturnId(id)).filter(is_wanted)
-}
-
 pub fn of_decision(decision: Decision, before: Caseload, after: Caseload) -> Event {
   match decision {
     :remind(id) => :reminded(id)
     :hire(help) => :hired(help)
     :extend(_) =>
-      :extended(ids_where(after, id => after.returns[id].standing != before.returns[id].standing))
+      :extended(after.ids_where(id => after.returns[id].standing != before.returns[id].standing))
   }
 }
 
@@ -36,12 +32,12 @@ fn of_delivery(delivery: Delivery, before: Caseload) -> Event {
   :corrected(
     delivery.id,
     paper,
-    ids_where(before, id => marks[id] and before.returns[id].reviewed > 0),
+    before.ids_where(id => marks[id] and before.returns[id].reviewed > 0),
   )
 }
 
 pub fn of_day(day: Day, post: [Delivery], before: Caseload, after: Caseload) -> List<Entry> {
-  filed = ids_where(after, id => after.returns[id].standing == :filed(day))
+  filed = after.ids_where(id => after.returns[id].standing == :filed(day))
   events = post.map(delivery => of_delivery(delivery, before)) + filed.map(id => Event.filed(id))
   events.map(event => Entry { day, event })
 }

@@ -1,0 +1,53 @@
+// A forecast, with advice on what to do about it. Each choice is tried on the same futures as the
+// forecast, so a difference comes from the choice and not from luck.
+import ../rules/future { Future }
+import ../rules/office { Office }
+import ../rules/staff { Help }
+import ../rules/tax_return { ReturnId }
+import ./forecast { Forecast, Runs }
+import ./unblocking
+
+const reminders_named = 4
+
+// What a choice changes on average: how many more returns are on time, and the fees after wages.
+pub data Gain { returns: F64, dollars: F64 }
+
+pub data ReminderAdvice { id: ReturnId, hours_unblocked: F64, gain: Gain }
+pub data HiringAdvice { help: Help, gain: Gain }
+pub data Outlook { forecast: Forecast, reminders: List<ReminderAdvice>, hiring: List<HiringAdvice> }
+
+pub fn of(office: Office, runs: Runs) -> Outlook {
+  futures = forecast.imagine_futures(office, runs)
+  base = forecast.of(office, futures)
+  reminders = best_reminders(office, futures).map(((id, hours_unblocked)) => {
+    ReminderAdvice { id, hours_unblocked, gain: gain(office.supposing_reminder(id), futures, base) }
+  })
+
+  var hiring = List<HiringAdvice>()
+  for help in Help.all {
+    var staffed = copy office
+    if staffed.decide(:hire(help)) {
+      hiring.push(HiringAdvice { help, gain: gain(staffed, futures, base) })
+    }
+  }
+
+  Outlook { forecast: base, reminders, hiring }
+}
+
+// The clients whose reminders would unblock the most hours, the best first.
+fn best_reminders(office: Office, futures: [Future]) -> List<(ReturnId, F64)> {
+  clients = office.caseload.ids_where(id => office.needs_reminder(id))
+  hours = unblocking.hours_unblocked(office, clients, futures)
+  var ranked = List.filled_by(clients.size, at => (clients[at], hours[at])).filter(it => it.1 > 0.0)
+  ranked.sort_with((a, b) => a.1 > b.1)
+  ranked.truncate(reminders_named)
+  ranked
+}
+
+fn gain(changed: Office, futures: [Future], base: Forecast) -> Gain {
+  trial = forecast.of(changed, futures)
+  Gain {
+    returns: base.mean_late() - trial.mean_late(),
+    dollars: trial.mean_fees() - base.mean_fees(),
+  }
+}

@@ -1,0 +1,41 @@
+import ../rules/samples { ada, ben, holdings, mill, post_for, small_firm }
+import ../rules/season { Season }
+
+test "the business that holds up its owners is named first" {
+  var office = Office(small_firm())
+  office.work_day(post_for([holdings, ada]))
+  expect of(office, 200).reminders.map(it => it.id) == [mill, ben]
+}
+
+test "a client who has just been reminded isn't named" {
+  var office = Office(small_firm())
+  expect office.decide(:remind(mill)) and office.decide(:extend([ada]))
+  expect of(office, 200).reminders.map(it => it.id).sorted() == [holdings, ben]
+}
+
+test "no reminder that's left out would unblock more than those that are named" {
+  office = Season(7).office
+  named = of(office, 30).reminders
+  expect named.size == 4
+  others =
+    office.caseload.ids_where(id => office.needs_reminder(id) and named.all(it => it.id != id))
+  for hours in unblocking.hours_unblocked(office, others, forecast.imagine_futures(office, 30)) {
+    expect named.all(it => it.hours_unblocked >= hours)
+  }
+}
+
+test "help that has nothing to do gains nothing, and costs its wages" {
+  var office = Office(small_firm())
+  expect office.decide(:extend([mill, ben])) and office.decide(:hire(:assistant))
+  expect of(office, 20).hiring
+    == [HiringAdvice { help: :preparer, gain: Gain { returns: 0.0, dollars: -90.0 * 28.0 } }]
+}
+
+test "a finished season has one ending and no advice" {
+  var office = Office(small_firm())
+  while not office.is_closed() { office.work_day([]) }
+  outlook = of(office, 10)
+  expect outlook.forecast.mean_late() == 4.0
+    and outlook.reminders.is_empty()
+    and outlook.hiring.is_empty()
+}

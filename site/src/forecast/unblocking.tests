@@ -1,0 +1,29 @@
+import random
+import ../rules/samples { ada, ben, holdings, mill, post_for, small_firm }
+
+test "a business's documents unblock its own work and its owners' reviews" {
+  office = Office(small_firm())
+  expect workable_hours(office, [false, true, true, false]) == 4 + 4
+  expect workable_hours(office, [true, true, true, false]) == 6 + 6 + 6
+  expect workable_hours(office, [true, false, true, true]) == 6 + 4 + 6
+}
+
+test "work on extension isn't counted" {
+  var office = Office(small_firm())
+  expect office.decide(:extend([ada]))
+  expect workable_hours(office, [true, true, true, false]) == 6 + 6
+}
+
+test "a reminder is worth the work behind it, times the difference that it makes" {
+  var office = Office(small_firm())
+  office.work_day(post_for([holdings, ada]))
+  var rng = random.new(3), futures = List<Future>()
+  for _ in 0..4000 {
+    futures.push(future.draw(List.filled(4, [0.0, 1.0, 0.0, 0.0]), edit rng))
+  }
+
+  // A steady client sends both documents in a week with chance (1 - .86⁵)² = .280, and after a
+  // reminder with (1 - .5³ × .86²)² = .824. The Mill holds up 10 hours, and Ben 6.
+  hours = hours_unblocked(office, [mill, ben], futures)
+  expect (hours[0] - 5.44).abs() < 0.2 and (hours[1] - 3.26).abs() < 0.12
+}
