@@ -1,0 +1,26 @@
+// The season that's being played. It's saved as a seed and the moves so far, and nothing but the
+// functions here can change it.
+import json { Json }
+import storage
+import ./rules/season { Move, replay }
+
+// Everyone's first season is this one.
+const first_seed = 7
+
+data Saved { seed: u32, moves: List<Move> }
+Saved is Json
+
+live store = storage.slot("season", Saved { seed: first_seed, moves: [] })
+
+pub live seed = @store.value.seed
+pub live current = replay(@seed, @store.value.moves)
+pub live firm = @current.office
+
+// Another tab may have moved on, so the move is tried on what's saved and not on what's shown.
+fn play(move: Move) {
+  @store.change(saved => {
+    if replay(saved.seed, saved.moves).allows(move) { saved.moves.push(move) }
+  })
+}
+
+pub fn end_day() { play(:end_day) }

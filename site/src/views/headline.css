@@ -1,0 +1,23 @@
+section { display: grid; grid-template-columns: minmax(17rem, 21rem) 1fr; gap: 1rem 2rem }
+.summary { display: flex; flex-direction: column; gap: 0.6rem }
+h2 { font-size: 1.9rem; line-height: 1.12; font-weight: 500; letter-spacing: -0.01em }
+em { font-style: normal; font-weight: 700; color: var(--bad) }
+em.good { color: var(--good) }
+.range { margin-top: 0.5rem; color: var(--muted-foreground) }
+
+.figures {
+  display: flex;
+  justify-content: space-between;
+  gap: 0.75rem;
+  margin: auto 0 0;
+  padding-top: 0.7rem;
+  border-top: 1px solid var(--border);
+}
+
+dt { font-size: 0.75rem; font-weight: 400; color: var(--muted-foreground); white-space: nowrap }
+dd { margin: 0; font: 600 1.35rem var(--font-heading); color: var(--foreground) }
+
+@media (max-width: 50rem) {
+  section { grid-template-columns: 1fr }
+  h2 { font-size: 1.6rem }
+}

@@ -1,0 +1,55 @@
+// The forecast in a sentence, and the firm's figures.
+import ../forecast/forecast { Forecast }
+import ../forecast/spread
+import ../forecaster
+import ../game
+import ./words
+
+pub view Headline() {
+  <section class="panel" aria-label="Forecast">
+    <div class="summary">
+      if forecaster.latest is some(outlook) {
+        <Verdict made={outlook.forecast}/>
+      } else {
+        <h2>"Playing out the rest of the season…"</h2>
+      }
+      <Figures/>
+    </div>
+  </section>
+}
+
+view Verdict(made: Forecast) {
+  live late = spread.of_late(made)
+
+  <div class="forecasted" role="status">
+    <h2>
+      if @late.middle == 0 {
+        <em class="good">"No return"</em> " is likely to miss the deadline"
+      } else {
+        "About " <em>{words.returns(@late.middle)}</em> " will miss the deadline"
+      }
+    </h2>
+    <p class="range">
+      "That's if you do nothing more. In at least 8 of 10 futures, the number is "
+      if @late.low == @late.high { "{@late.low}." } else { "from {@late.low} to {@late.high}." }
+    </p>
+  </div>
+}
+
+view Figures() {
+  <dl class="figures">
+    <div><dt>"Filed"</dt><dd>"{game.firm.filed_count()}"</dd></div>
+    <div><dt>"Still open"</dt><dd>"{game.firm.open_count()}"</dd></div>
+    <div><dt>"Extended"</dt><dd>"{game.firm.extended_count()}"</dd></div>
+    <div>
+      <dt>"Likely net fees"</dt>
+      <dd class="forecasted">
+        if forecaster.latest is some(outlook) {
+          {words.rough_dollars(outlook.forecast.mean_fees())}
+        } else {
+          "…"
+        }
+      </dd>
+    </div>
+  </dl>
+}

@@ -1,0 +1,49 @@
+// Today's date, the days that are left, and the buttons that move time on.
+import icons { Icon }
+import ../game
+import ../rules/calendar { Day, deadline, last_extension_day, season_length }
+
+pub view TopBar() {
+  <header class="dark">
+    <div class="title">
+      <h1>"Tax Season Deadline Forecast"</h1>
+      <p class="today">
+        if game.firm.is_closed() {
+          "The deadline has passed"
+        } else {
+          {calendar.long_date(game.firm.today)}
+        }
+      </p>
+    </div>
+    <DayStrip today={game.firm.today}/>
+    <div class="buttons">
+      <button class="primary" disabled={game.firm.is_closed()} on.click={game.end_day()}>
+        "End day" <Icon name={icons.arrow_right}/>
+      </button>
+    </div>
+  </header>
+}
+
+view DayStrip(today: Day) {
+  <div class="strip">
+    <ol aria-hidden="true">
+      for day in 0..season_length {
+        <li
+          class.past={day < today}
+          class.now={day == today}
+          class.cutoff={day == last_extension_day}
+          class.deadline={day == deadline}
+        >
+          "{calendar.day_of_month(day)}"
+        </li>
+      }
+    </ol>
+    <p>
+      <span class="days-left">
+        "{(season_length - today).with_noun("working day", "working days")} left"
+      </span>
+      <span class="cutoff">"Extensions close {calendar.short_date(last_extension_day)}"</span>
+      <span class="deadline">"Deadline {calendar.short_date(deadline)}"</span>
+    </p>
+  </div>
+}

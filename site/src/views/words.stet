@@ -1,0 +1,16 @@
+// How figures are written.
+
+pub fn whole(number: F64) -> Int {
+  number.round().to_int() else panic("a figure isn't a number")
+}
+
+pub fn dollars(amount: Int) -> Text {
+  if amount < 0 { "−${(-amount).with_commas()}" } else { "${amount.with_commas()}" }
+}
+
+// An average is rounded to tens of dollars, since its last digit is only luck.
+pub fn rough_dollars(amount: F64) -> Text { dollars(whole(amount / 10.0) * 10) }
+
+pub fn returns(count: Int) -> Text { count.with_noun("return", "returns") }
+
+expect dollars(-2520) == "−$2,520" and rough_dollars(44_016.0) == "$44,020"

@@ -1,0 +1,27 @@
+// Ways to open the console, which the page's tests share.
+import json
+import test_tabs { BrowserTab, css, open_blank_tab, wait }
+import ./rules/season { Move }
+
+// The tests ask for the fewest futures that the page offers, to keep them quick.
+pub const runs = 100
+
+// Opens the first firm's season after these moves, and waits for its forecast.
+pub fn open_after(moves: List<Move>) -> BrowserTab {
+  tab = open_blank_tab()
+  tab.store(:local, "futures", "{runs}")
+  tab.store(:local, "season", `{"seed":7,"moves":` + json.encode(moves) + "}")
+  tab.visit("/")
+  wait(100ms)
+  tab
+}
+
+pub fn days(count: Size) -> List<Move> { List.filled(count, Move.end_day) }
+
+// Clicks, and waits for the forecast to catch up.
+pub fn press(tab: BrowserTab, label: Str) {
+  tab.click(label)
+  wait(100ms)
+}
+
+pub fn text_of(tab: BrowserTab, selector: Str) -> Text { tab.texts(css(selector)).join(" | ") }
