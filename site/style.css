@@ -13,7 +13,8 @@
   --bad: light-dark(#b93a26, #ff8f7a);
 }
 
-body { background: var(--paper) }
+html, body { background: var(--paper) }
+h2, h3 { font-family: var(--font-heading) }
 
 :root:has(:modal) { overflow: hidden }
 

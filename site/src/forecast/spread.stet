@@ -1,4 +1,5 @@
 // Sums up how far a forecast's futures differ from each other.
+import ../rules/calendar { season_length }
 import ./forecast { Forecast }
 
 // Eight futures in ten fall from `low` to `high`, and `middle` is the median.
@@ -18,6 +19,22 @@ pub fn of(values: [Int]) -> Spread {
 }
 
 pub fn of_late(made: Forecast) -> Spread { of(made.endings.map(it => it.late)) }
+
+// How many returns stand filed on each morning, from the day of the forecast to the end.
+pub fn of_filed(made: Forecast) -> List<Spread> {
+  mornings = season_length - made.today + 1
+  List.filled_by(mornings, at => of(made.endings.map(it => it.filed_by_morning[at])))
+}
+
+// For each number of returns from 0 to all of them, how many futures end with that many filed.
+pub fn endings_by_filed(made: Forecast) -> List<Int> {
+  var counts = List.filled(made.prospects.size + 1, 0)
+  for ending in made.endings {
+    counts[ending.filed_by_morning[season_length - made.today]] += 1
+  }
+
+  counts
+}
 
 expect of([7]) == Spread { low: 7, middle: 7, high: 7 }
 expect of([90, 1, 5, 3, 4, 2, 6, 8, 7, 9]) == Spread { low: 2, middle: 6, high: 9 }

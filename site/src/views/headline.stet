@@ -3,6 +3,7 @@ import ../forecast/forecast { Forecast }
 import ../forecast/spread
 import ../forecaster
 import ../game
+import ./fan_chart { FanChart }
 import ./words
 
 pub view Headline() {
@@ -15,6 +16,7 @@ pub view Headline() {
       }
       <Figures/>
     </div>
+    <FanChart/>
   </section>
 }
 

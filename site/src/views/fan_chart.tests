@@ -1,0 +1,49 @@
+import test_tabs { BrowserTab, css, wait }
+import ../forecast/outlook
+import ../rules/season { Move }
+import ../visits { days, open_after, runs, text_of }
+
+with test_tabs
+
+fn points_of(tab: BrowserTab, selector: Str) -> List<Text> {
+  (tab.attribute(css(selector), "points") else "").words().list().map(point => Text(point))
+}
+
+test "the line so far has a point for each morning" {
+  tab = open_after(days(3))
+  expected = [0, 1, 2, 3].map(
+    ended => "{5 + ended},{48 - season.replay(7, days(ended)).office.filed_count()}"
+  )
+  drawn = points_of(tab, "polyline.so-far")
+  expect drawn[0] == "0,48" and drawn[5..] == expected
+}
+
+test "the fan opens from today's count, and ends at the futures' median and range" {
+  moves = [Move.decide(:extend([1]))] + days(10)
+  tab = open_after(moves)
+  firm = season.replay(7, moves).office
+  filed = outlook.of(firm, runs).forecast.endings.map(it => 44 - it.late).sorted()
+  expect text_of(tab, ".due") == "44 due by Apr 23"
+
+  middle = points_of(tab, "polyline.middle")
+  expect middle[0] == "15,{48 - firm.filed_count()}" and middle[15] == "30,{48 - filed[50]}"
+  expect points_of(tab, "polygon")[15..17] == ["30,{48 - filed[89]}", "30,{48 - filed[10]}"]
+
+  // The bars run from the fewest filed to the most.
+  expect tab.count(css(".endings rect")) == Set.of(filed).size
+  expect tab.attribute(css(".endings rect:first-of-type"), "width")
+    == "{filed.count(it => it == filed[0])}"
+  expect tab.attribute(css(".endings rect:first-of-type"), "y") == "{47 - filed[0]}.6"
+}
+
+test "the number of futures can be changed, and is remembered" {
+  tab = open_after(days(23))
+  tab.type("Futures to run", "2,000 futures")
+  wait(100ms)
+  endings = outlook.of(season.replay(7, days(23)).office, 2000).forecast.endings
+  most_late = endings.map(it => it.late).max()
+  expect tab.attribute(css(".endings rect:first-of-type"), "width")
+    == "{endings.count(it => it.late == most_late)}"
+  tab.reload()
+  expect tab.value("Futures to run") == "2000"
+}
