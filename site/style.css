@@ -16,6 +16,11 @@
 html, body { background: var(--paper) }
 h2, h3 { font-family: var(--font-heading) }
 
+[data-tone] { --tone: var(--muted-foreground) }
+[data-tone="safe"], [data-tone="filed"] { --tone: var(--good) }
+[data-tone="shaky"] { --tone: var(--shaky) }
+[data-tone="unlikely"] { --tone: var(--bad) }
+
 :root:has(:modal) { overflow: hidden }
 
 .panel {

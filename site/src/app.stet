@@ -1,5 +1,6 @@
 // The console's layout. Each part of it is in views/.
 import ./forecaster
+import ./views/client_map { ClientMap }
 import ./views/headline { Headline }
 import ./views/top_bar { TopBar }
 
@@ -8,6 +9,7 @@ view Page() {
     <TopBar/>
     <main>
       <Headline/>
+      <section class="panel"><ClientMap/></section>
     </main>
   </div>
 }

@@ -26,6 +26,13 @@ pub live latest: Outlook? = if @report is some(made) and made.seed == game.seed 
 
 pub live is_current = @report is some(made) and made.office == game.firm and made.runs == @runs
 
+// Each return's chance of being on time. It's empty until there's a forecast.
+pub live chances: List<F64> = if @latest is some(made) {
+  List.filled_by(made.forecast.prospects.size, id => made.forecast.chance(id))
+} else {
+  []
+}
+
 pub fn set_runs(count: Int) { @chosen_runs.set(count) }
 
 task keep_current {

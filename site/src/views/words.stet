@@ -13,4 +13,14 @@ pub fn rough_dollars(amount: F64) -> Text { dollars(whole(amount / 10.0) * 10) }
 
 pub fn returns(count: Int) -> Text { count.with_noun("return", "returns") }
 
+// No forecast is certain, so this never says 0% or 100%.
+pub fn chance(share: F64) -> Text {
+  match whole(share * 100.0) {
+    0 => "<1%"
+    100 => ">99%"
+    else => "{whole(share * 100.0)}%"
+  }
+}
+
+expect [0.0, 0.006, 0.5, 0.996].map(chance) == ["<1%", "1%", "50%", ">99%"]
 expect dollars(-2520) == "−$2,520" and rough_dollars(44_016.0) == "$44,020"
