@@ -1,7 +1,22 @@
 main {
   display: grid;
-  gap: 1rem;
-  max-width: 92rem;
+  grid-template: "headline aside" auto "books aside" 1fr / minmax(0, 1fr) 23.5rem;
+  align-items: start;
+  gap: 0.9rem;
+  max-width: 104rem;
   margin-inline: auto;
-  padding: 1rem 1.25rem 3rem;
+  padding: 0.9rem 1.25rem 3rem;
+}
+
+.headline { grid-area: headline }
+.books { grid-area: books }
+aside { grid-area: aside; display: grid; gap: 0.9rem }
+
+@media (max-width: 78rem) {
+  main { grid-template: "headline" "aside" "books" / minmax(0, 1fr) }
+  aside { grid-template-columns: repeat(auto-fit, minmax(min(20rem, 100%), 1fr)) }
+}
+
+@media (max-width: 40rem) {
+  main { padding-inline: 0.6rem }
 }

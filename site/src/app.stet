@@ -2,14 +2,18 @@
 import ./forecaster
 import ./views/client_map { ClientMap }
 import ./views/headline { Headline }
+import ./views/reminders { Reminders }
 import ./views/top_bar { TopBar }
 
 view Page() {
   <div class.stale={not forecaster.is_current}>
     <TopBar/>
     <main>
-      <Headline/>
-      <section class="panel"><ClientMap/></section>
+      <div class="headline"><Headline/></div>
+      <aside aria-label="Decisions">
+        <Reminders/>
+      </aside>
+      <section class="panel books"><ClientMap/></section>
     </main>
   </div>
 }

@@ -2,6 +2,7 @@
 // functions here can change it.
 import json { Json }
 import storage
+import ./rules/office { Decision }
 import ./rules/season { Move, replay }
 
 // Everyone's first season is this one.
@@ -24,3 +25,14 @@ fn play(move: Move) {
 }
 
 pub fn end_day() { play(:end_day) }
+
+pub fn decide(decision: Decision) { play(:decide(decision)) }
+
+// Only today's decisions can be taken back. A day that has ended has shown what the clients did.
+pub live can_undo = @store.value.moves.last() is some(:decide(_))
+
+pub fn undo() {
+  @store.change(saved => {
+    if saved.moves.last() is some(:decide(_)) { _ = saved.moves.pop() }
+  })
+}

@@ -5,7 +5,7 @@ header {
   display: flex;
   align-items: center;
   gap: 0.6rem 1.75rem;
-  padding: 0.65rem max(1.25rem, (100% - 89.5rem) / 2);
+  padding: 0.65rem max(1.25rem, (100% - 101.5rem) / 2);
   background: var(--ledger);
   color: #f4f1e9;
 }

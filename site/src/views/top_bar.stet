@@ -17,6 +17,9 @@ pub view TopBar() {
     </div>
     <DayStrip today={game.firm.today}/>
     <div class="buttons">
+      <button class="ghost" aria-label="Undo" disabled={not game.can_undo} on.click={game.undo()}>
+        <Icon name={icons.undo_2}/> <span class="wide-only">"Undo"</span>
+      </button>
       <button class="primary" disabled={game.firm.is_closed()} on.click={game.end_day()}>
         "End day" <Icon name={icons.arrow_right}/>
       </button>

@@ -13,6 +13,13 @@ pub fn rough_dollars(amount: F64) -> Text { dollars(whole(amount / 10.0) * 10) }
 
 pub fn returns(count: Int) -> Text { count.with_noun("return", "returns") }
 
+// A change in the average number of returns that are on time.
+pub fn gain(count: F64) -> Text {
+  tenths = whole(count * 10.0)
+  if tenths == 0 { return "no more on time" }
+  "{if tenths > 0 { "+" } else { "−" }}{count.abs().to_fixed(1)} on time"
+}
+
 // No forecast is certain, so this never says 0% or 100%.
 pub fn chance(share: F64) -> Text {
   match whole(share * 100.0) {
@@ -23,4 +30,5 @@ pub fn chance(share: F64) -> Text {
 }
 
 expect [0.0, 0.006, 0.5, 0.996].map(chance) == ["<1%", "1%", "50%", ">99%"]
+expect [1.26, -0.04, -0.3].map(gain) == ["+1.3 on time", "no more on time", "−0.3 on time"]
 expect dollars(-2520) == "−$2,520" and rough_dollars(44_016.0) == "$44,020"

@@ -1,0 +1,73 @@
+// The reminders that would unblock the most work today.
+import ../forecast/outlook { ReminderAdvice }
+import ../forecaster
+import ../game
+import ../rules/office { reminders_a_day }
+import ../rules/tax_return { ReturnId }
+import ../spotlight
+import ./decision_panel { DecisionPanel }
+import ./words
+
+pub view Reminders() {
+  live sent_today = game.firm.caseload.ids_where(id => game.firm.reminders[id].has(game.firm.today))
+
+  // The last forecast may name someone who's been reminded since.
+  live advised =
+    (forecaster.latest?.reminders else []).filter(it => game.firm.needs_reminder(it.id))
+
+  <DecisionPanel
+    title="Chase clients"
+    note="{game.firm.reminders_left()} of {reminders_a_day} left today"
+  >
+    <p>"These reminders would unblock the most work within a week."</p>
+    <ul class="reminders">
+      for id in @sent_today {
+        <li>
+          <div><strong>{game.firm.caseload.returns[id].client}</strong></div>
+          <span class="badge success">"Sent today"</span>
+        </li>
+      }
+      for advice in @advised key advice.id { <Advice advice={advice}/> }
+    </ul>
+    if @advised.is_empty() and forecaster.is_current {
+      <p>"There's nobody else worth chasing today."</p>
+    }
+  </DecisionPanel>
+}
+
+view Advice(advice: ReminderAdvice) {
+  live item = game.firm.caseload.returns[advice.id]
+  live waiting =
+    game.firm.caseload.dependents(advice.id).count(id => game.firm.caseload.returns[id].is_open())
+
+  <li on.pointerenter={spotlight.point_at(advice.id)} on.pointerleave={spotlight.point_at(none)}>
+    <div>
+      <strong>{@item.client}</strong>
+      <small class="owes">
+        "Owes {@item.missing_count().with_noun("document", "documents")}"
+        if @waiting > 0 { ", holding up {words.returns(@waiting)}" }
+      </small>
+      <small class="forecasted">
+        <b>"Unblocks {advice.hours_unblocked.to_fixed(1)} hours"</b>
+        " · {words.gain(advice.gain.returns)}"
+      </small>
+    </div>
+    <RemindButton id={advice.id}/>
+  </li>
+}
+
+pub view RemindButton(id: ReturnId) {
+  fn remind() {
+    game.decide(:remind(id))
+    spotlight.point_at(none)
+  }
+
+  <button
+    class="small primary"
+    aria-label="Remind {game.firm.caseload.returns[id].client}"
+    disabled={not game.firm.allows(:remind(id))}
+    on.click={remind()}
+  >
+    "Remind"
+  </button>
+}
