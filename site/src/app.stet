@@ -3,6 +3,7 @@ import ./forecaster
 import ./views/client_map { ClientMap }
 import ./views/headline { Headline }
 import ./views/reminders { Reminders }
+import ./views/staffing { Staffing }
 import ./views/top_bar { TopBar }
 
 view Page() {
@@ -12,6 +13,7 @@ view Page() {
       <div class="headline"><Headline/></div>
       <aside aria-label="Decisions">
         <Reminders/>
+        <Staffing/>
       </aside>
       <section class="panel books"><ClientMap/></section>
     </main>

@@ -9,11 +9,9 @@ import ./unblocking
 
 const reminders_named = 4
 
-// What a choice changes on average: how many more returns are on time, and the fees after wages.
-pub data Gain { returns: F64, dollars: F64 }
-
-pub data ReminderAdvice { id: ReturnId, hours_unblocked: F64, gain: Gain }
-pub data HiringAdvice { help: Help, gain: Gain }
+// A gain is how many more returns a choice gets filed on time, on average.
+pub data ReminderAdvice { id: ReturnId, hours_unblocked: F64, gain: F64 }
+pub data HiringAdvice { help: Help, gain: F64 }
 pub data Outlook { forecast: Forecast, reminders: List<ReminderAdvice>, hiring: List<HiringAdvice> }
 
 pub fn of(office: Office, runs: Runs) -> Outlook {
@@ -44,10 +42,6 @@ fn best_reminders(office: Office, futures: [Future]) -> List<(ReturnId, F64)> {
   ranked
 }
 
-fn gain(changed: Office, futures: [Future], base: Forecast) -> Gain {
-  trial = forecast.of(changed, futures)
-  Gain {
-    returns: base.mean_late() - trial.mean_late(),
-    dollars: trial.mean_fees() - base.mean_fees(),
-  }
+fn gain(changed: Office, futures: [Future], base: Forecast) -> F64 {
+  base.mean_late() - forecast.of(changed, futures).mean_late()
 }

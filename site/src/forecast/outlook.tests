@@ -24,11 +24,10 @@ test "no reminder that's left out would unblock more than those that are named" 
   }
 }
 
-test "help that has nothing to do gains nothing, and costs its wages" {
+test "help that has nothing to do gains nothing" {
   var office = Office(small_firm())
   expect office.decide(:extend([mill, ben])) and office.decide(:hire(:assistant))
-  expect of(office, 20).hiring
-    == [HiringAdvice { help: :preparer, gain: Gain { returns: 0.0, dollars: -90.0 * 28.0 } }]
+  expect of(office, 20).hiring == [HiringAdvice { help: :preparer, gain: 0.0 }]
 }
 
 test "a finished season has one ending and no advice" {
@@ -38,4 +37,14 @@ test "a finished season has one ending and no advice" {
   expect outlook.forecast.mean_late() == 4.0
     and outlook.reminders.is_empty()
     and outlook.hiring.is_empty()
+}
+
+test "a gain is the difference that really making the choice makes to the forecast" {
+  office = Season(7).office
+  before = of(office, 30)
+  var reminded = copy office, staffed = copy office
+  expect reminded.decide(:remind(before.reminders[0].id)) and staffed.decide(:hire(:assistant))
+  gains =
+    [reminded, staffed].map(it => before.forecast.mean_late() - of(it, 30).forecast.mean_late())
+  expect gains == [before.reminders[0].gain, before.hiring[1].gain] and gains.all(it => it > 0.0)
 }

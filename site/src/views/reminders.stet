@@ -49,7 +49,7 @@ view Advice(advice: ReminderAdvice) {
       </small>
       <small class="forecasted">
         <b>"Unblocks {advice.hours_unblocked.to_fixed(1)} hours"</b>
-        " · {words.gain(advice.gain.returns)}"
+        " · {words.gain(advice.gain)}"
       </small>
     </div>
     <RemindButton id={advice.id}/>

@@ -16,7 +16,7 @@ test "the best reminders are listed in order, each with its own figures" {
   advice = outlook.of(firm, runs).reminders
   expect tab.texts(css(".reminders strong")) == advised_names()
   expect tab.texts(css(".reminders .forecasted")) == advice.map(it => {
-    "Unblocks {it.hours_unblocked.to_fixed(1)} hours · {words.gain(it.gain.returns)}"
+    "Unblocks {it.hours_unblocked.to_fixed(1)} hours · {words.gain(it.gain)}"
   })
 
   // The second is Juniper Bakery, which holds up two owners, a partnership and its three owners.

@@ -1,0 +1,4 @@
+.desks { display: grid; grid-template-columns: 1fr 1fr; gap: 0.4rem; margin-block: 0.1rem 0.2rem }
+.desk { padding: 0.35rem 0.55rem; border-radius: 7px; background: var(--paper); font-size: 0.78rem }
+.desk small { color: var(--muted-foreground) }
+.behind b { color: var(--bad) }
