@@ -1,6 +1,9 @@
 // The console's layout. Each part of it is in views/.
+import widgets/dialog
+import widgets/toasts
 import ./forecaster
 import ./views/client_map { ClientMap }
+import ./views/extensions { Extensions }
 import ./views/headline { Headline }
 import ./views/reminders { Reminders }
 import ./views/staffing { Staffing }
@@ -14,8 +17,11 @@ view Page() {
       <aside aria-label="Decisions">
         <Reminders/>
         <Staffing/>
+        <Extensions/>
       </aside>
       <section class="panel books"><ClientMap/></section>
     </main>
+    <dialog.ConfirmDialog/>
+    <toasts.ToastList/>
   </div>
 }

@@ -13,6 +13,11 @@ pub fn rough_dollars(amount: F64) -> Text { dollars(whole(amount / 10.0) * 10) }
 
 pub fn returns(count: Int) -> Text { count.with_noun("return", "returns") }
 
+pub fn list(names: [Text]) -> Text {
+  last = names.last() else return ""
+  if names.size == 1 { last } else { "{names[..names.size - 1].join(", ")} and {last}" }
+}
+
 // A change in the average number of returns that are on time.
 pub fn gain(count: F64) -> Text {
   tenths = whole(count * 10.0)
@@ -31,4 +36,5 @@ pub fn chance(share: F64) -> Text {
 
 expect [0.0, 0.006, 0.5, 0.996].map(chance) == ["<1%", "1%", "50%", ">99%"]
 expect [1.26, -0.04, -0.3].map(gain) == ["+1.3 on time", "no more on time", "−0.3 on time"]
+expect list(["A"]) == "A" and list(["A", "B", "C"]) == "A, B and C"
 expect dollars(-2520) == "−$2,520" and rough_dollars(44_016.0) == "$44,020"

@@ -1,0 +1,125 @@
+// The returns that are least likely to finish, and putting them on extension.
+import widgets/dialog
+import widgets/toasts
+import ../forecaster
+import ../game
+import ../rules/calendar { last_extension_day }
+import ../rules/fees
+import ../rules/tax_return { ReturnId }
+import ../spotlight
+import ./decision_panel { DecisionPanel }
+import ./tones
+import ./words
+
+const long_shots_listed = 3
+
+// The least likely comes first.
+live long_shots: List<ReturnId> = {
+  var ids = game.firm.caseload.ids_where(id => tones.of(id) == :unlikely)
+  ids.sort_with((a, b) => forecaster.chances[a] < forecaster.chances[b])
+  ids
+}
+
+live is_last_call = game.firm.today == last_extension_day
+
+pub view Extensions() {
+  live note = if @is_last_call {
+    "Last day"
+  } else if game.firm.takes_extensions() {
+    "Until {calendar.short_date(last_extension_day)}"
+  } else {
+    "Closed"
+  }
+
+  <DecisionPanel title="Extend" note={@note}>
+    if game.firm.takes_extensions() {
+      <p>
+        "An extended return keeps {fees.percent_kept_on_extension}% of its fee, and frees the staff. A late one earns nothing."
+        if not @is_last_call { " Chasing may still save these." }
+      </p>
+      <LongShots/>
+    } else {
+      <p>
+        "Extensions closed on {calendar.long_date(last_extension_day)}. What's open has to be filed."
+      </p>
+    }
+  </DecisionPanel>
+}
+
+view LongShots() {
+  <ul class="long-shots">
+    for id in @long_shots[..min(long_shots_listed, @long_shots.size)] {
+      <li on.pointerenter={spotlight.point_at(id)} on.pointerleave={spotlight.point_at(none)}>
+        <div>
+          <strong>{game.firm.caseload.returns[id].client}</strong>
+          <small>
+            "{words.chance(forecaster.chances[id])} chance · gives up {words.dollars(fees_lost(swept_up([id])))}"
+          </small>
+        </div>
+        <ExtendButton id={id}/>
+      </li>
+    }
+  </ul>
+  if @long_shots.size > 1 {
+    <button class="small" disabled={not forecaster.is_current} on.click={extend(@long_shots)}>
+      "Extend all {@long_shots.size} under {tones.unlikely_percent}%"
+    </button>
+  } else if @long_shots.is_empty() and forecaster.is_current {
+    <p>"No return's chance is under {tones.unlikely_percent}%."</p>
+  }
+}
+
+pub view ExtendButton(id: ReturnId) {
+  <button
+    class="small"
+    aria-label="Extend {game.firm.caseload.returns[id].client}"
+    disabled={not game.firm.allows(:extend([id]))}
+    on.click={extend([id])}
+  >
+    "Extend"
+  </button>
+}
+
+// These returns, and the open ones that would be extended with them.
+fn swept_up(ids: [ReturnId]) -> List<ReturnId> {
+  caseload = game.firm.caseload
+  marks = ids.map(id => caseload.downstream(id))
+  caseload.ids_where(id => caseload.returns[id].is_open() and marks.any(it => it[id]))
+}
+
+fn fees_lost(ids: [ReturnId]) -> Int {
+  ids
+    .map(id => game.firm.caseload.returns[id])
+    .sum(item => fees.fee(item) - fees.fee_on_extension(item))
+}
+
+// Extending more than one return is asked about first, since a business takes its owners with it.
+action extend(ids: List<ReturnId>) {
+  skip if running
+
+  spotlight.point_at(none)
+  (shown, swept) = (copy game.firm, swept_up(ids))
+  if swept.size > 1 {
+    names = words.list(swept.map(id => shown.caseload.returns[id].client))
+    reason = if swept.size > ids.size {
+      "Those who wait for an extended business are extended with it. "
+    } else {
+      ""
+    }
+
+    detail = "{reason}This covers {names}, and gives up {words.dollars(fees_lost(swept))} in fees."
+    is_sure = await dialog.confirm(
+      "Put {swept.size} returns on extension?",
+      detail: detail,
+      accept: "Extend them",
+    )
+    if not is_sure { return }
+  }
+
+  // The season can move on in another tab while the question is open.
+  if game.firm == shown {
+    game.decide(:extend(ids))
+  } else {
+    toasts.show("The season moved on, so nothing was extended.", kind: :warning)
+  }
+}

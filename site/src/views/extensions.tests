@@ -1,0 +1,67 @@
+import test_tabs { css, open_tab }
+import ../forecast/outlook
+import ../rules/season
+import ../visits { days, open_after, press, runs, text_of }
+
+with test_tabs
+
+// The open returns that are on time in fewer than 60 of the 100 futures, with the worst first.
+fn worst_after(count: Size) -> List<(Int, Text, Int)> {
+  firm = season.replay(7, days(count)).office
+  prospects = outlook.of(firm, runs).forecast.prospects
+  var worst = List<(Int, Text, Int)>()
+  for id, item in firm.caseload.returns {
+    on_time = prospects[id].on_time()
+    if item.is_open() and on_time < 60 {
+      worst.push((on_time, item.client, item.prep_hours + item.review_hours))
+    }
+  }
+
+  worst.sorted_by(it => it.0)
+}
+
+test "the longest shots are listed, and one is extended without a question" {
+  tab = open_after([])
+  worst = worst_after(0)
+  (percent, client, hours) = worst[0]
+  expect tab.texts(css(".long-shots strong")) == worst[..3].map(it => it.1)
+
+  // The fee is $150 an hour, and 40% of that is $60.
+  expect tab.texts(css(".long-shots small"))[0] == "{percent}% chance · gives up ${hours * 60}"
+  press(tab, "Extend {client}")
+  expect text_of(tab, ".tile[data-tone=extended] .client") == client
+  expect not text_of(tab, ".long-shots").contains(client)
+}
+
+test "all the long shots are extended after a yes, and one undo brings them back" {
+  tab = open_after(days(19))
+  worst = worst_after(19)
+  label = "Extend all {worst.size} under 60%"
+  expect tab.is_visible("Last day")
+  press(tab, label)
+  expect text_of(tab, "dialog")
+    .contains("gives up ${worst.sum(it => it.2 * 60).with_commas()} in fees")
+  press(tab, "Cancel")
+  expect tab.count(css(".tile[data-tone=extended]")) == 0
+
+  press(tab, label)
+  press(tab, "Extend them")
+  expect tab.texts(css(".tile[data-tone=extended] .client")).sorted()
+    == worst.map(it => it.1).sorted()
+  press(tab, "Undo")
+  expect tab.count(css(".tile[data-tone=extended]")) == 0
+}
+
+test "a yes comes too late if another tab has ended the day" {
+  tab = open_after(days(18))
+  press(tab, "Extend all {worst_after(18).size} under 60%")
+  press(open_tab("/"), "End day")
+  press(tab, "Extend them")
+  expect tab.is_visible("The season moved on, so nothing was extended.")
+  expect tab.count(css(".tile[data-tone=extended]")) == 0
+}
+
+test "nothing can be extended in the last week" {
+  tab = open_after(days(20))
+  expect tab.is_visible("Closed") and tab.count(css("[aria-label=Extend] button")) == 0
+}
