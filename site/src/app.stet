@@ -1,7 +1,10 @@
 // The console's layout. Each part of it is in views/.
 import widgets/dialog
 import widgets/toasts
+import widgets/tooltips
 import ./forecaster
+import ./spotlight
+import ./views/client_file { ClientFile }
 import ./views/client_map { ClientMap }
 import ./views/extensions { Extensions }
 import ./views/headline { Headline }
@@ -21,7 +24,9 @@ view Page() {
       </aside>
       <section class="panel books"><ClientMap/></section>
     </main>
+    if spotlight.opened is some(id) { <ClientFile id={id}/> }
     <dialog.ConfirmDialog/>
     <toasts.ToastList/>
+    <tooltips.Tooltips/>
   </div>
 }

@@ -2,6 +2,9 @@
 import ./game
 import ./rules/tax_return { ReturnId }
 
+// This is the return whose file is open.
+pub var opened: ReturnId? = none
+
 var pointed_at: ReturnId? = none
 
 // The return that's being pointed at lights up on the map, along with all that rest on it.
@@ -11,4 +14,6 @@ pub live lit: List<Bool> = if @pointed_at is some(id) {
   []
 }
 
+pub fn open(id: ReturnId) { (@opened, @pointed_at) = (id, none) }
+pub fn close() { (@opened, @pointed_at) = (none, none) }
 pub fn point_at(id: ReturnId?) { @pointed_at = id }

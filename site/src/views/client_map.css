@@ -2,19 +2,18 @@ h3 { margin: 0 0 0.5rem; font: 600 0.8rem var(--font-sans); color: var(--muted-f
 
 .legend { display: flex; flex-wrap: wrap; align-items: baseline; gap: 0 0.7rem; margin-bottom: 0.2rem; font-size: 0.75rem; color: var(--muted-foreground) }
 .legend h3 { flex: 1 1 20rem }
+.legend .documents { margin-inline-end: 0.7rem }
 .legend [data-tone] { color: var(--tone); font-weight: 600 }
 .legend [data-tone]::before { content: "● " }
 
 .webs { display: grid; grid-template-columns: repeat(auto-fill, minmax(min(18rem, 100%), 1fr)); gap: 0.6rem; margin-bottom: 1rem }
 
+.family { display: grid; align-items: center; padding: 0.4rem 0.5rem; border-radius: 10px; background: var(--paper) }
+
 .web {
   --row-height: 3.15rem;
   position: relative;
-  box-sizing: content-box;
   height: calc(var(--rows) * var(--row-height));
-  border: 0.45rem solid transparent;
-  border-radius: 10px;
-  background: var(--paper);
 }
 
 .spot { position: absolute; top: calc(var(--row) * var(--row-height) + 0.15rem); left: 0 }

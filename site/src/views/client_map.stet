@@ -10,7 +10,7 @@ const column_width = 44
 pub view ClientMap() {
   <Legend/>
   <div class="webs">
-    for web in webs.of(game.firm.caseload) { <WebOfReturns web={web}/> }
+    for web in webs.of(game.firm.caseload) { <div class="family"><WebOfReturns web={web}/></div> }
   </div>
   <h3>"People with no business to wait for"</h3>
   <div class="loners">
@@ -21,6 +21,7 @@ pub view ClientMap() {
 view Legend() {
   <div class="legend">
     <h3>"Businesses, and the owners who wait for them"</h3>
+    <span class="documents">"Documents: ● in, ○ missing"</span>
     <span>"Chance on time:"</span>
     <span data-tone="unlikely">"under {tones.unlikely_percent}%"</span>
     <span data-tone="shaky">"under {tones.safe_percent}%"</span>

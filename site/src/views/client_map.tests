@@ -22,7 +22,7 @@ test "each open return's tile has its own chance, and the color for that" {
   }
 }
 
-test "a tile fills in a page for each document that has come" {
+test "a tile fills in a dot for each document that has come" {
   tab = open_after([])
   for id, item in season.replay(7, []).office.caseload.returns {
     missing = item.documents.count(document => document.received_on is none)

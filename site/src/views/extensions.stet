@@ -8,6 +8,7 @@ import ../rules/fees
 import ../rules/tax_return { ReturnId }
 import ../spotlight
 import ./decision_panel { DecisionPanel }
+import ./tile { ClientLink }
 import ./tones
 import ./words
 
@@ -51,7 +52,7 @@ view LongShots() {
     for id in @long_shots[..min(long_shots_listed, @long_shots.size)] {
       <li on.pointerenter={spotlight.point_at(id)} on.pointerleave={spotlight.point_at(none)}>
         <div>
-          <strong>{game.firm.caseload.returns[id].client}</strong>
+          <strong><ClientLink id={id}/></strong>
           <small>
             "{words.chance(forecaster.chances[id])} chance · gives up {words.dollars(fees_lost(swept_up([id])))}"
           </small>

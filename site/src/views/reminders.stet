@@ -6,6 +6,7 @@ import ../rules/office { reminders_a_day }
 import ../rules/tax_return { ReturnId }
 import ../spotlight
 import ./decision_panel { DecisionPanel }
+import ./tile { ClientLink }
 import ./words
 
 pub view Reminders() {
@@ -23,7 +24,7 @@ pub view Reminders() {
     <ul class="reminders">
       for id in @sent_today {
         <li>
-          <div><strong>{game.firm.caseload.returns[id].client}</strong></div>
+          <div><strong><ClientLink id={id}/></strong></div>
           <span class="badge success">"Sent today"</span>
         </li>
       }
@@ -42,7 +43,7 @@ view Advice(advice: ReminderAdvice) {
 
   <li on.pointerenter={spotlight.point_at(advice.id)} on.pointerleave={spotlight.point_at(none)}>
     <div>
-      <strong>{@item.client}</strong>
+      <strong><ClientLink id={advice.id}/></strong>
       <small class="owes">
         "Owes {@item.missing_count().with_noun("document", "documents")}"
         if @waiting > 0 { ", holding up {words.returns(@waiting)}" }

@@ -30,6 +30,9 @@
 .chance { display: flex; font-weight: 700; color: var(--tone); font-variant-numeric: tabular-nums }
 .bell { display: flex; color: var(--foreground) }
 
-.sheets { display: flex; gap: 2px }
-i { width: 8px; height: 10px; border: 1px solid currentColor; border-radius: 1px 4px 1px 1px }
+.dots { display: flex; gap: 2px }
+i { width: 9px; height: 9px; border: 1.5px solid currentColor; border-radius: 50% }
 i.in { background: currentColor }
+
+.client-link { display: inline; width: auto; font: inherit; font-weight: 600; text-align: start }
+.client-link:hover { text-decoration: underline; background: none }

@@ -20,6 +20,7 @@ pub view Tile(id: ReturnId) {
     data-return={id}
     data-tone={tones.of(id)}
     style.--chance="{(@chance else 0.0) * 100.0}%"
+    on.click={spotlight.open(id)}
     on.pointerenter={spotlight.point_at(id)}
     on.pointerleave={spotlight.point_at(none)}
   >
@@ -45,12 +46,17 @@ pub view Tile(id: ReturnId) {
   </button>
 }
 
-// A small page for each document, which is filled in once that has come.
+// A client's name, which opens their file.
+pub view ClientLink(id: ReturnId) {
+  <button class="plain client-link" on.click={spotlight.open(id)}>{game.firm.caseload.returns[id].client}</button>
+}
+
+// A dot for each document, which is filled in once that has come.
 view Documents(id: ReturnId) {
   live item = game.firm.caseload.returns[id]
 
   <span
-    class="sheets"
+    class="dots"
     role="img"
     aria-label="{@item.missing_count()} of {@item.documents.size} documents missing"
   >

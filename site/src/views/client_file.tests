@@ -1,0 +1,72 @@
+import test_tabs { css }
+import ../forecast/outlook
+import ../rules/season { Move }
+import ../visits { days, open_after, press, runs, text_of }
+
+with test_tabs
+
+fn tile(id: Int) -> Text { css("main [data-return='{id}']") }
+
+test "a file gives a return's chance, its filing days and the ways that it's late" {
+  tab = open_after([])
+  tab.click(tile(10))
+  prospect = outlook.of(season.replay(7, []).office, runs).forecast.prospects[10]
+  expect text_of(tab, ".file h2") == "Nils Brandt"
+    and text_of(tab, ".about b") == "Held for a business"
+  expect text_of(tab, ".odds span") == "On time in {prospect.on_time()} of 100 futures."
+  expect tab.count(css(".days i")) == 25
+  expect tab.attribute(css(".days i:last-child"), "data-tip")
+    == "Apr 23: {prospect.filed_on[29]} futures"
+
+  // He has sent everything and been prepared, so only the last two steps can hold him up.
+  late = "[aria-label='How it ends up late']"
+  expect text_of(tab, "{late} span:first-child") == "Held up by a business | Not reviewed in time"
+  expect text_of(tab, "{late} b") == "{prospect.held_by[1]}% | {prospect.held_by[3]}%"
+}
+
+test "a file lists the documents, the work and the odds of each habit" {
+  tab = open_after([])
+  tab.click(tile(0))
+  expect text_of(tab, ".about") == "Partnership · $3,150 fee · Waiting for documents"
+  expect text_of(tab, ".file dd")
+    == "Came Mar 17 | Missing | Missing | 0 of 16 h done | 0 of 5 h done"
+
+  // They were slow last year, and have had one document come and twelve chances go by.
+  expect text_of(tab, "[aria-label='Odds of each habit'] b") == "1% | 18% | 69% | 12%"
+}
+
+test "the returns that a file names open in its place, and Escape closes it" {
+  tab = open_after([])
+  tab.click(tile(1))
+  expect text_of(tab, "[aria-label='Needed by'] .client") == "Nils Brandt | Vera Lowe | Xena Frost"
+  tab.click(css("[aria-label='Waits for'] .tile"))
+  expect text_of(tab, ".file h2") == "Juniper Bakery" and tab.is_focused("Close")
+  tab.press("escape")
+  expect tab.count(css(".file")) == 0
+}
+
+test "a file says why a reminder can't be sent" {
+  tab = open_after([Move.decide(:remind(0))])
+  tab.click(tile(1))
+  press(tab, css(".choices .primary"))
+  for (id, reason) in [
+    (1, "Their last reminder is still fresh."),
+    (2, "Today's reminders are used up."),
+    (10, "They owe no documents."),
+  ] {
+    tab.click("Close")
+    tab.click(tile(id))
+    expect text_of(tab, ".choices small") == reason and tab.is_disabled(css(".choices .primary"))
+  }
+}
+
+test "extending a business from its file warns that its owners go with it" {
+  tab = open_after([])
+  tab.click(tile(1))
+  press(tab, css(".choices button", text: "Extend"))
+  expect text_of(tab, "dialog.confirm")
+    .contains("Ironwood Builders, Nils Brandt, Vera Lowe and Xena Frost")
+  press(tab, "Extend them")
+  expect text_of(tab, ".about b") == "On extension" and tab.count(css(".odds")) == 0
+  expect tab.count(css("main .tile[data-tone=extended]")) == 4
+}
