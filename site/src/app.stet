@@ -4,8 +4,8 @@ import widgets/toasts
 import widgets/tooltips
 import ./forecaster
 import ./spotlight
+import ./views/books { Books }
 import ./views/client_file { ClientFile }
-import ./views/client_map { ClientMap }
 import ./views/extensions { Extensions }
 import ./views/headline { Headline }
 import ./views/reminders { Reminders }
@@ -22,7 +22,7 @@ view Page() {
         <Staffing/>
         <Extensions/>
       </aside>
-      <section class="panel books"><ClientMap/></section>
+      <div class="books"><Books/></div>
     </main>
     if spotlight.opened is some(id) { <ClientFile id={id}/> }
     <dialog.ConfirmDialog/>

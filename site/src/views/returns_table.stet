@@ -1,0 +1,75 @@
+// Every return in a table, to sort, search and filter.
+import fields
+import extra/data_table
+import ../forecaster
+import ../game
+import ../rules/fees
+import ../rules/stage
+import ../rules/tax_return { ReturnId }
+import ./tile { ClientLink }
+import ./tones
+import ./words
+
+data Line {
+  id: ReturnId,
+  client: Text,
+  kind: Text,
+  stage: Text,
+  missing: Int,
+  waits_for: Text,
+  hours_left: Int,
+  fee: Int,
+  chance: F64?,
+}
+
+Line is fields.Fields
+
+fn line_for(id: ReturnId) -> Line {
+  caseload = game.firm.caseload
+  item = caseload.returns[id]
+  unfiled =
+    item.needs.map(need => caseload.returns[need]).filter(business => not business.is_filed())
+  Line {
+    id,
+    client: item.client,
+    kind: item.kind.label,
+    stage: stage.of(caseload, id).label,
+    missing: item.missing_count(),
+    waits_for: words.list(unfiled.map(business => business.client)),
+    hours_left: item.hours_left(),
+    fee: fees.fee(item),
+    chance: if item.is_open() and not game.firm.is_closed() {
+      forecaster.chances.get(id)
+    } else {
+      none
+    },
+  }
+}
+
+pub view ReturnsTable() {
+  live columns = [
+    data_table.column("client", "Client"),
+    data_table.column("chance", "Chance", searchable: false),
+    data_table.column("kind", "Kind", filter: true),
+    data_table.column("stage", "Stage", filter: true),
+    data_table.column("missing", "Missing", searchable: false),
+    data_table.column("waits_for", "Waits for", cell_class: "wrap"),
+    data_table.column("hours_left", "Hours left", searchable: false),
+    data_table.column("fee", "Fee", searchable: false),
+  ]
+  live lines = List.filled_by(game.firm.caseload.returns.size, id => line_for(id))
+  live table = data_table.table(@lines, line => "{line.id}", @columns, default_sort: "chance")
+
+  <data_table.DataTable table={@table} label="Returns">
+    view cell(line, field) {
+      match field {
+        "client" => <ClientLink id={line.id}/>
+        "chance" => if line.chance is some(share) {
+          <b data-tone={tones.of(line.id)}>{words.chance(share)}</b>
+        }
+        "fee" => "{words.dollars(line.fee)}"
+        else => "{@table.cell_text(line, field)}"
+      }
+    }
+  </data_table.DataTable>
+}

@@ -1,0 +1,34 @@
+import test_tabs { css, role, wait }
+import ../forecast/outlook
+import ../rules/season
+import ../visits { days, open_after, runs, text_of }
+
+with test_tabs
+
+test "the list starts with the returns that are least likely to finish" {
+  tab = open_after(days(5))
+  tab.click(role(:tab, "List"))
+  firm = season.replay(7, days(5)).office
+  prospects = outlook.of(firm, runs).forecast.prospects
+  open = firm.caseload.ids_where(id => firm.caseload.returns[id].is_open())
+  worst = open.sorted_by(id => prospects[id].on_time())[..10]
+  expect tab.texts(css("td .client-link"))[..10]
+    == worst.map(id => firm.caseload.returns[id].client)
+  expect tab.texts(css("td b"))[9] == "{prospects[worst[9]].on_time()}%"
+}
+
+test "a search finds a business and those who wait for it, and a name opens its file" {
+  tab = open_after([])
+  tab.click(role(:tab, "List"))
+  tab.type(css("input[type=search]"), "juniper")
+  wait(1s)
+  expect tab.texts(css("td .client-link")).sorted()
+    == ["Gus Ortiz", "Ironwood Builders", "Juniper Bakery", "Kofi Doyle"]
+
+  tab.type(css("input[type=search]"), "ironwood partnership")
+  wait(1s)
+  expect tab.texts(css("tbody td"))[2..]
+    == ["Partnership", "Waiting for documents", "3", "Juniper Bakery", "17", "$2,550"]
+  tab.click(css("td .client-link"))
+  expect text_of(tab, ".file h2") == "Ironwood Builders"
+}
