@@ -3,6 +3,7 @@ import ../forecast/forecast { Forecast }
 import ../forecast/spread
 import ../forecaster
 import ../game
+import ./diary { Yesterday }
 import ./fan_chart { FanChart }
 import ./words
 
@@ -17,6 +18,7 @@ pub view Headline() {
       <Figures/>
     </div>
     <FanChart/>
+    <Yesterday day={game.firm.today - 1}/>
   </section>
 }
 

@@ -48,7 +48,9 @@ pub view Tile(id: ReturnId) {
 
 // A client's name, which opens their file.
 pub view ClientLink(id: ReturnId) {
-  <button class="plain client-link" on.click={spotlight.open(id)}>{game.firm.caseload.returns[id].client}</button>
+  <button class="plain client-link" on.click={spotlight.open(id)}>
+    {game.firm.caseload.returns[id].client}
+  </button>
 }
 
 // A dot for each document, which is filled in once that has come.

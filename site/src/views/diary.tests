@@ -1,0 +1,40 @@
+import test_tabs { css, role }
+import ../rules/season { Move }
+import ../visits { days, open_after, press, text_of }
+
+with test_tabs
+
+test "yesterday's line counts the post and the filings" {
+  tab = open_after(days(22))
+  expect text_of(tab, ".yesterday")
+    == "On Tuesday the post brought 3 new documents, and the firm filed 2 returns."
+}
+
+test "a correction is announced, and the owners that it reopens go back to the reviewer" {
+  tab = open_after(days(18))
+  expect tab.attribute(css("[data-return='18']"), "data-tone") == "filed"
+  press(tab, "End day")
+  expect text_of(tab, ".yesterday .corrected")
+    == "Bright Dental corrected their equipment purchases, which reopened Bright Dental, Uma Abbott and Olga Gallo."
+
+  // Bright Dental itself was reviewed again that same day.
+  expect text_of(tab, ".tile:has(.stage b) .client") == "Uma Abbott | Olga Gallo"
+  tab.click(css("[data-return='18']"))
+  expect text_of(tab, ".about b") == "With the reviewer, after a correction"
+}
+
+test "the journal has the latest day first, and loses a decision that's undone" {
+  tab = open_after(
+    days(1) + [Move.decide(:remind(0)), :decide(:hire(:assistant)), :decide(:extend([7]))]
+  )
+  tab.click(role(:tab, "Journal"))
+  expect tab.texts(css(".day h3"))[..2] == ["Tuesday, March 23", "Monday, March 22"]
+  expect tab.texts(css(".day li"))[..4] == [
+    "You reminded Juniper Bakery.",
+    "You hired the office assistant.",
+    "You put Alder Mill, Femi Chen and Milo Ellis on extension.",
+    "Eastgate Motors sent their bank statements.",
+  ]
+  press(tab, "Undo")
+  expect tab.count(css(".decided")) == 2
+}
