@@ -3,9 +3,11 @@ import widgets/dialog
 import widgets/toasts
 import widgets/tooltips
 import ./forecaster
+import ./game
 import ./spotlight
 import ./views/books { Books }
 import ./views/client_file { ClientFile }
+import ./views/debrief { Debrief }
 import ./views/extensions { Extensions }
 import ./views/headline { Headline }
 import ./views/reminders { Reminders }
@@ -18,9 +20,13 @@ view Page() {
     <main>
       <div class="headline"><Headline/></div>
       <aside aria-label="Decisions">
-        <Reminders/>
-        <Staffing/>
-        <Extensions/>
+        if game.hindsight is some(hindsight) {
+          <Debrief hindsight={hindsight}/>
+        } else {
+          <Reminders/>
+          <Staffing/>
+          <Extensions/>
+        }
       </aside>
       <div class="books"><Books/></div>
     </main>

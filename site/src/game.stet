@@ -2,7 +2,8 @@
 // functions here can change it.
 import json { Json }
 import storage
-import ./rules/office { Decision }
+import ./rules/calendar { season_length }
+import ./rules/office { Decision, Office }
 import ./rules/season { Move, replay }
 
 // Everyone's first season is this one.
@@ -35,4 +36,19 @@ pub fn undo() {
   @store.change(saved => {
     if saved.moves.last() is some(:decide(_)) { _ = saved.moves.pop() }
   })
+}
+
+pub live has_begun = not @store.value.moves.is_empty()
+
+pub fn start(new_seed: u32) { @store.set(Saved { seed: new_seed, moves: [] }) }
+
+// The office on the opening day, and as it would have ended if the owner had done nothing.
+pub data Hindsight { opening: Office, left_alone: Office }
+
+// This gives away what the clients had in store, so it's none until the season is over.
+pub live hindsight: Hindsight? = if @firm.is_closed() {
+  idle = List.filled(season_length, Move.end_day)
+  Hindsight { opening: replay(@seed, []).office, left_alone: replay(@seed, idle).office }
+} else {
+  none
 }

@@ -111,6 +111,9 @@ view Habits(id: ReturnId) {
 
   <section>
     <h3>"What kind of client is this?"</h3>
+    if game.current.true_habits() is some(habits) {
+      <p class="truth">"They were really " <b>{habits[id].label.lower_ascii()}</b> " this year."</p>
+    }
     <p class="guess">
       "{game.firm.caseload.returns[id].last_year.label} last year. These odds come from that, and from what they've sent so far."
     </p>

@@ -3,6 +3,7 @@ import ../forecast/forecast { Forecast }
 import ../forecast/spread
 import ../forecaster
 import ../game
+import ../rules/fees
 import ./diary { Yesterday }
 import ./fan_chart { FanChart }
 import ./words
@@ -10,7 +11,9 @@ import ./words
 pub view Headline() {
   <section class="panel" aria-label="Forecast">
     <div class="summary">
-      if forecaster.latest is some(outlook) {
+      if game.firm.is_closed() {
+        <Result/>
+      } else if forecaster.latest is some(outlook) {
         <Verdict made={outlook.forecast}/>
       } else {
         <h2>"Playing out the rest of the season…"</h2>
@@ -40,15 +43,26 @@ view Verdict(made: Forecast) {
   </div>
 }
 
+view Result() {
+  live late = game.firm.open_count()
+
+  <h2 role="status">
+    if @late == 0 { <em class="good">"No return"</em> } else { <em>{words.returns(@late)}</em> }
+    " missed the deadline"
+  </h2>
+}
+
 view Figures() {
   <dl class="figures">
     <div><dt>"Filed"</dt><dd>"{game.firm.filed_count()}"</dd></div>
-    <div><dt>"Still open"</dt><dd>"{game.firm.open_count()}"</dd></div>
+    <div><dt>if game.firm.is_closed() { "Late" } else { "Still open" }</dt><dd>"{game.firm.open_count()}"</dd></div>
     <div><dt>"Extended"</dt><dd>"{game.firm.extended_count()}"</dd></div>
     <div>
-      <dt>"Likely net fees"</dt>
+      <dt>if game.firm.is_closed() { "Net fees" } else { "Likely net fees" }</dt>
       <dd class="forecasted">
-        if forecaster.latest is some(outlook) {
+        if game.firm.is_closed() {
+          {words.dollars(fees.net_fees(game.firm))}
+        } else if forecaster.latest is some(outlook) {
           {words.rough_dollars(outlook.forecast.mean_fees())}
         } else {
           "…"

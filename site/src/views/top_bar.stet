@@ -2,6 +2,7 @@
 import icons { Icon }
 import ../game
 import ../rules/calendar { Day, deadline, last_extension_day, season_length }
+import ./new_season
 
 pub view TopBar() {
   <header class="dark">
@@ -17,6 +18,9 @@ pub view TopBar() {
     </div>
     <DayStrip today={game.firm.today}/>
     <div class="buttons">
+      <button class="ghost icon" aria-label="New season" data-tip="New season" on.click={new_season.with_new_clients()}>
+        <Icon name={icons.refresh_cw}/>
+      </button>
       <button class="ghost" aria-label="Undo" disabled={not game.can_undo} on.click={game.undo()}>
         <Icon name={icons.undo_2}/> <span class="wide-only">"Undo"</span>
       </button>

@@ -1,0 +1,69 @@
+import test_tabs { css }
+import ../forecast/outlook
+import ../rules/fees
+import ../rules/season { Move }
+import ../visits { days, open_after, press, runs, text_of }
+
+with test_tabs
+
+fn figures_of(moves: List<Move>, wages: Text) -> List<Text> {
+  ending = season.replay(7, moves).office
+  counts = [ending.filed_count(), ending.extended_count(), ending.open_count()]
+  counts.map(count => "{count}") + [wages, "${fees.net_fees(ending).with_commas()}"]
+}
+
+test "the last day leads to a comparison with the season left alone" {
+  moves = [Move.decide(:extend([1])), :decide(:hire(:preparer))] + days(24)
+  tab = open_after(moves)
+  expect tab.count(css(".debrief")) == 0
+  press(tab, "End day")
+  (mine, alone) = (figures_of(moves + days(1), "$2,070"), figures_of(days(25), "$0"))
+  expect tab.texts(css(".outcome dd")) == mine + alone
+  expect text_of(tab, ".summary h2") == "{mine[2]} returns missed the deadline"
+  expect "{tab.count(css(".tile .chance", text: "Late"))}" == mine[2]
+  expect tab.is_disabled("End day")
+}
+
+test "help that came too late to matter just costs its wages" {
+  tab = open_after(days(22) + [Move.decide(:hire(:preparer))] + days(3))
+  expect text_of(tab, ".worth") == "Your choices cost the firm $90."
+}
+
+test "the first forecast is judged against the season left alone" {
+  tab = open_after(days(25))
+  late = outlook.of(season.replay(7, []).office, runs).forecast.endings.map(it => it.late).sorted()
+  expect text_of(tab, ".worth") == "The firm earned the same as if you had done nothing."
+  expect text_of(tab, ".judgment").contains("odds of {late[10]} to {late[89]} late returns")
+  expect text_of(tab, ".judgment")
+    .ends_with("have been 11, so this season was one of the surprises.")
+}
+
+test "a client's real habit is told only when the season is over" {
+  tab = open_after(days(24))
+  tab.click(css("[data-return='2']"))
+  expect tab.count(css(".truth")) == 0
+  tab.click("Close")
+  press(tab, "End day")
+  tab.click(css("[data-return='2']"))
+  habits = season.replay(7, days(25)).true_habits() else panic("the season isn't over")
+  expect text_of(tab, ".truth b") == habits[2].label.lower_ascii()
+}
+
+test "a replay has the same clients, and never shows the finished season's chances" {
+  tab = open_after(days(25))
+  clients = text_of(tab, ".tile .client")
+  tab.click("Replay this season")
+  expect text_of(tab, ".today") == "Monday, March 22" and text_of(tab, ".tile .client") == clients
+  expect tab.is_visible("Playing out the rest of the season…")
+}
+
+test "giving up a season asks first, and then brings new clients" {
+  tab = open_after(days(1))
+  clients = text_of(tab, ".tile .client")
+  press(tab, "New season")
+  press(tab, "Cancel")
+  expect text_of(tab, ".today") == "Tuesday, March 23"
+  press(tab, "New season")
+  press(tab, "Start over")
+  expect text_of(tab, ".today") == "Monday, March 22" and text_of(tab, ".tile .client") != clients
+}

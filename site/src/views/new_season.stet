@@ -1,0 +1,22 @@
+// Starting over.
+import widgets/dialog
+import ../game
+import ../spotlight
+
+pub fn begin(seed: u32) {
+  spotlight.close()
+  game.start(seed)
+}
+
+// A season that's under way would be lost, so this asks first.
+pub action with_new_clients() {
+  skip if running
+
+  if game.has_begun and not game.firm.is_closed() {
+    detail = "You'll get a new firm with new clients, and this season will be lost."
+    is_sure = await dialog.confirm("Give up this season?", detail: detail, accept: "Start over", is_destructive: true)
+    if not is_sure { return }
+  }
+
+  begin(u32(Random.below(1 << 32)))
+}
