@@ -8,7 +8,7 @@ main {
   padding: 0.9rem 1.25rem 3rem;
 }
 
-.headline { grid-area: headline }
+.headline { grid-area: headline; display: grid; gap: 0.9rem }
 .books { grid-area: books }
 aside { grid-area: aside; display: grid; gap: 0.9rem }
 

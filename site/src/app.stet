@@ -8,7 +8,7 @@ import ./spotlight
 import ./views/books { Books }
 import ./views/client_file { ClientFile }
 import ./views/debrief { Debrief }
-import ./views/extensions { Extensions }
+import ./views/extensions { Extensions, LastCall }
 import ./views/headline { Headline }
 import ./views/reminders { Reminders }
 import ./views/staffing { Staffing }
@@ -18,7 +18,7 @@ view Page() {
   <div class.stale={not forecaster.is_current}>
     <TopBar/>
     <main>
-      <div class="headline"><Headline/></div>
+      <div class="headline"><LastCall/><Headline/></div>
       <aside aria-label="Decisions">
         if game.hindsight is some(hindsight) {
           <Debrief hindsight={hindsight}/>

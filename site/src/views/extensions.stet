@@ -1,6 +1,7 @@
 // The returns that are least likely to finish, and putting them on extension.
 import widgets/dialog
 import widgets/toasts
+import ../autoplay
 import ../forecaster
 import ../game
 import ../rules/calendar { last_extension_day }
@@ -22,6 +23,21 @@ live long_shots: List<ReturnId> = {
 }
 
 live is_last_call = game.firm.today == last_extension_day
+
+// This is across the top of the page, since the panel may be out of sight.
+pub view LastCall() {
+  if @is_last_call {
+    <p class="alert warning last-call" role="status">
+      <span>
+        <b>"Extensions close today."</b>
+        if forecaster.latest is not none { " Open returns with a chance under {tones.unlikely_percent}%: {@long_shots.size}." }
+      </span>
+      if not @long_shots.is_empty() {
+        <button class="small" disabled={not forecaster.is_current} on.click={extend(@long_shots)}>"Extend the long shots"</button>
+      }
+    </p>
+  }
+}
 
 pub view Extensions() {
   live note = if @is_last_call {
@@ -98,6 +114,7 @@ fn fees_lost(ids: [ReturnId]) -> Int {
 action extend(ids: List<ReturnId>) {
   skip if running
 
+  autoplay.pause()
   spotlight.point_at(none)
   (shown, swept) = (copy game.firm, swept_up(ids))
   if swept.size > 1 {

@@ -1,9 +1,11 @@
 // Starting over.
 import widgets/dialog
+import ../autoplay
 import ../game
 import ../spotlight
 
 pub fn begin(seed: u32) {
+  autoplay.pause()
   spotlight.close()
   game.start(seed)
 }
@@ -12,6 +14,7 @@ pub fn begin(seed: u32) {
 pub action with_new_clients() {
   skip if running
 
+  autoplay.pause()
   if game.has_begun and not game.firm.is_closed() {
     detail = "You'll get a new firm with new clients, and this season will be lost."
     is_sure = await dialog.confirm("Give up this season?", detail: detail, accept: "Start over", is_destructive: true)

@@ -1,4 +1,5 @@
 // The reminders that would unblock the most work today.
+import ../autoplay
 import ../forecast/outlook { ReminderAdvice }
 import ../forecaster
 import ../game
@@ -33,6 +34,10 @@ pub view Reminders() {
     if @advised.is_empty() and forecaster.is_current {
       <p>"There's nobody else worth chasing today."</p>
     }
+    <label class="automatic">
+      <input type="checkbox" role="switch" checked={autoplay.sends_reminders} on.change={autoplay.set_sends_reminders(checked)}/>
+      "Send the best ones for me during Play"
+    </label>
   </DecisionPanel>
 }
 

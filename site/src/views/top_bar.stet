@@ -1,10 +1,13 @@
 // Today's date, the days that are left, and the buttons that move time on.
 import icons { Icon }
+import ../autoplay
 import ../game
 import ../rules/calendar { Day, deadline, last_extension_day, season_length }
 import ./new_season
 
 pub view TopBar() {
+  live play_label = if autoplay.is_playing { "Pause" } else { "Play" }
+
   <header class="dark">
     <div class="title">
       <h1>"Tax Season Deadline Forecast"</h1>
@@ -23,6 +26,15 @@ pub view TopBar() {
       </button>
       <button class="ghost" aria-label="Undo" disabled={not game.can_undo} on.click={game.undo()}>
         <Icon name={icons.undo_2}/> <span class="wide-only">"Undo"</span>
+      </button>
+      <button
+        class="ghost"
+        aria-label={@play_label}
+        disabled={game.firm.is_closed()}
+        on.click={autoplay.toggle()}
+      >
+        <Icon name={if autoplay.is_playing { icons.pause } else { icons.play }}/>
+        <span class="wide-only">{@play_label}</span>
       </button>
       <button class="primary" disabled={game.firm.is_closed()} on.click={game.end_day()}>
         "End day" <Icon name={icons.arrow_right}/>

@@ -1,0 +1,37 @@
+// Lets the days run by themselves.
+import ./forecaster
+import ./game
+import ./rules/calendar { last_extension_day }
+import ./spotlight
+
+const time_to_look = 900ms
+
+pub var is_playing = false
+pub var sends_reminders = false
+
+pub fn toggle() { @is_playing = not @is_playing }
+pub fn pause() { @is_playing = false }
+pub fn set_sends_reminders(is_on: Bool) { @sends_reminders = is_on }
+
+// Sends as many of the forecast's best reminders as are left today.
+fn send_best_reminders() {
+  advised = (forecaster.latest?.reminders else []).map(advice => advice.id)
+  for id in advised { game.decide(:remind(id)) }
+}
+
+// Each day is shown with its own forecast before it ends. Time stands still while a file is open.
+task play_a_day {
+  run while @is_playing and forecaster.is_current and spotlight.opened is none
+  restart on game.firm
+
+  await sleep(time_to_look)
+  if @sends_reminders { send_best_reminders() }
+  game.end_day()
+}
+
+// However these two days are reached, Play stops for them.
+task stop_for_the_owner {
+  run while game.firm.today == last_extension_day or game.firm.is_closed()
+
+  pause()
+}

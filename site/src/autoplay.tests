@@ -1,0 +1,60 @@
+import test_tabs { css, role, wait }
+import ./forecast/outlook
+import ./rules/season
+import ./visits { days, open_after, press, runs, text_of }
+
+with test_tabs
+
+test "Play ends a day about once a second, until it's paused" {
+  tab = open_after(days(10))
+  tab.click("Play")
+  wait(2s)
+  expect text_of(tab, ".today") == "Wednesday, April 7"
+  tab.click("Pause")
+  wait(5s)
+  expect text_of(tab, ".today") == "Wednesday, April 7" and tab.count(css(".bell")) == 0
+}
+
+test "Play stops on the last day for extensions, and again at the end" {
+  tab = open_after(days(17))
+  expect tab.count(css(".last-call")) == 0
+  tab.click("Play")
+  wait(20s)
+  expect text_of(tab, ".today") == "Friday, April 16"
+  expect text_of(tab, ".last-call span")
+    .ends_with("60%: {tab.count(css(".tile[data-tone=unlikely]"))}.")
+  tab.click("Play")
+  wait(20s)
+  expect text_of(tab, ".today") == "The deadline has passed" and tab.is_disabled("Play")
+}
+
+test "Play doesn't run past the last day for extensions after End day is pressed" {
+  tab = open_after(days(18))
+  tab.click("Play")
+  tab.click("End day")
+  wait(5s)
+  expect text_of(tab, ".today") == "Friday, April 16"
+}
+
+test "no day passes behind an open file or a question" {
+  tab = open_after(days(15))
+  tab.click("Play")
+  tab.click(css("[data-return='1']"))
+  wait(5s)
+  tab.click("Close")
+  tab.click("New season")
+  wait(5s)
+  expect text_of(tab, ".today") == "Monday, April 12"
+}
+
+test "with the switch on, Play sends the two best reminders each day" {
+  tab = open_after(days(10))
+  firm = season.replay(7, days(10)).office
+  best = outlook.of(firm, runs).reminders
+  press(tab, "Send the best ones for me during Play")
+  tab.click("Play")
+  wait(1s)
+  tab.click(role(:tab, "Journal"))
+  expect tab.texts(css(".decided"))
+    == best[..2].map(it => "You reminded {firm.caseload.returns[it.id].client}.")
+}
