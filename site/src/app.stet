@@ -1,5 +1,6 @@
 // The console's layout. Each part of it is in views/.
 import widgets/dialog
+import widgets/shortcuts
 import widgets/toasts
 import widgets/tooltips
 import ./forecaster
@@ -9,13 +10,23 @@ import ./views/books { Books }
 import ./views/client_file { ClientFile }
 import ./views/debrief { Debrief }
 import ./views/extensions { Extensions, LastCall }
+import ./views/guide { Guide }
 import ./views/headline { Headline }
 import ./views/reminders { Reminders }
 import ./views/staffing { Staffing }
 import ./views/top_bar { TopBar }
 
 view Page() {
-  <div class.stale={not forecaster.is_current}>
+  var keys = shortcuts.Listener()
+
+  <div
+    class.stale={not forecaster.is_current}
+    on.keydown={
+      if not event.repeat and @keys.press(event, guide.commands) is some(shortcut) {
+        guide.run(shortcut)
+      }
+    }
+  >
     <TopBar/>
     <main>
       <div class="headline"><LastCall/><Headline/></div>
@@ -31,6 +42,7 @@ view Page() {
       <div class="books"><Books/></div>
     </main>
     if spotlight.opened is some(id) { <ClientFile id={id}/> }
+    if guide.is_open { <Guide/> }
     <dialog.ConfirmDialog/>
     <toasts.ToastList/>
     <tooltips.Tooltips/>

@@ -18,7 +18,9 @@ pub live runs: Runs = run_choices.first_where(count => count == @chosen_runs.val
 var report: Report? = none
 
 // While a new forecast is on its way this is the last one, unless that was of another season.
-pub live latest: Outlook? = if @report is some(made) and made.seed == game.seed and made.office.today <= game.firm.today {
+pub live latest: Outlook? = if @report is some(made)
+    and made.seed == game.seed
+    and made.office.today <= game.firm.today {
   made.outlook
 } else {
   none

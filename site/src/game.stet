@@ -7,7 +7,7 @@ import ./rules/office { Decision, Office }
 import ./rules/season { Move, replay }
 
 // Everyone's first season is this one.
-const first_seed = 7
+const first_seed = 22
 
 data Saved { seed: u32, moves: List<Move> }
 Saved is Json

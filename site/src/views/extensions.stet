@@ -30,10 +30,14 @@ pub view LastCall() {
     <p class="alert warning last-call" role="status">
       <span>
         <b>"Extensions close today."</b>
-        if forecaster.latest is not none { " Open returns with a chance under {tones.unlikely_percent}%: {@long_shots.size}." }
+        if forecaster.latest is not none {
+          " Open returns with a chance under {tones.unlikely_percent}%: {@long_shots.size}."
+        }
       </span>
       if not @long_shots.is_empty() {
-        <button class="small" disabled={not forecaster.is_current} on.click={extend(@long_shots)}>"Extend the long shots"</button>
+        <button class="small" disabled={not forecaster.is_current} on.click={extend(@long_shots)}>
+          "Extend the long shots"
+        </button>
       }
     </p>
   }

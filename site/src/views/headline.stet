@@ -3,9 +3,11 @@ import ../forecast/forecast { Forecast }
 import ../forecast/spread
 import ../forecaster
 import ../game
+import ../rules/calendar { opening_day }
 import ../rules/fees
 import ./diary { Yesterday }
 import ./fan_chart { FanChart }
+import ./guide { Welcome }
 import ./words
 
 pub view Headline() {
@@ -21,7 +23,7 @@ pub view Headline() {
       <Figures/>
     </div>
     <FanChart/>
-    <Yesterday day={game.firm.today - 1}/>
+    if game.firm.today == opening_day { <Welcome/> } else { <Yesterday day={game.firm.today - 1}/> }
   </section>
 }
 
@@ -55,10 +57,17 @@ view Result() {
 view Figures() {
   <dl class="figures">
     <div><dt>"Filed"</dt><dd>"{game.firm.filed_count()}"</dd></div>
-    <div><dt>if game.firm.is_closed() { "Late" } else { "Still open" }</dt><dd>"{game.firm.open_count()}"</dd></div>
+    <div>
+      <dt>
+        if game.firm.is_closed() { "Late" } else { "Still open" }
+      </dt>
+      <dd>"{game.firm.open_count()}"</dd>
+    </div>
     <div><dt>"Extended"</dt><dd>"{game.firm.extended_count()}"</dd></div>
     <div>
-      <dt>if game.firm.is_closed() { "Net fees" } else { "Likely net fees" }</dt>
+      <dt>
+        if game.firm.is_closed() { "Net fees" } else { "Likely net fees" }
+      </dt>
       <dd class="forecasted">
         if game.firm.is_closed() {
           {words.dollars(fees.net_fees(game.firm))}

@@ -17,7 +17,12 @@ pub action with_new_clients() {
   autoplay.pause()
   if game.has_begun and not game.firm.is_closed() {
     detail = "You'll get a new firm with new clients, and this season will be lost."
-    is_sure = await dialog.confirm("Give up this season?", detail: detail, accept: "Start over", is_destructive: true)
+    is_sure = await dialog.confirm(
+      "Give up this season?",
+      detail: detail,
+      accept: "Start over",
+      is_destructive: true,
+    )
     if not is_sure { return }
   }
 

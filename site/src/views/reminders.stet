@@ -35,7 +35,12 @@ pub view Reminders() {
       <p>"There's nobody else worth chasing today."</p>
     }
     <label class="automatic">
-      <input type="checkbox" role="switch" checked={autoplay.sends_reminders} on.change={autoplay.set_sends_reminders(checked)}/>
+      <input
+        type="checkbox"
+        role="switch"
+        checked={autoplay.sends_reminders}
+        on.change={autoplay.set_sends_reminders(checked)}
+      />
       "Send the best ones for me during Play"
     </label>
   </DecisionPanel>

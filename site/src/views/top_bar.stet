@@ -3,6 +3,7 @@ import icons { Icon }
 import ../autoplay
 import ../game
 import ../rules/calendar { Day, deadline, last_extension_day, season_length }
+import ./guide
 import ./new_season
 
 pub view TopBar() {
@@ -21,7 +22,15 @@ pub view TopBar() {
     </div>
     <DayStrip today={game.firm.today}/>
     <div class="buttons">
-      <button class="ghost icon" aria-label="New season" data-tip="New season" on.click={new_season.with_new_clients()}>
+      <button class="ghost icon" aria-label="Guide" data-tip="How it works" on.click={guide.open()}>
+        <Icon name={icons.circle_question_mark}/>
+      </button>
+      <button
+        class="ghost icon"
+        aria-label="New season"
+        data-tip="New season"
+        on.click={new_season.with_new_clients()}
+      >
         <Icon name={icons.refresh_cw}/>
       </button>
       <button class="ghost" aria-label="Undo" disabled={not game.can_undo} on.click={game.undo()}>

@@ -1,0 +1,87 @@
+// The welcome on the opening day, the page that explains the console, and its keyboard shortcuts.
+import widgets/dialog
+import widgets/shortcuts { Command }
+import ../autoplay
+import ../game
+import ../rules/calendar { deadline, last_extension_day }
+import ../rules/fees
+import ../rules/office { reminder_days, reminders_a_day }
+import ../rules/staff
+
+pub type Shortcut = end_day | play | undo | guide
+
+pub const commands: List<Command<Shortcut>> = [
+  Command { id: :end_day, label: "End the day", keys: "e" },
+  Command { id: :play, label: "Play or pause", keys: "p" },
+  Command { id: :undo, label: "Undo today's last decision", keys: "u" },
+  Command { id: :guide, label: "Show this guide", keys: "?" },
+]
+
+pub var is_open = false
+
+pub fn open() {
+  autoplay.pause()
+  @is_open = true
+}
+
+pub fn run(shortcut: Shortcut) {
+  match shortcut {
+    :end_day => game.end_day()
+    :play => if not game.firm.is_closed() { autoplay.toggle() }
+    :undo => game.undo()
+    :guide => open()
+  }
+}
+
+pub view Welcome() {
+  <p class="welcome">
+    <b>"You run a small tax firm, and its clients are behind."</b>
+    " Chase them, hire help or extend a return, and watch the forecast move. Then end the day. "
+    <button class="link" on.click={open()}>"How it works"</button>
+  </p>
+}
+
+pub view Guide() {
+  <dialog.Dialog class="guide" aria-label="How it works" on.close={@is_open = false}>
+    <h2 tabindex="-1" autofocus>"How it works"</h2>
+    <div class="topics">
+      <section>
+        <h3>"The work"</h3>
+        <p>
+          "A return is prepared once all its documents are in. Then it needs the one reviewer, who has "
+          "{staff.own_review_hours} hours a day and can't start until the businesses that it waits for are filed. "
+          "A corrected document sends its return back for review, and every return below it too."
+        </p>
+      </section>
+      <section>
+        <h3>"Your choices"</h3>
+        <p>
+          "You have {reminders_a_day} reminders a day, and each hurries a client for {reminder_days} days. "
+          "Help is paid until the deadline on {calendar.short_date(deadline)}. "
+          "Until {calendar.short_date(last_extension_day)} you can extend a return, which keeps "
+          "{fees.percent_kept_on_extension}% of its fee. A late return earns nothing."
+        </p>
+      </section>
+      <section>
+        <h3>"The forecast"</h3>
+        <p>
+          "Each client has a habit that you can't see. The console guesses it from last year and from the post so far, "
+          "and plays out the rest of the season many times. A chance is the share of those futures in which the return is on time."
+        </p>
+      </section>
+      <section>
+        <h3>"Reading it"</h3>
+        <p>
+          "The forecast supposes that you do nothing more, so early on it's gloomy. "
+          "It also undersells help, which is worth more once your reminders bring the work in. "
+          "Click any return to see what's holding it up."
+        </p>
+      </section>
+    </div>
+    <shortcuts.Sheet commands={commands}/>
+    <footer>
+      <small>"The firm, its clients, the deadline and the rules are all invented."</small>
+      <button class="primary" on.click={@is_open = false}>"Got it"</button>
+    </footer>
+  </dialog.Dialog>
+}

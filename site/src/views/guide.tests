@@ -1,0 +1,40 @@
+import test_tabs { css, role }
+import ../rules/season { Move }
+import ../visits { days, open_after, press, text_of }
+
+with test_tabs
+
+test "the welcome leads to the guide, and gives way to the news after a day" {
+  tab = open_after([])
+  tab.click(css(".welcome button"))
+  expect tab.is_visible("The forecast")
+  tab.click("Got it")
+  expect not tab.is_visible("The forecast")
+  press(tab, "End day")
+  expect tab.count(css(".welcome")) == 0 and tab.count(css(".yesterday")) == 1
+}
+
+test "each key does what the guide says" {
+  tab = open_after(days(15) + [Move.decide(:hire(:assistant))])
+  tab.press("u")
+  expect tab.is_enabled("Hire Office assistant")
+  tab.press("p")
+  expect tab.is_visible("Pause")
+  tab.press("e")
+  expect text_of(tab, ".today") == "Tuesday, April 13"
+  tab.press("?")
+  expect tab.is_visible("The forecast") and not tab.is_visible("Pause")
+}
+
+test "a key that's held, typed in a search or pressed over a file doesn't burn days" {
+  tab = open_after(days(15))
+  tab.key_down("e")
+  tab.key_repeat("e")
+  tab.key_up("e")
+  tab.click(css("[data-return='1']"))
+  tab.press("e")
+  tab.click("Close")
+  tab.click(role(:tab, "List"))
+  tab.press_in(css("input[type=search]"), "e")
+  expect text_of(tab, ".today") == "Tuesday, April 13"
+}
