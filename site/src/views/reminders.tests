@@ -31,7 +31,7 @@ test "two reminders use up the day's, and there are two more tomorrow" {
   expect tab.is_visible("1 of 2 left today") and tab.count(css(".bell")) == 1
   press(tab, "Remind {names[1]}")
   expect tab.count(css(".reminders .badge")) == 2
-  expect tab.count(css(".reminders button:disabled")) == 4
+  expect tab.count(css(".reminders .primary:disabled")) == 4
   press(tab, "End day")
   expect tab.is_visible("2 of 2 left today") and tab.count(css(".reminders .badge")) == 0
   expect not text_of(tab, ".reminders").contains(names[0])
@@ -41,19 +41,19 @@ test "a client who's been reminded leaves the list at once, before the forecast 
   tab = open_after([])
   names = advised_names()
   tab.click("Remind {names[0]}")
-  expect tab.count(css(".stale")) == 1 and tab.count(css(".reminders button")) == 3
+  expect tab.count(css(".stale")) == 1 and tab.count(css(".reminders .primary")) == 3
 }
 
 test "undo takes back today's reminder and its forecast, but not a day" {
   tab = open_after(days(1))
   before = text_of(tab, "main")
   expect tab.is_disabled("Undo")
-  press(tab, css(".reminders li:first-child button"))
+  press(tab, css(".reminders li:first-child .primary"))
   expect text_of(tab, "main") != before
   press(tab, "Undo")
   expect text_of(tab, "main") == before and tab.is_disabled("Undo")
 
-  press(tab, css(".reminders li:first-child button"))
+  press(tab, css(".reminders li:first-child .primary"))
   press(tab, "End day")
   expect tab.is_disabled("Undo")
 }
