@@ -1,6 +1,7 @@
 import test_tabs { css, open_tab, wait }
 import ./forecast/outlook
-import ./rules/season
+import ./rules/season { Move }
+import ./views/words
 import ./visits { days, open_after, press, runs, text_of }
 
 with test_tabs
@@ -49,4 +50,21 @@ test "the season goes on when it can't be saved" {
   press(tab, "End day")
   press(tab, "End day")
   expect text_of(tab, ".today") == "Wednesday, March 24"
+}
+
+test "today's moves are compared with the morning's forecast, until they're undone or the day ends" {
+  tab = open_after(days(15))
+  expect tab.count(css(".effect")) == 0
+  press(tab, "Hire Office assistant")
+  before = outlook.of(season.replay(7, days(15)).office, runs).forecast
+  after =
+    outlook.of(season.replay(7, days(15) + [Move.decide(:hire(:assistant))]).office, runs).forecast
+  fewer = (before.mean_late() - after.mean_late()).to_fixed(1)
+  more = words.rough_dollars(after.mean_fees() - before.mean_fees())
+  expect text_of(tab, ".effect") == "Today's moves: {fewer} fewer late, and {more} more earned."
+  tab.click("Undo")
+  expect tab.count(css(".effect")) == 0
+  press(tab, "Hire Office assistant")
+  press(tab, "End day")
+  expect tab.count(css(".effect")) == 0
 }

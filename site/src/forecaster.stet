@@ -2,7 +2,7 @@
 import storage
 import worker
 import ./forecast/forecast { Runs }
-import ./forecast/outlook { Outlook }
+import ./forecast/outlook { Effect, Outlook }
 import ./game
 import ./rules/office { Office }
 
@@ -10,7 +10,7 @@ const usual_runs = 400
 pub const run_choices: List<Runs> = [100, usual_runs, 2000]
 
 // An outlook, and what it was made from.
-data Report { seed: u32, office: Office, runs: Runs, outlook: Outlook }
+data Report { seed: u32, office: Office, runs: Runs, outlook: Outlook, effect: Effect? }
 
 live chosen_runs = storage.slot<Int>("futures", usual_runs)
 pub live runs: Runs = run_choices.first_where(count => count == @chosen_runs.value) else usual_runs
@@ -28,6 +28,15 @@ pub live latest: Outlook? = if @report is some(made)
 
 pub live is_current = @report is some(made) and made.office == game.firm and made.runs == @runs
 
+// What today's decisions have done to the forecast, if there have been any.
+pub live effect: Effect? = if game.can_undo
+    and @report is some(made)
+    and made.office.today == game.firm.today {
+  made.effect
+} else {
+  none
+}
+
 // Each return's chance of being on time. It's empty until there's a forecast.
 pub live chances: List<F64> = if @latest is some(made) {
   List.filled_by(made.forecast.prospects.size, id => made.forecast.chance(id))
@@ -37,16 +46,17 @@ pub live chances: List<F64> = if @latest is some(made) {
 
 pub fn set_runs(count: Int) { @chosen_runs.set(count) }
 
+fn run_forecast(known: Office, morning: Office, count: Runs) -> (Outlook, Effect?) {
+  made = outlook.of(known, count)
+  (made, if known == morning { none } else { outlook.effect_since(morning, made.forecast, count) })
+}
+
 task keep_current {
   restart on game.firm, @runs
 
-  // The worker gets a copy of the office, and nothing else of the season.
-  (seed, known, count) = (game.seed, copy game.firm, @runs)
-  from_worker = await worker.run(() => outlook.of(known, count))
-  @report = Report {
-    seed,
-    office: known,
-    runs: count,
-    outlook: from_worker else outlook.of(known, count),
-  }
+  // The worker gets copies of the office, and nothing else of the season.
+  (known, morning, count) = (copy game.firm, copy game.this_morning, @runs)
+  from_worker = await worker.run(() => run_forecast(known, morning, count))
+  (made, change) = from_worker else run_forecast(known, morning, count)
+  @report = Report { seed: game.seed, office: known, runs: count, outlook: made, effect: change }
 }

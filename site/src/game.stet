@@ -32,6 +32,13 @@ pub fn decide(decision: Decision) { play(:decide(decision)) }
 // Only today's decisions can be taken back. A day that has ended has shown what the clients did.
 pub live can_undo = @store.value.moves.last() is some(:decide(_))
 
+// The office as it stood before today's decisions.
+pub live this_morning = {
+  moves = @store.value.moves
+  earlier = moves.find_last_where(move => move == :end_day).map(at => at + 1) else 0
+  replay(@seed, moves[..earlier]).office
+}
+
 pub fn undo() {
   @store.change(saved => {
     if saved.moves.last() is some(:decide(_)) { _ = saved.moves.pop() }

@@ -14,6 +14,9 @@ pub data ReminderAdvice { id: ReturnId, hours_unblocked: F64, gain: F64 }
 pub data HiringAdvice { help: Help, gain: F64 }
 pub data Outlook { forecast: Forecast, reminders: List<ReminderAdvice>, hiring: List<HiringAdvice> }
 
+// What some decisions have added, on average, to the late returns and to the net fees.
+pub data Effect { late: F64, dollars: F64 }
+
 pub fn of(office: Office, runs: Runs) -> Outlook {
   futures = forecast.imagine_futures(office, runs)
   base = forecast.of(office, futures)
@@ -30,6 +33,15 @@ pub fn of(office: Office, runs: Runs) -> Outlook {
   }
 
   Outlook { forecast: base, reminders, hiring }
+}
+
+// Compares a forecast with one of the same day, from before any decisions were made.
+pub fn effect_since(morning: Office, now: Forecast, runs: Runs) -> Effect {
+  before = forecast.of(morning, forecast.imagine_futures(morning, runs))
+  Effect {
+    late: now.mean_late() - before.mean_late(),
+    dollars: now.mean_fees() - before.mean_fees(),
+  }
 }
 
 // The clients whose reminders would unblock the most hours, the best first.

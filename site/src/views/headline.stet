@@ -42,6 +42,19 @@ view Verdict(made: Forecast) {
       "That's if you do nothing more. In at least 8 of 10 futures, the number is "
       if @late.low == @late.high { "{@late.low}." } else { "from {@late.low} to {@late.high}." }
     </p>
+    if forecaster.effect is some(effect) {
+      <p class="effect">
+        "Today's moves: "
+        <b>
+          "{effect.late.abs().to_fixed(1)} {if effect.late > 0.0 { "more" } else { "fewer" }} late"
+        </b>
+        ", and "
+        <b>
+          "{words.rough_dollars(effect.dollars.abs())} {if effect.dollars < 0.0 { "less" } else { "more" }}"
+        </b>
+        " earned."
+      </p>
+    }
   </div>
 }
 
