@@ -14,6 +14,7 @@
 }
 
 html, body { background: var(--paper) }
+h1, h2, h3, p { margin: 0 }
 h2, h3 { font-family: var(--font-heading) }
 
 [data-tone] { --tone: var(--muted-foreground) }

@@ -61,7 +61,7 @@ test "today's moves are compared with the morning's forecast, until they're undo
     outlook.of(season.replay(7, days(15) + [Move.decide(:hire(:assistant))]).office, runs).forecast
   fewer = (before.mean_late() - after.mean_late()).to_fixed(1)
   more = words.rough_dollars(after.mean_fees() - before.mean_fees())
-  expect text_of(tab, ".effect") == "Today's moves: {fewer} fewer late, and {more} more earned."
+  expect text_of(tab, ".effect") == "Today's moves: {fewer} fewer late, and {more} more in fees."
   tab.click("Undo")
   expect tab.count(css(".effect")) == 0
   press(tab, "Hire Office assistant")

@@ -21,8 +21,9 @@ test "Play stops on the last day for extensions, and again at the end" {
   tab.click("Play")
   wait(20s)
   expect text_of(tab, ".today") == "Friday, April 16"
+  unlikely = tab.count(css(".tile[data-tone=unlikely]"))
   expect text_of(tab, ".last-call span")
-    .ends_with("60%: {tab.count(css(".tile[data-tone=unlikely]"))}.")
+    .ends_with("gives {unlikely} returns less than a 60% chance.")
   tab.click("Play")
   wait(20s)
   expect text_of(tab, ".today") == "The deadline has passed" and tab.is_disabled("Play")

@@ -50,12 +50,16 @@ pub live has_begun = not @store.value.moves.is_empty()
 pub fn start(new_seed: u32) { @store.set(Saved { seed: new_seed, moves: [] }) }
 
 // The office on the opening day, and as it would have ended if the owner had done nothing.
-pub data Hindsight { opening: Office, left_alone: Office }
+pub data Hindsight { opening: Office, left_alone: Office, filed_left_alone: List<Int> }
 
 // This gives away what the clients had in store, so it's none until the season is over.
 pub live hindsight: Hindsight? = if @firm.is_closed() {
-  idle = List.filled(season_length, Move.end_day)
-  Hindsight { opening: replay(@seed, []).office, left_alone: replay(@seed, idle).office }
+  idle = replay(@seed, List.filled(season_length, Move.end_day))
+  Hindsight {
+    opening: replay(@seed, []).office,
+    left_alone: idle.office,
+    filed_left_alone: idle.filed_by_morning,
+  }
 } else {
   none
 }

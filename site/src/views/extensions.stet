@@ -31,7 +31,7 @@ pub view LastCall() {
       <span>
         <b>"Extensions close today."</b>
         if forecaster.latest is not none {
-          " Open returns with a chance under {tones.unlikely_percent}%: {@long_shots.size}."
+          " The forecast gives {words.returns(@long_shots.size)} less than a {tones.unlikely_percent}% chance."
         }
       </span>
       if not @long_shots.is_empty() {

@@ -24,6 +24,7 @@ select { width: auto; min-height: 0; height: 1.8rem; margin-inline-start: auto; 
 .key::before { content: ""; display: inline-block; width: 1rem; margin-inline-end: 0.35rem; vertical-align: middle }
 .key.so-far::before { border-top: 3px solid var(--foreground) }
 .key.middle::before { border-top: 3px solid var(--good) }
+.key.left-alone::before { border-top: 2px dashed var(--bad) }
 .key.band::before { height: 0.6rem; background: color-mix(in srgb, var(--good) 22%, transparent) }
 
 .plot { position: relative; margin-inline-start: 1.4rem }
@@ -33,6 +34,7 @@ svg { position: absolute; inset: 0; width: 100%; height: 100%; overflow: visible
 polyline { fill: none; vector-effect: non-scaling-stroke; stroke-linejoin: round; stroke-linecap: round }
 polyline.so-far { stroke: var(--foreground); stroke-width: 2.5 }
 polyline.middle { stroke: var(--good); stroke-width: 2.5 }
+polyline.left-alone { stroke: var(--bad); stroke-width: 2; stroke-dasharray: 4 5 }
 polyline.future { stroke: var(--good); stroke-width: 1; opacity: 0.16 }
 polygon { fill: var(--good); opacity: 0.15 }
 rect { fill: var(--bad); opacity: 0.7 }

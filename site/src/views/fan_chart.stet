@@ -16,8 +16,39 @@ live due = @total - game.firm.extended_count()
 
 pub view FanChart() {
   <figure>
-    <figcaption>
-      <strong>"Returns filed"</strong>
+    <Caption/>
+    <div class="plot">
+      <Scales/>
+      <svg
+        viewBox="0 0 {season_length} {@total}"
+        preserveAspectRatio="none"
+        role="img"
+        aria-label="Returns filed each day, so far and in the forecast"
+      >
+        if game.hindsight is some(hindsight) {
+          <polyline class="left-alone" points={points(0, hindsight.filed_left_alone).join(" ")}/>
+        } else if forecaster.latest is some(outlook) {
+          <Fan made={outlook.forecast}/>
+        }
+        <polyline class="so-far" points={points(0, game.current.filed_by_morning).join(" ")}/>
+      </svg>
+    </div>
+    <div class="endings">
+      if not game.firm.is_closed() and forecaster.latest is some(outlook) {
+        <Endings made={outlook.forecast}/>
+      }
+      <span class="date">"Deadline"</span>
+    </div>
+  </figure>
+}
+
+view Caption() {
+  <figcaption>
+    <strong>"Returns filed"</strong>
+    if game.firm.is_closed() {
+      <span class="key so-far">"With you"</span>
+      <span class="key left-alone">"Left alone"</span>
+    } else {
       <span class="key so-far">"So far"</span>
       <span class="key middle">"Median"</span>
       <span class="key band">"8 in 10 futures"</span>
@@ -30,24 +61,8 @@ pub view FanChart() {
           <option value="{count}">"{count.with_commas()} futures"</option>
         }
       </select>
-    </figcaption>
-    <div class="plot">
-      <Scales/>
-      <svg
-        viewBox="0 0 {season_length} {@total}"
-        preserveAspectRatio="none"
-        role="img"
-        aria-label="Returns filed each day, so far and in the forecast"
-      >
-        if forecaster.latest is some(outlook) { <Fan made={outlook.forecast}/> }
-        <polyline class="so-far" points={points(0, game.current.filed_by_morning).join(" ")}/>
-      </svg>
-    </div>
-    <div class="endings">
-      if forecaster.latest is some(outlook) { <Endings made={outlook.forecast}/> }
-      <span class="date">"Deadline"</span>
-    </div>
-  </figure>
+    }
+  </figcaption>
 }
 
 fn points(first_day: Int, counts: [Int]) -> List<Text> {

@@ -47,3 +47,9 @@ test "the number of futures can be changed, and is remembered" {
   tab.reload()
   expect tab.value("Futures to run") == "2000"
 }
+
+test "at the end, the season left alone is drawn beside the real one" {
+  tab = open_after([Move.decide(:extend([2]))] + days(25))
+  expect points_of(tab, "polyline.left-alone")[30] == "30,11"
+  expect points_of(tab, "polyline.so-far")[30] != "30,11" and tab.count(css("polygon")) == 0
+}

@@ -1,4 +1,4 @@
-section { display: grid; grid-template-columns: minmax(17rem, 21rem) 1fr; gap: 0.6rem 2rem; padding-bottom: 0.7rem }
+section.panel { display: grid; grid-template-columns: minmax(17rem, 21rem) 1fr; gap: 0.6rem 2rem; padding-bottom: 0.7rem }
 .summary { display: flex; flex-direction: column; gap: 0.6rem }
 h2 { font-size: 1.9rem; line-height: 1.12; font-weight: 500; letter-spacing: -0.01em }
 em { font-style: normal; font-weight: 700; color: var(--bad) }
@@ -19,6 +19,6 @@ dt { font-size: 0.75rem; font-weight: 400; color: var(--muted-foreground); white
 dd { margin: 0; font: 600 1.35rem var(--font-heading); color: var(--foreground) }
 
 @media (max-width: 50rem) {
-  section { grid-template-columns: 1fr }
+  section.panel { grid-template-columns: 1fr }
   h2 { font-size: 1.6rem }
 }

@@ -52,7 +52,7 @@ view Verdict(made: Forecast) {
         <b>
           "{words.rough_dollars(effect.dollars.abs())} {if effect.dollars < 0.0 { "less" } else { "more" }}"
         </b>
-        " earned."
+        " in fees."
       </p>
     }
   </div>

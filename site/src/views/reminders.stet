@@ -21,7 +21,7 @@ pub view Reminders() {
     title="Chase clients"
     note="{game.firm.reminders_left()} of {reminders_a_day} left today"
   >
-    <p>"These reminders would unblock the most work within a week."</p>
+    if not @advised.is_empty() { <p>"These would unblock the most work within a week."</p> }
     <ul class="reminders">
       for id in @sent_today {
         <li>
@@ -32,7 +32,7 @@ pub view Reminders() {
       for advice in @advised key advice.id { <Advice advice={advice}/> }
     </ul>
     if @advised.is_empty() and forecaster.is_current {
-      <p>"There's nobody else worth chasing today."</p>
+      <p>"No other reminder would unblock any work today."</p>
     }
     <label class="automatic">
       <input

@@ -27,6 +27,7 @@ pub fn of(id: ReturnId) -> Tone {
   match game.firm.caseload.returns[id].standing {
     :filed(_) => :filed
     :extended => :extended
+    :open if game.firm.is_closed() => :unlikely
     :open => forecaster.chances.get(id).map(chance => of_chance(chance)) else :unknown
   }
 }

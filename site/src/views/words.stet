@@ -11,7 +11,11 @@ pub fn dollars(amount: Int) -> Text {
 // An average is rounded to tens of dollars, since its last digit is only luck.
 pub fn rough_dollars(amount: F64) -> Text { dollars(whole(amount / 10.0) * 10) }
 
-pub fn returns(count: Int) -> Text { count.with_noun("return", "returns") }
+pub fn counted(count: Int, noun: Str) -> Text {
+  if count == 0 { "no {noun}s" } else { count.with_noun(noun, "{noun}s") }
+}
+
+pub fn returns(count: Int) -> Text { counted(count, "return") }
 
 pub fn list(names: [Text]) -> Text {
   last = names.last() else return ""
@@ -37,4 +41,5 @@ pub fn chance(share: F64) -> Text {
 expect [0.0, 0.006, 0.5, 0.996].map(chance) == ["<1%", "1%", "50%", ">99%"]
 expect [1.26, -0.04, -0.3].map(gain) == ["+1.3 on time", "no more on time", "−0.3 on time"]
 expect list(["A"]) == "A" and list(["A", "B", "C"]) == "A, B and C"
+expect [0, 1, 2].map(returns) == ["no returns", "1 return", "2 returns"]
 expect dollars(-2520) == "−$2,520" and rough_dollars(44_016.0) == "$44,020"
