@@ -6,7 +6,7 @@
 :root {
   --font-heading: "Iowan Old Style", "Palatino Linotype", Charter, Georgia, "Liberation Serif", serif;
   --font-size: 14px;
-  --paper: light-dark(#f4f1e9, #151715);
+  --paper: light-dark(#f4f1e9, #0f0e0c);
   --ledger: light-dark(#143d34, #10241f);
   --good: light-dark(#1d7a5f, #5ccba3);
   --shaky: light-dark(#9a6200, #edb54e);

@@ -14,7 +14,7 @@ aside { grid-area: aside; display: grid; gap: 0.9rem }
 
 @media (max-width: 78rem) {
   main { grid-template: "headline" "aside" "books" / minmax(0, 1fr) }
-  aside { grid-template-columns: repeat(auto-fit, minmax(min(20rem, 100%), 1fr)) }
+  aside { grid-template-columns: repeat(auto-fit, minmax(min(19rem, 100%), 1fr)) }
 }
 
 @media (max-width: 40rem) {

@@ -1,4 +1,4 @@
-import test_tabs { css, open_tab, wait }
+import test_tabs { css, open_tab, role, wait }
 import ./forecast/outlook
 import ./rules/season { Move }
 import ./views/words
@@ -67,4 +67,16 @@ test "today's moves are compared with the morning's forecast, until they're undo
   press(tab, "Hire Office assistant")
   press(tab, "End day")
   expect tab.count(css(".effect")) == 0
+}
+
+test "every tab fits a phone, with End day in reach" {
+  set_time_limit(120s)
+  tab = open_after(days(19))
+  tab.resize(360, 740)
+  for book in ["Map", "List", "Journal"] {
+    tab.click(role(:tab, book))
+    expect not tab.overflows_horizontally(css("html"))
+  }
+
+  expect tab.bounding_box("End day").y < 60.0
 }

@@ -20,10 +20,10 @@ pub table Paper | label: Str {
   inventory     | "Inventory count"
   wages         | "Wage statement"
   brokerage     | "Brokerage statement"
-  mortgage      | "Mortgage interest"
+  mortgage      | "Mortgage statement"
   donations     | "Donation receipts"
   childcare     | "Childcare receipts"
-  rental        | "Rental income"
+  rental        | "Rental accounts"
 }
 
 pub data Document { paper: Paper, received_on: Day? = none, corrected_on: Day? = none }

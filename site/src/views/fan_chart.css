@@ -12,7 +12,7 @@ figcaption {
   display: flex;
   flex-wrap: wrap;
   align-items: center;
-  gap: 0.2rem 0.9rem;
+  gap: 0.2rem 0.7rem;
   margin: 0;
   font-size: 0.8rem;
   color: var(--muted-foreground);
@@ -21,7 +21,7 @@ figcaption {
 strong { color: var(--foreground); font-size: 0.9rem }
 select { width: auto; min-height: 0; height: 1.8rem; margin-inline-start: auto; padding-block: 0; font-size: 0.8rem }
 
-.key::before { content: ""; display: inline-block; width: 1rem; margin-inline-end: 0.35rem; vertical-align: middle }
+.key::before { content: ""; display: inline-block; width: 0.8rem; margin-inline-end: 0.25rem; vertical-align: middle }
 .key.so-far::before { border-top: 3px solid var(--foreground) }
 .key.middle::before { border-top: 3px solid var(--good) }
 .key.left-alone::before { border-top: 2px dashed var(--bad) }

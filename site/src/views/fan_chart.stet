@@ -51,7 +51,7 @@ view Caption() {
     } else {
       <span class="key so-far">"So far"</span>
       <span class="key middle">"Median"</span>
-      <span class="key band">"8 in 10 futures"</span>
+      <span class="key band">"8 in 10"</span>
       <select
         aria-label="Futures to run"
         value={forecaster.runs}

@@ -1,4 +1,4 @@
-section.panel { display: grid; grid-template-columns: minmax(17rem, 21rem) 1fr; gap: 0.6rem 2rem; padding-bottom: 0.7rem }
+section.panel { display: grid; grid-template-columns: minmax(18.5rem, 1fr) 2fr; gap: 0.6rem 1.6rem; padding-bottom: 0.7rem }
 .summary { display: flex; flex-direction: column; gap: 0.6rem }
 h2 { font-size: 1.9rem; line-height: 1.12; font-weight: 500; letter-spacing: -0.01em }
 em { font-style: normal; font-weight: 700; color: var(--bad) }

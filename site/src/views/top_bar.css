@@ -47,10 +47,12 @@ span.deadline { color: #ffab9b }
 }
 
 @media (max-width: 40rem) {
-  header { gap: 0.4rem 0.5rem; padding-inline: 0.75rem }
-  .title { min-width: 0 }
-  h1 { font-size: 0.6rem; letter-spacing: 0.02em }
-  .today { font-size: 1.1rem }
+  header { gap: 0.25rem 0; padding: 0.5rem 0.75rem }
+  .title { display: contents }
+  h1 { flex-basis: 100%; font-size: 0.62rem }
+  .today { flex: 1; font-size: 1.05rem; line-height: 1.1 }
+  .buttons { gap: 0 }
+  .buttons .ghost { width: 2.1rem; min-width: 0; padding-inline: 0 }
   li { height: 0.6rem; font-size: 0 }
   .strip p { gap: 0.6rem; font-size: 0.7rem }
 }
