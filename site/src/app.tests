@@ -80,3 +80,38 @@ test "every tab fits a phone, with End day in reach" {
 
   expect tab.bounding_box("End day").y < 60.0
 }
+
+test "running forecasts leaves the season as it would have been without them" {
+  set_time_limit(120s)
+  tab = open_after(days(21))
+  saved = tab.stored(:local, "season")
+  for choice in ["400 futures", "100 futures"] {
+    tab.type("Futures to run", choice)
+    wait(100ms)
+  }
+
+  expect tab.stored(:local, "season") == saved
+  for _ in 0..4 { press(tab, "End day") }
+
+  // No forecast is ever run on this season.
+  returns = season.replay(7, days(25)).office.caseload.returns
+  filed = returns.filter(item => item.is_filed()).map(item => item.client)
+  expect tab.texts(css(".tile[data-tone=filed] .client")).sorted() == filed.sorted()
+}
+
+test "two tabs share the day's two reminders" {
+  first = open_after(days(15))
+  second = open_tab("/")
+  wait(100ms)
+  first.click(css(".reminders li:nth-child(1) .primary"))
+  second.click(css(".reminders li:nth-child(2) .primary"))
+  wait(100ms)
+  for tab in [first, second] { expect tab.is_visible("0 of 2 left today") }
+  press(first, "Undo")
+  expect second.is_visible("1 of 2 left today")
+}
+
+test "clicking about at random breaks nothing" {
+  set_time_limit(180s)
+  open_after(days(each(14, 19, 24))).run_random_steps(40)
+}

@@ -47,6 +47,9 @@ pub fn Season.allows(self, move: Move) -> Bool {
 
 // A move that isn't allowed changes nothing.
 pub fn Season.play(edit self, move: Move) {
+  // No move changes the clients' habits or their luck, so a replay is a fair comparison.
+  claim identical(@hidden, old @hidden)
+
   if not @allows(move) { return }
   match move {
     :decide(decision) => @decide(decision)

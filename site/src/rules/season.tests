@@ -1,3 +1,4 @@
+import ../forecast/outlook
 import ./tax_return { ReturnId }
 
 type Client = Int where 0 <= it < 48
@@ -71,4 +72,17 @@ test "a move that isn't allowed changes nothing" {
 test "the journal names the owners who were extended with a business" {
   season = replay(1, [:decide(:extend([1]))])
   expect season.journal.last()?.event == :extended([1, 10, 11, 12])
+}
+
+test "two seasons that differ only in what's hidden have the same forecast" {
+  var real = Season(7), other = Season { ..Season(7), hidden: Season(8).hidden }
+  for decision in [Decision.remind(0), :hire(:assistant), :extend([1])] {
+    real.play(:decide(decision))
+    other.play(:decide(decision))
+    expect outlook.of(real.office, 20) == outlook.of(other.office, 20)
+  }
+
+  real.play(:end_day)
+  other.play(:end_day)
+  expect real.office != other.office
 }
