@@ -1,4 +1,4 @@
-// What the firm can tell about each client's habit, from last year and from the post so far.
+// What the firm can tell about each client's habit, from last year and from the mail so far.
 import ../rules/habits { Habit }
 import ../rules/office { Office }
 import ../rules/tax_return { ReturnId }

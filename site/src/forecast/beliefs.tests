@@ -1,16 +1,16 @@
-import ../rules/samples { ada, ben, post_for, small_firm }
+import ../rules/samples { ada, ben, mail_for, small_firm }
 
 fn percents(office: Office, id: ReturnId) -> List<Text> {
   habit_odds(office, id).map(odds => (odds * 100.0).to_fixed(0))
 }
 
-test "before any post has come, last year is all there is to go on" {
+test "before any mail has come, last year is all there is to go on" {
   expect percents(Office(small_firm()), ada) == ["15", "60", "15", "10"]
 }
 
 test "sending both documents on the first day looks prompt" {
   var office = Office(small_firm())
-  office.work_day(post_for([ada]))
+  office.work_day(mail_for([ada]))
 
   // The weights are .15 × .28², .6 × .14², .15 × .07² and .1 × .03².
   expect percents(office, ada) == ["48", "48", "3", "0"]

@@ -57,7 +57,7 @@ pub fn imagine_futures(office: Office, runs: Runs) -> List<Future> {
 pub fn play_out(edit office: Office, imagined: Future) -> Ending {
   var filed_by_morning: List<Int> = [office.filed_count()]
   while not office.is_closed() {
-    office.work_day(imagined.post_for(office))
+    office.work_day(imagined.mail_for(office))
     filed_by_morning.push(office.filed_count())
   }
 

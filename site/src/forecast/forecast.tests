@@ -1,4 +1,4 @@
-import ../rules/samples { ada, ben, holdings, mill, post_for, small_firm }
+import ../rules/samples { ada, ben, holdings, mill, mail_for, small_firm }
 import ../rules/season { Move, Season }
 
 fn forecast_of(office: Office, runs: Runs) -> Forecast { of(office, imagine_futures(office, runs)) }
@@ -31,7 +31,7 @@ test "on the last day, a return's chance is that of both its documents coming" {
 
 test "a late return is put down to the first thing that it's waiting for" {
   var office = idle_until(29)
-  office.work_day(post_for([holdings, ada, ben]))
+  office.work_day(mail_for([holdings, ada, ben]))
   holdups = [mill, holdings, ada, ben].map(id => holdup(office.caseload, id))
   expect holdups == [:documents, :business, :business, :preparer]
 }

@@ -1,9 +1,9 @@
-import ../rules/samples { ada, ben, holdings, mill, post_for, small_firm }
+import ../rules/samples { ada, ben, holdings, mill, mail_for, small_firm }
 import ../rules/season { Season }
 
 test "the business that holds up its owners is named first" {
   var office = Office(small_firm())
-  office.work_day(post_for([holdings, ada]))
+  office.work_day(mail_for([holdings, ada]))
   expect of(office, 200).reminders.map(it => it.id) == [mill, ben]
 }
 

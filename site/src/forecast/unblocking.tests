@@ -1,5 +1,5 @@
 import random
-import ../rules/samples { ada, ben, holdings, mill, post_for, small_firm }
+import ../rules/samples { ada, ben, holdings, mill, mail_for, small_firm }
 
 test "a business's documents unblock its own work and its owners' reviews" {
   office = Office(small_firm())
@@ -16,7 +16,7 @@ test "work on extension isn't counted" {
 
 test "a reminder is worth the work behind it, times the difference that it makes" {
   var office = Office(small_firm())
-  office.work_day(post_for([holdings, ada]))
+  office.work_day(mail_for([holdings, ada]))
   var rng = random.new(3), futures = List<Future>()
   for _ in 0..4000 {
     futures.push(future.draw(List.filled(4, [0.0, 1.0, 0.0, 0.0]), edit rng))

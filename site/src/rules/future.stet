@@ -45,13 +45,13 @@ pub fn Future.sends(self, id: ReturnId, document: Size, day: Day, is_reminded: B
   @roll(id, document, day) < @habits[id].arrival_percent(day, is_reminded) * 10
 }
 
-pub fn Future.post_for(self, office: Office) -> List<Delivery> {
-  var post = List<Delivery>()
+pub fn Future.mail_for(self, office: Office) -> List<Delivery> {
+  var mail = List<Delivery>()
   today = office.today
   for id, item in office.caseload.returns {
     for document, state in item.documents {
       if state.received_on is none and @sends(id, document, today, office.is_reminded(id, today)) {
-        post.push(Delivery { id, document })
+        mail.push(Delivery { id, document })
       }
     }
 
@@ -59,10 +59,10 @@ pub fn Future.post_for(self, office: Office) -> List<Delivery> {
     if @roll(id, correction_die, today) < rate and not item.documents.is_empty() {
       document = @roll(id, which_document_die, today) % item.documents.size
       if item.documents[document].received_on is not none {
-        post.push(Delivery { id, document, is_correction: true })
+        mail.push(Delivery { id, document, is_correction: true })
       }
     }
   }
 
-  post
+  mail
 }

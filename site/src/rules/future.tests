@@ -1,14 +1,14 @@
-import ./samples { ada, post_for, small_firm }
+import ./samples { ada, mail_for, small_firm }
 
 fn all_steady(edit rng: random.Rng) -> Future {
   draw(List.filled(4, [0.0, 1.0, 0.0, 0.0]), edit rng)
 }
 
-// How often a delivery of this sort is in the day's post, over 10,000 futures.
+// How often a delivery of this sort is in the day's mail, over 10,000 futures.
 fn frequency(office: Office, is_wanted: fn(Delivery) -> Bool) -> Int {
   var rng = random.new(1), count = 0
   for _ in 0..10_000 {
-    count += all_steady(edit rng).post_for(office).count(is_wanted)
+    count += all_steady(edit rng).mail_for(office).count(is_wanted)
   }
 
   count
@@ -25,15 +25,15 @@ test "a steady client's document comes 14% of the time, or 50% after a reminder"
 test "only a document that has come is corrected, and a business's more often" {
   var office = Office(small_firm())
   expect frequency(office, it => it.is_correction) == 0
-  office.work_day(post_for([0, ada]))
+  office.work_day(mail_for([0, ada]))
   expect 160 < frequency(office, it => it.id == 0) < 240
   expect 30 < frequency(office, it => it.id == ada) < 70
 }
 
-test "a reminder only adds to the post" (seed: u32) {
+test "a reminder only adds to the mail" (seed: u32) {
   var rng = random.new(seed)
   future = all_steady(edit rng)
   office = Office(small_firm())
-  reminded = future.post_for(office.supposing_reminder(ada))
-  expect future.post_for(office).all(delivery => reminded.has(delivery))
+  reminded = future.mail_for(office.supposing_reminder(ada))
+  expect future.mail_for(office).all(delivery => reminded.has(delivery))
 }

@@ -36,8 +36,8 @@ fn of_delivery(delivery: Delivery, before: Caseload) -> Event {
   )
 }
 
-pub fn of_day(day: Day, post: [Delivery], before: Caseload, after: Caseload) -> List<Entry> {
+pub fn of_day(day: Day, mail: [Delivery], before: Caseload, after: Caseload) -> List<Entry> {
   filed = after.ids_where(id => after.returns[id].standing == :filed(day))
-  events = post.map(delivery => of_delivery(delivery, before)) + filed.map(id => Event.filed(id))
+  events = mail.map(delivery => of_delivery(delivery, before)) + filed.map(id => Event.filed(id))
   events.map(event => Entry { day, event })
 }

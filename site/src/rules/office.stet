@@ -14,7 +14,7 @@ pub const reminder_days = 3
 pub type Decision = remind(ReturnId) | hire(Help) | extend(List<ReturnId>)
 pub Decision is Json
 
-// A document in the day's post, which is either new or a correction of one that came before.
+// A document in the day's mail, which is either new or a correction of one that came before.
 pub data Delivery { id: ReturnId, document: Size, is_correction: Bool = false }
 
 pub type Office {
@@ -93,11 +93,11 @@ pub fn Office.supposing_reminder(self, id: ReturnId) -> Office {
   office
 }
 
-// Opens the post, does a day's work and moves on to the next morning.
-pub fn Office.work_day(edit self, post: [Delivery]) {
+// Opens the mail, does a day's work and moves on to the next morning.
+pub fn Office.work_day(edit self, mail: [Delivery]) {
   require not @is_closed()
 
-  for delivery in post {
+  for delivery in mail {
     if delivery.is_correction {
       @caseload.correct(delivery.id, delivery.document, @today)
     } else {

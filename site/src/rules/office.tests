@@ -1,4 +1,4 @@
-import ./samples { ada, ben, holdings, mill, post_for, sample_return, small_firm }
+import ./samples { ada, ben, holdings, mill, mail_for, sample_return, small_firm }
 
 fn wait_until(edit office: Office, day: Day) {
   while office.today < day { office.work_day([]) }
@@ -10,7 +10,7 @@ fn standings(office: Office) -> List<Text> {
 
 test "a day's work is ten hours of preparation, and businesses go first" {
   var office = Office(small_firm())
-  office.work_day(post_for([ben, ada, holdings, mill]))
+  office.work_day(mail_for([ben, ada, holdings, mill]))
   expect standings(office) == ["4+2", "4+2", "2+0", "0+0"]
   expect office.filed_count() == 2 and office.today == 1
 }
@@ -19,16 +19,16 @@ test "personal returns are taken in the order that their papers were complete" {
   var caseload = Caseload()
   for name in ["A", "B", "C", "D", "E"] { _ = caseload.add(sample_return(name, :personal)) }
   var office = Office(caseload)
-  office.work_day(post_for([1, 2, 3, 4]))
-  office.work_day(post_for([0]))
+  office.work_day(mail_for([1, 2, 3, 4]))
+  office.work_day(mail_for([0]))
 
   // The reviewer's five hours run out partway through A, who was last.
   expect standings(office) == ["4+1", "4+2", "4+2", "4+2", "4+2"]
 
   // A return that's reopened keeps its place ahead of them all.
   office = Office(caseload)
-  office.work_day(post_for([1, 2, 3, 4]))
-  office.work_day(post_for([0]) + [Delivery { id: 1, document: 0, is_correction: true }])
+  office.work_day(mail_for([1, 2, 3, 4]))
+  office.work_day(mail_for([0]) + [Delivery { id: 1, document: 0, is_correction: true }])
   expect standings(office) == ["4+0", "4+2", "4+2", "4+2", "4+1"]
 }
 
@@ -62,7 +62,7 @@ test "there are two reminders a day, and a client gets one every three days at m
 
 test "a client who owes nothing, is on extension or doesn't exist isn't reminded" {
   var office = Office(small_firm())
-  office.work_day(post_for([ada]))
+  office.work_day(mail_for([ada]))
   expect office.decide(:extend([ben]))
   for id in [ada, ben, 99] { expect not office.allows(:remind(id)) }
 }
@@ -77,6 +77,6 @@ test "extensions close a week before the deadline" {
 
 test "a filed return can't be extended" {
   var office = Office(small_firm())
-  office.work_day(post_for([ben]))
+  office.work_day(mail_for([ben]))
   expect not office.decide(:extend([ada, ben])) and office.extended_count() == 0
 }

@@ -36,6 +36,6 @@ pub fn push_through(edit caseload: Caseload, id: ReturnId) {
 }
 
 // Both documents of each of these sample returns.
-pub fn post_for(ids: [ReturnId]) -> List<Delivery> {
+pub fn mail_for(ids: [ReturnId]) -> List<Delivery> {
   ids.flat_map(id => [Delivery { id, document: 0 }, Delivery { id, document: 1 }])
 }

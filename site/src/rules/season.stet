@@ -66,9 +66,9 @@ fn Season.decide(edit self, decision: Decision) {
 
 fn Season.end_day(edit self) {
   before = copy @office
-  post = @hidden.post_for(before)
-  @office.work_day(post)
-  @journal.extend(journal.of_day(before.today, post, before.caseload, @office.caseload))
+  mail = @hidden.mail_for(before)
+  @office.work_day(mail)
+  @journal.extend(journal.of_day(before.today, mail, before.caseload, @office.caseload))
   @filed_by_morning.push(@office.filed_count())
 }
 

@@ -65,7 +65,7 @@ pub view Yesterday(day: Day) {
 
   <p class="yesterday">
     <b>"On {calendar.weekday(day)}"</b>
-    " the post brought {words.counted(@arrived, "new document")}, and the firm filed {words.returns(@filed)}."
+    " the mail brought {words.counted(@arrived, "new document")}, and the firm filed {words.returns(@filed)}."
     for at, happened in @events key at {
       if happened is :corrected(_, _, reopened) and not reopened.is_empty() {
         " " <span class="corrected">{sentence(happened)}</span>

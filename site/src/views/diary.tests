@@ -4,10 +4,10 @@ import ../visits { days, open_after, press, text_of }
 
 with test_tabs
 
-test "yesterday's line counts the post and the filings" {
+test "yesterday's line counts the mail and the filings" {
   tab = open_after(days(22))
   expect text_of(tab, ".yesterday")
-    == "On Tuesday the post brought 3 new documents, and the firm filed 2 returns."
+    == "On Tuesday the mail brought 3 new documents, and the firm filed 2 returns."
 }
 
 test "a correction is announced, and the owners that it reopens go back to the reviewer" {

@@ -65,7 +65,7 @@ pub view Guide() {
       <section>
         <h3>"The forecast"</h3>
         <p>
-          "Each client has a habit that you can't see. The console guesses it from last year and from the post so far, "
+          "Each client has a habit that you can't see. The console guesses it from last year and from the mail so far, "
           "and plays out the rest of the season many times. A chance is the share of those futures in which the return is on time."
         </p>
       </section>
