@@ -65,3 +65,9 @@ test "nothing can be extended in the last week" {
   tab = open_after(days(20))
   expect tab.is_visible("Closed") and tab.count(css("[aria-label=Extend] button")) == 0
 }
+
+test "a double click extends one return, though another row slides under the pointer" {
+  tab = open_after([])
+  tab.double_click(css(".long-shots li:first-child > button"))
+  expect tab.count(css(".tile[data-tone=extended]")) == 1
+}

@@ -57,3 +57,9 @@ test "undo takes back today's reminder and its forecast, but not a day" {
   press(tab, "End day")
   expect tab.is_disabled("Undo")
 }
+
+test "a double click sends one reminder, though another row slides under the pointer" {
+  tab = open_after(days(15))
+  tab.double_click(css(".reminders li:nth-child(2) .primary"))
+  expect tab.is_visible("1 of 2 left today")
+}
