@@ -6,11 +6,11 @@ import ./rules/season { Move }
 // The tests ask for the fewest futures that the page offers, to keep them quick.
 pub const runs = 100
 
-// Opens the first firm's season after these moves, and waits for its forecast.
-pub fn open_after(moves: List<Move>) -> BrowserTab {
+// Opens a season after these moves, and waits for its forecast.
+pub fn open_after(moves: List<Move>, seed: Int = 7) -> BrowserTab {
   tab = open_blank_tab()
   tab.store(:local, "futures", "{runs}")
-  tab.store(:local, "season", `{"seed":7,"moves":` + json.encode(moves) + "}")
+  tab.store(:local, "season", `{"seed":` + "{seed}" + `,"moves":` + json.encode(moves) + "}")
   tab.visit("/")
   wait(100ms)
   tab
@@ -25,3 +25,11 @@ pub fn press(tab: BrowserTab, label: Str) {
 }
 
 pub fn text_of(tab: BrowserTab, selector: Str) -> Text { tab.texts(css(selector)).join(" | ") }
+
+// The one percentage in an element's own style, which is how long a bar is drawn.
+pub fn drawn_percent(tab: BrowserTab, selector: Str) -> Int {
+  style = tab.attribute(css(selector), "style") else panic("it has no style")
+  number =
+    (style.cut(':').1 else "").cut('%').0.trim().to_float() else panic("it has no percentage")
+  number.round().to_int_clamped(0, 1000)
+}

@@ -1,7 +1,7 @@
 import test_tabs { css }
 import ../forecast/outlook
 import ../rules/season { Move }
-import ../visits { days, open_after, press, runs, text_of }
+import ../visits { days, drawn_percent, open_after, press, runs, text_of }
 
 with test_tabs
 
@@ -15,6 +15,8 @@ test "a file gives a return's chance, its filing days and the ways that it's lat
     and text_of(tab, ".about b") == "Held for a business"
   expect text_of(tab, ".odds span") == "On time in {prospect.on_time()} of 100 futures."
   expect tab.count(css(".days i")) == 25
+  expect drawn_percent(tab, ".days i:nth-child(24)")
+    == prospect.filed_on[28] * 100 / (prospect.filed_on.max() else 1)
   expect tab.attribute(css(".days i:last-child"), "data-tip")
     == "Apr 23: {prospect.filed_on[29]} futures"
 
@@ -22,6 +24,7 @@ test "a file gives a return's chance, its filing days and the ways that it's lat
   late = "[aria-label='How it ends up late']"
   expect text_of(tab, "{late} span:first-child") == "Held up by a business | Not reviewed in time"
   expect text_of(tab, "{late} b") == "{prospect.held_by[1]}% | {prospect.held_by[3]}%"
+  expect drawn_percent(tab, "{late} li:first-child i") == prospect.held_by[1]
 }
 
 test "a file lists the documents, the work and the odds of each habit" {
@@ -66,7 +69,20 @@ test "extending a business from its file warns that its owners go with it" {
   press(tab, css(".choices button", text: "Extend"))
   expect text_of(tab, "dialog.confirm")
     .contains("Ironwood Builders, Nils Brandt, Vera Lowe and Xena Frost")
+  hours = [1, 10, 11, 12].sum(id => {
+    item = season.replay(7, []).office.caseload.returns[id]
+    item.prep_hours + item.review_hours
+  })
+
+  expect text_of(tab, "dialog.confirm").contains("gives up ${(hours * 60).with_commas()} in fees")
   press(tab, "Extend them")
   expect text_of(tab, ".about b") == "On extension" and tab.count(css(".odds")) == 0
   expect tab.count(css("main .tile[data-tone=extended]")) == 4
+}
+
+test "a corrected document has the day of its correction, and its return the day it was filed again" {
+  tab = open_after(days(19))
+  tab.click(tile(4))
+  expect text_of(tab, ".about b") == "Filed Apr 15"
+  expect tab.texts(css(".file dd")).count(text => text.ends_with(", corrected Apr 15")) == 1
 }

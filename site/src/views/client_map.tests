@@ -1,7 +1,7 @@
 import test_tabs { css }
 import ../forecast/outlook
 import ../rules/season { Move }
-import ../visits { days, open_after, runs, text_of }
+import ../visits { days, drawn_percent, open_after, runs, text_of }
 
 with test_tabs
 
@@ -18,6 +18,7 @@ test "each open return's tile has its own chance, and the color for that" {
     shown = if percent == 0 { "<1%" } else if percent == 100 { ">99%" } else { "{percent}%" }
     tone = if percent < 60 { "unlikely" } else if percent < 85 { "shaky" } else { "safe" }
     expect text_of(tab, "{tile} .chance") == if item.is_filed() { "" } else { shown }
+    expect drawn_percent(tab, tile) == percent
     expect tab.attribute(css(tile), "data-tone") == if item.is_filed() { "filed" } else { tone }
   }
 }

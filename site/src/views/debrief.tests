@@ -21,6 +21,10 @@ test "the last day leads to a comparison with the season left alone" {
   expect tab.texts(css(".outcome dd")) == mine + alone
   expect text_of(tab, ".summary h2") == "{mine[2]} returns missed the deadline"
   expect "{tab.count(css(".tile .chance", text: "Late"))}" == mine[2]
+  squares = ["filed", "extended", "unlikely"].map(
+    tone => "{tab.count(css(".outcome:first-child [data-tone={tone}]"))}"
+  )
+  expect squares == mine[..3]
   expect tab.is_disabled("End day")
 }
 
@@ -66,4 +70,17 @@ test "giving up a season asks first, and then brings new clients" {
   press(tab, "New season")
   press(tab, "Start over")
   expect text_of(tab, ".today") == "Monday, March 22" and text_of(tab, ".tile .client") != clients
+}
+
+test "a season that ends inside the first forecast's range is said to" {
+  tab = open_after(days(25), seed: 22)
+  expect text_of(tab, ".judgment").ends_with("have been 17, which is in that range.")
+}
+
+test "a new firm is never shown with the last firm's chances" {
+  tab = open_after([])
+  expect tab.count(css(".tile[data-tone=unknown]")) == 0
+  tab.click("New season")
+  expect tab.is_visible("Playing out the rest of the season…")
+  expect tab.count(css(".tile[data-tone=unlikely]")) == 0
 }

@@ -1,7 +1,7 @@
 import test_tabs { BrowserTab, css, wait }
 import ../forecast/outlook
 import ../rules/season { Move }
-import ../visits { days, open_after, runs, text_of }
+import ../visits { days, drawn_percent, open_after, runs, text_of }
 
 with test_tabs
 
@@ -23,7 +23,7 @@ test "the fan opens from today's count, and ends at the futures' median and rang
   tab = open_after(moves)
   firm = season.replay(7, moves).office
   filed = outlook.of(firm, runs).forecast.endings.map(it => 44 - it.late).sorted()
-  expect text_of(tab, ".due") == "44 due by Apr 23"
+  expect text_of(tab, ".due") == "44 due by Apr 23" and drawn_percent(tab, ".due") == 92
 
   middle = points_of(tab, "polyline.middle")
   expect middle[0] == "15,{48 - firm.filed_count()}" and middle[15] == "30,{48 - filed[50]}"

@@ -32,3 +32,11 @@ test "a search finds a business and those who wait for it, and a name opens its 
   tab.click(css("td .client-link"))
   expect text_of(tab, ".file h2") == "Ironwood Builders"
 }
+
+test "nobody is listed as waiting for a business that's been filed" {
+  tab = open_after(days(19))
+  tab.click(role(:tab, "List"))
+  tab.type(css("input[type=search]"), "bright dental")
+  wait(1s)
+  expect tab.texts(css("td .client-link")) == ["Bright Dental"]
+}
