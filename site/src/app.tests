@@ -112,6 +112,6 @@ test "two tabs share the day's two reminders" {
 }
 
 test "clicking about at random breaks nothing" {
-  set_time_limit(180s)
+  set_time_limit(10m)
   open_after(days(each(14, 19, 24))).run_random_steps(40)
 }

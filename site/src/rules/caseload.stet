@@ -10,7 +10,9 @@ pub type Caseload { pub readonly returns: List<TaxReturn> }
   }
   // Nor is one filed before it's been prepared, and has had all of its review.
   claim every item in @returns {
-    if item.is_filed() { item.is_prepared() and item.reviewed == item.review_hours }
+    if item.is_filed() {
+      item.prepared == item.prep_hours and item.reviewed == item.review_hours
+    }
   }
   claim every item in @returns {
     item.prepared <= item.prep_hours and item.reviewed <= item.review_hours
@@ -20,12 +22,14 @@ pub type Caseload { pub readonly returns: List<TaxReturn> }
   // No return is left waiting for one that's been put on extension.
   claim every item in @returns { item.is_extended() or not has_extended(@returns, item.needs) }
 
-fn are_filed(returns: [TaxReturn], ids: [ReturnId]) -> Bool {
-  ids.all(id => id < returns.size and returns[id].is_filed())
+fn are_filed(items: [TaxReturn], ids: [ReturnId]) -> Bool {
+  claim result == every id in ids { id < items.size and items[id].standing is :filed(_) }
+
+  ids.all(id => id < items.size and items[id].is_filed())
 }
 
-fn has_extended(returns: [TaxReturn], ids: [ReturnId]) -> Bool {
-  ids.any(id => id < returns.size and returns[id].is_extended())
+fn has_extended(items: [TaxReturn], ids: [ReturnId]) -> Bool {
+  ids.any(id => id < items.size and items[id].is_extended())
 }
 
 pub fn Caseload.new() -> Caseload { Caseload { returns: [] } }

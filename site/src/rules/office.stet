@@ -30,7 +30,6 @@ pub fn Office.new(caseload: Caseload) -> Office {
 }
 
 pub fn Office.is_closed(self) -> Bool { @today == season_length }
-pub fn Office.days_left(self) -> Int { season_length - @today }
 pub fn Office.filed_count(self) -> Int { @caseload.returns.count(item => item.is_filed()) }
 pub fn Office.open_count(self) -> Int { @caseload.returns.count(item => item.is_open()) }
 pub fn Office.extended_count(self) -> Int { @caseload.returns.count(item => item.is_extended()) }
