@@ -1,7 +1,7 @@
 // All of the firm's returns, and the only steps that can change them. The live season and every
 // forecast go through these steps, so the claims here hold in both.
 import ./calendar { Day }
-import ./tax_return { Hours, ReturnId, TaxReturn }
+import ./tax_return { Hours, ReturnId, TaxReturn, are_same_jobs }
 
 pub type Caseload { pub readonly returns: List<TaxReturn> }
   // No return is filed before its documents are in and the returns that it needs are filed.
@@ -21,6 +21,8 @@ pub type Caseload { pub readonly returns: List<TaxReturn> }
   claim every id, item in @returns { item.needs.all(need => need < id) }
   // No return is left waiting for one that's been put on extension.
   claim every item in @returns { item.is_extended() or not has_extended(@returns, item.needs) }
+  // No step can get around those rules by dropping a return, or a document or a business from one.
+  claim every method except [add] { are_same_jobs(old @returns, @returns) }
 
 fn are_filed(items: [TaxReturn], ids: [ReturnId]) -> Bool {
   claim result == every id in ids { id < items.size and items[id].standing is :filed(_) }
@@ -37,6 +39,8 @@ pub fn Caseload.new() -> Caseload { Caseload { returns: [] } }
 // Takes on a return, with no work done on it, and gives its id.
 pub fn Caseload.add(edit self, item: TaxReturn) -> ReturnId {
   require item.needs.all(need => need < @returns.size and not @returns[need].is_extended())
+  claim result == old @returns.size
+  claim @returns == old @returns + [TaxReturn { ..item, prepared: 0, reviewed: 0, standing: :open }]
 
   @returns.push(TaxReturn { ..item, prepared: 0, reviewed: 0, standing: :open })
   @returns.size - 1

@@ -4,7 +4,7 @@ import json { Json }
 import ./calendar { Day, deadline, last_extension_day, season_length }
 import ./caseload { Caseload }
 import ./staff { Help, Hire }
-import ./tax_return { ReturnId }
+import ./tax_return { ReturnId, are_same_jobs }
 
 pub const reminders_a_day = 2
 
@@ -24,8 +24,11 @@ pub type Office {
   pub readonly reminders: List<List<Day>>,
   pub readonly hires: List<Hire>,
 }
+  claim every method { are_same_jobs(old @caseload.returns, @caseload.returns) }
 
 pub fn Office.new(caseload: Caseload) -> Office {
+  claim identical(result.caseload, caseload) and result.today == 0
+
   Office { today: 0, caseload, reminders: caseload.returns.map(_ => List<Day>()), hires: [] }
 }
 

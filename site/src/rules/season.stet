@@ -7,6 +7,7 @@ import ./habits { Habit }
 import ./journal { Entry }
 import ./office { Decision, Office }
 import ./roster
+import ./tax_return { are_same_jobs }
 
 pub type Move = decide(Decision) | end_day
 pub Move is Json
@@ -19,6 +20,10 @@ pub type Season {
   // This is private, so no other module can see what the clients are going to do.
   hidden: Future,
 }
+  // From the first day to the last, each return calls for the same documents and businesses.
+  claim every method {
+    are_same_jobs(old @office.caseload.returns, @office.caseload.returns)
+  }
 
 // The season as the console finds it, on the opening day.
 pub fn Season.new(seed: u32) -> Season {

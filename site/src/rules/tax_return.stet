@@ -45,6 +45,23 @@ pub data TaxReturn {
   was_reopened: Bool = false,
 }
 
+// Whether two returns are for the same client, and call for the same documents, businesses and
+// work.
+pub spec fn is_same_job(before: TaxReturn, after: TaxReturn) -> Bool {
+  after.client == before.client
+    and after.kind == before.kind
+    and after.last_year == before.last_year
+    and after.needs == before.needs
+    and after.prep_hours == before.prep_hours
+    and after.review_hours == before.review_hours
+    and after.documents.size == before.documents.size
+    and every at, document in before.documents { after.documents[at].paper == document.paper }
+}
+
+pub spec fn are_same_jobs(before: [TaxReturn], after: [TaxReturn]) -> Bool {
+  after.size == before.size and every id, item in before { is_same_job(item, after[id]) }
+}
+
 pub fn TaxReturn.is_business(self) -> Bool { @kind != :personal }
 pub fn TaxReturn.is_open(self) -> Bool { @standing is :open }
 pub fn TaxReturn.is_filed(self) -> Bool { @standing is :filed(_) }
