@@ -1,7 +1,7 @@
 // All of the firm's returns, and the only steps that can change them. The live season and every
 // forecast go through these steps, so the claims here hold in both.
 import ./calendar { Day }
-import ./tax_return { Hours, ReturnId, TaxReturn, are_same_jobs }
+import ./tax_return { Document, Hours, ReturnId, Standing, TaxReturn, are_same_jobs }
 
 pub type Caseload { pub readonly returns: List<TaxReturn> }
   // No return is filed before its documents are in and the returns that it needs are filed.
@@ -51,16 +51,41 @@ pub fn Caseload.ids_where(self, is_wanted: fn(ReturnId) -> Bool) -> List<ReturnI
 }
 
 pub fn Caseload.can_prepare(self, id: ReturnId) -> Bool {
+  claim result
+    == (@returns[id].standing is :open
+      and @returns[id].prepared < @returns[id].prep_hours
+      and every document in @returns[id].documents { document.received_on is not none })
+
   item = @returns[id]
   item.is_open() and not item.is_prepared() and item.has_documents()
 }
 
 pub fn Caseload.can_review(self, id: ReturnId) -> Bool {
+  claim result
+    == (@returns[id].standing is :open
+      and @returns[id].prepared == @returns[id].prep_hours
+      and every document in @returns[id].documents { document.received_on is not none }
+      and every need in @returns[id].needs { @returns[need].standing is :filed(_) })
+
   item = @returns[id]
   item.is_open() and item.is_prepared() and item.has_documents() and are_filed(@returns, item.needs)
 }
 
+spec fn differ_only_at(before: [TaxReturn], after: [TaxReturn], changed: Int) -> Bool {
+  after.size == before.size and every id, item in before { id == changed or after[id] == item }
+}
+
+// A document that comes twice keeps its first date.
 pub fn Caseload.receive(edit self, id: ReturnId, document: Size, today: Day) {
+  spec was = old @returns[id]
+  claim differ_only_at(old @returns, @returns, id)
+  claim @returns[id] == TaxReturn { ..was, documents: @returns[id].documents }
+  claim every at, paper in was.documents {
+    is_new = at == document and paper.received_on is none
+    @returns[id].documents[at]
+      == if is_new { Document { ..paper, received_on: today } } else { paper }
+  }
+
   if @returns[id].documents[document].received_on is none {
     @returns[id].documents[document].received_on = today
   }
@@ -68,7 +93,12 @@ pub fn Caseload.receive(edit self, id: ReturnId, document: Size, today: Day) {
 
 // Works on a return for up to `available` hours, and gives the hours that it used.
 pub fn Caseload.prepare(edit self, id: ReturnId, available: Hours) -> Hours {
-  claim result <= available and @returns[id].prepared == old @returns[id].prepared + result
+  spec was = old @returns[id]
+  claim result
+    == if old @can_prepare(id) { min(available, was.prep_hours - was.prepared) } else { 0 }
+  claim @returns[id].prepared == was.prepared + result
+  claim @returns[id] == TaxReturn { ..was, prepared: @returns[id].prepared }
+  claim differ_only_at(old @returns, @returns, id)
 
   if not @can_prepare(id) { return 0 }
   used = min(available, @returns[id].prep_hours - @returns[id].prepared)
@@ -79,10 +109,21 @@ pub fn Caseload.prepare(edit self, id: ReturnId, available: Hours) -> Hours {
 // Reviews a return for up to `available` hours, and gives the hours that it used. A return is filed
 // as its review ends, and there's no other way to file one.
 pub fn Caseload.review(edit self, id: ReturnId, available: Hours, today: Day) -> Hours {
-  claim result <= available and @returns[id].reviewed == old @returns[id].reviewed + result
-  claim if old @can_review(id) and available >= old @returns[id].hours_left() {
-    @returns[id].standing == :filed(today)
+  spec was = old @returns[id]
+  spec hours_left = was.review_hours - was.reviewed
+  claim result == if old @can_review(id) { min(available, hours_left) } else { 0 }
+  claim @returns[id].reviewed == was.reviewed + result
+  claim @returns[id] == TaxReturn {
+    ..was,
+    reviewed: @returns[id].reviewed,
+    standing: if old @can_review(id) and available >= hours_left {
+      :filed(today)
+    } else {
+      was.standing
+    },
   }
+
+  claim differ_only_at(old @returns, @returns, id)
 
   if not @can_review(id) { return 0 }
   edit item = @returns[id]
@@ -94,6 +135,7 @@ pub fn Caseload.review(edit self, id: ReturnId, available: Hours, today: Day) ->
 
 // Whether a return is the source, or needs it through any number of others.
 pub spec fn rests_on(items: [TaxReturn], id: Int, source: Int) -> Bool {
+  claim if result { source <= id }
   decreases max(id, 0)
 
   if not (0 <= id < items.size) { return false }
@@ -125,17 +167,45 @@ fn reopen(edit item: TaxReturn) {
   item.reviewed = 0
 }
 
+// A reopened return is open, unless it's on extension, and has all of its review still to come. Its
+// preparation stands.
+pub spec fn is_reopened(before: TaxReturn, after: TaxReturn) -> Bool {
+  after.standing == (if before.standing is :extended { Standing.extended } else { Standing.open })
+    and after.reviewed == 0
+    and after.prepared == before.prepared
+    and after.was_reopened == (before.was_reopened or before.reviewed > 0)
+}
+
 // A corrected document undoes the review of its own return, and of every return that rests on that.
 pub fn Caseload.correct(edit self, source: ReturnId, document: Size, today: Day) {
   require @returns[source].documents[document].received_on is not none
   claim @returns.size == old @returns.size
   claim every id, item in @returns {
     if rests_on(old @returns, id, source) {
-      not item.is_filed() and item.reviewed == 0 and item.prepared == (old @returns)[id].prepared
+      is_reopened((old @returns)[id], item)
     } else {
       identical(item, (old @returns)[id])
     }
   }
+
+  // The correction is dated, and no document goes missing or comes in by it.
+  claim every id, item in old @returns {
+    every at, paper in item.documents {
+      is_corrected = id == source and at == document
+      @returns[id].documents[at]
+        == if is_corrected { Document { ..paper, corrected_on: today } } else { paper }
+    }
+  }
+
+  // A return that was filed isn't stranded. The reviewer can take it up again as soon as the
+  // returns that it needs are filed.
+  claim every id, item in old @returns {
+    if item.is_filed() and rests_on(old @returns, id, source) {
+      @can_review(id) == are_filed(@returns, item.needs)
+    }
+  }
+
+  claim if old @returns[source].is_filed() { @can_review(source) }
 
   marks = @downstream(source)
   @returns[source].documents[document].corrected_on = today
@@ -150,7 +220,7 @@ pub fn Caseload.extend(edit self, source: ReturnId) {
   claim @returns.size == old @returns.size
   claim every id, item in @returns {
     if rests_on(old @returns, id, source) {
-      item.is_extended()
+      item == TaxReturn { ..(old @returns)[id], standing: :extended }
     } else {
       identical(item, (old @returns)[id])
     }

@@ -68,6 +68,13 @@ pub fn TaxReturn.is_filed(self) -> Bool { @standing is :filed(_) }
 pub fn TaxReturn.is_extended(self) -> Bool { @standing is :extended }
 pub fn TaxReturn.is_prepared(self) -> Bool { @prepared == @prep_hours }
 
+// The other claims lean on these three, so a slip in one mustn't change what those mean.
+pub proof fn standings_mean_what_they_say(item: TaxReturn) {
+  claim item.is_open() == (item.standing == :open)
+  claim item.is_extended() == (item.standing == :extended)
+  claim item.is_filed() == (item.standing != :open and item.standing != :extended)
+}
+
 pub fn TaxReturn.has_documents(self) -> Bool {
   claim result == every document in @documents { document.received_on is not none }
 
