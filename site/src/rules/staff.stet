@@ -32,6 +32,9 @@ pub fn review_hours(hires: [Hire], day: Day) -> Hours {
 
 // Businesses go first, since others wait for them. After that it's whoever's papers were in first.
 pub fn place_in_line(item: TaxReturn) -> Int {
+  claim 0 <= result <= 2 * season_length + 1
+  claim (result <= season_length) == (item.kind != :personal)
+
   var complete_on = 0
   for document in item.documents {
     complete_on = max(complete_on, document.received_on else season_length)
@@ -41,8 +44,28 @@ pub fn place_in_line(item: TaxReturn) -> Int {
 }
 
 fn next_in_line(caseload: Caseload, is_ready: fn(ReturnId) -> Bool) -> ReturnId? {
+  claim (result is none) == every id in 0..caseload.returns.size { not is_ready(id) }
+  claim if result is some(first) {
+    first < caseload.returns.size and is_ready(first) and every id, item in caseload.returns {
+      if is_ready(id) {
+        place_in_line(caseload.returns[first]) <= place_in_line(item)
+      }
+    }
+  }
+
   var first: ReturnId? = none, first_place = Int.max_value()
   for id, item in caseload.returns {
+    invariant (first is none) == every earlier in 0..id { not is_ready(earlier) }
+    invariant match first {
+      some(best) =>
+        best < id and is_ready(best) and first_place == place_in_line(caseload.returns[best])
+      none => first_place == Int.max_value()
+    }
+
+    invariant every earlier in 0..id {
+      if is_ready(earlier) { first_place <= place_in_line(caseload.returns[earlier]) }
+    }
+
     if not is_ready(id) { continue }
     place = place_in_line(item)
     if place < first_place { (first, first_place) = (id, place) }
@@ -51,9 +74,45 @@ fn next_in_line(caseload: Caseload, is_ready: fn(ReturnId) -> Bool) -> ReturnId?
   first
 }
 
+pub spec fn hours_prepared(caseload: Caseload) -> Int {
+  caseload.returns.sum(item => item.prepared)
+}
+
+pub spec fn hours_reviewed(caseload: Caseload) -> Int {
+  caseload.returns.sum(item => item.reviewed)
+}
+
 pub fn prepare_for(edit caseload: Caseload, hours: Hours) {
+  // The preparers use all of their hours and no more, unless they run out of work.
+  spec most = hours_prepared(old caseload) + hours
+  claim hours_prepared(caseload) <= most
+  claim hours_prepared(caseload) == most
+    or every id in 0..caseload.returns.size { not caseload.can_prepare(id) }
+
+  // No return that's ready is passed over for one that's further back in line.
+  claim before Caseload.prepare(current, chosen, _) {
+    chosen < current.returns.size and every id, item in current.returns {
+      if current.can_prepare(id) {
+        place_in_line(current.returns[chosen]) <= place_in_line(item)
+      }
+    }
+  }
+
+  // They only add to the preparation of open returns.
+  claim caseload.returns.size == old caseload.returns.size
+  claim every id, was in old caseload.returns {
+    now = caseload.returns[id]
+    now == TaxReturn { ..was, prepared: now.prepared }
+      and now.prepared >= was.prepared
+      and (was.is_open() or now == was)
+  }
+
+  claim terminates
+
   var left = hours
   while left > 0 {
+    invariant hours_prepared(caseload) + left == most
+
     id = next_in_line(caseload, id => caseload.can_prepare(id)) else return
     left -= caseload.prepare(id, left)
   }
@@ -62,11 +121,38 @@ pub fn prepare_for(edit caseload: Caseload, hours: Hours) {
 // The line is looked at afresh after each return, since filing a business lets its owners join it.
 pub fn review_for(edit caseload: Caseload, hours: Hours, today: Day) {
   // However many returns are waiting, they share the one reviewer's hours.
-  claim caseload.returns.sum(item => item.reviewed)
-    <= (old caseload).returns.sum(item => item.reviewed) + hours
+  spec most = hours_reviewed(old caseload) + hours
+  claim hours_reviewed(caseload) <= most
+
+  // The reviewer is never idle while a return is ready.
+  claim hours_reviewed(caseload) == most
+    or every id in 0..caseload.returns.size { not caseload.can_review(id) }
+
+  // No return that's ready is passed over for one that's further back in line.
+  claim before Caseload.review(current, chosen, _, _) {
+    chosen < current.returns.size and every id, item in current.returns {
+      if current.can_review(id) {
+        place_in_line(current.returns[chosen]) <= place_in_line(item)
+      }
+    }
+  }
+
+  // The reviewer only adds to the reviews of open returns, and files them with today's date.
+  claim caseload.returns.size == old caseload.returns.size
+  claim every id, was in old caseload.returns {
+    now = caseload.returns[id]
+    now == TaxReturn { ..was, reviewed: now.reviewed, standing: now.standing }
+      and now.reviewed >= was.reviewed
+      and (if was.is_open() { now.is_open() or now.standing == :filed(today) } else { now == was })
+  }
+
+  claim terminates
 
   var left = hours
   while left > 0 {
+    invariant hours_reviewed(caseload) + left == most
+    decreases (left, caseload.returns.count(item => item.is_open()))
+
     id = next_in_line(caseload, id => caseload.can_review(id)) else return
     left -= caseload.review(id, left, today)
   }
