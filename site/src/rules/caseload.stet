@@ -142,6 +142,11 @@ pub spec fn rests_on(items: [TaxReturn], id: Int, source: Int) -> Bool {
   id == source or any need in items[id].needs { need < id and rests_on(items, need, source) }
 }
 
+pub proof fn same_needs_rest_alike(before: [TaxReturn], after: [TaxReturn], source: Int) {
+  require are_same_jobs(before, after)
+  claim every id in 0..before.size { rests_on(after, id, source) == rests_on(before, id, source) }
+}
+
 // Says of each return whether it rests on the source.
 pub fn Caseload.downstream(self, source: ReturnId) -> List<Bool> {
   claim result.size == @returns.size

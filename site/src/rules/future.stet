@@ -3,7 +3,8 @@
 import random
 import ./calendar { Day }
 import ./habits { Habit }
-import ./office { Delivery, Office }
+import ./mail { Delivery }
+import ./office { Office }
 import ./tax_return { ReturnId }
 
 // These are the chances in a thousand, each day, that a client looks at one of their documents and

@@ -1,7 +1,8 @@
 // The record of what has happened in the live season.
 import ./calendar { Day }
 import ./caseload { Caseload }
-import ./office { Decision, Delivery }
+import ./mail { Delivery }
+import ./office { Decision }
 import ./staff { Help }
 import ./tax_return { Paper, ReturnId }
 

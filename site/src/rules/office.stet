@@ -3,7 +3,8 @@
 import json { Json }
 import ./calendar { Day, deadline, last_extension_day, season_length }
 import ./caseload { Caseload }
-import ./staff { Help, Hire }
+import ./mail { Delivery, is_recorded, open_mail, reopens }
+import ./staff { Help, Hire, hours_prepared, hours_reviewed }
 import ./tax_return { ReturnId, are_same_jobs }
 
 pub const reminders_a_day = 2
@@ -13,9 +14,6 @@ pub const reminder_days = 3
 
 pub type Decision = remind(ReturnId) | hire(Help) | extend(List<ReturnId>)
 pub Decision is Json
-
-// A document in the day's mail, which is either new or a correction of one that came before.
-pub data Delivery { id: ReturnId, document: Size, is_correction: Bool = false }
 
 pub type Office {
   pub readonly today: Day,
@@ -98,15 +96,39 @@ pub fn Office.supposing_reminder(self, id: ReturnId) -> Office {
 // Opens the mail, does a day's work and moves on to the next morning.
 pub fn Office.work_day(edit self, mail: [Delivery]) {
   require not @is_closed()
+  spec day = old @today
+  spec before = old @caseload.returns
+  claim @today == day + 1 and @reminders == old @reminders and @hires == old @hires
+  claim is_recorded(mail, day, before, @caseload.returns)
 
-  for delivery in mail {
-    if delivery.is_correction {
-      @caseload.correct(delivery.id, delivery.document, @today)
+  // A return that the mail reopens is only filed tonight if it was filed afresh today. No other
+  // return loses its filing or any of its review.
+  claim every id, was in before {
+    now = @caseload.returns[id]
+    if was.is_extended() {
+      now.is_extended() and now.prepared == was.prepared and now.reviewed <= was.reviewed
+    } else if was.is_filed() and not reopens(mail, before, id) {
+      now.standing == was.standing
     } else {
-      @caseload.receive(delivery.id, delivery.document, @today)
+      now.is_open() or now.standing == :filed(day)
     }
   }
 
+  // The reviewer starts every reopened return from nothing, and has just today's hours for them
+  // all.
+  spec kept = range_list(0, before.size)
+    .sum(id => if reopens(mail, before, id) { 0 } else { before[id].reviewed })
+  spec most_reviewed = kept + staff.review_hours(old @hires, day)
+  claim hours_reviewed(@caseload) <= most_reviewed
+  claim hours_reviewed(@caseload) == most_reviewed
+    or every id in 0..before.size { not @caseload.can_review(id) }
+
+  spec most_prepared = hours_prepared(old @caseload) + staff.prep_hours(old @hires, day)
+  claim hours_prepared(@caseload) <= most_prepared
+  claim hours_prepared(@caseload) == most_prepared
+    or every id in 0..before.size { not @caseload.can_prepare(id) }
+
+  open_mail(edit @caseload, mail, @today)
   staff.prepare_for(edit @caseload, staff.prep_hours(@hires, @today))
   staff.review_for(edit @caseload, staff.review_hours(@hires, @today), @today)
   @today += 1

@@ -1,6 +1,6 @@
 // Small caseloads that the tests share.
 import ./caseload { Caseload }
-import ./office { Delivery }
+import ./mail { Delivery }
 import ./tax_return { Document, Kind, ReturnId, TaxReturn }
 
 // It has two documents, and takes four hours to prepare and two to review.
