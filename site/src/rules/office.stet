@@ -2,10 +2,10 @@
 // says what a client will do next, which is why a forecast is given an Office and nothing else.
 import json { Json }
 import ./calendar { Day, deadline, last_extension_day, season_length }
-import ./caseload { Caseload }
+import ./caseload { Caseload, rests_on, same_needs_rest_alike }
 import ./mail { Delivery, is_recorded, open_mail, reopens }
 import ./staff { Help, Hire, hours_prepared, hours_reviewed }
-import ./tax_return { ReturnId, are_same_jobs }
+import ./tax_return { ReturnId, TaxReturn, are_same_jobs }
 
 pub const reminders_a_day = 2
 
@@ -22,6 +22,9 @@ pub type Office {
   pub readonly reminders: List<List<Day>>,
   pub readonly hires: List<Hire>,
 }
+  claim @reminders.size == @caseload.returns.size
+  // Each kind of help is hired once at most, so the reviewer never has more than seven hours a day.
+  claim every help: Help { @hires.count(hire => hire.help == help) <= 1 }
   claim every method { are_same_jobs(old @caseload.returns, @caseload.returns) }
 
 pub fn Office.new(caseload: Caseload) -> Office {
@@ -30,7 +33,12 @@ pub fn Office.new(caseload: Caseload) -> Office {
   Office { today: 0, caseload, reminders: caseload.returns.map(_ => List<Day>()), hires: [] }
 }
 
-pub fn Office.is_closed(self) -> Bool { @today == season_length }
+pub fn Office.is_closed(self) -> Bool {
+  claim result == (@today > deadline)
+
+  @today == season_length
+}
+
 pub fn Office.filed_count(self) -> Int { @caseload.returns.count(item => item.is_filed()) }
 pub fn Office.open_count(self) -> Int { @caseload.returns.count(item => item.is_open()) }
 pub fn Office.extended_count(self) -> Int { @caseload.returns.count(item => item.is_extended()) }
@@ -54,6 +62,23 @@ pub fn Office.hire_of(self, help: Help) -> Hire? { @hires.first_where(hire => hi
 pub fn Office.takes_extensions(self) -> Bool { @today <= last_extension_day }
 
 pub fn Office.allows(self, decision: Decision) -> Bool {
+  spec items = @caseload.returns
+  claim result == match decision {
+    :remind(id) => @today <= deadline
+      and id < items.size
+      and items[id].standing is :open
+      and any document in items[id].documents { document.received_on is none }
+      and every sent_on in @reminders[id] { not (0 <= @today - sent_on < reminder_days) }
+      and @reminders.count(days => days.has(@today)) < reminders_a_day
+    :hire(help) => @today + staff.days_to_start <= deadline
+      and every hire in @hires { hire.help != help }
+    :extend(ids) => @today <= last_extension_day
+      and ids.size > 0
+      and every id in ids { id < items.size and items[id].standing is :open }
+  }
+
+  claim never panics
+
   if @is_closed() { return false }
   match decision {
     :remind(id) => @needs_reminder(id) and @reminders_left() > 0
@@ -65,10 +90,38 @@ pub fn Office.allows(self, decision: Decision) -> Bool {
   }
 }
 
+spec fn is_extended_with(ids: [ReturnId], before: [TaxReturn], after: [TaxReturn]) -> Bool {
+  after.size == before.size and every id, was in before {
+    is_swept_up = any source in ids { rests_on(before, id, source) }
+    after[id] == if is_swept_up { TaxReturn { ..was, standing: :extended } } else { was }
+  }
+}
+
+// All that a decision does to an office, if it's allowed.
+pub spec fn is_carried_out(decision: Decision, before: Office, after: Office) -> Bool {
+  after.today == before.today and match decision {
+    :remind(reminded) => after.caseload == before.caseload
+      and after.hires == before.hires
+      and after.reminders.size == before.reminders.size
+      and every id, days in before.reminders {
+        after.reminders[id] == if id == reminded { days + [before.today] } else { days }
+      }
+    :hire(help) => after.caseload == before.caseload
+      and after.reminders == before.reminders
+      and after.hires.size == before.hires.size + 1
+      and after.hires[..before.hires.size] == before.hires
+      and after.hires[before.hires.size].help == help
+      and after.hires[before.hires.size].starts_on == before.today + staff.days_to_start
+    :extend(ids) => after.reminders == before.reminders
+      and after.hires == before.hires
+      and is_extended_with(ids, before.caseload.returns, after.caseload.returns)
+  }
+}
+
 // Returns false if the decision isn't allowed.
 pub fn Office.decide(edit self, decision: Decision) -> Bool {
   claim result == old @allows(decision)
-  claim result or identical(self, old self)
+  claim if result { is_carried_out(decision, old self, self) } else { identical(self, old self) }
   claim if old @today > last_extension_day { identical(@caseload, old @caseload) }
 
   if not @allows(decision) { return false }
@@ -77,7 +130,10 @@ pub fn Office.decide(edit self, decision: Decision) -> Bool {
     :hire(help) => @hires.push(Hire { help, starts_on: @today + staff.days_to_start })
     :extend(ids) => {
       // One of these may already have been extended along with an earlier one.
-      for id in ids {
+      for done, id in ids {
+        invariant is_extended_with(ids[..done], old @caseload.returns, @caseload.returns)
+
+        proof same_needs_rest_alike(old @caseload.returns, @caseload.returns, id)
         if @caseload.returns[id].is_open() { @caseload.extend(id) }
       }
     }
@@ -88,6 +144,8 @@ pub fn Office.decide(edit self, decision: Decision) -> Bool {
 
 // The office as it would be after a reminder, even if today's have all been sent.
 pub fn Office.supposing_reminder(self, id: ReturnId) -> Office {
+  claim is_carried_out(:remind(id), self, result)
+
   var office = copy self
   office.reminders[id].push(@today)
   office

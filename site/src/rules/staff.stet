@@ -21,11 +21,19 @@ pub data Hire { help: Help, starts_on: Day }
 // Help is paid for each day from their first until the deadline.
 pub fn Hire.wages(self) -> Int { @help.daily_wage * (season_length - @starts_on) }
 
+spec fn at_work(hires: [Hire], help: Help, day: Day) -> Int {
+  hires.count(hire => hire.help == help and hire.starts_on <= day)
+}
+
 pub fn prep_hours(hires: [Hire], day: Day) -> Hours {
+  claim result == 10 + 6 * at_work(hires, :preparer, day)
+
   own_prep_hours + hires.sum(hire => if hire.starts_on <= day { hire.help.prep_hours } else { 0 })
 }
 
 pub fn review_hours(hires: [Hire], day: Day) -> Hours {
+  claim result == 5 + 2 * at_work(hires, :assistant, day)
+
   own_review_hours
     + hires.sum(hire => if hire.starts_on <= day { hire.help.review_hours } else { 0 })
 }
