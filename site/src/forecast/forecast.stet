@@ -8,7 +8,7 @@ import ../rules/caseload { Caseload }
 import ../rules/fees
 import ../rules/future { Future }
 import ../rules/office { Office }
-import ../rules/tax_return { ReturnId }
+import ../rules/tax_return { ReturnId, Standing }
 import ./beliefs
 
 // This has nothing to do with the season's seed, from which the real future could be worked out.
@@ -54,9 +54,50 @@ pub fn imagine_futures(office: Office, runs: Runs) -> List<Future> {
   futures
 }
 
+spec fn office_at_end(office: Office, imagined: Future) -> Office? {
+  imagined.after_days(office, season_length - office.today)
+}
+
+spec fn standing_at_end(office: Office, imagined: Future, id: Int) -> Standing? {
+  ended = try office_at_end(office, imagined)
+  ended.caseload.returns.get(id)?.standing
+}
+
+spec fn filed_after(office: Office, imagined: Future, days: Int) -> Int {
+  then = imagined.after_days(office, days) else return -1
+  then.caseload.returns.count(item => item.standing is :filed(_))
+}
+
+// Whether an ending has the right counts for this future.
+spec fn Ending.is_of(self, office: Office, imagined: Future) -> Bool {
+  office_at_end(office, imagined) is some(ended)
+    and @late == ended.caseload.returns.count(item => item.standing is :open)
+    and @filed_by_morning.size == season_length - office.today + 1
+    and every days, filed in @filed_by_morning { filed == filed_after(office, imagined, days) }
+}
+
+// Whether a prospect counts the futures in which this return ends up filed, and those in which it's
+// late.
+spec fn Prospect.is_of(self, office: Office, futures: [Future], id: Int) -> Bool {
+  @filed_on.sum() == futures.count(it => standing_at_end(office, it, id) is some(:filed(_)))
+    and @held_by.sum() == futures.count(it => standing_at_end(office, it, id) is some(:open))
+}
+
 pub fn play_out(edit office: Office, imagined: Future) -> Ending {
+  // Each day that's left goes just as a live one would, if this were the real future.
+  claim office_at_end(old office, imagined) == some(office)
+  claim office.is_closed() and office.caseload.returns.size == old office.caseload.returns.size
+  claim result.is_of(old office, imagined)
+
   var filed_by_morning: List<Int> = [office.filed_count()]
   while not office.is_closed() {
+    invariant office.today >= old office.today
+    invariant imagined.after_days(old office, office.today - old office.today) == some(office)
+    invariant filed_by_morning.size == office.today - old office.today + 1
+    invariant every days, filed in filed_by_morning {
+      filed == filed_after(old office, imagined, days)
+    }
+
     office.work_day(imagined.mail_for(office))
     filed_by_morning.push(office.filed_count())
   }
@@ -80,11 +121,30 @@ fn Prospect.record(edit self, caseload: Caseload, id: ReturnId) {
 }
 
 pub fn of(office: Office, futures: [Future]) -> Forecast {
+  claim result.today == office.today and result.prospects.size == office.caseload.returns.size
+  claim result.endings.size == futures.size
+  claim every at, ending in result.endings { ending.is_of(office, futures[at]) }
+  claim every id, prospect in result.prospects { prospect.is_of(office, futures, id) }
+
   var prospects = office.caseload.returns.map(_ => Prospect {}), endings = List<Ending>()
-  for imagined in futures {
+  for played, imagined in futures {
+    invariant prospects.size == office.caseload.returns.size
+    invariant every id, prospect in prospects { prospect.is_of(office, futures[..played], id) }
+
     var trial = copy office
     endings.push(play_out(edit trial, imagined))
-    for id in 0..prospects.size { prospects[id].record(trial.caseload, id) }
+    for id in 0..prospects.size {
+      invariant prospects.size == office.caseload.returns.size
+      invariant every earlier in 0..id {
+        prospects[earlier].is_of(office, futures[..played + 1], earlier)
+      }
+
+      invariant every later in id..prospects.size {
+        prospects[later].is_of(office, futures[..played], later)
+      }
+
+      prospects[id].record(trial.caseload, id)
+    }
   }
 
   Forecast { today: office.today, prospects, endings }

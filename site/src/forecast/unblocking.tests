@@ -27,3 +27,18 @@ test "a reminder is worth the work behind it, times the difference that it makes
   hours = hours_unblocked(office, [mill, ben], futures)
   expect (hours[0] - 5.44).abs() < 0.2 and (hours[1] - 3.26).abs() < 0.12
 }
+
+test "the week that a reminder is judged by goes as it would if it were played" (seed: u32) {
+  var rng = random.new(seed)
+  imagined = future.draw(List.filled(4, [0.25, 0.25, 0.25, 0.25]), edit rng)
+  for start in [0, 22, 25, 26, 29] {
+    var office = Office(small_firm())
+    while office.today < start { office.work_day([]) }
+    expect office.decide(:remind(ada))
+    var played = copy office
+    for _ in 0..min(5, 30 - start) { played.work_day(imagined.mail_for(played)) }
+    for id, item in played.caseload.returns {
+      expect completes_this_week(office, id, imagined) == item.has_documents()
+    }
+  }
+}

@@ -67,3 +67,20 @@ pub fn Future.mail_for(self, office: Office) -> List<Delivery> {
 
   mail
 }
+
+// What a day of this future is: the office works through all of its mail. Only claims use this.
+// They hold both the live season and every imagined one to it, so neither can get rules of its own.
+pub fn Future.next_morning(self, office: Office) -> Office? {
+  if office.is_closed() { return none }
+  var next = copy office
+  next.work_day(@mail_for(office))
+  next
+}
+
+// The office after some days of this future, if its owner does nothing.
+pub spec fn Future.after_days(self, office: Office, days: Int) -> Office? {
+  decreases max(days, 0)
+
+  if days <= 0 { return office }
+  @next_morning(try @after_days(office, days - 1))
+}

@@ -5,7 +5,7 @@ import ./calendar { opening_day }
 import ./future { Future }
 import ./habits { Habit }
 import ./journal { Entry }
-import ./office { Decision, Office }
+import ./office { Decision, Office, is_carried_out }
 import ./roster
 import ./tax_return { are_same_jobs }
 
@@ -54,6 +54,14 @@ pub fn Season.allows(self, move: Move) -> Bool {
 pub fn Season.play(edit self, move: Move) {
   // No move changes the clients' habits or their luck, so a replay is a fair comparison.
   claim identical(@hidden, old @hidden)
+
+  // A decision takes effect without the hidden future, which only acts as a day ends.
+  claim match move {
+    :decide(decision) if old @office.allows(decision) =>
+      is_carried_out(decision, old @office, @office)
+    :end_day if not old @office.is_closed() => @hidden.next_morning(old @office) == some(@office)
+    else => identical(self, old self)
+  }
 
   if not @allows(move) { return }
   match move {

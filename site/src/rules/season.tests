@@ -1,4 +1,6 @@
+import ../forecast/forecast
 import ../forecast/outlook
+import ./fees
 import ./tax_return { ReturnId }
 
 type Client = Int where 0 <= it < 48
@@ -85,4 +87,23 @@ test "two seasons that differ only in what's hidden have the same forecast" {
   real.play(:end_day)
   other.play(:end_day)
   expect real.office != other.office
+}
+
+test "a forecast that's handed the real future foretells the season exactly" (
+  seed: u32,
+  steps: List<Step>,
+) {
+  moves = steps.flat_map(moves_for)
+  (now, ended) = (replay(seed, moves), replay(seed, moves + List.filled(25, Move.end_day)))
+  foretold = forecast.of(now.office, [now.hidden])
+  expect foretold.endings[0].filed_by_morning == ended.filed_by_morning[now.office.today..]
+  expect foretold.endings[0].net_fees == fees.net_fees(ended.office)
+  for id, item in ended.office.caseload.returns {
+    filed_on = foretold.prospects[id].filed_on
+    for day, count in filed_on {
+      expect count == if item.standing == :filed(day) { 1 } else { 0 }
+    }
+
+    expect foretold.prospects[id].late() == if item.is_open() { 1 } else { 0 }
+  }
 }
