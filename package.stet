@@ -5,6 +5,7 @@ limits site
   may connect to self
 
   // The forecast can't make or replay a season, and so can't work out its hidden future.
-  only site/src/game may use site/src/rules/season.stet except site/src/rules/season.Season.true_habits
+  only site/src/game may use site/src/rules/playthrough.stet
+  only site/src/rules/playthrough may use site/src/rules/season.stet except site/src/rules/season.Season.true_habits
 
 ui site/

@@ -10,7 +10,7 @@ const usual_runs = 400
 pub const run_choices: List<Runs> = [100, usual_runs, 2000]
 
 // An outlook, and what it was made from.
-data Report { seed: u32, office: Office, runs: Runs, outlook: Outlook, effect: Effect? }
+data Report { office: Office, runs: Runs, outlook: Outlook, effect: Effect? }
 
 live chosen_runs = storage.slot<Int>("futures", usual_runs)
 pub live runs: Runs = run_choices.first_where(count => count == @chosen_runs.value) else usual_runs
@@ -19,7 +19,7 @@ var report: Report? = none
 
 // While a new forecast is on its way this is the last one, unless that was of another season.
 pub live latest: Outlook? = if @report is some(made)
-    and made.seed == game.seed
+    and made.office.has_same_clients(game.firm)
     and made.office.today <= game.firm.today {
   made.outlook
 } else {
@@ -58,5 +58,5 @@ task keep_current {
   (known, morning, count) = (copy game.firm, copy game.this_morning, @runs)
   from_worker = await worker.run(() => run_forecast(known, morning, count))
   (made, change) = from_worker else run_forecast(known, morning, count)
-  @report = Report { seed: game.seed, office: known, runs: count, outlook: made, effect: change }
+  @report = Report { office: known, runs: count, outlook: made, effect: change }
 }

@@ -1,65 +1,31 @@
-// The season that's being played. It's saved as a seed and the moves so far, and nothing but the
-// functions here can change it.
-import json { Json }
+// The season that's being played. It's kept in the browser, and nothing but the functions here can
+// change it.
 import storage
-import ./rules/calendar { season_length }
-import ./rules/office { Decision, Office }
-import ./rules/season { Move, replay }
+import ./rules/office { Decision }
+import ./rules/playthrough { Playthrough }
+import ./rules/season { Move }
 
 // Everyone's first season is this one.
 const first_seed = 22
 
-data Saved { seed: u32, moves: List<Move> }
-Saved is Json
+live store = storage.slot("season", Playthrough(first_seed))
 
-live store = storage.slot("season", Saved { seed: first_seed, moves: [] })
-
-pub live seed = @store.value.seed
-pub live current = replay(@seed, @store.value.moves)
+pub live current = @store.value.current()
 pub live firm = @current.office
+pub live this_morning = @store.value.this_morning()
+pub live hindsight = @store.value.hindsight()
+pub live can_undo = @store.value.can_undo()
+pub live has_begun = @store.value.has_begun()
 
 // Another tab may have moved on, so the move is tried on what's saved and not on what's shown.
-fn play(move: Move) {
-  @store.change(saved => {
-    if replay(saved.seed, saved.moves).allows(move) { saved.moves.push(move) }
-  })
-}
+fn play(move: Move) { @store.change(saved => saved.play(move)) }
 
 pub fn end_day() { play(:end_day) }
 
 pub fn decide(decision: Decision) { play(:decide(decision)) }
 
-// Only today's decisions can be taken back. A day that has ended has shown what the clients did.
-pub live can_undo = @store.value.moves.last() is some(:decide(_))
+pub fn undo() { @store.change(saved => saved.undo()) }
 
-// The office as it stood before today's decisions.
-pub live this_morning = {
-  moves = @store.value.moves
-  earlier = moves.find_last_where(move => move == :end_day).map(at => at + 1) else 0
-  replay(@seed, moves[..earlier]).office
-}
+pub fn start(seed: u32) { @store.set(Playthrough(seed)) }
 
-pub fn undo() {
-  @store.change(saved => {
-    if saved.moves.last() is some(:decide(_)) { _ = saved.moves.pop() }
-  })
-}
-
-pub live has_begun = not @store.value.moves.is_empty()
-
-pub fn start(new_seed: u32) { @store.set(Saved { seed: new_seed, moves: [] }) }
-
-// The office on the opening day, and as it would have ended if the owner had done nothing.
-pub data Hindsight { opening: Office, left_alone: Office, filed_left_alone: List<Int> }
-
-// This gives away what the clients had in store, so it's none until the season is over.
-pub live hindsight: Hindsight? = if @firm.is_closed() {
-  idle = replay(@seed, List.filled(season_length, Move.end_day))
-  Hindsight {
-    opening: replay(@seed, []).office,
-    left_alone: idle.office,
-    filed_left_alone: idle.filed_by_morning,
-  }
-} else {
-  none
-}
+pub fn restart() { @store.set(@store.value.restarted()) }

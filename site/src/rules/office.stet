@@ -43,6 +43,10 @@ pub fn Office.filed_count(self) -> Int { @caseload.returns.count(item => item.is
 pub fn Office.open_count(self) -> Int { @caseload.returns.count(item => item.is_open()) }
 pub fn Office.extended_count(self) -> Int { @caseload.returns.count(item => item.is_extended()) }
 
+pub fn Office.has_same_clients(self, other: Office) -> Bool {
+  @caseload.returns.map(item => item.client) == other.caseload.returns.map(item => item.client)
+}
+
 pub fn Office.is_reminded(self, id: ReturnId, day: Day) -> Bool {
   @reminders[id].any(sent_on => sent_on <= day < sent_on + reminder_days)
 }

@@ -1,7 +1,7 @@
 // The live season: an office, and the future that its clients really have in store.
 import json { Json }
 import random
-import ./calendar { opening_day }
+import ./calendar { opening_day, season_length }
 import ./future { Future }
 import ./habits { Habit }
 import ./journal { Entry }
@@ -38,6 +38,9 @@ pub fn Season.new(seed: u32) -> Season {
 
 // A seed and a list of moves are all that's needed to bring a season back.
 pub fn replay(seed: u32, moves: [Move]) -> Season {
+  claim result.office.today
+    == min(opening_day + moves.count(move => move == :end_day), season_length)
+
   var season = Season(seed)
   for move in moves { season.play(move) }
   season

@@ -2,10 +2,11 @@
 import ../forecast/forecast
 import ../forecast/spread
 import ../forecaster
-import ../game { Hindsight }
+import ../game
 import ../rules/calendar { opening_day }
 import ../rules/fees
 import ../rules/office { Office }
+import ../rules/playthrough { Hindsight }
 import ./new_season
 import ./words
 
@@ -31,7 +32,7 @@ pub view Debrief(hindsight: Hindsight) {
     <p class="muted">"Open any return to see what its client was really like."</p>
     <div class="row">
       <button class="primary" on.click={new_season.with_new_clients()}>"Take on a new firm"</button>
-      <button on.click={new_season.begin(game.seed)}>"Replay this season"</button>
+      <button on.click={new_season.with_same_clients()}>"Replay this season"</button>
     </div>
   </section>
 }

@@ -4,10 +4,14 @@ import ../autoplay
 import ../game
 import ../spotlight
 
-pub fn begin(seed: u32) {
+fn clear_the_desk() {
   autoplay.pause()
   spotlight.close()
-  game.start(seed)
+}
+
+pub fn with_same_clients() {
+  clear_the_desk()
+  game.restart()
 }
 
 // A season that's under way would be lost, so this asks first.
@@ -26,5 +30,6 @@ pub action with_new_clients() {
     if not is_sure { return }
   }
 
-  begin(u32(Random.below(1 << 32)))
+  clear_the_desk()
+  game.start(u32(Random.below(1 << 32)))
 }

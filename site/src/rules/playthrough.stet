@@ -1,0 +1,73 @@
+// A season as it's saved, which is its seed and the moves so far. The hidden future can be worked
+// out from the seed, so that's private, and the page gets only what the functions here give it.
+import json { Json }
+import ./calendar { opening_day, season_length }
+import ./office { Office }
+import ./season { Move, Season, replay }
+
+pub type Playthrough { seed: u32, moves: List<Move> }
+  // The clients are never swapped for others, and a day that has ended is never taken back.
+  claim every method { @seed == old @seed and @today() >= (old self).today() }
+
+pub Playthrough is Json
+
+pub spec fn Playthrough.today(self) -> Int {
+  min(opening_day + @moves.count(move => move == :end_day), season_length)
+}
+
+pub fn Playthrough.new(seed: u32) -> Playthrough { Playthrough { seed, moves: [] } }
+
+// The same clients with the same luck, from the opening day.
+pub fn Playthrough.restarted(self) -> Playthrough { Playthrough(@seed) }
+
+pub fn Playthrough.has_begun(self) -> Bool { not @moves.is_empty() }
+
+pub fn Playthrough.current(self) -> Season {
+  // It's never a later day than the owner has played to.
+  claim result.office.today == @today()
+
+  replay(@seed, @moves)
+}
+
+pub fn Playthrough.play(edit self, move: Move) {
+  claim @moves == if (old self).current().allows(move) { old @moves + [move] } else { old @moves }
+
+  if @current().allows(move) { @moves.push(move) }
+}
+
+// Only today's decisions can be taken back. A day that has ended has shown what the clients did.
+pub fn Playthrough.can_undo(self) -> Bool { @moves.last() is some(:decide(_)) }
+
+pub fn Playthrough.undo(edit self) {
+  claim @today() == (old self).today()
+  claim match (old @moves).last() {
+    some(:decide(decision)) => old @moves == @moves + [Move.decide(decision)]
+    else => @moves == old @moves
+  }
+
+  if @can_undo() { _ = @moves.pop() }
+}
+
+// The office as it stood before today's decisions.
+pub fn Playthrough.this_morning(self) -> Office {
+  claim result.today == @today()
+
+  earlier = @moves.find_last_where(move => move == :end_day).map(at => at + 1) else 0
+  replay(@seed, @moves[..earlier]).office
+}
+
+// The office on the opening day, and as it would have ended if the owner had done nothing.
+pub data Hindsight { opening: Office, left_alone: Office, filed_left_alone: List<Int> }
+
+pub fn Playthrough.hindsight(self) -> Hindsight? {
+  // This gives away what the clients had in store, so it's none until the season is over.
+  claim (result is none) == (@today() < season_length)
+
+  if not @current().office.is_closed() { return none }
+  idle = replay(@seed, List.filled(season_length, Move.end_day))
+  Hindsight {
+    opening: replay(@seed, []).office,
+    left_alone: idle.office,
+    filed_left_alone: idle.filed_by_morning,
+  }
+}

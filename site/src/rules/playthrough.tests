@@ -1,0 +1,27 @@
+fn played(moves: [Move]) -> Playthrough {
+  var saved = Playthrough(7)
+  for move in moves { saved.play(move) }
+  saved
+}
+
+test "a season that was saved before is still read" {
+  text = `{"seed":7,"moves":["end_day",{"decide":{"hire":"assistant"}}]}`
+  expect json.decode<Playthrough>(text) == played([:end_day, :decide(:hire(:assistant))])
+}
+
+test "undo goes back to this morning, and no further" {
+  yesterday: List<Move> = [:decide(:hire(:preparer)), :end_day]
+  var saved = played(yesterday + [Move.decide(:remind(0)), :decide(:extend([1]))])
+  expect saved.this_morning() == replay(7, yesterday).office
+  expect saved.this_morning() != saved.current().office
+  for _ in 0..3 { saved.undo() }
+  expect saved == played(yesterday) and not saved.can_undo()
+}
+
+test "hindsight comes only at the end, and leaves out the owner's decisions" {
+  var saved = played([Move.decide(:extend([1]))] + List.filled(24, Move.end_day))
+  expect saved.hindsight() is none
+  saved.play(:end_day)
+  expect saved.hindsight()?.left_alone == played(List.filled(25, Move.end_day)).current().office
+  expect saved.hindsight()?.opening == saved.restarted().current().office
+}
