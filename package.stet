@@ -7,5 +7,14 @@ limits site
   // The forecast can't make or replay a season, and so can't work out its hidden future.
   only site/src/game may use site/src/rules/playthrough.stet
   only site/src/rules/playthrough may use site/src/rules/season.stet except site/src/rules/season.Season.true_habits
+  only site/src/rules/season may use site/src/rules/roster.stet
+  only site/src/rules/season, site/src/forecast/forecast may use site/src/rules/future.draw
+
+  // The forecast's code can't see the page's season, and only the controls and Play can change it.
+  only site/src/app, site/src/views/, site/src/autoplay, site/src/forecaster, site/src/spotlight may use site/src/game.stet
+  only site/src/views/, site/src/autoplay may use site/src/game.end_day, site/src/game.decide, site/src/game.undo, site/src/game.start, site/src/game.restart
+
+  // Days pass only in the code that's proved to follow Future.next_morning.
+  only site/src/rules/future, site/src/rules/season, site/src/forecast/forecast may use site/src/rules/office.Office.work_day
 
 ui site/

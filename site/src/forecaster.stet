@@ -54,6 +54,9 @@ fn run_forecast(known: Office, morning: Office, count: Runs) -> (Outlook, Effect
 task keep_current {
   restart on game.firm, @runs
 
+  // The live season only changes by being saved, and forecasting saves nothing.
+  claim never uses Storage.set
+
   // The worker gets copies of the office, and nothing else of the season.
   (known, morning, count) = (copy game.firm, copy game.this_morning, @runs)
   from_worker = await worker.run(() => run_forecast(known, morning, count))

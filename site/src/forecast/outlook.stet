@@ -17,7 +17,10 @@ pub data Outlook { forecast: Forecast, reminders: List<ReminderAdvice>, hiring: 
 // What some decisions have added, on average, to the late returns and to the net fees.
 pub data Effect { late: F64, dollars: F64 }
 
-pub fn of(office: Office, runs: Runs) -> Outlook {
+pub fn of(office: Office, runs: Runs) -> Outlook uses nothing {
+  // The forecast that's shown is of the office as it stands, and not of a choice that was tried.
+  claim result.forecast == forecast.of(office, forecast.imagine_futures(office, runs))
+
   futures = forecast.imagine_futures(office, runs)
   base = forecast.of(office, futures)
   reminders = best_reminders(office, futures).map(((id, hours_unblocked)) => {

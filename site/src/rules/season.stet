@@ -1,7 +1,10 @@
 // The live season: an office, and the future that its clients really have in store.
 import json { Json }
 import random
+import ../forecast/forecast { Runs }
+import ../forecast/outlook
 import ./calendar { opening_day, season_length }
+import ./caseload { Caseload }
 import ./future { Future }
 import ./habits { Habit }
 import ./journal { Entry }
@@ -25,14 +28,27 @@ pub type Season {
     are_same_jobs(old @office.caseload.returns, @office.caseload.returns)
   }
 
+fn clients_of(seed: u32) -> Caseload {
+  var rng = random.stream(seed, 0)
+  roster.draw(edit rng)
+}
+
 // The season as the console finds it, on the opening day.
 pub fn Season.new(seed: u32) -> Season {
-  var roster_rng = random.stream(seed, 0), future_rng = random.stream(seed, 1)
-  caseload = roster.draw(edit roster_rng)
+  // All that the office has had from the hidden future is the first week's mail.
+  claim result.hidden.after_days(Office(clients_of(seed)), opening_day) == some(result.office)
+
+  caseload = clients_of(seed)
+  var future_rng = random.stream(seed, 1)
   odds = caseload.returns.map(item => item.last_year.next_year_odds())
   hidden = future.draw(odds, edit future_rng)
   var season = Season { office: Office(caseload), journal: [], filed_by_morning: [0], hidden }
-  for _ in 0..opening_day { season.end_day() }
+  for day in 0..opening_day {
+    invariant season.hidden.after_days(Office(caseload), day) == some(season.office)
+
+    season.end_day()
+  }
+
   season
 }
 
@@ -42,7 +58,14 @@ pub fn replay(seed: u32, moves: [Move]) -> Season {
     == min(opening_day + moves.count(move => move == :end_day), season_length)
 
   var season = Season(seed)
-  for move in moves { season.play(move) }
+  for played, move in moves {
+    // The prover can find this by itself, but takes most of a minute.
+    invariant season.office.today
+      == min(opening_day + moves[..played].count(it => it == :end_day), season_length)
+
+    season.play(move)
+  }
+
   season
 }
 
@@ -94,3 +117,28 @@ pub fn Season.true_habits(self) -> List<Habit>? {
 
   if @office.is_closed() { @hidden.habits } else { none }
 }
+
+// Take two seasons that look alike, whatever their clients have in store. After the same move they
+// still look alike and have the same forecast, unless it ended a day on which their mail differed.
+// Nothing calls this. It's here for its claim.
+pub fn keeps_future_hidden(
+  edit one: Season,
+  edit other: Season,
+  move: Move,
+  runs: Runs,
+) -> ProofOnly<Bool> {
+  claim result
+
+  is_mail_alike = one.hidden.mail_for(one.office) == other.hidden.mail_for(other.office)
+  if not look_alike(one, other) or (move == :end_day and not is_mail_alike) {
+    return proof_only(true)
+  }
+
+  one.play(move)
+  other.play(move)
+  forecasts = (outlook.of(one.office, runs), outlook.of(other.office, runs))
+  proof_only(look_alike(one, other) and identical(forecasts.0, forecasts.1))
+}
+
+// Whether they're the same in all but the hidden future.
+fn look_alike(one: Season, other: Season) -> Bool { one == Season { ..other, hidden: one.hidden } }
