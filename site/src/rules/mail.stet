@@ -48,6 +48,11 @@ pub fn open_mail(edit caseload: Caseload, mail: [Delivery], today: Day) {
     }
   }
 
+  // The mail never changes a return and leaves it filed.
+  claim every id, item in caseload.returns {
+    if item.is_filed() { item == (old caseload.returns)[id] }
+  }
+
   for opened, delivery in mail {
     invariant is_recorded(mail[..opened], today, old caseload.returns, caseload.returns)
     invariant every id, was in old caseload.returns {

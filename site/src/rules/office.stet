@@ -22,12 +22,22 @@ pub type Office {
   pub readonly reminders: List<List<Day>>,
   pub readonly hires: List<Hire>,
 }
+  // No return stands filed on figures that came or changed after it went out, or with a date before
+  // that of a return that it needs.
+  claim every item in @caseload.returns {
+    if item.standing is :filed(day) {
+      item.is_dated_by(day)
+        and every need in item.needs { @caseload.returns[need].is_dated_by(day) }
+    }
+  }
+  claim every item in @caseload.returns { item.is_dated_by(@today - 1) }
   claim @reminders.size == @caseload.returns.size
   // Each kind of help is hired once at most, so the reviewer never has more than seven hours a day.
   claim every help: Help { @hires.count(hire => hire.help == help) <= 1 }
   claim every method { are_same_jobs(old @caseload.returns, @caseload.returns) }
 
 pub fn Office.new(caseload: Caseload) -> Office {
+  require caseload.returns.all(item => item.is_untouched())
   claim identical(result.caseload, caseload) and result.today == 0
 
   Office { today: 0, caseload, reminders: caseload.returns.map(_ => List<Day>()), hires: [] }

@@ -62,6 +62,17 @@ pub spec fn are_same_jobs(before: [TaxReturn], after: [TaxReturn]) -> Bool {
   after.size == before.size and every id, item in before { is_same_job(item, after[id]) }
 }
 
+// Whether all that has happened to a return happened by this day.
+pub spec fn TaxReturn.is_dated_by(self, day: Int) -> Bool {
+  (if @standing is :filed(filed_on) { filed_on <= day }) and every document in @documents {
+    (document.received_on else -1) <= day and (document.corrected_on else -1) <= day
+  }
+}
+
+pub fn TaxReturn.is_untouched(self) -> Bool {
+  @is_open() and @documents.all(it => it.received_on is none and it.corrected_on is none)
+}
+
 pub fn TaxReturn.is_business(self) -> Bool { @kind != :personal }
 pub fn TaxReturn.is_open(self) -> Bool { @standing is :open }
 pub fn TaxReturn.is_filed(self) -> Bool { @standing is :filed(_) }
