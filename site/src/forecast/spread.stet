@@ -8,14 +8,35 @@ pub data Spread { low: Int, middle: Int, high: Int }
 pub fn of(values: [Int]) -> Spread {
   require not values.is_empty()
   claim result.low <= result.middle <= result.high
+  claim values.has(result.low) and values.has(result.middle) and values.has(result.high)
+
+  // A tenth of the values at most lie beyond each end, and the range is no wider than that needs.
+  spec tenth_of_them = values.size / 10
+  claim values.count(it => it < result.low) <= tenth_of_them < values.count(it => it <= result.low)
+  claim values.count(it => it > result.high)
+    <= tenth_of_them
+    < values.count(it => it >= result.high)
+  claim values.count(it => it < result.middle)
+    <= values.size / 2
+    < values.count(it => it <= result.middle)
 
   sorted = values.sorted()
+  proof rank_in_order(sorted, sorted.size / 2)
   tenth = sorted.size / 10
   Spread {
     low: sorted[tenth],
     middle: sorted[sorted.size / 2],
     high: sorted[sorted.size - 1 - tenth],
   }
+}
+
+proof fn rank_in_order(sorted: [Int], at: Int) {
+  require 0 <= at < sorted.size
+  require every i in 0..sorted.size {
+    every j in i..sorted.size { sorted[i] <= sorted[j] }
+  }
+
+  claim sorted.count(it => it < sorted[at]) <= at < sorted.count(it => it <= sorted[at])
 }
 
 pub fn of_late(made: Forecast) -> Spread { of(made.endings.map(it => it.late)) }

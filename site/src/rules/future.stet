@@ -47,6 +47,13 @@ pub fn Future.sends(self, id: ReturnId, document: Size, day: Day, is_reminded: B
 }
 
 pub fn Future.mail_for(self, office: Office) -> List<Delivery> {
+  // Only a document that's missing can come, and only one that has come can be corrected.
+  claim every delivery in result {
+    office.caseload.returns.get(delivery.id) is some(item)
+      and item.documents.get(delivery.document) is some(paper)
+      and delivery.is_correction == (paper.received_on is not none)
+  }
+
   var mail = List<Delivery>()
   today = office.today
   for id, item in office.caseload.returns {

@@ -40,8 +40,15 @@ pub fn review_hours(hires: [Hire], day: Day) -> Hours {
 
 // Businesses go first, since others wait for them. After that it's whoever's papers were in first.
 pub fn place_in_line(item: TaxReturn) -> Int {
-  claim 0 <= result <= 2 * season_length + 1
-  claim (result <= season_length) == (item.kind != :personal)
+  spec first_place = if item.kind == :personal { season_length + 1 } else { 0 }
+  claim first_place <= result <= first_place + season_length
+  claim every document in item.documents {
+    result >= first_place + (document.received_on else season_length)
+  }
+
+  claim result == first_place or any document in item.documents {
+    result == first_place + (document.received_on else season_length)
+  }
 
   var complete_on = 0
   for document in item.documents {
