@@ -99,6 +99,14 @@ test "running forecasts leaves the season as it would have been without them" {
   expect tab.texts(css(".tile[data-tone=filed] .client")).sorted() == filed.sorted()
 }
 
+test "a forecast is marked as stale until it has the number of futures that was asked for" {
+  tab = open_after(days(23))
+  tab.type("Futures to run", "400 futures")
+  expect tab.count(css(".stale")) == 1
+  wait(100ms)
+  expect tab.count(css(".stale")) == 0
+}
+
 test "two tabs share the day's two reminders" {
   first = open_after(days(15))
   second = open_tab("/")

@@ -1,4 +1,4 @@
-import ../rules/samples { ada, ben, holdings, mill, mail_for, small_firm }
+import ../rules/samples { ada, ben, cora, firm_with_cora, holdings, mill, mail_for, small_firm }
 import ../rules/season { Move, Season }
 
 fn forecast_of(office: Office, runs: Runs) -> Forecast { of(office, imagine_futures(office, runs)) }
@@ -34,6 +34,12 @@ test "a late return is put down to the first thing that it's waiting for" {
   office.work_day(mail_for([holdings, ada, ben]))
   holdups = [mill, holdings, ada, ben].map(id => holdup(office.caseload, id))
   expect holdups == [:documents, :business, :business, :preparer]
+}
+
+test "an owner of two businesses is held up by the one that isn't filed" {
+  var office = Office(firm_with_cora())
+  office.work_day(mail_for([mill, cora]))
+  expect office.caseload.returns[mill].is_filed() and holdup(office.caseload, cora) == :business
 }
 
 test "forecasts come true about as often as they say" {

@@ -48,3 +48,12 @@ test "a gain is the difference that really making the choice makes to the foreca
     [reminded, staffed].map(it => before.forecast.mean_late() - of(it, 30).forecast.mean_late())
   expect gains == [before.reminders[0].gain, before.hiring[1].gain] and gains.all(it => it > 0.0)
 }
+
+test "deciding nothing has no effect, however many futures are played" {
+  var office = Office(small_firm())
+  while office.today < 20 { office.work_day([]) }
+  for runs in [7, 150] {
+    expect effect_since(office, of(office, runs).forecast, runs)
+      == Effect { late: 0.0, dollars: 0.0 }
+  }
+}

@@ -1,11 +1,29 @@
 import random
-import ../rules/samples { ada, ben, holdings, mill, mail_for, small_firm }
+import ../rules/samples { ada, ben, cora, firm_with_cora, holdings, mill, mail_for, small_firm }
 
 test "a business's documents unblock its own work and its owners' reviews" {
   office = Office(small_firm())
   expect workable_hours(office, [false, true, true, false]) == 4 + 4
   expect workable_hours(office, [true, true, true, false]) == 6 + 6 + 6
   expect workable_hours(office, [true, false, true, true]) == 6 + 4 + 6
+}
+
+test "an owner's review waits for the documents of both her businesses" {
+  office = Office(firm_with_cora())
+  expect workable_hours(office, [true, false, false, false, true]) == 6 + 4
+  expect workable_hours(office, [true, true, false, false, true]) == 6 + 6 + 6
+}
+
+test "work that's done isn't counted" {
+  var office = Office(firm_with_cora())
+  office.work_day(mail_for([mill, holdings, ada, ben, cora]))
+
+  // Of the 30 hours, ten of preparation and four of review were done on the first day.
+  expect workable_hours(office, [true; 5]) == 16
+
+  // The second day prepares the rest, and leaves Cora with an hour of her review to go.
+  office.work_day([])
+  expect workable_hours(office, [true; 5]) == 1
 }
 
 test "work on extension isn't counted" {

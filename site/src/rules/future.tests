@@ -37,3 +37,13 @@ test "a reminder only adds to the mail" (seed: u32) {
   reminded = future.mail_for(office.supposing_reminder(ada))
   expect future.mail_for(office).all(delivery => reminded.has(delivery))
 }
+
+test "corrections keep coming until the deadline, even to a return that's filed" {
+  var office = Office(small_firm())
+  office.work_day(mail_for([0]))
+  expect office.caseload.returns[0].is_filed()
+  while not office.is_closed() {
+    expect 140 < frequency(office, it => it.is_correction) < 260
+    office.work_day([])
+  }
+}

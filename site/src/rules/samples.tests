@@ -24,6 +24,15 @@ pub fn small_firm() -> Caseload {
   caseload
 }
 
+pub const cora = 4
+
+// The same firm, and Cora, who owns part of the Mill and part of Holdings.
+pub fn firm_with_cora() -> Caseload {
+  var caseload = small_firm()
+  _ = caseload.add(sample_return("Cora", :personal, needs: [mill, holdings]))
+  caseload
+}
+
 pub fn receive_all(edit caseload: Caseload, id: ReturnId) {
   for document in 0..caseload.returns[id].documents.size { caseload.receive(id, document, 0) }
 }

@@ -61,6 +61,16 @@ test "a replay has the same clients, and never shows the finished season's chanc
   expect tab.is_visible("Playing out the rest of the season…")
 }
 
+test "a replay never shows a forecast from a later day, which has seen what the clients will do" {
+  tab = open_after(days(24))
+
+  // The last forecast to finish is that of the deadline's morning.
+  tab.click("End day")
+  tab.click("Replay this season")
+  expect text_of(tab, ".today") == "Monday, March 22"
+  expect tab.is_visible("Playing out the rest of the season…")
+}
+
 test "giving up a season asks first, and then brings new clients" {
   tab = open_after(days(1))
   clients = text_of(tab, ".tile .client")
