@@ -65,6 +65,7 @@ pub fn open_mail(edit caseload: Caseload, mail: [Delivery], today: Day) {
     }
 
     if delivery.is_correction {
+      // The mail so far hasn't changed which returns rest on this one.
       proof same_needs_rest_alike(old caseload.returns, caseload.returns, delivery.id)
       caseload.correct(delivery.id, delivery.document, today)
     } else {

@@ -70,7 +70,6 @@ fn next_in_line(caseload: Caseload, is_ready: fn(ReturnId) -> Bool) -> ReturnId?
 
   var first: ReturnId? = none, first_place = Int.max_value()
   for id, item in caseload.returns {
-    invariant (first is none) == every earlier in 0..id { not is_ready(earlier) }
     invariant match first {
       some(best) =>
         best < id and is_ready(best) and first_place == place_in_line(caseload.returns[best])
