@@ -48,6 +48,8 @@ pub data Forecast { today: Int, prospects: List<Prospect>, endings: List<Ending>
 // The same office always gets the same futures. So a figure moves because something has happened,
 // and not because the dice were thrown again.
 pub fn imagine_futures(office: Office, runs: Runs) -> List<Future> {
+  claim result.size == runs
+
   odds = List.filled_by(office.caseload.returns.size, id => beliefs.habit_odds(office, id))
   var rng = random.new(forecast_seed), futures = List<Future>()
   for _ in 0..runs { futures.push(future.draw(odds, edit rng)) }

@@ -47,11 +47,33 @@ pub fn Future.sends(self, id: ReturnId, document: Size, day: Day, is_reminded: B
 }
 
 pub fn Future.mail_for(self, office: Office) -> List<Delivery> {
+  require @habits.size == office.caseload.returns.size
+
   // Only a document that's missing can come, and only one that has come can be corrected.
   claim every delivery in result {
     office.caseload.returns.get(delivery.id) is some(item)
       and item.documents.get(delivery.document) is some(paper)
       and delivery.is_correction == (paper.received_on is not none)
+  }
+
+  // A missing document is in the mail just when `sends` says so, which the advice relies on.
+  claim every delivery in result {
+    delivery.is_correction
+      or @sends(
+        delivery.id,
+        delivery.document,
+        office.today,
+        office.is_reminded(delivery.id, office.today),
+      )
+  }
+
+  claim every id, item in office.caseload.returns {
+    every document, paper in item.documents {
+      if paper.received_on is none
+          and @sends(id, document, office.today, office.is_reminded(id, office.today)) {
+        result.has(Delivery { id, document })
+      }
+    }
   }
 
   var mail = List<Delivery>()

@@ -186,6 +186,10 @@ pub fn Office.work_day(edit self, mail: [Delivery]) {
     }
   }
 
+  claim every id, was in before {
+    reopens(mail, before, id) or @caseload.returns[id].reviewed >= was.reviewed
+  }
+
   // The reviewer starts every reopened return from nothing, and has just today's hours for them
   // all.
   spec kept = range_list(0, before.size)

@@ -58,14 +58,7 @@ pub fn replay(seed: u32, moves: [Move]) -> Season {
     == min(opening_day + moves.count(move => move == :end_day), season_length)
 
   var season = Season(seed)
-  for played, move in moves {
-    // The prover can find this by itself, but takes most of a minute.
-    invariant season.office.today
-      == min(opening_day + moves[..played].count(it => it == :end_day), season_length)
-
-    season.play(move)
-  }
-
+  for move in moves { season.play(move) }
   season
 }
 
@@ -80,6 +73,8 @@ pub fn Season.allows(self, move: Move) -> Bool {
 pub fn Season.play(edit self, move: Move) {
   // No move changes the clients' habits or their luck, so a replay is a fair comparison.
   claim identical(@hidden, old @hidden)
+
+  claim @office.today == min(old @office.today + Int(move == :end_day), season_length)
 
   // A decision takes effect without the hidden future, which only acts as a day ends.
   claim match move {
