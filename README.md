@@ -19,34 +19,59 @@ been tried in Chromium.
 
 ## The rules it keeps
 
+A proof here is about the calls that return. Indexes, sums and `require` lines that aren't proved are
+checked as the page runs, and no claim says what the page draws.
+
 **No return is filed before its documents are in and the returns that it depends on are filed.** This is
 proved of every caseload, live or imagined. So is that a filed return has been fully prepared and
-reviewed, and that a ready return is filed when it's given its hours of review.
+reviewed, that no move or day changes the documents and businesses that a return needs, and that a
+document is marked as received just when it's in the day's mail. Which documents and businesses a return
+starts with is only tested.
 
-**A corrected document reopens every dependent return for review.** It's proved that a correction unfiles
-its own return and all that depend on it, however indirectly, sets their reviews back to nothing, and
-changes no other return. That each correction in the mail is passed to that step is only tested.
+**A corrected document reopens every dependent return for review.** It's proved that each correction in
+a day's mail reopens its own return and all that depend on it, however indirectly, and undoes no other
+work. A reopened return keeps its preparation and loses all of its review. If it was filed, it can be
+reviewed again as soon as its businesses are filed. One that's on extension stays there. It's also proved
+that no return stands filed with a date before a correction to its own documents or its businesses'.
 
-**Forecasts never use clients' hidden future behavior.** The compiler keeps this, and there's no claim for
-it. The hidden future is a private field of the season, and a forecast is a pure function of the
-`Office`, which is what the firm knows. package.stet stops the forecast's code from making or replaying a
-season. It's proved that `true_habits`, which tells the page what clients are really like, gives nothing
-until the season is over.
+**Forecasts never use clients' hidden future behavior.** It's proved that the opening office has had
+nothing from the hidden future but the first week's mail. And if two seasons differ only in what's hidden,
+then after any move they still do and have the same forecast, unless it ended a day on which their mail
+differed. The clients' real habits and the season left alone are proved to be withheld until the end, and
+Undo never to take back a day.
 
-**Running a forecast never alters the live season.** The compiler keeps this too, since a forecast gets a
-copy and can't reach the page's state or storage. A page test checks it as well.
+The compiler keeps the hidden future and the seed private, and by the limits in package.stet it stops the
+code in forecast/ from making, replaying or reading a season. That the page hands the forecast today's
+office, and never shows one from a later day after a replay, is only tested. None of this stops someone
+from reading the seed in their browser's storage.
+
+**Running a forecast never alters the live season.** A forecast is a pure function of a copy of the
+office, and the compiler checks a claim that the task which runs it never writes to storage, where the
+season is kept. A page test checks it as well.
+
+**An imagined future follows the same rules as the live season.** Both are proved to pass each day as
+`Future.next_morning` does, with all of its mail. A forecast is proved to count the futures in which each
+return is on time or late, and each future's filed and late returns. How the futures are drawn, and
+turning those counts into percentages, are only tested.
 
 These are also proved:
 
-- Extending a return extends all that depend on it and no others, and never takes back a filed one.
-- No decision changes a return after extensions have closed, and a refused one changes nothing.
-- A round of review adds no more hours than it's given. Giving it the right hours each day is only tested.
+- Each day the preparers and the reviewer work exactly that day's hours, unless they run out of returns
+  that are ready. They take businesses first, and then whoever's documents were complete first. Ties are
+  only tested.
+- A decision is accepted just when the rules for reminders, hires and extensions allow it, and has just
+  its own effect on the office. A refused one changes nothing. The limits and dates come from the code's
+  constants, whose values are only tested.
+- Extending a return extends all that depend on it and no others, and never takes back a filed one. An
+  extended return stays extended, and gets no more work.
 - No move changes the clients' hidden habits or luck.
+- At most a tenth of the values that an 8-in-10 range is made from lie beyond each of its ends.
 
-Everything else is only tested. That includes the forecast's numbers, the ranking of reminders, the order
-of the queues, fees, and all that the page shows. One test checks that chances come true about as often
-as they say, over 60 seasons. The forecast knows how the simulated habits work, though not who has which,
-so it's better calibrated than one for a real firm would be.
+Everything else is only tested. That includes how often documents and corrections come, the odds of each
+habit, the advice on reminders and hires, the day on which a return is likely to be filed and what holds
+it up, fees, the journal, and saving. One test checks that chances come true about as often as they say,
+over 60 seasons. The forecast knows how the simulated habits work, though not who has which, so it's
+better calibrated than one for a real firm would be.
 
 ## What the brief left open
 
@@ -66,7 +91,7 @@ so it's better calibrated than one for a real firm would be.
 
 | In site/src | |
 |-|-|
-| rules/ | The firm and its clients, with no page in it. caseload.stet has the main claims |
+| rules/ | The firm and its clients, with no page in it. caseload.stet, mail.stet, office.stet and season.stet have the main claims |
 | forecast/ | Beliefs about clients, the futures and the advice |
 | game.stet, forecaster.stet, autoplay.stet, spotlight.stet | The page's state |
 | views/ | Each part of the page, beside its styles and tests |
