@@ -1,6 +1,6 @@
-import test_tabs { css, open_tab }
+import test_tabs { css, open_tab, wait }
 import ../forecast/outlook
-import ../rules/season
+import ../rules/season { Move }
 import ../visits { days, open_after, press, runs, text_of }
 
 with test_tabs
@@ -70,4 +70,13 @@ test "a double click extends one return, though another row slides under the poi
   tab = open_after([])
   tab.double_click(css(".long-shots li:first-child > button"))
   expect tab.count(css(".tile[data-tone=extended]")) == 1
+}
+
+test "a return whose extension is undone isn't called a long shot for having been extended" {
+  tab = open_after([Move.decide(:extend([0]))])
+  tab.click("Undo")
+  expect not text_of(tab, ".long-shots").contains("Juniper Bakery")
+  expect text_of(tab, "[data-return='0'] .chance") == ""
+  wait(100ms)
+  expect text_of(tab, "[data-return='0'] .chance") == "79%"
 }
