@@ -1,0 +1,48 @@
+// What the page shows between a change to the season and the forecast that follows it.
+import test_tabs { BrowserTab, css }
+import ./rules/season { Move }
+import ./views/words
+import ./visits { days, open_after, text_of }
+
+with test_tabs
+
+type Change = end_day | remind | hire | extend | undo_reminder | undo_hire | undo_extension
+
+fn moves_before(change: Change) -> List<Move> {
+  match change {
+    :undo_reminder => days(15) + [Move.decide(:remind(1))]
+    :undo_hire => days(15) + [Move.decide(:hire(:assistant))]
+    :undo_extension => days(15) + [Move.decide(:extend([1]))]
+
+    // A correction reopens three filed returns on this day, and the next is the last for
+    // extensions.
+    else => days(18)
+  }
+}
+
+fn make(change: Change, tab: BrowserTab) {
+  tab.click(match change {
+    :end_day => "End day"
+    :remind => css(".reminders li:first-child .primary")
+    :hire => "Hire Office assistant"
+    :extend => css(".long-shots li:nth-child(2) > button")
+    :undo_reminder | :undo_hire | :undo_extension => "Undo"
+  })
+
+  expect tab.count(css(".stale")) == 1
+}
+
+test "until the next forecast, a return has a chance just if the last had it on time or late" {
+  change = each(Change.all)
+  before = season.replay(7, moves_before(change)).office
+  prospects = outlook.of(before, visits.runs).forecast.prospects
+  tab = open_after(moves_before(change))
+  make(change, tab)
+  for id, prospect in prospects {
+    tile = "[data-return='{id}']"
+    if tab.attribute(css(tile), "data-tone") is some("filed" | "extended") { continue }
+    judged = prospect.on_time() + prospect.late()
+    expect text_of(tab, "{tile} .chance")
+      == if judged == 0 { "" } else { words.chance(F64(prospect.on_time()) / F64(judged)) }
+  }
+}
