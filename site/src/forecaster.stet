@@ -5,6 +5,7 @@ import ./forecast/forecast { Runs }
 import ./forecast/outlook { Effect, Outlook }
 import ./game
 import ./rules/office { Office }
+import ./rules/tax_return { ReturnId }
 
 const usual_runs = 400
 pub const run_choices: List<Runs> = [100, usual_runs, 2000]
@@ -37,12 +38,8 @@ pub live effect: Effect? = if game.can_undo
   none
 }
 
-// Each return's chance of being on time. It's empty until there's a forecast.
-pub live chances: List<F64> = if @latest is some(made) {
-  List.filled_by(made.forecast.prospects.size, id => made.forecast.chance(id))
-} else {
-  []
-}
+// A return's chance of being on time, if the latest forecast gives it one.
+pub fn chance(id: ReturnId) -> F64? { @latest?.forecast.chance(id) }
 
 pub fn set_runs(count: Int) { @chosen_runs.set(count) }
 

@@ -152,9 +152,12 @@ pub fn of(office: Office, futures: [Future]) -> Forecast {
   Forecast { today: office.today, prospects, endings }
 }
 
-// The share of futures in which a return is filed on time.
-pub fn Forecast.chance(self, id: ReturnId) -> F64 {
-  F64(@prospects[id].on_time()) / F64(@endings.size)
+// The share of futures in which a return is filed on time. One that's on extension is neither on
+// time nor late in any, so it has none.
+pub fn Forecast.chance(self, id: ReturnId) -> F64? {
+  prospect = @prospects[id]
+  if prospect.on_time() + prospect.late() == 0 { return none }
+  F64(prospect.on_time()) / F64(@endings.size)
 }
 
 pub fn Forecast.mean_late(self) -> F64 { F64(@endings.sum(it => it.late)) / F64(@endings.size) }

@@ -3,6 +3,8 @@ import ../rules/season { Move, Season }
 
 fn forecast_of(office: Office, runs: Runs) -> Forecast { of(office, imagine_futures(office, runs)) }
 
+fn chance_in(made: Forecast, id: ReturnId) -> F64 { made.chance(id) else panic("it has no chance") }
+
 fn idle_until(day: Int) -> Office {
   var office = Office(small_firm())
   while office.today < day { office.work_day([]) }
@@ -14,19 +16,20 @@ test "every future is counted once for each return that isn't on extension" {
   expect office.decide(:extend([ben]))
   result = forecast_of(office, 50)
   expect result.prospects.map(it => it.on_time() + it.late()) == [50, 50, 50, 0]
+  expect result.chance(ben) is none and result.chance(ada) is not none
   expect result.endings.sum(it => it.late) == result.prospects.sum(it => it.late())
   expect result.endings.all(it => it.filed_by_morning.size == 7)
 }
 
 test "an owner's chance is never better than her business's" {
   result = forecast_of(idle_until(20), 200)
-  expect 0.0 < result.chance(ada) < result.chance(holdings) < result.chance(mill) < 1.0
+  expect 0.0 < chance_in(result, ada) < chance_in(result, holdings) < chance_in(result, mill) < 1.0
 }
 
 test "on the last day, a return's chance is that of both its documents coming" {
   // After 29 silent days Ben is 73% likely to be last-minute and 26% to be slow. So his chance is
   // near .73 × .22² + .26 × .15², or 4.2%.
-  expect 0.035 < forecast_of(idle_until(29), 4000).chance(ben) < 0.051
+  expect 0.035 < chance_in(forecast_of(idle_until(29), 4000), ben) < 0.051
 }
 
 test "a late return is put down to the first thing that it's waiting for" {
@@ -51,9 +54,9 @@ test "forecasts come true about as often as they say" {
     result = forecast_of(season.replay(u32(seed), List.filled(10, Move.end_day)).office, 20)
     ending = season.replay(u32(seed), List.filled(25, Move.end_day))
     for id, item in ending.office.caseload.returns {
-      fifth = (result.chance(id) * 5.0).to_int_clamped(0, 4)
+      fifth = (chance_in(result, id) * 5.0).to_int_clamped(0, 4)
       counts[fifth] += 1.0
-      surplus[fifth] += (if item.is_filed() { 1.0 } else { 0.0 }) - result.chance(id)
+      surplus[fifth] += (if item.is_filed() { 1.0 } else { 0.0 }) - chance_in(result, id)
     }
   }
 

@@ -18,8 +18,12 @@ const long_shots_listed = 3
 // The least likely comes first.
 live long_shots: List<ReturnId> = {
   var ids = game.firm.caseload.ids_where(id => tones.of(id) == :unlikely)
-  ids.sort_with((a, b) => forecaster.chances[a] < forecaster.chances[b])
+  ids.sort_with((a, b) => chance_of(a) < chance_of(b))
   ids
+}
+
+fn chance_of(long_shot: ReturnId) -> F64 {
+  forecaster.chance(long_shot) else panic("a long shot has no chance")
 }
 
 live is_last_call = game.firm.today == last_extension_day
@@ -74,7 +78,7 @@ view LongShots() {
         <div>
           <strong><ClientLink id={id}/></strong>
           <small>
-            "{words.chance(forecaster.chances[id])} chance · gives up {words.dollars(fees_lost(swept_up([id])))}"
+            "{words.chance(chance_of(id))} chance · gives up {words.dollars(fees_lost(swept_up([id])))}"
           </small>
         </div>
         <ExtendButton id={id}/>

@@ -12,9 +12,11 @@ pub view Prospects(made: Forecast, id: ReturnId, is_filed: Bool) {
     Share { label: it.label, share: F64(@prospect.held_by[Int(it)]) / F64(made.endings.size) }
   })
 
-  <section class="forecasted" data-tone={tones.of_chance(made.chance(id))}>
+  chance = made.chance(id) else return
+
+  <section class="forecasted" data-tone={tones.of_chance(chance)}>
     <p class="odds">
-      <b>{words.chance(made.chance(id))}</b>
+      <b>{words.chance(chance)}</b>
       <span>
         "On time in {@prospect.on_time().with_commas()} of {made.endings.size.with_commas()} futures."
         if is_filed { " A correction could still reopen it." }

@@ -38,11 +38,7 @@ fn line_for(id: ReturnId) -> Line {
     waits_for: words.list(unfiled.map(business => business.client)),
     hours_left: item.hours_left(),
     fee: fees.fee(item),
-    chance: if item.is_open() and not game.firm.is_closed() {
-      forecaster.chances.get(id)
-    } else {
-      none
-    },
+    chance: if item.is_open() and not game.firm.is_closed() { forecaster.chance(id) } else { none },
   }
 }
 

@@ -11,7 +11,7 @@ import ./words
 pub view Tile(id: ReturnId) {
   live item = game.firm.caseload.returns[id]
   live where_now = stage.of(game.firm.caseload, id)
-  live chance = forecaster.chances.get(id)
+  live chance = forecaster.chance(id)
 
   <button
     class="plain tile"

@@ -28,7 +28,7 @@ pub fn of(id: ReturnId) -> Tone {
     :filed(_) => :filed
     :extended => :extended
     :open if game.firm.is_closed() => :unlikely
-    :open => forecaster.chances.get(id).map(chance => of_chance(chance)) else :unknown
+    :open => forecaster.chance(id).map(chance => of_chance(chance)) else :unknown
   }
 }
 
