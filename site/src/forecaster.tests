@@ -46,3 +46,13 @@ test "until the next forecast, a return has a chance just if the last had it on 
       == if judged == 0 { "" } else { words.chance(F64(prospect.on_time()) / F64(judged)) }
   }
 }
+
+test "yesterday's chances are faded on the last day for extensions, until today's come" {
+  tab = open_after(days(18))
+  tab.click("End day")
+
+  // A correction has just reopened this return, whose chance is about to fall to 87%.
+  expect text_of(tab, "[data-return='18'] .stage") == "Reopened"
+  expect text_of(tab, ".stale [data-return='18'] .forecasted") == "94%"
+  expect text_of(tab, ".stale .last-call .forecasted").starts_with("The forecast gives ")
+}
