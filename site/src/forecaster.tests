@@ -1,5 +1,5 @@
 // What the page shows between a change to the season and the forecast that follows it.
-import test_tabs { BrowserTab, css }
+import test_tabs { BrowserTab, css, role }
 import ./rules/season { Move }
 import ./views/words
 import ./visits { days, open_after, text_of }
@@ -55,4 +55,26 @@ test "yesterday's chances are faded on the last day for extensions, until today'
   expect text_of(tab, "[data-return='18'] .stage") == "Reopened"
   expect text_of(tab, ".stale [data-return='18'] .forecasted") == "94%"
   expect text_of(tab, ".stale .last-call .forecasted").starts_with("The forecast gives ")
+}
+
+fn digits_in(tab: BrowserTab, selector: Str) -> Int {
+  text_of(tab, selector).bytes.count(byte => byte.is_digit())
+}
+
+fn show_all_of(book: Str, tab: BrowserTab) {
+  tab.click(role(:tab, book))
+  if book == "List" { tab.type("Rows per page", "50") }
+}
+
+// A page that has just been reloaded has no forecast, so it has just the figures that are facts.
+test "until the next forecast, every figure that came from the last is faded" {
+  (change, book) = (each(Change.all), each("Map", "List"))
+  tab = open_after(moves_before(change))
+  make(change, tab)
+  show_all_of(book, tab)
+  unfaded = digits_in(tab, "main") - digits_in(tab, ".stale .forecasted")
+  tab.reload()
+  show_all_of(book, tab)
+  expect tab.is_visible("Playing out the rest of the season…")
+  expect unfaded == digits_in(tab, "main")
 }
