@@ -22,7 +22,7 @@ test "Play stops on the last day for extensions, and again at the end" {
   wait(20s)
   expect text_of(tab, ".today") == "Friday, April 16"
   unlikely = tab.count(css(".tile[data-tone=unlikely]"))
-  expect text_of(tab, ".last-call span")
+  expect text_of(tab, ".last-call .forecasted")
     .ends_with("gives {unlikely} returns less than a 60% chance.")
   tab.click("Play")
   wait(20s)

@@ -35,7 +35,10 @@ pub view LastCall() {
       <span>
         <b>"Extensions close today."</b>
         if forecaster.latest is not none {
-          " The forecast gives {words.returns(@long_shots.size)} less than a {tones.unlikely_percent}% chance."
+          " "
+          <span class="forecasted">
+            "The forecast gives {words.returns(@long_shots.size)} less than a {tones.unlikely_percent}% chance."
+          </span>
         }
       </span>
       if not @long_shots.is_empty() {
@@ -75,7 +78,7 @@ view LongShots() {
   <ul class="long-shots">
     for id in @long_shots[..min(long_shots_listed, @long_shots.size)] {
       <li on.pointerenter={spotlight.point_at(id)} on.pointerleave={spotlight.point_at(none)}>
-        <div>
+        <div class="forecasted">
           <strong><ClientLink id={id}/></strong>
           <small>
             "{words.chance(chance_of(id))} chance · gives up {words.dollars(fees_lost(swept_up([id])))}"
@@ -86,7 +89,11 @@ view LongShots() {
     }
   </ul>
   if @long_shots.size > 1 {
-    <button class="small" disabled={not forecaster.is_current} on.click={extend(@long_shots)}>
+    <button
+      class="small forecasted"
+      disabled={not forecaster.is_current}
+      on.click={extend(@long_shots)}
+    >
       "Extend all {@long_shots.size} under {tones.unlikely_percent}%"
     </button>
   } else if @long_shots.is_empty() and forecaster.is_current {

@@ -52,13 +52,13 @@ view Advice(advice: ReminderAdvice) {
     game.firm.caseload.dependents(advice.id).count(id => game.firm.caseload.returns[id].is_open())
 
   <li on.pointerenter={spotlight.point_at(advice.id)} on.pointerleave={spotlight.point_at(none)}>
-    <div>
+    <div class="forecasted">
       <strong><ClientLink id={advice.id}/></strong>
       <small class="owes">
         "Owes {@item.missing_count().with_noun("document", "documents")}"
         if @waiting > 0 { ", holding up {words.returns(@waiting)}" }
       </small>
-      <small class="forecasted">
+      <small class="unblocks">
         <b>"Unblocks {advice.hours_unblocked.to_fixed(1)} hours"</b>
         " · {words.gain(advice.gain)}"
       </small>

@@ -15,7 +15,7 @@ test "the best reminders are listed in order, each with its own figures" {
   tab = open_after([])
   advice = outlook.of(firm, runs).reminders
   expect tab.texts(css(".reminders strong")) == advised_names()
-  expect tab.texts(css(".reminders .forecasted")) == advice.map(it => {
+  expect tab.texts(css(".reminders .unblocks")) == advice.map(it => {
     "Unblocks {it.hours_unblocked.to_fixed(1)} hours · {words.gain(it.gain)}"
   })
 

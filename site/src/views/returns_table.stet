@@ -61,7 +61,7 @@ pub view ReturnsTable() {
       match field {
         "client" => <ClientLink id={line.id}/>
         "chance" => if line.chance is some(share) {
-          <b data-tone={tones.of(line.id)}>{words.chance(share)}</b>
+          <b class="forecasted" data-tone={tones.of(line.id)}>{words.chance(share)}</b>
         }
         "fee" => "{words.dollars(line.fee)}"
         else => "{@table.cell_text(line, field)}"

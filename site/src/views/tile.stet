@@ -40,7 +40,7 @@ pub view Tile(id: ReturnId) {
       } else if @item.is_open() and game.firm.is_closed() {
         "Late"
       } else if @item.is_open() and @chance is some(share) {
-        {words.chance(share)}
+        <span class="forecasted">{words.chance(share)}</span>
       }
     </span>
   </button>
