@@ -1,4 +1,4 @@
-import test_tabs { css, role, wait }
+import test_tabs { css, open_tab, role, wait }
 import ./forecast/outlook
 import ./rules/season
 import ./visits { days, open_after, press, runs, text_of }
@@ -58,4 +58,14 @@ test "with the switch on, Play sends the two best reminders each day" {
   tab.click(role(:tab, "Journal"))
   expect tab.texts(css(".decided"))
     == best[..2].map(it => "You reminded {firm.caseload.returns[it.id].client}.")
+}
+
+test "a season that's begun in another tab isn't played away by this one" {
+  playing = open_after(days(15))
+  other = open_tab("/")
+  playing.click("Play")
+  other.click("New season")
+  other.click("Start over")
+  wait(2s)
+  expect text_of(other, ".today") == "Monday, March 22"
 }
