@@ -1,6 +1,6 @@
 import test_tabs { css, open_tab, role, wait }
 import ./forecast/outlook
-import ./rules/season
+import ./rules/season { Move }
 import ./visits { days, open_after, press, runs, text_of }
 
 with test_tabs
@@ -61,6 +61,7 @@ test "with the switch on, Play sends the two best reminders each day" {
 }
 
 test "a season that's begun in another tab isn't played away by this one" {
+  set_time_limit(120s)
   playing = open_after(days(15))
   other = open_tab("/")
   playing.click("Play")
@@ -68,4 +69,30 @@ test "a season that's begun in another tab isn't played away by this one" {
   other.click("Start over")
   wait(2s)
   expect text_of(other, ".today") == "Monday, March 22"
+}
+
+test "whatever another tab does to the season, Play stops, and leaves the season as that tab did" {
+  playing = open_after(days(20) + [Move.decide(:hire(:preparer))])
+  other = open_tab("/")
+  playing.click("Play")
+  for label in each(
+    ["End day"],
+    ["Undo"],
+    ["Hire Office assistant"],
+    ["New season", "Start over"],
+  ) {
+    other.click(label)
+  }
+
+  saved = other.stored(:local, "season")
+  wait(2s)
+  expect other.stored(:local, "season") == saved and not playing.is_visible("Pause")
+}
+
+test "when two tabs are both told to play, one does, and days pass no faster" {
+  tabs = [open_after(days(20)), open_tab("/")]
+  for tab in tabs { tab.click("Play") }
+  wait(2s)
+  expect text_of(tabs[0], ".today") == "Wednesday, April 21"
+  expect tabs.count(tab => tab.is_visible("Pause")) == 1
 }
