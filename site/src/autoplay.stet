@@ -35,3 +35,10 @@ task stop_for_the_owner {
 
   pause()
 }
+
+// Whoever is using another tab has no Pause to press there, and a day can't be taken back.
+task give_way_to_other_tabs {
+  restart on game.changes_from_other_tabs
+
+  pause()
+}

@@ -8,7 +8,9 @@ import ./rules/season { Move }
 // Everyone's first season is this one.
 const first_seed = 22
 
-live store = storage.slot("season", Playthrough(first_seed))
+pub var changes_from_other_tabs = 0
+
+live store = storage.slot("season", Playthrough(first_seed), on.outside_change: @changes_from_other_tabs += 1)
 
 pub live current = @store.value.current()
 pub live firm = @current.office
