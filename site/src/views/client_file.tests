@@ -1,4 +1,4 @@
-import test_tabs { css }
+import test_tabs { css, role, wait }
 import ../forecast/outlook
 import ../rules/season { Move }
 import ../visits { days, drawn_percent, open_after, press, runs, text_of }
@@ -85,4 +85,22 @@ test "a corrected document has the day of its correction, and its return the day
   tab.click(tile(4))
   expect text_of(tab, ".about b") == "Filed Apr 15"
   expect tab.texts(css(".file dd")).count(text => text.ends_with(", corrected Apr 15")) == 1
+}
+
+test "the keyboard can read how many futures file a return on each day" {
+  tab = open_after(days(20))
+  tab.click(tile(18))
+  filed_on = outlook.of(season.replay(7, days(20)).office, runs).forecast.prospects[18].filed_on
+  tab.press("tab")
+  for (key, date, day) in [
+    ("", "Apr 19", 25), ("right", "Apr 20", 26), ("end", "Apr 23", 29), ("left", "Apr 22", 28),
+  ] {
+    if key != "" { tab.press(key) }
+    wait(1s)
+    expect tab.texts(role(:tooltip)) == ["{date}: {filed_on[day].with_noun("future", "futures")}"]
+  }
+
+  // The whole chart is one stop.
+  tab.press("tab")
+  expect tab.is_focused(css("[aria-label='Waits for'] .tile"))
 }
