@@ -81,6 +81,17 @@ test "every tab fits a phone, with End day in reach" {
   expect tab.bounding_box("End day").y < 60.0
 }
 
+test "everything that has a tooltip can be given the keyboard's focus" {
+  tab = open_after(days(each(19, 25)))
+  for target in [
+    role(:tab, "List"), role(:tab, "Journal"), role(:tab, "Map"), css("[data-return='18']"),
+  ] {
+    tab.click(target)
+    expect tab.count(css("[data-tip]")) > 0
+    expect tab.count(css("[data-tip]:not(button):not([tabindex])")) == 0
+  }
+}
+
 test "running forecasts leaves the season as it would have been without them" {
   set_time_limit(120s)
   tab = open_after(days(21))
