@@ -4,5 +4,5 @@ h3 { margin: 0.8rem 0 0.35rem; font: 600 0.8rem var(--font-sans); color: var(--m
 .odds b { font: 700 2.6rem/1 var(--font-heading); color: var(--tone) }
 .days { display: flex; gap: 2px; height: 3.2rem; border-bottom: 1px solid var(--input) }
 .days i { flex: 1; background: linear-gradient(var(--good), var(--good)) bottom / 100% var(--height) no-repeat }
-.days i:hover { background-color: var(--secondary) }
+.days i:hover, .days i:focus-visible { background-color: var(--secondary) }
 .ends { display: flex; justify-content: space-between; font-size: 0.72rem; color: var(--muted-foreground) }

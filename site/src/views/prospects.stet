@@ -1,6 +1,7 @@
 // What the forecast says about one return: its chance, when it's filed and what goes wrong.
+import widgets/list_keys
 import ../forecast/forecast { Forecast, Holdup }
-import ../rules/calendar { deadline, season_length }
+import ../rules/calendar { deadline }
 import ../rules/tax_return { ReturnId }
 import ./bars { Bars, Share }
 import ./tones
@@ -30,16 +31,35 @@ pub view Prospects(made: Forecast, id: ReturnId, is_filed: Bool) {
   </section>
 }
 
+// The chart is one stop for Tab, and the arrows go from bar to bar.
 view FilingDays(made: Forecast, id: ReturnId) {
-  live counts = made.prospects[id].filed_on
-  live tallest = @counts.max() else 1
+  var focused: Size? = none
+  live counts = made.prospects[id].filed_on[made.today..]
+  
+  // This has the earlier days too, since a return that has just been reopened may have no later ones.
+  live tallest = made.prospects[id].filed_on.max() else 1
+
+  fn step(key: KeyEvent, from: Size) {
+    move = list_keys.move_for(key.key, :row) else return
+    to = list_keys.item_after(move, from, @counts.size, :stop, _ => true) else return
+    key.prevent_default()
+    Window.focus("filing-day-{to}")
+  }
 
   <h3>"The day it's filed, across the futures"</h3>
-  <div class="days" role="img" aria-label="How many futures file it on each day">
-    for day in made.today..season_length {
+  <div class="days" role="group" aria-label="How many futures file it on each day">
+    for at, count in @counts key at {
+      label = "{calendar.short_date(made.today + at)}: {count.with_noun("future", "futures")}"
       <i
-        data-tip="{calendar.short_date(day)}: {@counts[day].with_noun("future", "futures")}"
-        style.--height="{@counts[day] * 100 / @tallest}%"
+        id="filing-day-{at}"
+        role="img"
+        tabindex={if at == (@focused else 0) { 0 } else { -1 }}
+        aria-label={label}
+        data-tip={label}
+        style.--height="{count * 100 / @tallest}%"
+        on.focus={@focused = at}
+        on.blur={@focused = none}
+        on.keydown={step(event, at)}
       ></i>
     }
   </div>
