@@ -37,11 +37,14 @@ test "the season is still there after a reload, and in a second tab" {
   expect text_of(tab, ".today, li.now") == "Wednesday, March 24 | 24"
 }
 
-test "a save that can't be read gives the first season" {
+test "a save that can't be read gives the first season, and a warning until that's played" {
   tab = open_after(days(2))
   tab.store(:local, "season", "nonsense")
   tab.reload()
   expect text_of(tab, ".today") == "Monday, March 22"
+  expect tab.texts(role(:alert)).has("Your saved season couldn't be read, so this is a new one.")
+  tab.click("End day")
+  expect tab.count(css(".unreadable")) == 0 and tab.stored(:local, "season.unread") == "nonsense"
 }
 
 test "the season goes on when it can't be saved" {
