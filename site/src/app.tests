@@ -1,4 +1,4 @@
-import test_tabs { css, open_tab, role, wait }
+import test_tabs { css, open_blank_tab, open_tab, role, wait }
 import ./forecast/outlook
 import ./rules/season { Move }
 import ./views/words
@@ -45,6 +45,26 @@ test "a save that can't be read gives the first season, and a warning until that
   expect tab.texts(role(:alert)).has("Your saved season couldn't be read, so this is a new one.")
   tab.click("End day")
   expect tab.count(css(".unreadable")) == 0 and tab.stored(:local, "season.unread") == "nonsense"
+}
+
+test "however a save is damaged, the page either shows that season or warns that it can't" {
+  whole = `{"seed":7,"moves":["end_day",{"decide":{"remind":0}}]}`
+  saved = each(
+    whole,
+    "",
+    whole.first_bytes(whole.size - 1),
+    whole.replace("7", "-7"),
+    whole.replace("0", "-1"),
+    whole.replace("remind", "phone"),
+    whole.replace("seed", "firm"),
+  )
+  tab = open_blank_tab()
+  tab.store(:local, "futures", "{runs}")
+  tab.store(:local, "season", saved)
+  tab.visit("/")
+  is_shown = tab.is_visible("Tuesday, March 23") and tab.is_visible("1 of 2 left today")
+  expect is_shown == (saved == whole)
+  expect tab.count(css(".unreadable")) == if is_shown { 0 } else { 1 }
 }
 
 test "the season goes on when it can't be saved" {
