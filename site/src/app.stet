@@ -29,7 +29,15 @@ view Page() {
   >
     <TopBar/>
     <main>
-      <div class="headline"><LastCall/><Headline/></div>
+      <div class="headline">
+        if game.is_save_unreadable {
+          <p class="alert warning unreadable" role="alert">
+            "Your saved season couldn't be read, so this is a new one."
+          </p>
+        }
+        <LastCall/>
+        <Headline/>
+      </div>
       <aside aria-label="Decisions">
         if game.hindsight is some(hindsight) {
           <Debrief hindsight={hindsight}/>

@@ -18,6 +18,7 @@ pub live this_morning = @store.value.this_morning()
 pub live hindsight = @store.value.hindsight()
 pub live can_undo = @store.value.can_undo()
 pub live has_begun = @store.value.has_begun()
+pub live is_save_unreadable = @store.is_unreadable
 
 // Another tab may have moved on, so the move is tried on what's saved and not on what's shown.
 fn play(move: Move) { @store.change(saved => saved.play(move)) }
