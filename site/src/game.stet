@@ -10,7 +10,8 @@ const first_seed = 22
 
 pub var changes_from_other_tabs = 0
 
-live store = storage.slot("season", Playthrough(first_seed), on.outside_change: @changes_from_other_tabs += 1)
+live store =
+  storage.slot("season", Playthrough(first_seed), on.outside_change: @changes_from_other_tabs += 1)
 
 pub live current = @store.value.current()
 pub live firm = @current.office

@@ -35,8 +35,8 @@ pub view Prospects(made: Forecast, id: ReturnId, is_filed: Bool) {
 view FilingDays(made: Forecast, id: ReturnId) {
   var focused: Size? = none
   live counts = made.prospects[id].filed_on[made.today..]
-  
-  // This has the earlier days too, since a return that has just been reopened may have no later ones.
+
+  // The earlier days count too, since a return that was just reopened may have no later ones.
   live tallest = made.prospects[id].filed_on.max() else 1
 
   fn step(key: KeyEvent, from: Size) {
