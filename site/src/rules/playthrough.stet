@@ -26,6 +26,9 @@ pub fn Playthrough.current(self) -> Season {
   // It's never a later day than the owner has played to.
   claim result.office.today == @today()
 
+  // Whatever the moves were, the clients have the habits and the luck that they began with.
+  claim result.has_future_of(@seed)
+
   replay(@seed, @moves)
 }
 

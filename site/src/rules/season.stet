@@ -54,10 +54,19 @@ pub fn Season.new(seed: u32) -> Season {
   season
 }
 
+pub spec fn Season.has_future_of(self, seed: u32) -> Bool {
+  identical(@hidden, Season(seed).hidden)
+}
+
 // A seed and a list of moves are all that's needed to bring a season back.
 pub fn replay(seed: u32, moves: [Move]) -> Season {
   claim result.office.today
     == min(opening_day + moves.count(move => move == :end_day), season_length)
+
+  // Every move is played once and in order, against the future that the seed gives.
+  claim before Season.play(_, move) { moves.get(Season.play.calls.size) == move }
+  claim Season.play.calls.size == moves.size
+  claim result.has_future_of(seed)
 
   var season = Season(seed)
   for move in moves { season.play(move) }
