@@ -17,6 +17,26 @@ been tried in Chromium.
     stet test           # runs the tests, a few of which need Chromium
     stet release        # writes the site to site/dist
 
+## Open questions for the owner
+
+The spec doesn't settle these. Each says what the page does today, and then the alternative.
+
+1. **Should a return that's reopened after extensions close still be extendable?** Today it earns nothing
+   unless it's reviewed again in time. In 283 of 1,000 seasons left alone, a return that stood filed when
+   extensions closed ended up late. The forecast counts that risk.
+2. **Should End day ask before it closes extensions?** Today a double click on April 15 ends that day and
+   April 16, and neither can be undone. Play does stop for April 16.
+3. **Should Play wait while its tab is hidden?** Today it goes on, to April 16 or the deadline.
+4. **Should the journal say "reopened" only of a return that went back to the reviewer just then?** Today
+   each correction names every return under it that had any review that morning. So two corrections on one
+   day can name the same return, and one that's on extension is named though it stays there.
+5. **Should the List say which returns were late?** After the deadline it gives the stage at which each
+   stopped, and only the Map and the files say that it missed.
+6. **Should the first forecast be saved?** Today "Was the forecast right?" runs it again with the number of
+   futures that's chosen now. If that has changed, the range may differ a little from the one first shown.
+7. **Should a season outlast a crash?** It's in ordinary browser storage, where a browser that's killed can
+   lose the last minute of moves. Stet's `:unsent` storage wouldn't, but today's saves would have to be moved.
+
 ## The rules it keeps
 
 A proof here is about the calls that return. Indexes, sums and `require` lines that aren't proved are
@@ -65,6 +85,8 @@ These are also proved:
 - Extending a return extends all that depend on it and no others, and never takes back a filed one. An
   extended return stays extended, and gets no more work.
 - No move changes the clients' hidden habits or luck.
+- The live season is rebuilt from its seed and a list of moves, and each of those is played once, in order.
+  That it's given all the saved moves, and the season left alone none of them, is only tested.
 - At most a tenth of the values that an 8-in-10 range is made from lie beyond each of its ends.
 
 Everything else is only tested. That includes how often documents and corrections come, the odds of each
@@ -86,6 +108,11 @@ better calibrated than one for a real firm would be.
   An extended return keeps 60% of its fee and gets no more work. A late one earns nothing.
 - Hired help never reviews. An assistant gives the one reviewer two more hours a day.
 - Undo takes back today's decisions, but never a day.
+- While a forecast is being run, the last one's figures stay up, faded. A return that it had on extension
+  shows no chance until the new one comes.
+- Tabs share one season, and Play stops when another tab changes it.
+- If the saved season can't be read, the page says so and opens the first one. At the next move, the old
+  text is kept in the browser's storage as `season.unread`.
 
 ## The code
 
@@ -96,7 +123,7 @@ better calibrated than one for a real firm would be.
 | game.stet, forecaster.stet, autoplay.stet, spotlight.stet | The page's state |
 | views/ | Each part of the page, beside its styles and tests |
 
-The page uses Stet's look, data table, dialogs, tabs, toasts, tooltips, shortcuts and icons. The map isn't
-an extra/tree_view, because an owner can have two businesses, and it reflows in place of needing
-extra/zoomable. Undo drops the last saved move, so extra/undo's copies aren't needed. Stet has no part for
-charts, so those are drawn by hand.
+The page uses Stet's look, data table, dialogs, tabs, toasts, tooltips, shortcuts, list keys and icons.
+The map isn't an extra/tree_view, because an owner can have two businesses, and it reflows in place of
+needing extra/zoomable. Undo drops the last saved move, so extra/undo's copies aren't needed. Stet has no
+part for charts, so those are drawn by hand.
