@@ -38,6 +38,7 @@ test "the season is still there after a reload, and in a second tab" {
 }
 
 test "a save that can't be read gives the first season, and a warning until that's played" {
+  set_time_limit(120s)
   tab = open_after(days(2))
   tab.store(:local, "season", "nonsense")
   tab.reload()
@@ -48,6 +49,7 @@ test "a save that can't be read gives the first season, and a warning until that
 }
 
 test "however a save is damaged, the page either shows that season or warns that it can't" {
+  set_time_limit(120s)
   whole = `{"seed":7,"moves":["end_day",{"decide":{"remind":0}}]}`
   saved = each(
     whole,

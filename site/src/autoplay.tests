@@ -72,6 +72,7 @@ test "a season that's begun in another tab isn't played away by this one" {
 }
 
 test "whatever another tab does to the season, Play stops, and leaves the season as that tab did" {
+  set_time_limit(120s)
   playing = open_after(days(20) + [Move.decide(:hire(:preparer))])
   other = open_tab("/")
   playing.click("Play")

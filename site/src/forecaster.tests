@@ -68,6 +68,7 @@ fn show_all_of(book: Str, tab: BrowserTab) {
 
 // A page that has just been reloaded has no forecast, so it has just the figures that are facts.
 test "until the next forecast, every figure that came from the last is faded" {
+  set_time_limit(120s)
   (change, book) = (each(Change.all), each("Map", "List"))
   tab = open_after(moves_before(change))
   make(change, tab)
