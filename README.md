@@ -17,26 +17,6 @@ been tried in Chromium.
     stet test           # runs the tests, a few of which need Chromium
     stet release        # writes the site to site/dist
 
-## Open questions for the owner
-
-The spec doesn't settle these. Each says what the page does today, and then the alternative.
-
-1. **Should a return that's reopened after extensions close still be extendable?** Today it earns nothing
-   unless it's reviewed again in time. In 283 of 1,000 seasons left alone, a return that stood filed when
-   extensions closed ended up late. The forecast counts that risk.
-2. **Should End day ask before it closes extensions?** Today a double click on April 15 ends that day and
-   April 16, and neither can be undone. Play does stop for April 16.
-3. **Should Play wait while its tab is hidden?** Today it goes on, to April 16 or the deadline.
-4. **Should the journal say "reopened" only of a return that went back to the reviewer just then?** Today
-   each correction names every return under it that had any review that morning. So two corrections on one
-   day can name the same return, and one that's on extension is named though it stays there.
-5. **Should the List say which returns were late?** After the deadline it gives the stage at which each
-   stopped, and only the Map and the files say that it missed.
-6. **Should the first forecast be saved?** Today "Was the forecast right?" runs it again with the number of
-   futures that's chosen now. If that has changed, the range may differ a little from the one first shown.
-7. **Should a season outlast a crash?** It's in ordinary browser storage, where a browser that's killed can
-   lose the last minute of moves. Stet's `:unsent` storage wouldn't, but today's saves would have to be moved.
-
 ## The rules it keeps
 
 A proof here is about the calls that return. Indexes, sums and `require` lines that aren't proved are
@@ -104,13 +84,25 @@ better calibrated than one for a real firm would be.
 - Businesses go first in each queue, and then whoever's documents were complete first. An owner's return
   can be prepared while it waits for a business, but not reviewed.
 - A reopened return needs its whole review again, and is late if it doesn't get that by the deadline.
-- Extensions close a week before the deadline, or else you could extend every straggler on the last day.
-  An extended return keeps 60% of its fee and gets no more work. A late one earns nothing.
+- Extensions close on April 16, a week before the deadline, or else you could extend every straggler on the
+  last day. An extended return keeps 60% of its fee and gets no more work. A late one earns nothing.
+- A return that a correction takes from filed back to open, in the mail of April 16 or later, can still be
+  extended while it's open, through April 23. It takes along all that depend on it, even one that was never
+  filed. A request that names any other return is refused whole. April 23's own mail comes too late.
+- After April 16 the Extend panel lists every such return, and Play stops on a morning that brings a new one.
+- On April 16, if any return is open, End day asks first, and ends no day if another tab changes the season
+  meanwhile. No other day asks, and nor does Play.
+- "Was the forecast right?" quotes March 22's forecast from before any decision, at the number of futures
+  that was chosen when that day ended. A season that was saved without that number uses 400.
+- After the deadline, the List says which returns were late, puts them first and can be filtered to them.
+- The journal says that a correction reopened each return under it that had any review that morning, unless
+  it's on extension. So two corrections on one day can name the same return.
 - Hired help never reviews. An assistant gives the one reviewer two more hours a day.
 - Undo takes back today's decisions, but never a day.
 - While a forecast is being run, the last one's figures stay up, faded. A return that it had on extension
   shows no chance until the new one comes.
-- Tabs share one season, and Play stops when another tab changes it.
+- Tabs share one season, and Play stops when another tab changes it. Play goes on in a hidden tab.
+- The season is in ordinary browser storage, so a browser that's killed can lose the last minute of moves.
 - If the saved season can't be read, the page says so and opens the first one. At the next move, the old
   text is kept in the browser's storage as `season.unread`.
 
