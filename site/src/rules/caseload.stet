@@ -166,19 +166,21 @@ pub fn Caseload.dependents(self, source: ReturnId) -> List<ReturnId> {
   @ids_where(id => marks[id] and id != source)
 }
 
-fn reopen(edit item: TaxReturn) {
-  if item.is_filed() { item.standing = :open }
+fn reopen(edit item: TaxReturn, today: Day) {
+  if item.is_filed() { (item.standing, item.unfiled_on) = (:open, today) }
   if item.reviewed > 0 { item.was_reopened = true }
   item.reviewed = 0
 }
 
 // A reopened return is open, unless it's on extension, and has all of its review still to come. Its
 // preparation stands.
-pub spec fn is_reopened(before: TaxReturn, after: TaxReturn) -> Bool {
+pub spec fn is_reopened(before: TaxReturn, after: TaxReturn, today: Day) -> Bool {
   after.standing == (if before.standing is :extended { Standing.extended } else { Standing.open })
     and after.reviewed == 0
     and after.prepared == before.prepared
     and after.was_reopened == (before.was_reopened or before.reviewed > 0)
+    and after.unfiled_on
+      == (if before.standing is :filed(_) { some(today) } else { before.unfiled_on })
 }
 
 // A corrected document undoes the review of its own return, and of every return that rests on that.
@@ -187,7 +189,7 @@ pub fn Caseload.correct(edit self, source: ReturnId, document: Size, today: Day)
   claim @returns.size == old @returns.size
   claim every id, item in @returns {
     if rests_on(old @returns, id, source) {
-      is_reopened((old @returns)[id], item)
+      is_reopened((old @returns)[id], item, today)
     } else {
       identical(item, (old @returns)[id])
     }
@@ -215,7 +217,7 @@ pub fn Caseload.correct(edit self, source: ReturnId, document: Size, today: Day)
   marks = @downstream(source)
   @returns[source].documents[document].corrected_on = today
   for id, is_marked in marks {
-    if is_marked { reopen(edit @returns[id]) }
+    if is_marked { reopen(edit @returns[id], today) }
   }
 }
 

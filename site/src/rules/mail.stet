@@ -42,7 +42,7 @@ pub fn open_mail(edit caseload: Caseload, mail: [Delivery], today: Day) {
   claim every id, was in old caseload.returns {
     now = caseload.returns[id]
     if reopens(mail, old caseload.returns, id) {
-      is_reopened(was, now)
+      is_reopened(was, now, today)
     } else {
       now == TaxReturn { ..was, documents: now.documents }
     }
@@ -58,7 +58,7 @@ pub fn open_mail(edit caseload: Caseload, mail: [Delivery], today: Day) {
     invariant every id, was in old caseload.returns {
       now = caseload.returns[id]
       if reopens(mail[..opened], old caseload.returns, id) {
-        is_reopened(was, now)
+        is_reopened(was, now, today)
       } else {
         now == TaxReturn { ..was, documents: now.documents }
       }

@@ -75,6 +75,18 @@ pub fn Office.hire_of(self, help: Help) -> Hire? { @hires.first_where(hire => hi
 
 pub fn Office.takes_extensions(self) -> Bool { @today <= last_extension_day }
 
+// A day's mail is opened as that day ends, so the owner never had the chance to extend a return
+// that was filed until the mail of the last day for extensions, or of a later one.
+pub fn Office.can_extend(self, id: ReturnId) -> Bool {
+  item = @caseload.returns.get(id) else return false
+  is_in_time = @takes_extensions() or (item.unfiled_on is some(day) and day >= last_extension_day)
+  item.is_open() and is_in_time and not @is_closed()
+}
+
+spec fn was_unfiled_late(item: TaxReturn) -> Bool {
+  (item.unfiled_on else -1) >= last_extension_day
+}
+
 pub fn Office.allows(self, decision: Decision) -> Bool {
   spec items = @caseload.returns
   claim result == match decision {
@@ -86,9 +98,11 @@ pub fn Office.allows(self, decision: Decision) -> Bool {
       and @reminders.count(days => days.has(@today)) < reminders_a_day
     :hire(help) => @today + staff.days_to_start <= deadline
       and every hire in @hires { hire.help != help }
-    :extend(ids) => @today <= last_extension_day
-      and ids.size > 0
-      and every id in ids { id < items.size and items[id].standing is :open }
+    :extend(ids) => @today <= deadline and ids.size > 0 and every id in ids {
+      id < items.size
+        and items[id].standing is :open
+        and (@today <= last_extension_day or was_unfiled_late(items[id]))
+    }
   }
 
   claim never panics
@@ -97,10 +111,7 @@ pub fn Office.allows(self, decision: Decision) -> Bool {
   match decision {
     :remind(id) => @needs_reminder(id) and @reminders_left() > 0
     :hire(help) => @hire_of(help) is none and @today + staff.days_to_start <= deadline
-    :extend(ids) => {
-      are_open = ids.all(id => id < @caseload.returns.size and @caseload.returns[id].is_open())
-      @takes_extensions() and not ids.is_empty() and are_open
-    }
+    :extend(ids) => not ids.is_empty() and ids.all(id => @can_extend(id))
   }
 }
 
@@ -136,7 +147,17 @@ pub spec fn is_carried_out(decision: Decision, before: Office, after: Office) ->
 pub fn Office.decide(edit self, decision: Decision) -> Bool {
   claim result == old @allows(decision)
   claim if result { is_carried_out(decision, old self, self) } else { identical(self, old self) }
-  claim if old @today > last_extension_day { identical(@caseload, old @caseload) }
+
+  // Once extensions have closed, a decision only touches a return that has lost its filing since,
+  // and those that rest on it.
+  spec before = old @caseload.returns
+  claim if old @today > last_extension_day {
+    every id, was in before {
+      identical(@caseload.returns[id], was) or any source, item in before {
+        item.is_open() and was_unfiled_late(item) and rests_on(before, id, source)
+      }
+    }
+  }
 
   if not @allows(decision) { return false }
   match decision {
@@ -188,6 +209,22 @@ pub fn Office.work_day(edit self, mail: [Delivery]) {
 
   claim every id, was in before {
     reopens(mail, before, id) or @caseload.returns[id].reviewed >= was.reviewed
+  }
+
+  // A return is marked as having lost its filing just when the mail takes that away.
+  claim every id, was in before {
+    @caseload.returns[id].unfiled_on
+      == if was.is_filed() and reopens(mail, before, id) { some(day) } else { was.unfiled_on }
+  }
+
+  // The owner never finds a filed return open again with no way to extend it, and once extensions
+  // have closed, that chance lasts while it's open. Only the deadline's own mail comes too late.
+  claim if day < deadline {
+    every id, was in before {
+      is_owed_a_chance =
+        was.is_filed() or (day > last_extension_day and (old self).allows(:extend([id])))
+      if is_owed_a_chance and @caseload.returns[id].is_open() { @allows(:extend([id])) }
+    }
   }
 
   // The reviewer starts every reopened return from nothing, and has just today's hours for them

@@ -80,3 +80,54 @@ test "a filed return can't be extended" {
   office.work_day(mail_for([ben]))
   expect not office.decide(:extend([ada, ben])) and office.extended_count() == 0
 }
+
+fn correction_for(id: ReturnId) -> List<Delivery> {
+  [Delivery { id, document: 0, is_correction: true }]
+}
+
+// The Mill and Holdings are filed, and Ada and Ben have sent nothing. The Mill is corrected on this
+// day. Its review takes all of the next one too, so both are open for two mornings.
+fn corrected_on(day: Day) -> Office {
+  var caseload = Caseload()
+  _ = caseload.add(TaxReturn { ..sample_return("Mill", :partnership), review_hours: 11 })
+  for item in small_firm().returns[1..] { _ = caseload.add(item) }
+  var office = Office(caseload)
+  office.work_day(mail_for([mill, holdings]))
+  wait_until(edit office, day)
+  office.work_day(correction_for(mill))
+  office
+}
+
+fn extendable(office: Office) -> List<ReturnId> {
+  office.caseload.ids_where(id => office.allows(:extend([id])))
+}
+
+test "a return that loses its filing from April 16 on can be extended until it's filed again" {
+  var office = corrected_on(24)
+  expect extendable(office) == [mill, holdings]
+  office.work_day([])
+  expect extendable(office) == [mill, holdings]
+  office.work_day([])
+  expect extendable(office).is_empty() and office.filed_count() == 2
+}
+
+test "a return that lost its filing before April 16 gets no more time, even if it's corrected again" {
+  var office = corrected_on(23)
+  office.work_day(correction_for(mill))
+  expect office.open_count() == 4 and extendable(office).is_empty()
+}
+
+test "April 23 is the last day to extend a reopened return" {
+  var office = corrected_on(28)
+  expect extendable(office) == [mill, holdings]
+  office.work_day([])
+  expect extendable(office).is_empty() and extendable(corrected_on(29)).is_empty()
+}
+
+test "a late extension takes along an owner who was never filed, though she can't be named" {
+  var office = corrected_on(24)
+  for other in [ada, ben, 99] { expect not office.decide(:extend([holdings, other])) }
+  expect office == corrected_on(24)
+  expect office.decide(:extend([holdings]))
+  expect office.caseload.returns.map(item => item.is_extended()) == [false, true, true, false]
+}

@@ -107,3 +107,51 @@ test "a forecast that's handed the real future foretells the season exactly" (
     expect foretold.prospects[id].late() == if item.is_open() { 1 } else { 0 }
   }
 }
+
+// This goes by what the owner saw each morning, and not by what the returns record.
+test "in the last week, a return can be extended just if it's open and has stood filed since April 16" (
+  seed: u32,
+  early: List<Step>,
+  late: List<(Client, Bool)>,
+) {
+  var season = Season(seed), seen_filed = Set<ReturnId>()
+  for move in early.flat_map(moves_for) + List.filled(19, Move.end_day) {
+    if season.office.today < 24 { season.play(move) }
+  }
+
+  for (chosen, ends_day) in late + List.filled(7, (Client(0), true)) {
+    for id, item in season.office.caseload.returns {
+      if item.is_filed() { _ = seen_filed.add(id) }
+      is_in_time = season.office.today == 24 or (season.office.today < 30 and seen_filed.has(id))
+      expect season.allows(:decide(:extend([id]))) == (item.is_open() and is_in_time)
+    }
+
+    season.play(if ends_day { :end_day } else { :decide(:extend([chosen])) })
+  }
+}
+
+fn left_alone(seed: u32, days: Size) -> Season { replay(seed, List.filled(days, Move.end_day)) }
+
+fn id_of(client: Str, season: Season) -> ReturnId {
+  season.office.caseload.returns.find_where(it => it.client == client) else panic("no such client")
+}
+
+test "in season 52, a request for a reopened return and another is refused whole" {
+  var season = left_alone(52, 20)
+  (jonas, dina) = (id_of("Jonas Haddad", season), id_of("Dina Walsh", season))
+  expect season.allows(:decide(:extend([jonas]))) and season.office.caseload.returns[dina].is_open()
+  season.play(:decide(:extend([jonas, dina])))
+  expect season == left_alone(52, 20)
+}
+
+test "a reopened return can be extended from the mail of April 16 to that of April 22" {
+  for (seed, days, client, is_allowed) in [
+    (1, 20, "Jonas Joshi", false), (37, 24, "Olga Doyle", true), (15, 25, "Carl Zeller", false),
+  ] {
+    season = left_alone(u32(seed), days)
+    id = id_of(client, season)
+    expect season.office.caseload.returns[id].is_open()
+    expect season.office.caseload.returns[id].was_reopened
+    expect season.allows(:decide(:extend([id]))) == is_allowed
+  }
+}

@@ -43,6 +43,8 @@ pub data TaxReturn {
   reviewed: Hours = 0,
   standing: Standing = :open,
   was_reopened: Bool = false,
+  // The last day on which a correction took it from filed back to open.
+  unfiled_on: Day? = none,
 }
 
 // Whether two returns are for the same client, and call for the same documents, businesses and
@@ -70,7 +72,9 @@ pub spec fn TaxReturn.is_dated_by(self, day: Int) -> Bool {
 }
 
 pub fn TaxReturn.is_untouched(self) -> Bool {
-  @is_open() and @documents.all(it => it.received_on is none and it.corrected_on is none)
+  @is_open()
+    and @unfiled_on is none
+    and @documents.all(it => it.received_on is none and it.corrected_on is none)
 }
 
 pub fn TaxReturn.is_business(self) -> Bool { @kind != :personal }
