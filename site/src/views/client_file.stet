@@ -68,7 +68,7 @@ view Choices(id: ReturnId) {
 
   <div class="choices">
     <RemindButton id={id}/>
-    if game.firm.takes_extensions() { <ExtendButton id={id}/> }
+    if game.firm.can_extend(id) { <ExtendButton id={id}/> }
     <small>{@why_not}</small>
   </div>
 }

@@ -1,10 +1,10 @@
-// The returns that are least likely to finish, and putting them on extension.
+// Putting returns on extension: the least likely to finish, and later those that are reopened.
 import widgets/dialog
 import widgets/toasts
 import ../autoplay
 import ../forecaster
 import ../game
-import ../rules/calendar { last_extension_day }
+import ../rules/calendar { deadline, last_extension_day }
 import ../rules/fees
 import ../rules/tax_return { ReturnId }
 import ../spotlight
@@ -27,6 +27,8 @@ fn chance_of(long_shot: ReturnId) -> F64 {
 }
 
 live is_last_call = game.firm.today == last_extension_day
+
+live extendable = game.firm.caseload.ids_where(id => game.firm.can_extend(id))
 
 // This is across the top of the page, since the panel may be out of sight.
 pub view LastCall() {
@@ -55,6 +57,8 @@ pub view Extensions() {
     "Last day"
   } else if game.firm.takes_extensions() {
     "Until {calendar.short_date(last_extension_day)}"
+  } else if not @extendable.is_empty() {
+    "Until {calendar.short_date(deadline)}"
   } else {
     "Closed"
   }
@@ -68,8 +72,16 @@ pub view Extensions() {
       <LongShots/>
     } else {
       <p>
-        "Extensions closed on {calendar.long_date(last_extension_day)}. What's open has to be filed."
+        "Extensions closed on {calendar.long_date(last_extension_day)}, except for a filed return that a correction has since reopened. "
+        if @extendable.is_empty() {
+          "What's open has to be filed."
+        } else {
+          "That keeps {fees.percent_kept_on_extension}% of its fee if it's extended."
+        }
       </p>
+      <ul class="reopened">
+        for id in @extendable { <Candidate id={id}/> }
+      </ul>
     }
   </DecisionPanel>
 }
@@ -77,15 +89,7 @@ pub view Extensions() {
 view LongShots() {
   <ul class="long-shots">
     for id in @long_shots[..min(long_shots_listed, @long_shots.size)] {
-      <li on.pointerenter={spotlight.point_at(id)} on.pointerleave={spotlight.point_at(none)}>
-        <div class="forecasted">
-          <strong><ClientLink id={id}/></strong>
-          <small>
-            "{words.chance(chance_of(id))} chance · gives up {words.dollars(fees_lost(swept_up([id])))}"
-          </small>
-        </div>
-        <ExtendButton id={id}/>
-      </li>
+      <Candidate id={id} is_long_shot={true}/>
     }
   </ul>
   if @long_shots.size > 1 {
@@ -99,6 +103,23 @@ view LongShots() {
   } else if @long_shots.is_empty() and forecaster.is_current {
     <p>"No return's chance is under {tones.unlikely_percent}%."</p>
   }
+}
+
+// The forecast picks the long shots, so all of such a row fades with it. In any other, only the
+// chance does.
+view Candidate(id: ReturnId, is_long_shot: Bool = false) {
+  <li on.pointerenter={spotlight.point_at(id)} on.pointerleave={spotlight.point_at(none)}>
+    <div class.forecasted={is_long_shot}>
+      <strong><ClientLink id={id}/></strong>
+      <small>
+        if forecaster.chance(id) is some(chance) {
+          <span class.forecasted={not is_long_shot}>"{words.chance(chance)} chance · "</span>
+        }
+        "gives up {words.dollars(fees_lost(swept_up([id])))}"
+      </small>
+    </div>
+    <ExtendButton id={id}/>
+  </li>
 }
 
 pub view ExtendButton(id: ReturnId) {

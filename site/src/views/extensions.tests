@@ -1,4 +1,4 @@
-import test_tabs { css, open_tab, wait }
+import test_tabs { BrowserTab, css, open_tab, wait }
 import ../forecast/outlook
 import ../rules/season { Move }
 import ../visits { days, open_after, press, runs, text_of }
@@ -61,7 +61,7 @@ test "a yes comes too late if another tab has ended the day" {
   expect tab.count(css(".tile[data-tone=extended]")) == 0
 }
 
-test "nothing can be extended in the last week" {
+test "nothing can be extended in the last week, if no filed return has been reopened in it" {
   tab = open_after(days(20))
   expect tab.is_visible("Closed") and tab.count(css("[aria-label=Extend] button")) == 0
 }
@@ -79,4 +79,67 @@ test "a return whose extension is undone isn't called a long shot for having bee
   expect text_of(tab, "[data-return='0'] .chance") == ""
   wait(100ms)
   expect text_of(tab, "[data-return='0'] .chance") == "79%"
+}
+
+fn open_file_of(client: Str, tab: BrowserTab) { tab.click(css("main .tile .client", text: client)) }
+
+test "in the last week, the panel lists each reopened return with its chance and its cost" {
+  tab = open_after(days(23), seed: 2)
+  clients: List<Text> = ["Pike Surveying", "Faye Ulrich", "Olga Ibarra", "Sam Yoon"]
+  expect tab.texts(css("[aria-label=Extend] strong")) == clients and tab.is_visible("Until Apr 23")
+  firm = season.replay(2, days(23)).office
+  prospects = outlook.of(firm, runs).forecast.prospects
+  for at, client in clients {
+    id = firm.caseload.returns.find_where(it => it.client == client) else panic("no such client")
+    item = firm.caseload.returns[id]
+    chance = words.chance(F64(prospects[id].on_time()) / 100.0)
+    cost = if at == 0 { "2,220" } else { "{(item.prep_hours + item.review_hours) * 60}" }
+    expect tab.texts(css(".reopened small"))[at] == "{chance} chance · gives up ${cost}"
+  }
+}
+
+test "a file offers Extend in the last week only if it's one of those" {
+  tab = open_after(days(23), seed: 2)
+  open_file_of("Milo Eriksen", tab)
+  expect tab.count(css(".choices button", text: "Extend")) == 0
+  tab.click("Close")
+  open_file_of("Sam Yoon", tab)
+  press(tab, css(".choices button", text: "Extend"))
+  expect text_of(tab, ".about b") == "On extension"
+}
+
+test "a reopened business takes all its owners with it, and keeps 60% of their fees" {
+  set_time_limit(120s)
+  tab = open_after(days(23), seed: 2)
+  press(tab, "Extend Pike Surveying")
+  expect text_of(tab, "dialog").contains("Put 4 returns on extension?")
+  expect text_of(tab, "dialog")
+    .contains("Pike Surveying, Faye Ulrich, Milo Eriksen and Olga Ibarra, and gives up $2,220")
+  press(tab, "Extend them")
+  expect tab.texts(css(".reopened strong")) == ["Sam Yoon"]
+  tab.reload()
+  for _ in 0..2 { press(tab, "End day") }
+  expect tab.texts(css(".outcome dd"))
+    == ["34", "4", "10", "$0", "$46,830", "33", "0", "15", "$0", "$44,250"]
+}
+
+test "a late extension that's undone is listed again at once, and gets its chance with the forecast" {
+  tab = open_after(days(23), seed: 2)
+  listed = tab.texts(css(".reopened li"))
+  press(tab, "Extend Pike Surveying")
+  press(tab, "Extend them")
+  tab.click("Undo")
+  expect tab.texts(css(".reopened small"))[0] == "gives up $2,220"
+
+  // Only Sam Yoon had a chance in the last forecast.
+  expect tab.count(css(".stale .reopened .forecasted")) == 1
+  wait(100ms)
+  expect tab.texts(css(".reopened li")) == listed
+}
+
+test "the panel leaves out a return that's filed again, or was reopened before April 16" {
+  expect text_of(open_after(days(20), seed: 52), ".reopened strong")
+    == "Lantern Books | Dev Eriksen | Nora Ito | Tariq Amari | Jonas Haddad"
+  expect not text_of(open_after(days(20), seed: 1), ".reopened").contains("Jonas Joshi")
+  expect open_after(days(24), seed: 37).is_enabled("Extend Olga Doyle")
 }

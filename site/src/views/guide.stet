@@ -59,7 +59,9 @@ pub view Guide() {
           "You have {reminders_a_day} reminders a day, and each hurries a client for {reminder_days} days. "
           "Help is paid until the deadline on {calendar.short_date(deadline)}. "
           "Until {calendar.short_date(last_extension_day)} you can extend a return, which keeps "
-          "{fees.percent_kept_on_extension}% of its fee. A late return earns nothing."
+          "{fees.percent_kept_on_extension}% of its fee. A late return earns nothing. "
+          "If a correction reopens a filed return in the mail of {calendar.short_date(last_extension_day)} or later, you can still extend it while it's open, "
+          "through {calendar.short_date(deadline)}, along with the returns that wait for it."
         </p>
       </section>
       <section>

@@ -14,6 +14,14 @@ test "the welcome leads to the guide, and gives way to the news after a day" {
   expect tab.count(css(".welcome")) == 0 and tab.count(css(".yesterday")) == 1
 }
 
+test "the guide says how long a reopened return can be extended" {
+  tab = open_after(days(24))
+  tab.press("?")
+  expect text_of(tab, ".guide").contains(
+    "reopens a filed return in the mail of Apr 16 or later, you can still extend it while it's open, through Apr 23"
+  )
+}
+
 test "each key does what the guide says" {
   tab = open_after(days(15) + [Move.decide(:hire(:assistant))])
   tab.press("u")
