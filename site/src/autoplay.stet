@@ -29,11 +29,12 @@ task play_a_day {
   game.end_day()
 }
 
-// However these two days are reached, Play stops for them.
+// However these mornings are reached, Play stops for them.
 task stop_for_the_owner {
-  run while game.firm.today == last_extension_day or game.firm.is_closed()
+  restart on game.firm.today
 
-  pause()
+  firm = game.firm
+  if firm.today == last_extension_day or firm.has_newly_extendable() or firm.is_closed() { pause() }
 }
 
 // Whoever is using another tab has no Pause to press there, and a day can't be taken back.

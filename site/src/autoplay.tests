@@ -29,6 +29,20 @@ test "Play stops on the last day for extensions, and again at the end" {
   expect text_of(tab, ".today") == "The deadline has passed" and tab.is_disabled("Play")
 }
 
+test "Play stops on a morning that brings a reopened return to extend, and goes on when it's pressed" {
+  set_time_limit(120s)
+  tab = open_after(days(19), seed: 52)
+  tab.click("Play")
+  wait(5s)
+  expect text_of(tab, ".today") == "Monday, April 19" and tab.is_visible("Play")
+  tab.click("Play")
+  wait(1s)
+
+  // Some of them can still be extended, but none is new.
+  expect text_of(tab, ".today") == "Tuesday, April 20" and tab.is_visible("Pause")
+  expect tab.count(css(".reopened li")) > 0
+}
+
 test "Play doesn't run past the last day for extensions after End day is pressed" {
   tab = open_after(days(18))
   tab.click("Play")

@@ -83,6 +83,12 @@ pub fn Office.can_extend(self, id: ReturnId) -> Bool {
   item.is_open() and is_in_time and not @is_closed()
 }
 
+// Whether yesterday's mail has left a return to extend, though extensions have closed.
+pub fn Office.has_newly_extendable(self) -> Bool {
+  unfiled = @caseload.ids_where(id => @caseload.returns[id].unfiled_on is some(day) and day + 1 == @today)
+  not @takes_extensions() and unfiled.any(id => @can_extend(id))
+}
+
 spec fn was_unfiled_late(item: TaxReturn) -> Bool {
   (item.unfiled_on else -1) >= last_extension_day
 }

@@ -130,6 +130,21 @@ test "in the last week, a return can be extended just if it's open and has stood
   }
 }
 
+test "a morning in the last week has a new return to extend just if that was filed the morning before" (
+  seed: u32,
+) {
+  var season = Season(seed)
+  while not season.office.is_closed() {
+    before = copy season.office
+    season.play(:end_day)
+    now = season.office
+    reopened = now.caseload.ids_where(
+      id => before.caseload.returns[id].is_filed() and now.caseload.returns[id].is_open()
+    )
+    expect now.has_newly_extendable() == (25 <= now.today <= 29 and not reopened.is_empty())
+  }
+}
+
 fn left_alone(seed: u32, days: Size) -> Season { replay(seed, List.filled(days, Move.end_day)) }
 
 fn id_of(client: Str, season: Season) -> ReturnId {
