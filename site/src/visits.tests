@@ -6,11 +6,15 @@ import ./rules/season { Move }
 // The tests ask for the fewest futures that the page offers, to keep them quick.
 pub const runs = 100
 
+pub fn saved_text(moves: List<Move>, seed: Int) -> Text {
+  `{"seed":` + "{seed}" + `,"moves":` + json.encode(moves) + "}"
+}
+
 // Opens a season after these moves, and waits for its forecast.
 pub fn open_after(moves: List<Move>, seed: Int = 7) -> BrowserTab {
   tab = open_blank_tab()
   tab.store(:local, "futures", "{runs}")
-  tab.store(:local, "season", `{"seed":` + "{seed}" + `,"moves":` + json.encode(moves) + "}")
+  tab.store(:local, "season", saved_text(moves, seed))
   tab.visit("/")
   wait(100ms)
   tab

@@ -1,5 +1,7 @@
-import test_tabs { css }
-import ../visits { days, open_after, press, text_of }
+import test_tabs { BrowserTab, css, open_tab, wait }
+import ../rules/calendar
+import ../rules/season { Move }
+import ../visits { days, open_after, press, saved_text, text_of }
 
 with test_tabs
 
@@ -8,4 +10,79 @@ test "a double click on End day on April 15 doesn't lose the last day for extens
   tab.double_click("End day")
   expect text_of(tab, ".today") == "Friday, April 16"
   expect text_of(tab, "dialog").contains("Extensions will close")
+}
+
+type Way = button | key
+
+fn end_day_by(way: Way, tab: BrowserTab) {
+  match way {
+    :button => tab.click("End day")
+    :key => tab.press("e")
+  }
+}
+
+test "by button or by key, End day asks on April 16, and on no other day" {
+  set_time_limit(120s)
+  way = each(Way.all)
+  tab = open_after([], seed: 52)
+  for day in 5..30 {
+    expect text_of(tab, ".today") == calendar.long_date(day)
+    end_day_by(way, tab)
+    expect tab.count(css("dialog")) == if day == 24 { 1 } else { 0 }
+    if day == 24 {
+      expect tab.is_focused("Not yet")
+      tab.click("End the day")
+    }
+  }
+
+  expect text_of(tab, ".today") == "The deadline has passed"
+}
+
+test "Not yet and Escape change nothing, and no day passes behind the question" {
+  set_time_limit(120s)
+  tab = open_after(days(19), seed: 22)
+  saved = tab.stored(:local, "season")
+  tab.click("Play")
+  end_day_by(each(Way.all), tab)
+  wait(5s)
+  if each(true, false) { tab.click("Not yet") } else { tab.press("escape") }
+  expect tab.count(css("dialog")) == 0 and tab.stored(:local, "season") == saved
+}
+
+test "End day doesn't ask on April 16 if no return is open" {
+  caseload = season.replay(22, days(19)).office.caseload
+  open = caseload.ids_where(id => caseload.returns[id].is_open())
+  tab = open_after(days(19) + [Move.decide(:extend(open))], seed: 22)
+  tab.click("End day")
+  expect text_of(tab, ".today") == "Monday, April 19"
+}
+
+test "whatever another tab does while End day is asking, a yes ends no day" {
+  set_time_limit(120s)
+  asking = open_after(days(19) + [Move.decide(:hire(:preparer))], seed: 22)
+  other = open_tab("/")
+  asking.click("End day")
+  for label in each(
+    ["End day", "End the day"],
+    ["Undo"],
+    ["Hire Office assistant", "Undo"],
+    ["New season", "Start over"],
+  ) {
+    other.click(label)
+  }
+
+  saved = other.stored(:local, "season")
+  press(asking, "End the day")
+  expect asking.stored(:local, "season") == saved
+  expect asking.is_visible("The season moved on, so no day was ended.")
+}
+
+test "a tab that has missed another's move still asks, and still gives way" {
+  set_time_limit(120s)
+  tab = open_after(days(18), seed: 22)
+  tab.store(:local, "season", saved_text(days(19), 22), is_heard: false)
+  tab.click("End day")
+  tab.store(:local, "season", saved_text(days(20), 22), is_heard: false)
+  press(tab, "End the day")
+  expect text_of(tab, ".today") == "Monday, April 19"
 }
