@@ -12,7 +12,10 @@ limits site
 
   // The forecast's code can't see the page's season, and only the controls and Play can change it.
   only site/src/app, site/src/views/, site/src/autoplay, site/src/forecaster, site/src/spotlight may use site/src/game.stet
-  only site/src/views/, site/src/autoplay may use site/src/game.end_day, site/src/game.decide, site/src/game.undo, site/src/game.start, site/src/game.restart
+  only site/src/views/, site/src/autoplay may use site/src/game.decide, site/src/game.undo, site/src/game.start, site/src/game.restart
+
+  // No control can end a day without the question that April 16 calls for.
+  only site/src/views/end_of_day, site/src/autoplay may use site/src/game.end_day
 
   // Days pass only in the code that's proved to follow Future.next_morning.
   only site/src/rules/future, site/src/rules/season, site/src/forecast/forecast may use site/src/rules/office.Office.work_day

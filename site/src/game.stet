@@ -21,6 +21,9 @@ pub live can_undo = @store.value.can_undo()
 pub live has_begun = @store.value.has_begun()
 pub live is_save_unreadable = @store.is_unreadable
 
+// A tab that was frozen may not have heard of another's moves.
+pub fn catch_up() { @store.read_again() }
+
 // Another tab may have moved on, so the move is tried on what's saved and not on what's shown.
 fn play(move: Move) { @store.change(saved => saved.play(move)) }
 

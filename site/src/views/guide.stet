@@ -7,6 +7,7 @@ import ../rules/calendar { deadline, last_extension_day }
 import ../rules/fees
 import ../rules/office { reminder_days, reminders_a_day }
 import ../rules/staff
+import ./end_of_day
 
 pub type Shortcut = end_day | play | undo | guide
 
@@ -26,7 +27,7 @@ pub fn open() {
 
 pub fn run(shortcut: Shortcut) {
   match shortcut {
-    :end_day => game.end_day()
+    :end_day => end_of_day.request()
     :play => if not game.firm.is_closed() { autoplay.toggle() }
     :undo => game.undo()
     :guide => open()

@@ -3,6 +3,7 @@ import icons { Icon }
 import ../autoplay
 import ../game
 import ../rules/calendar { Day, deadline, last_extension_day, season_length }
+import ./end_of_day
 import ./guide
 import ./new_season
 
@@ -45,7 +46,7 @@ pub view TopBar() {
         <Icon name={if autoplay.is_playing { icons.pause } else { icons.play }}/>
         <span class="wide-only">{@play_label}</span>
       </button>
-      <button class="primary" disabled={game.firm.is_closed()} on.click={game.end_day()}>
+      <button class="primary" disabled={game.firm.is_closed()} on.click={end_of_day.request()}>
         "End day" <Icon name={icons.arrow_right}/>
       </button>
     </div>
