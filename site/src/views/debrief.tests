@@ -1,4 +1,4 @@
-import test_tabs { css }
+import test_tabs { BrowserTab, css, wait }
 import ../forecast/outlook
 import ../rules/fees
 import ../rules/season { Move }
@@ -93,4 +93,34 @@ test "a new firm is never shown with the last firm's chances" {
   tab.click("New season")
   expect tab.is_visible("Playing out the rest of the season…")
   expect tab.count(css(".tile[data-tone=unlikely]")) == 0
+}
+
+// Goes from March 23 to the end, with another number of futures. The days before the last pass as
+// if in another tab, since a forecast for each would take minutes.
+fn finish_with(choice: Str, tab: BrowserTab) {
+  expect text_of(tab, ".today") == "Tuesday, March 23"
+  saved = tab.stored(:local, "season") else panic("nothing was saved")
+  tab.store(:local, "season", saved.replace(`"end_day"`, `"end_day"` + `,"end_day"`.repeat(23)))
+  tab.type("Futures to run", choice)
+  tab.click("End day")
+}
+
+// The range of late returns that the end of the season quotes, such as "16 to 27".
+fn quoted_range(tab: BrowserTab) -> Text {
+  wait(100ms)
+  (text_of(tab, ".judgment").cut_text("odds of ").1 else "").cut_text(" late").0
+}
+
+test "the end quotes March 22's forecast at that day's number of futures, and a replay starts afresh" {
+  set_time_limit(5m)
+  tab = open_after([])
+  tab.click("End day")
+  finish_with("2,000 futures", tab)
+  tab.reload()
+  expect quoted_range(tab) == "16 to 27"
+
+  tab.click("Replay this season")
+  tab.click("End day")
+  finish_with("100 futures", tab)
+  expect quoted_range(tab) == "15 to 26"
 }
