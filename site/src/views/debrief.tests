@@ -124,3 +124,38 @@ test "the end quotes March 22's forecast at that day's number of futures, and a 
   finish_with("100 futures", tab)
   expect quoted_range(tab) == "15 to 26"
 }
+
+// Season 3's first forecast has another range at each number of futures.
+test "however March 22 ends, the end quotes what it showed before any decision" {
+  set_time_limit(5m)
+  (first, later) = each(("100 futures", "400 futures"), ("400 futures", "100 futures"))
+  tab = open_after([], seed: 3)
+  tab.type("Futures to run", first)
+  wait(100ms)
+  shown = text_of(tab, ".range")
+
+  // It's the number as the day ends that counts, and not as a decision is made.
+  tab.type("Futures to run", later)
+  tab.click(css(".long-shots li:first-child > button"))
+  if tab.is_visible("Extend them") { tab.click("Extend them") }
+  tab.type("Futures to run", first)
+  match each("button", "key", "Play") {
+    "button" => tab.click("End day")
+    "key" => tab.press_in("Undo", "e")
+    else => {
+      tab.click("Play")
+      wait(1s)
+      tab.click("Pause")
+    }
+  }
+
+  finish_with(later, tab)
+  expect shown.ends_with("from {quoted_range(tab)}.")
+}
+
+test "a season that was saved past March 22 with no number of futures is quoted at 400" {
+  set_time_limit(120s)
+  tab = open_after(days(1), seed: 3)
+  finish_with("100 futures", tab)
+  expect quoted_range(tab) == "8 to 21"
+}
