@@ -1,6 +1,7 @@
 // The season that's being played. It's kept in the browser, and nothing but the functions here can
 // change it.
 import storage
+import ./forecaster
 import ./rules/office { Decision }
 import ./rules/playthrough { Playthrough }
 import ./rules/season { Move }
@@ -25,7 +26,10 @@ pub live is_save_unreadable = @store.is_unreadable
 pub fn catch_up() { @store.read_again() }
 
 // Another tab may have moved on, so the move is tried on what's saved and not on what's shown.
-fn play(move: Move) { @store.change(saved => saved.play(move)) }
+fn play(move: Move) {
+  runs = forecaster.runs
+  @store.change(saved => saved.play(move, runs))
+}
 
 pub fn end_day() { play(:end_day) }
 

@@ -1,6 +1,6 @@
 fn played(moves: [Move]) -> Playthrough {
   var saved = Playthrough(7)
-  for move in moves { saved.play(move) }
+  for move in moves { saved.play(move, 400) }
   saved
 }
 
@@ -21,7 +21,16 @@ test "undo goes back to this morning, and no further" {
 test "hindsight comes only at the end, and leaves out the owner's decisions" {
   var saved = played([Move.decide(:extend([1]))] + List.filled(24, Move.end_day))
   expect saved.hindsight() is none
-  saved.play(:end_day)
+  saved.play(:end_day, 400)
   expect saved.hindsight()?.left_alone == played(List.filled(25, Move.end_day)).current().office
   expect saved.hindsight()?.opening == saved.restarted().current().office
+}
+
+test "the number of futures is saved as the opening day ends, and a replay forgets it" {
+  var saved = Playthrough(7)
+  saved.play(:decide(:remind(0)), 2000)
+  saved.play(:end_day, 100)
+  for _ in 0..24 { saved.play(:end_day, 2000) }
+  expect json.decode<Playthrough>(json.encode(saved)).hindsight()?.opening_runs == 100
+  expect saved.restarted() == Playthrough(7)
 }

@@ -1,7 +1,6 @@
 // The end of the season: what the owner's choices were worth, and how the forecast did.
 import ../forecast/forecast
 import ../forecast/spread
-import ../forecaster
 import ../game
 import ../rules/calendar { opening_day }
 import ../rules/fees
@@ -57,7 +56,7 @@ view Outcome(title: Str, ending: Office) {
 
 // A forecast supposes that nothing more is done, so it's judged against the season left alone.
 view FirstForecast(hindsight: Hindsight) {
-  live futures = forecast.imagine_futures(hindsight.opening, forecaster.runs)
+  live futures = forecast.imagine_futures(hindsight.opening, hindsight.opening_runs)
   live expected = spread.of_late(forecast.of(hindsight.opening, @futures))
   live late = hindsight.left_alone.open_count()
 

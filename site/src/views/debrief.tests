@@ -2,7 +2,7 @@ import test_tabs { BrowserTab, css, wait }
 import ../forecast/outlook
 import ../rules/fees
 import ../rules/season { Move }
-import ../visits { days, open_after, press, runs, text_of }
+import ../visits { days, open_after, press, text_of }
 
 with test_tabs
 
@@ -35,9 +35,9 @@ test "help that came too late to matter just costs its wages" {
 
 test "the first forecast is judged against the season left alone" {
   tab = open_after(days(25))
-  late = outlook.of(season.replay(7, []).office, runs).forecast.endings.map(it => it.late).sorted()
+  late = outlook.of(season.replay(7, []).office, 400).forecast.endings.map(it => it.late).sorted()
   expect text_of(tab, ".worth") == "The firm earned the same as if you had done nothing."
-  expect text_of(tab, ".judgment").contains("odds of {late[10]} to {late[89]} late returns")
+  expect text_of(tab, ".judgment").contains("odds of {late[40]} to {late[359]} late returns")
   expect text_of(tab, ".judgment")
     .ends_with("have been 11, so this season was one of the surprises.")
 }
