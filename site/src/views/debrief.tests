@@ -159,3 +159,10 @@ test "a season that was saved past March 22 with no number of futures is quoted 
   finish_with("100 futures", tab)
   expect quoted_range(tab) == "8 to 21"
 }
+
+test "the end of the season is shown without waiting for March 22's forecast to be run again" {
+  tab = open_after(days(24))
+  tab.click("End day")
+  expect tab.is_visible("How it went") and not text_of(tab, ".judgment").contains("odds of")
+  expect quoted_range(tab) == "16 to 27"
+}
