@@ -14,6 +14,10 @@ limits site
   only site/src/app, site/src/views/, site/src/autoplay, site/src/forecaster, site/src/spotlight may use site/src/game.stet
   only site/src/views/, site/src/autoplay may use site/src/game.decide, site/src/game.undo, site/src/game.start, site/src/game.restart
 
+  // A forecast can take seconds, so no view may run one. The forecaster runs them in a worker.
+  only site/src/forecaster, site/src/forecast/ may use site/src/forecast/forecast.of, site/src/forecast/forecast.play_out, site/src/forecast/unblocking.stet
+  only site/src/forecaster, site/src/rules/season may use site/src/forecast/outlook.stet
+
   // No control can end a day without the question that April 16 calls for.
   only site/src/views/end_of_day, site/src/autoplay may use site/src/game.end_day
 
