@@ -3,8 +3,10 @@ import storage
 import worker
 import ./forecast/forecast { Runs }
 import ./forecast/outlook { Effect, Outlook }
+import ./forecast/spread { Spread }
 import ./game
 import ./rules/office { Office }
+import ./rules/playthrough { Hindsight }
 import ./rules/tax_return { ReturnId }
 
 const usual_runs = 400
@@ -59,4 +61,28 @@ task keep_current {
   from_worker = await worker.run(() => run_forecast(known, morning, count))
   (made, change) = from_worker else run_forecast(known, morning, count)
   @report = Report { office: known, runs: count, outlook: made, effect: change }
+}
+
+var recalled: (Hindsight, Spread)? = none
+
+// The number of late returns in the opening day's forecast, once that's been run again at the end.
+pub live late_at_opening: Spread? = if @recalled is some((hindsight, late)) and game.hindsight == hindsight {
+  late
+} else {
+  none
+}
+
+fn forecast_late(opening: Office, count: Runs) -> Spread {
+  spread.of_late(forecast.of(opening, forecast.imagine_futures(opening, count)))
+}
+
+task recall_the_opening {
+  restart on game.hindsight
+
+  claim never uses Storage.set
+
+  hindsight = copy game.hindsight else return
+  (opening, count) = (copy hindsight.opening, hindsight.opening_runs)
+  from_worker = await worker.run(() => forecast_late(opening, count))
+  @recalled = (hindsight, from_worker else forecast_late(opening, count))
 }

@@ -1,6 +1,5 @@
 // The end of the season: what the owner's choices were worth, and how the forecast did.
-import ../forecast/forecast
-import ../forecast/spread
+import ../forecaster
 import ../game
 import ../rules/calendar { opening_day }
 import ../rules/fees
@@ -56,18 +55,20 @@ view Outcome(title: Str, ending: Office) {
 
 // A forecast supposes that nothing more is done, so it's judged against the season left alone.
 view FirstForecast(hindsight: Hindsight) {
-  live futures = forecast.imagine_futures(hindsight.opening, hindsight.opening_runs)
-  live expected = spread.of_late(forecast.of(hindsight.opening, @futures))
   live late = hindsight.left_alone.open_count()
 
   <h3>"Was the forecast right?"</h3>
   <p class="judgment">
-    "On {calendar.short_date(opening_day)} it gave 8 in 10 odds of {@expected.low} to {@expected.high} late returns. "
-    "Left alone there would have been {@late}, "
-    if @expected.low <= @late <= @expected.high {
-      "which is in that range."
+    if forecaster.late_at_opening is some(expected) {
+      "On {calendar.short_date(opening_day)} it gave 8 in 10 odds of {expected.low} to {expected.high} late returns. "
+      "Left alone there would have been {@late}, "
+      if expected.low <= @late <= expected.high {
+        "which is in that range."
+      } else {
+        "so this season was one of the surprises."
+      }
     } else {
-      "so this season was one of the surprises."
+      "Looking back at the first forecast…"
     }
   </p>
 }

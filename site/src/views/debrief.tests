@@ -2,7 +2,7 @@ import test_tabs { BrowserTab, css, wait }
 import ../forecast/outlook
 import ../rules/fees
 import ../rules/season { Move }
-import ../visits { days, open_after, press, text_of }
+import ../visits { days, open_after, press, saved_text, text_of }
 
 with test_tabs
 
@@ -165,4 +165,13 @@ test "the end of the season is shown without waiting for March 22's forecast to 
   tab.click("End day")
   expect tab.is_visible("How it went") and not text_of(tab, ".judgment").contains("odds of")
   expect quoted_range(tab) == "16 to 27"
+}
+
+test "the end never quotes another season's forecast while it waits for its own" {
+  set_time_limit(120s)
+  tab = open_after(days(25))
+  expect quoted_range(tab) == "16 to 27"
+  tab.store(:local, "season", saved_text(days(25), 3))
+  expect text_of(tab, ".judgment") == "Looking back at the first forecast…"
+  expect quoted_range(tab) == "8 to 21"
 }
