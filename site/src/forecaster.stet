@@ -66,7 +66,8 @@ task keep_current {
 var recalled: (Hindsight, Spread)? = none
 
 // The number of late returns in the opening day's forecast, once that's been run again at the end.
-pub live late_at_opening: Spread? = if @recalled is some((hindsight, late)) and game.hindsight == hindsight {
+pub live late_at_opening: Spread? = if @recalled is some((hindsight, late))
+    and game.hindsight == hindsight {
   late
 } else {
   none

@@ -85,7 +85,8 @@ pub fn Office.can_extend(self, id: ReturnId) -> Bool {
 
 // Whether yesterday's mail has left a return to extend, though extensions have closed.
 pub fn Office.has_newly_extendable(self) -> Bool {
-  unfiled = @caseload.ids_where(id => @caseload.returns[id].unfiled_on is some(day) and day + 1 == @today)
+  unfiled =
+    @caseload.ids_where(id => @caseload.returns[id].unfiled_on is some(day) and day + 1 == @today)
   not @takes_extensions() and unfiled.any(id => @can_extend(id))
 }
 

@@ -5,10 +5,23 @@ import ../forecaster
 import ../game
 import ../rules/fees
 import ../rules/stage
-import ../rules/tax_return { ReturnId }
+import ../rules/tax_return { ReturnId, Standing }
 import ./tile { ClientLink }
 import ./tones
 import ./words
+
+// How a return ended the season. The late ones sort first.
+table Outcome | label: Str {
+  late        | "Late"
+  extended    | "Extended"
+  on_time     | "On time"
+}
+
+table outcome_of(standing: Standing) -> Outcome {
+  :open     => :late
+  :extended => :extended
+  :filed(_) => :on_time
+}
 
 data Line {
   id: ReturnId,
@@ -20,6 +33,7 @@ data Line {
   hours_left: Int,
   fee: Int,
   chance: F64?,
+  outcome: Outcome?,
 }
 
 Line is fields.Fields
@@ -39,13 +53,22 @@ fn line_for(id: ReturnId) -> Line {
     hours_left: item.hours_left(),
     fee: fees.fee(item),
     chance: if item.is_open() and not game.firm.is_closed() { forecaster.chance(id) } else { none },
+    outcome: if game.firm.is_closed() { outcome_of(item.standing) } else { none },
   }
 }
 
 pub view ReturnsTable() {
+  // Once the deadline has passed, what happened takes the place of its chance.
+  live verdict = if game.firm.is_closed() {
+    options = Outcome.all.map(it => data_table.FilterOption { value: it.name, label: it.label })
+    data_table.column("outcome", "Outcome", options: options)
+  } else {
+    data_table.column("chance", "Chance", searchable: false)
+  }
+
   live columns = [
     data_table.column("client", "Client"),
-    data_table.column("chance", "Chance", searchable: false),
+    @verdict,
     data_table.column("kind", "Kind", filter: true),
     data_table.column("stage", "Stage", filter: true),
     data_table.column("missing", "Missing", searchable: false),
@@ -54,7 +77,7 @@ pub view ReturnsTable() {
     data_table.column("fee", "Fee", searchable: false),
   ]
   live lines = List.filled_by(game.firm.caseload.returns.size, id => line_for(id))
-  live table = data_table.table(@lines, line => "{line.id}", @columns, default_sort: "chance")
+  live table = data_table.table(@lines, line => "{line.id}", @columns, default_sort: @verdict.field)
 
   <data_table.DataTable table={@table} label="Returns">
     view cell(line, field) {
@@ -62,6 +85,9 @@ pub view ReturnsTable() {
         "client" => <ClientLink id={line.id}/>
         "chance" => if line.chance is some(share) {
           <b class="forecasted" data-tone={tones.of(line.id)}>{words.chance(share)}</b>
+        }
+        "outcome" => if line.outcome is some(outcome) {
+          <b data-tone={tones.of(line.id)}>{outcome.label}</b>
         }
         "fee" => "{words.dollars(line.fee)}"
         else => "{@table.cell_text(line, field)}"

@@ -1,7 +1,7 @@
 import test_tabs { css, role, wait }
 import ../forecast/outlook
-import ../rules/season
-import ../visits { days, open_after, runs, text_of }
+import ../rules/season { Move }
+import ../visits { days, open_after, press, runs, text_of }
 
 with test_tabs
 
@@ -39,4 +39,36 @@ test "nobody is listed as waiting for a business that's been filed" {
   tab.type(css("input[type=search]"), "bright dental")
   wait(1s)
   expect tab.texts(css("td .client-link")) == ["Bright Dental"]
+}
+
+test "after the deadline the late returns come first, with their stages, and can be shown alone" {
+  tab = open_after(days(24), seed: 22)
+  tab.click(role(:tab, "List"))
+  expect tab.count(css("td", text: "Late")) == 0
+  press(tab, "End day")
+  expect tab.texts(css("td b")) == List.filled(17, Text("Late")) + List.filled(8, Text("On time"))
+  expect tab.texts(css("tbody td"))[..4]
+    == ["Orchard Realty", "Late", "Partnership", "Waiting for documents"]
+
+  tab.click("Filter by Outcome")
+  tab.click(css("label", showing: "Late"))
+  returns = season.replay(22, days(25)).office.caseload.returns
+  expect tab.texts(css("td .client-link"))
+    == returns.filter(item => item.is_open()).map(item => item.client)
+
+  // The filter doesn't hide the returns of the next season, none of which is late yet.
+  tab.press("escape")
+  press(tab, "Replay this season")
+  expect tab.count(css("td .client-link")) == 25 and tab.count(css("td", text: "Late")) == 0
+}
+
+test "a return that's on extension isn't listed as late" {
+  tab = open_after([Move.decide(:extend([1]))] + days(25))
+  tab.click(role(:tab, "List"))
+  tab.type("Rows per page", "50")
+  firm = season.replay(7, [Move.decide(:extend([1]))] + days(25)).office
+  expect tab.texts(css("td b"))
+    == List.filled(firm.open_count(), Text("Late"))
+      + List.filled(4, Text("Extended"))
+      + List.filled(firm.filed_count(), Text("On time"))
 }
