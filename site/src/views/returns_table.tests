@@ -72,3 +72,13 @@ test "a return that's on extension isn't listed as late" {
       + List.filled(4, Text("Extended"))
       + List.filled(firm.filed_count(), Text("On time"))
 }
+
+test "at 1280 px a fee is seen whole, with no scrolling sideways" {
+  set_time_limit(120s)
+  tab = open_after(days(25), seed: 22)
+  tab.click(role(:tab, "List"))
+  fee = css("tbody tr:first-child td:last-child")
+  (cell, frame) = (tab.bounding_box(fee), tab.bounding_box(css(".data-table")))
+  expect tab.texts(fee) == ["$2,700"]
+  expect cell.x + cell.width <= frame.x + frame.width + 0.5
+}
