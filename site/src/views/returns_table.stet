@@ -70,7 +70,7 @@ pub view ReturnsTable() {
     data_table.column("client", "Client"),
     @verdict,
     data_table.column("kind", "Kind", filter: true),
-    data_table.column("stage", "Stage", filter: true),
+    data_table.column("stage", "Stage", filter: true, cell_class: "wrap"),
     data_table.column("missing", "Missing", searchable: false),
     data_table.column("waits_for", "Waits for", cell_class: "wrap"),
     data_table.column("hours_left", "Hours left", searchable: false),
@@ -79,7 +79,7 @@ pub view ReturnsTable() {
   live lines = List.filled_by(game.firm.caseload.returns.size, id => line_for(id))
   live table = data_table.table(@lines, line => "{line.id}", @columns, default_sort: @verdict.field)
 
-  <data_table.DataTable table={@table} label="Returns">
+  <data_table.DataTable table={@table} label="Returns" class="returns">
     view cell(line, field) {
       match field {
         "client" => <ClientLink id={line.id}/>
