@@ -1,4 +1,4 @@
-import test_tabs { css, role }
+import test_tabs { BrowserTab, css, role }
 import ../rules/season { Move }
 import ../visits { days, open_after, press, text_of }
 
@@ -37,4 +37,27 @@ test "the journal has the latest day first, and loses a decision that's undone" 
   ]
   press(tab, "Undo")
   expect tab.count(css(".decided")) == 2
+}
+
+test "a return that stays on extension isn't said to be reopened" {
+  tab = open_after(days(5), seed: 35)
+  extend_and_end_day("Uma Vance", tab)
+  sentence = "Pike Surveying corrected their inventory count, which reopened Pike Surveying."
+  expect text_of(tab, ".yesterday .corrected") == sentence
+  expect tab.texts(css(".day .corrected")).has(sentence)
+}
+
+test "no review is redone for a correction whose only return is on extension" {
+  tab = open_after(days(11), seed: 11)
+  extend_and_end_day("Ada Amari", tab)
+  expect tab.texts(css(".day .corrected"))
+    .has("Ada Amari corrected their childcare receipts, but no review had to be redone.")
+}
+
+fn extend_and_end_day(client: Str, tab: BrowserTab) {
+  tab.click(css(".tile .client", text: client))
+  tab.click(css(".choices button", text: "Extend"))
+  tab.click("Close")
+  tab.click("End day")
+  tab.click(role(:tab, "Journal"))
 }
