@@ -1,6 +1,6 @@
 // The record of what has happened in the live season.
 import ./calendar { Day }
-import ./caseload { Caseload }
+import ./caseload { Caseload, rests_on }
 import ./mail { Delivery }
 import ./office { Decision }
 import ./staff { Help }
@@ -26,6 +26,17 @@ pub fn of_decision(decision: Decision, before: Caseload, after: Caseload) -> Eve
 }
 
 fn of_delivery(delivery: Delivery, before: Caseload) -> Event {
+  // A correction names just the returns under it whose review the reviewer will have to do again.
+  claim (result is :corrected(_, _, _)) == delivery.is_correction
+  claim if result is :corrected(_, _, named) {
+    every id, item in before.returns {
+      named.has(id)
+        == (rests_on(before.returns, id, delivery.id)
+          and item.reviewed > 0
+          and item.standing is :open | :filed(_))
+    }
+  }
+
   paper = before.returns[delivery.id].documents[delivery.document].paper
   if not delivery.is_correction { return :arrived(delivery.id, paper) }
 
