@@ -41,11 +41,12 @@ fn of_delivery(delivery: Delivery, before: Caseload) -> Event {
   if not delivery.is_correction { return :arrived(delivery.id, paper) }
 
   marks = before.downstream(delivery.id)
-  :corrected(
-    delivery.id,
-    paper,
-    before.ids_where(id => marks[id] and before.returns[id].reviewed > 0),
-  )
+  reopened = before.ids_where(id => {
+    item = before.returns[id]
+    marks[id] and item.reviewed > 0 and not item.is_extended()
+  })
+
+  :corrected(delivery.id, paper, reopened)
 }
 
 pub fn of_day(day: Day, mail: [Delivery], before: Caseload, after: Caseload) -> List<Entry> {
