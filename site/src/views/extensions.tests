@@ -143,3 +143,10 @@ test "the panel leaves out a return that's filed again, or was reopened before A
   expect not text_of(open_after(days(20), seed: 1), ".reopened").contains("Jonas Joshi")
   expect open_after(days(24), seed: 37).is_enabled("Extend Olga Doyle")
 }
+
+test "with no long shots left on April 16, the banner says so" {
+  tab = open_after(days(19))
+  press(tab, "Extend the long shots")
+  press(tab, "Extend them")
+  expect text_of(tab, ".last-call") == "Extensions close today. No return's chance is under 60%."
+}
