@@ -150,3 +150,28 @@ test "with no long shots left on April 16, the banner says so" {
   press(tab, "Extend them")
   expect text_of(tab, ".last-call") == "Extensions close today. No return's chance is under 60%."
 }
+
+test "the banner and the panel agree on how many long shots are left, down to none" {
+  set_time_limit(120s)
+  (left, sentence) = each(
+    (2, "The forecast gives 2 returns less than a 60% chance."),
+    (1, "The forecast gives 1 return less than a 60% chance."),
+    (0, "No return's chance is under 60%."),
+  )
+
+  // These long shots have nothing to do with a business, so they stay open when all the rest are
+  // extended.
+  caseload = season.replay(7, days(19)).office.caseload
+  worst = worst_after(19).map(it => it.1)
+  kept = worst.filter(
+    client => caseload.returns.any(
+      it => it.client == client and it.needs.is_empty() and not it.is_business()
+    )
+  )[..left]
+  others = caseload.ids_where(
+    id => caseload.returns[id].is_open() and not kept.has(caseload.returns[id].client)
+  )
+  tab = open_after(days(19) + [Move.decide(:extend(others))])
+  expect tab.count(css(".long-shots li")) == left
+  expect text_of(tab, ".last-call .forecasted") == sentence
+}
