@@ -14,6 +14,7 @@ import ./tones
 import ./words
 
 const long_shots_listed = 3
+const no_long_shots = "No return's chance is under {tones.unlikely_percent}%."
 
 // The least likely comes first.
 live long_shots: List<ReturnId> = {
@@ -39,7 +40,11 @@ pub view LastCall() {
         if forecaster.latest is not none {
           " "
           <span class="forecasted">
-            "The forecast gives {words.returns(@long_shots.size)} less than a {tones.unlikely_percent}% chance."
+            if @long_shots.is_empty() {
+              {no_long_shots}
+            } else {
+              "The forecast gives {words.returns(@long_shots.size)} less than a {tones.unlikely_percent}% chance."
+            }
           </span>
         }
       </span>
@@ -101,7 +106,7 @@ view LongShots() {
       "Extend all {@long_shots.size} under {tones.unlikely_percent}%"
     </button>
   } else if @long_shots.is_empty() and forecaster.is_current {
-    <p>"No return's chance is under {tones.unlikely_percent}%."</p>
+    <p>{no_long_shots}</p>
   }
 }
 
