@@ -1,0 +1,35 @@
+import test_tabs { BrowserTab, css, role }
+import ../rules/season { Move }
+import ../visits { days, open_after, text_of }
+
+with test_tabs
+
+// On a phone, one line of any date is shorter than this, and two are taller.
+const one_line = 26.0
+
+fn dates_in(tab: BrowserTab, selector: Str) -> Int {
+  text = text_of(tab, selector)
+  ["Mar ", "March ", "Apr ", "April "].sum(month => text.split_text(month).list().size - 1)
+}
+
+// The chart's labels and the panels' notes are boxes of their own.
+fn expect_whole_dates(tab: BrowserTab) {
+  boxes = ".date, .note"
+  expect dates_in(tab, "body") == dates_in(tab, boxes)
+  for width in [320, 360, 390, 430] {
+    tab.resize(width, 800)
+    expect tab.bounding_boxes(css(boxes)).all(box => box.height < one_line)
+    expect not tab.overflows_horizontally(css("html, .today"))
+  }
+}
+
+test "every date is on one line on a phone, on the longest dates and in each part of the season" {
+  set_time_limit(120s)
+  tab = open_after([Move.decide(:hire(:preparer))] + days(each(2, 22, 25)), seed: 52)
+  tab.click(css("[data-return='0']"))
+  expect_whole_dates(tab)
+  tab.click("Close")
+  tab.click(role(:tab, "Journal"))
+  tab.click("Guide")
+  expect_whole_dates(tab)
+}
