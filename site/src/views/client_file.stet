@@ -4,13 +4,13 @@ import widgets/dialog
 import ../forecast/beliefs
 import ../forecaster
 import ../game
-import ../rules/calendar
 import ../rules/fees
 import ../rules/habits { Habit }
 import ../rules/stage
 import ../rules/tax_return { Document, ReturnId, TaxReturn }
 import ../spotlight
 import ./bars { Bars, Share }
+import ./dates { ShortDate }
 import ./extensions { ExtendButton }
 import ./prospects { Prospects }
 import ./reminders { RemindButton }
@@ -26,7 +26,14 @@ pub view ClientFile(id: ReturnId) {
         <div>
           <h2>{@item.client}</h2>
           <p class="about">
-            "{@item.kind.label} · {words.dollars(fees.fee(@item))} fee · " <b>{status(id)}</b>
+            "{@item.kind.label} · {words.dollars(fees.fee(@item))} fee · "
+            <b>
+              if @item.standing is :filed(day) {
+                "Filed " <ShortDate day={day}/>
+              } else {
+                {status(id)}
+              }
+            </b>
           </p>
         </div>
         <button class="icon ghost" aria-label="Close" autofocus on.click={spotlight.close()}>
@@ -49,7 +56,6 @@ pub view ClientFile(id: ReturnId) {
 
 fn status(id: ReturnId) -> Text {
   item = game.firm.caseload.returns[id]
-  if item.standing is :filed(day) { return "Filed {calendar.short_date(day)}" }
   if item.is_open() and game.firm.is_closed() { return "Missed the deadline" }
   label = stage.of(game.firm.caseload, id).label
   if item.is_open() and item.was_reopened { "{label}, after a correction" } else { label }
@@ -73,10 +79,9 @@ view Choices(id: ReturnId) {
   </div>
 }
 
-fn history(document: Document) -> Text {
-  received = document.received_on else return "Missing"
-  corrected = document.corrected_on else return "Came {calendar.short_date(received)}"
-  "Came {calendar.short_date(received)}, corrected {calendar.short_date(corrected)}"
+view History(document: Document) {
+  if document.received_on is some(day) { "Came " <ShortDate day={day}/> } else { "Missing" }
+  if document.corrected_on is some(day) { ", corrected " <ShortDate day={day}/> }
 }
 
 view Papers(item: TaxReturn) {
@@ -85,7 +90,7 @@ view Papers(item: TaxReturn) {
     <dl>
       for at, document in item.documents key at {
         <dt>{document.paper.label}</dt>
-        <dd class.missing={document.received_on is none}>{history(document)}</dd>
+        <dd class.missing={document.received_on is none}><History document={document}/></dd>
       }
       <dt class="work">"Preparation"</dt>
       <dd class="work">"{item.prepared} of {item.prep_hours} h done"</dd>

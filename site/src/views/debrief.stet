@@ -5,6 +5,7 @@ import ../rules/calendar { opening_day }
 import ../rules/fees
 import ../rules/office { Office }
 import ../rules/playthrough { Hindsight }
+import ./dates { ShortDate }
 import ./new_season
 import ./words
 
@@ -60,7 +61,7 @@ view FirstForecast(hindsight: Hindsight) {
   <h3>"Was the forecast right?"</h3>
   <p class="judgment">
     if forecaster.late_at_opening is some(expected) {
-      "On {calendar.short_date(opening_day)} it gave 8 in 10 odds of {expected.low} to {expected.high} late returns. "
+      "On " <ShortDate day={opening_day}/> " it gave 8 in 10 odds of {expected.low} to {expected.high} late returns. "
       "Left alone there would have been {@late}, "
       if expected.low <= @late <= expected.high {
         "which is in that range."

@@ -1,7 +1,7 @@
 section.panel { display: flex; flex-direction: column; gap: 0.3rem; padding-block: 0.9rem 0.7rem }
 header { display: flex; align-items: baseline; justify-content: space-between; gap: 0.5rem }
 h2 { font-size: 1.2rem }
-.note { font-size: 0.8rem; font-weight: 600; color: var(--primary-text) }
+.note { font-size: 0.8rem; font-weight: 600; color: var(--primary-text); white-space: nowrap }
 
 section > :global(p) { font-size: 0.82rem; color: var(--muted-foreground) }
 section :global(ul) { margin: 0; padding: 0; list-style: none }

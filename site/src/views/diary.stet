@@ -4,6 +4,7 @@ import ../game
 import ../rules/calendar { Day }
 import ../rules/journal { Event }
 import ../rules/tax_return { ReturnId }
+import ./dates { LongDate }
 import ./words
 
 fn events_on(day: Int) -> List<Event> {
@@ -38,7 +39,7 @@ pub view Diary() {
     events = events_on(day)
     if not events.is_empty() {
       <section class="day">
-        <h3>{calendar.long_date(day)}</h3>
+        <h3><LongDate day={day}/></h3>
         <ul>
           for at, happened in events key at { <Line happened={happened}/> }
         </ul>

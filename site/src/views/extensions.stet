@@ -8,6 +8,7 @@ import ../rules/calendar { deadline, last_extension_day }
 import ../rules/fees
 import ../rules/tax_return { ReturnId }
 import ../spotlight
+import ./dates { LongDate }
 import ./decision_panel { DecisionPanel }
 import ./tile { ClientLink }
 import ./tones
@@ -77,7 +78,7 @@ pub view Extensions() {
       <LongShots/>
     } else {
       <p>
-        "Extensions closed on {calendar.long_date(last_extension_day)}, except for a filed return that a correction has since reopened. "
+        "Extensions closed on " <LongDate day={last_extension_day}/> ", except for a filed return that a correction has since reopened. "
         if @extendable.is_empty() {
           "What's open has to be filed."
         } else {

@@ -7,6 +7,7 @@ import ../forecast/spread
 import ../forecaster
 import ../game
 import ../rules/calendar { days_a_week, deadline, season_length }
+import ./dates { ShortDate }
 
 const futures_drawn = 40
 const returns_between_rules = 12
@@ -74,7 +75,7 @@ view Scales() {
     <div class="rule" style.bottom="{F64(count * 100) / F64(@total)}%"><span>"{count}"</span></div>
   }
   <div class="rule due" style.bottom="{F64(@due * 100) / F64(@total)}%">
-    <b>"{@due} due by {calendar.short_date(deadline)}"</b>
+    <b>"{@due} due by " <ShortDate day={deadline}/></b>
   </div>
   for day in 0..season_length by days_a_week {
     <span class="date" style.left="{F64(day * 100) / F64(season_length)}%">

@@ -7,6 +7,7 @@ import ../rules/calendar { deadline, last_extension_day }
 import ../rules/fees
 import ../rules/office { reminder_days, reminders_a_day }
 import ../rules/staff
+import ./dates { ShortDate }
 import ./end_of_day
 
 pub type Shortcut = end_day | play | undo | guide
@@ -58,11 +59,13 @@ pub view Guide() {
         <h3>"Your choices"</h3>
         <p>
           "You have {reminders_a_day} reminders a day, and each hurries a client for {reminder_days} days. "
-          "Help is paid until the deadline on {calendar.short_date(deadline)}. "
-          "Until {calendar.short_date(last_extension_day)} you can extend a return, which keeps "
+          "Help is paid until the deadline on " <ShortDate day={deadline}/> ". "
+          "Until " <ShortDate day={last_extension_day}/> " you can extend a return, which keeps "
           "{fees.percent_kept_on_extension}% of its fee. A late return earns nothing. "
-          "If a correction reopens a filed return in the mail of {calendar.short_date(last_extension_day)} or later, you can still extend it while it's open, "
-          "through {calendar.short_date(deadline)}, along with the returns that wait for it."
+          "If a correction reopens a filed return in the mail of "
+          <ShortDate day={last_extension_day}/>
+          " or later, you can still extend it while it's open, "
+          "through " <ShortDate day={deadline}/> ", along with the returns that wait for it."
         </p>
       </section>
       <section>

@@ -4,6 +4,7 @@ import ../forecast/forecast { Forecast, Holdup }
 import ../rules/calendar { deadline }
 import ../rules/tax_return { ReturnId }
 import ./bars { Bars, Share }
+import ./dates { ShortDate }
 import ./tones
 import ./words
 
@@ -63,5 +64,5 @@ view FilingDays(made: Forecast, id: ReturnId) {
       ></i>
     }
   </div>
-  <p class="ends"><span>"Today"</span> <span>{calendar.short_date(deadline)}</span></p>
+  <p class="ends"><span>"Today"</span> <ShortDate day={deadline}/></p>
 }

@@ -1,8 +1,8 @@
 // The work that's waiting at each desk, and the help that could be hired.
 import ../forecaster
 import ../game
-import ../rules/calendar
 import ../rules/staff { Help, Hire }
+import ./dates { ShortDate }
 import ./decision_panel { DecisionPanel }
 import ./words
 
@@ -53,7 +53,7 @@ view Candidate(help: Help) {
       <small>"{help.prep_hours + help.review_hours} {job_of(help)} each day"</small>
       if game.firm.hire_of(help) is some(hire) {
         <small class="terms">
-          "From {calendar.short_date(hire.starts_on)}, for {words.dollars(hire.wages())}"
+          "From " <ShortDate day={hire.starts_on}/> ", for {words.dollars(hire.wages())}"
         </small>
       } else if game.firm.allows(:hire(help)) {
         wages = Hire { help, starts_on: game.firm.today + staff.days_to_start }.wages()

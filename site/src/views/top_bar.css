@@ -49,10 +49,11 @@ span.deadline { color: #ffab9b }
 @media (max-width: 40rem) {
   header { gap: 0.25rem 0; padding: 0.5rem 0.75rem }
   .title { display: contents }
-  h1 { flex-basis: 100%; font-size: 0.62rem }
-  .today { flex: 1; font-size: 1.05rem; line-height: 1.1 }
+  h1 { flex: 1; font-size: 0.62rem; line-height: 1.25 }
+  /* There's no room for the longest dates beside the buttons. */
+  .today { order: 1; flex-basis: 100%; font-size: 1.05rem; line-height: 1.1 }
   .buttons { gap: 0 }
   .buttons .ghost { width: 2.1rem; min-width: 0; padding-inline: 0 }
   li { height: 0.6rem; font-size: 0 }
-  .strip p { gap: 0.6rem; font-size: 0.7rem }
+  .strip p { flex-wrap: wrap; gap: 0 0.6rem; font-size: 0.7rem }
 }

@@ -3,6 +3,7 @@ import icons { Icon }
 import ../autoplay
 import ../game
 import ../rules/calendar { Day, deadline, last_extension_day, season_length }
+import ./dates { LongDate, ShortDate }
 import ./end_of_day
 import ./guide
 import ./new_season
@@ -17,7 +18,7 @@ pub view TopBar() {
         if game.firm.is_closed() {
           "The deadline has passed"
         } else {
-          {calendar.long_date(game.firm.today)}
+          <LongDate day={game.firm.today}/>
         }
       </p>
     </div>
@@ -71,8 +72,8 @@ view DayStrip(today: Day) {
       <span class="days-left">
         "{(season_length - today).with_noun("working day", "working days")} left"
       </span>
-      <span class="cutoff">"Extensions close {calendar.short_date(last_extension_day)}"</span>
-      <span class="deadline">"Deadline {calendar.short_date(deadline)}"</span>
+      <span class="cutoff">"Extensions close " <ShortDate day={last_extension_day}/></span>
+      <span class="deadline">"Deadline " <ShortDate day={deadline}/></span>
     </p>
   </div>
 }

@@ -1,0 +1,1 @@
+.date { white-space: nowrap }
