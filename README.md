@@ -54,6 +54,17 @@ season is kept. A page test checks it as well.
 return is on time or late, and each future's filed and late returns. How the futures are drawn, and
 turning those counts into percentages, are only tested.
 
+**After April 16, only a filed return that was reopened from then on can be extended, with those that
+depend on it.** It's proved that a return is marked with the day just when the mail takes it from filed to
+open, that a later request is accepted just when every return that it names is open and so marked, and that
+it touches no others but their dependents. It's also proved that such a return can be extended on each
+morning that it's still open, through April 23. The panel, the files and Play's stops are only tested.
+
+**The end of the season quotes the forecast that March 22 really gave.** It's proved that the number of
+futures that's given as March 22 ends is kept, that no later move changes it, and that the ending is handed
+that number and the opening office. That the page gives the number that's chosen, and runs the same forecast
+from them, is only tested. The limits in package.stet let no view run a forecast, which would freeze the page.
+
 These are also proved:
 
 - Each day the preparers and the reviewer work exactly that day's hours, unless they run out of returns
@@ -64,6 +75,8 @@ These are also proved:
   constants, whose values are only tested.
 - Extending a return extends all that depend on it and no others, and never takes back a filed one. An
   extended return stays extended, and gets no more work.
+- A correction's entry in the journal names just the returns under it that had some review and aren't on
+  extension. That it's made from that morning's caseload, and its wording, are only tested.
 - No move changes the clients' hidden habits or luck.
 - The live season is rebuilt from its seed and a list of moves, and each of those is played once, in order.
   That it's given all the saved moves, and the season left alone none of them, is only tested.
@@ -71,9 +84,9 @@ These are also proved:
 
 Everything else is only tested. That includes how often documents and corrections come, the odds of each
 habit, the advice on reminders and hires, the day on which a return is likely to be filed and what holds
-it up, fees, the journal, and saving. One test checks that chances come true about as often as they say,
-over 60 seasons. The forecast knows how the simulated habits work, though not who has which, so it's
-better calibrated than one for a real firm would be.
+it up, fees, the rest of the journal, End day's question, the List, and saving. One test checks that
+chances come true about as often as they say, over 60 seasons. The forecast knows how the simulated habits
+work, though not who has which, so it's better calibrated than one for a real firm would be.
 
 ## What the brief left open
 

@@ -61,7 +61,9 @@ view FirstForecast(hindsight: Hindsight) {
   <h3>"Was the forecast right?"</h3>
   <p class="judgment">
     if forecaster.late_at_opening is some(expected) {
-      "On " <ShortDate day={opening_day}/> " it gave 8 in 10 odds of {expected.low} to {expected.high} late returns. "
+      "On "
+      <ShortDate day={opening_day}/>
+      " it gave 8 in 10 odds of {expected.low} to {expected.high} late returns. "
       "Left alone there would have been {@late}, "
       if expected.low <= @late <= expected.high {
         "which is in that range."

@@ -78,7 +78,9 @@ pub view Extensions() {
       <LongShots/>
     } else {
       <p>
-        "Extensions closed on " <LongDate day={last_extension_day}/> ", except for a filed return that a correction has since reopened. "
+        "Extensions closed on "
+        <LongDate day={last_extension_day}/>
+        ", except for a filed return that a correction has since reopened. "
         if @extendable.is_empty() {
           "What's open has to be filed."
         } else {
