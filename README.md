@@ -90,10 +90,23 @@ work, though not who has which, so it's better calibrated than one for a real fi
 
 ## What the brief left open
 
-- A forecast supposes that you do nothing more. It always draws its futures from the same seed, so a
-  figure moves only when something has happened, or you ask for a different number of futures.
+- A forecast supposes that your plan is carried out, and that you do nothing more. It always draws its futures
+  from the same seed, so a figure moves only when something has happened, or you ask for a different number of
+  futures. "Left alone" and the quoted March 22 forecast have no plan.
+- The plan acts as each day ends, before its mail, by ordinary reminders and hires. It never extends. A change
+  of plan is a decision, unless it would change nothing. A replay, a new firm and an older save have no plan.
+- Chase daily uses the reminders that you've left, on those who hold up the most hours: their own preparation
+  and review, and the review of each open return that depends on theirs. Ties go alphabetically.
+- A helper can be booked to start from two working days ahead through April 23, and is hired at the end of the
+  day two working days before that. Hiring by hand drops the booking, so a booked helper's "on time" gain is
+  that of hiring today instead.
+- Compare help tries no more help, each helper who isn't hired and both, from the earliest day and each later
+  Monday, in place of your bookings. The best has the highest average fees before rounding, then the lowest
+  wages, and then comes first in the list. It pauses Play. Its figures are out of date once the season or the
+  number of futures has changed.
 - A reminder's worth is the hours of preparation and review that it frees within five working days, and
-  that would otherwise have stayed blocked. The four best are named.
+  that would otherwise have stayed blocked. The four best are named. Those hours leave out the plan, but the
+  "on time" gain beside them follows it.
 - Businesses go first in each queue, and then whoever's documents were complete first. An owner's return
   can be prepared while it waits for a business, but not reviewed.
 - A reopened return needs its whole review again, and is late if it doesn't get that by the deadline.
@@ -102,7 +115,8 @@ work, though not who has which, so it's better calibrated than one for a real fi
 - A return that a correction takes from filed back to open, in the mail of April 16 or later, can still be
   extended while it's open, through April 23. It takes along all that depend on it, even one that was never
   filed. A request that names any other return is refused whole. April 23's own mail comes too late.
-- After April 16 the Extend panel lists every such return, and Play stops on a morning that brings a new one.
+- After April 16 the Extend panel lists every such return, a banner counts them and leads there, and Play stops
+  on a morning that brings a new one.
 - On April 16, if any return is open, End day asks first, and ends no day if another tab changes the season
   meanwhile. No other day asks, and nor does Play.
 - "Was the forecast right?" quotes March 22's forecast from before any decision, at the number of futures
