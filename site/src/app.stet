@@ -9,7 +9,7 @@ import ./spotlight
 import ./views/books { Books }
 import ./views/client_file { ClientFile }
 import ./views/debrief { Debrief }
-import ./views/extensions { Extensions, LastCall }
+import ./views/extensions { Extensions, LastCall, SecondChance }
 import ./views/guide { Guide }
 import ./views/headline { Headline }
 import ./views/reminders { Reminders }
@@ -36,6 +36,7 @@ view Page() {
           </p>
         }
         <LastCall/>
+        <SecondChance/>
         <Headline/>
       </div>
       <aside aria-label="Decisions">

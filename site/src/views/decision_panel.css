@@ -1,4 +1,6 @@
 section.panel { display: flex; flex-direction: column; gap: 0.3rem; padding-block: 0.9rem 0.7rem }
+/* A panel that's scrolled to has to clear the top bar. */
+section.panel { scroll-margin-block: 9rem 1rem }
 header { display: flex; align-items: baseline; justify-content: space-between; gap: 0.5rem }
 h2 { font-size: 1.2rem }
 .note { font-size: 0.8rem; font-weight: 600; color: var(--primary-text); white-space: nowrap }

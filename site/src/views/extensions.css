@@ -1,1 +1,1 @@
-.last-call { display: flex; flex-wrap: wrap; align-items: center; justify-content: space-between; gap: 0.5rem }
+.last-call, .second-chance { display: flex; flex-wrap: wrap; align-items: center; justify-content: space-between; gap: 0.5rem }

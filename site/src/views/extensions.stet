@@ -14,6 +14,7 @@ import ./tile { ClientLink }
 import ./tones
 import ./words
 
+const panel_id = "extend"
 const long_shots_listed = 3
 const no_long_shots = "No return's chance is under {tones.unlikely_percent}%."
 
@@ -58,6 +59,24 @@ pub view LastCall() {
   }
 }
 
+// In the last week, this says why Play has stopped.
+pub view SecondChance() {
+  fn go_to_panel() {
+    Window.focus(panel_id)
+    Window.scroll_into_view(panel_id)
+  }
+
+  if not game.firm.takes_extensions() and not @extendable.is_empty() {
+    <p class="alert warning second-chance" role="status">
+      <span>
+        <b>"{words.returns(@extendable.size)} can still be extended,"</b>
+        " after being reopened by a correction."
+      </span>
+      <button class="small" on.click={go_to_panel()}>"Go to Extend"</button>
+    </p>
+  }
+}
+
 pub view Extensions() {
   live note = if @is_last_call {
     "Last day"
@@ -69,7 +88,7 @@ pub view Extensions() {
     "Closed"
   }
 
-  <DecisionPanel title="Extend" note={@note}>
+  <DecisionPanel title="Extend" note={@note} id={panel_id} tabindex="-1">
     if game.firm.takes_extensions() {
       <p>
         "An extended return keeps {fees.percent_kept_on_extension}% of its fee, and frees the staff. A late one earns nothing."

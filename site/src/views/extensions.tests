@@ -175,3 +175,35 @@ test "the banner and the panel agree on how many long shots are left, down to no
   expect tab.count(css(".long-shots li")) == left
   expect text_of(tab, ".last-call .forecasted") == sentence
 }
+
+test "a banner counts the returns that can be extended after April 16, while there are any" {
+  set_time_limit(120s)
+  (seed, ended, counted) = each(
+    (52, 19, ""),
+    (52, 20, "5 returns can still be extended,"),
+    (7, 20, ""),
+    (37, 24, "1 return can still be extended,"),
+    (37, 25, ""),
+  )
+  expect text_of(open_after(days(ended), seed: seed), ".second-chance b") == counted
+}
+
+test "the banner goes when its last return is extended" {
+  tab = open_after(days(24), seed: 37)
+  tab.click("Extend Olga Doyle")
+  expect tab.count(css(".second-chance")) == 0
+}
+
+test "the banner is seen without scrolling, and leads to the panel" {
+  set_time_limit(120s)
+  tab = open_after(days(20), seed: 52)
+  tab.resize(each(1280, 360), 800)
+  bar = tab.bounding_box(css("header.dark"))
+  banner = tab.bounding_box(css(".second-chance"))
+  expect bar.height <= banner.y and banner.y + banner.height <= 800.0
+
+  press(tab, "Go to Extend")
+  panel = tab.bounding_box(css("#extend"))
+  expect bar.height <= panel.y and panel.y + panel.height <= 800.0
+  expect tab.is_focused(css("#extend"))
+}
