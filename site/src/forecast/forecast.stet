@@ -1,4 +1,4 @@
-// Plays the rest of the season many times over, supposing that the owner does nothing more.
+// Plays the rest of the season many times over, supposing that the owner leaves it to the plan.
 //
 // Everything in this folder works from an Office, which holds only what the firm knows. It never
 // sees a Season, and it plays on copies.
@@ -8,6 +8,7 @@ import ../rules/caseload { Caseload }
 import ../rules/fees
 import ../rules/future { Future }
 import ../rules/office { Office }
+import ../rules/planner
 import ../rules/tax_return { ReturnId, Standing }
 import ./beliefs
 
@@ -100,6 +101,7 @@ pub fn play_out(edit office: Office, imagined: Future) -> Ending {
       filed == filed_after(old office, imagined, days)
     }
 
+    _ = planner.carry_out(edit office)
     office.work_day(imagined.mail_for(office))
     filed_by_morning.push(office.filed_count())
   }

@@ -5,6 +5,7 @@ import ./calendar { Day }
 import ./habits { Habit }
 import ./mail { Delivery }
 import ./office { Office }
+import ./planner
 import ./tax_return { ReturnId }
 
 // These are the chances in a thousand, each day, that a client looks at one of their documents and
@@ -97,16 +98,18 @@ pub fn Future.mail_for(self, office: Office) -> List<Delivery> {
   mail
 }
 
-// What a day of this future is: the office works through all of its mail. Only claims use this.
-// They hold both the live season and every imagined one to it, so neither can get rules of its own.
+// What a day of this future is: the plan is carried out, and then the office works through all of
+// its mail. Only claims use this. They hold both the live season and every imagined one to it, so
+// neither can get rules of its own.
 pub fn Future.next_morning(self, office: Office) -> Office? {
   if office.is_closed() { return none }
   var next = copy office
-  next.work_day(@mail_for(office))
+  _ = planner.carry_out(edit next)
+  next.work_day(@mail_for(next))
   next
 }
 
-// The office after some days of this future, if its owner does nothing.
+// The office after some days of this future, if its owner only ends them.
 pub spec fn Future.after_days(self, office: Office, days: Int) -> Office? {
   decreases max(days, 0)
 

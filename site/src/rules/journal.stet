@@ -3,6 +3,7 @@ import ./calendar { Day }
 import ./caseload { Caseload, rests_on }
 import ./mail { Delivery }
 import ./office { Decision }
+import ./plan { PlanChange }
 import ./staff { Help }
 import ./tax_return { Paper, ReturnId }
 
@@ -13,8 +14,9 @@ pub type Event =
   | reminded(id: ReturnId)
   | hired(help: Help)
   | extended(ids: List<ReturnId>)
+  | replanned(change: PlanChange)
 
-pub data Entry { day: Day, event: Event }
+pub data Entry { day: Day, event: Event, is_by_plan: Bool = false }
 
 pub fn of_decision(decision: Decision, before: Caseload, after: Caseload) -> Event {
   match decision {
@@ -22,6 +24,7 @@ pub fn of_decision(decision: Decision, before: Caseload, after: Caseload) -> Eve
     :hire(help) => :hired(help)
     :extend(_) =>
       :extended(after.ids_where(id => after.returns[id].standing != before.returns[id].standing))
+    :replan(change) => :replanned(change)
   }
 }
 

@@ -4,6 +4,7 @@ import json { Json }
 import ./calendar { Day, deadline, last_extension_day, season_length }
 import ./caseload { Caseload, rests_on, same_needs_rest_alike }
 import ./mail { Delivery, is_recorded, open_mail, reopens }
+import ./plan { Plan, PlanChange }
 import ./staff { Help, Hire, hours_prepared, hours_reviewed }
 import ./tax_return { ReturnId, TaxReturn, are_same_jobs }
 
@@ -12,7 +13,7 @@ pub const reminders_a_day = 2
 // A reminder is on a client's mind for this many days, and they can't be sent another until then.
 pub const reminder_days = 3
 
-pub type Decision = remind(ReturnId) | hire(Help) | extend(List<ReturnId>)
+pub type Decision = remind(ReturnId) | hire(Help) | extend(List<ReturnId>) | replan(PlanChange)
 pub Decision is Json
 
 pub type Office {
@@ -21,6 +22,7 @@ pub type Office {
   // The days on which each return's client was reminded.
   pub readonly reminders: List<List<Day>>,
   pub readonly hires: List<Hire>,
+  pub readonly plan: Plan = Plan {},
 }
   // No return stands filed on figures that came or changed after it went out, or with a date before
   // that of a return that it needs.
@@ -110,6 +112,7 @@ pub fn Office.allows(self, decision: Decision) -> Bool {
         and items[id].standing is :open
         and (@today <= last_extension_day or was_unfiled_late(items[id]))
     }
+    :replan(change) => @today <= deadline and @plan.after(change) != @plan
   }
 
   claim never panics
@@ -119,6 +122,7 @@ pub fn Office.allows(self, decision: Decision) -> Bool {
     :remind(id) => @needs_reminder(id) and @reminders_left() > 0
     :hire(help) => @hire_of(help) is none and @today + staff.days_to_start <= deadline
     :extend(ids) => not ids.is_empty() and ids.all(id => @can_extend(id))
+    :replan(change) => @plan.after(change) != @plan
   }
 }
 
@@ -134,19 +138,26 @@ pub spec fn is_carried_out(decision: Decision, before: Office, after: Office) ->
   after.today == before.today and match decision {
     :remind(reminded) => after.caseload == before.caseload
       and after.hires == before.hires
+      and after.plan == before.plan
       and after.reminders.size == before.reminders.size
       and every id, days in before.reminders {
         after.reminders[id] == if id == reminded { days + [before.today] } else { days }
       }
     :hire(help) => after.caseload == before.caseload
       and after.reminders == before.reminders
+      and after.plan == before.plan
       and after.hires.size == before.hires.size + 1
       and after.hires[..before.hires.size] == before.hires
       and after.hires[before.hires.size].help == help
       and after.hires[before.hires.size].starts_on == before.today + staff.days_to_start
     :extend(ids) => after.reminders == before.reminders
       and after.hires == before.hires
+      and after.plan == before.plan
       and is_extended_with(ids, before.caseload.returns, after.caseload.returns)
+    :replan(change) => after.caseload == before.caseload
+      and after.reminders == before.reminders
+      and after.hires == before.hires
+      and after.plan == before.plan.after(change)
   }
 }
 
@@ -179,6 +190,7 @@ pub fn Office.decide(edit self, decision: Decision) -> Bool {
         if @caseload.returns[id].is_open() { @caseload.extend(id) }
       }
     }
+    :replan(change) => @plan = @plan.after(change)
   }
 
   true
@@ -199,6 +211,7 @@ pub fn Office.work_day(edit self, mail: [Delivery]) {
   spec day = old @today
   spec before = old @caseload.returns
   claim @today == day + 1 and @reminders == old @reminders and @hires == old @hires
+  claim @plan == old @plan
   claim is_recorded(mail, day, before, @caseload.returns)
 
   // A return that the mail reopens is only filed tonight if it was filed afresh today. No other

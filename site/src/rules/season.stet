@@ -9,6 +9,7 @@ import ./future { Future }
 import ./habits { Habit }
 import ./journal { Entry }
 import ./office { Decision, Office, is_carried_out }
+import ./planner
 import ./roster
 import ./tax_return { are_same_jobs }
 
@@ -111,7 +112,12 @@ fn Season.decide(edit self, decision: Decision) {
 
 fn Season.end_day(edit self) {
   before = copy @office
-  mail = @hidden.mail_for(before)
+  for decision in planner.carry_out(edit @office) {
+    event = journal.of_decision(decision, before.caseload, @office.caseload)
+    @journal.push(Entry { day: before.today, event, is_by_plan: true })
+  }
+
+  mail = @hidden.mail_for(@office)
   @office.work_day(mail)
   @journal.extend(journal.of_day(before.today, mail, before.caseload, @office.caseload))
   @filed_by_morning.push(@office.filed_count())
@@ -135,7 +141,9 @@ pub fn keeps_future_hidden(
 ) -> ProofOnly<Bool> {
   claim result
 
-  is_mail_alike = one.hidden.mail_for(one.office) == other.hidden.mail_for(other.office)
+  var evening = copy one.office
+  _ = planner.carry_out(edit evening)
+  is_mail_alike = one.hidden.mail_for(evening) == other.hidden.mail_for(evening)
   if not look_alike(one, other) or (move == :end_day and not is_mail_alike) {
     return proof_only(true)
   }

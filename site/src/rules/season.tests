@@ -4,7 +4,15 @@ import ./fees
 import ./tax_return { ReturnId }
 
 type Client = Int where 0 <= it < 48
-type Step = remind(Client) | extend(Client) | hire_preparer | hire_assistant | wait | wait_a_week
+
+type Step =
+  | remind(Client)
+  | extend(Client)
+  | hire_preparer
+  | hire_assistant
+  | chase_daily(Bool)
+  | wait
+  | wait_a_week
 
 fn moves_for(step: Step) -> List<Move> {
   match step {
@@ -12,6 +20,7 @@ fn moves_for(step: Step) -> List<Move> {
     :extend(id) => [:decide(:extend([id]))]
     :hire_preparer => [:decide(:hire(:preparer))]
     :hire_assistant => [:decide(:hire(:assistant))]
+    :chase_daily(is_on) => [:decide(:replan(:chase_daily(is_on)))]
     :wait => [:end_day]
     :wait_a_week => List.filled(5, Move.end_day)
   }
@@ -168,5 +177,61 @@ test "a reopened return can be extended from the mail of April 16 to that of Apr
     expect season.office.caseload.returns[id].is_open()
     expect season.office.caseload.returns[id].was_reopened
     expect season.allows(:decide(:extend([id]))) == is_allowed
+  }
+}
+
+const chase_daily = Move.decide(:replan(:chase_daily(true)))
+
+fn chased_on(day: Int, season: Season) -> List<Text> {
+  season.journal.filter(it => it.day == day and it.is_by_plan).filter_map(entry => {
+    :reminded(id) = entry.event else return none
+    some(Text(season.office.caseload.returns[id].client))
+  })
+}
+
+test "season 22, chased daily, ends with 40 on time" {
+  season = replay(22, [chase_daily] + List.filled(25, Move.end_day))
+  expect [5, 6, 7, 8].map(day => chased_on(day, season).join(", ")) == [
+    "Kestrel Print, Granite Vets",
+    "Alder Mill, Juniper Bakery",
+    "Orchard Realty, Maple Row Cafe",
+    "Northside Tile, Dina Gupta",
+  ]
+  ended = season.office
+  expect (ended.filed_count(), ended.open_count(), fees.net_fees(ended)) == (40, 8, 55_050)
+}
+
+fn depends_on(caseload: Caseload, id: ReturnId, source: ReturnId) -> Bool {
+  caseload.returns[id].needs.any(need => need == source or depends_on(caseload, need, source))
+}
+
+// A slow model of Chase daily, from the ticket's words.
+fn due_a_reminder(office: Office) -> List<Text> {
+  if not office.plan.chases_daily { return [] }
+  returns = office.caseload.returns
+  var ranked = List<(Int, Text, Text)>()
+  for source, item in returns {
+    if not office.allows(:remind(source)) { continue }
+    waiting = office.caseload.ids_where(
+      id => returns[id].is_open() and depends_on(office.caseload, id, source)
+    )
+    hours = waiting.sum(id => Int(returns[id].review_hours)) + item.prep_hours + item.review_hours
+    ranked.push((-hours, item.client.lower_ascii(), item.client))
+  }
+
+  ranked.sorted()[..min(office.reminders_left(), ranked.size)].map(it => it.2)
+}
+
+test "whatever the owner does, the plan reminds those whom a slow model picks" (
+  seed: u32,
+  steps: List<Step>,
+) {
+  var season = Season(seed)
+  for move in [chase_daily] + steps.flat_map(moves_for) + List.filled(25, Move.end_day) {
+    before = copy season.office
+    season.play(move)
+    if move == :end_day {
+      expect chased_on(before.today, season) == due_a_reminder(before)
+    }
   }
 }

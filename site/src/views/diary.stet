@@ -2,21 +2,20 @@
 import icons { Icon }
 import ../game
 import ../rules/calendar { Day }
-import ../rules/journal { Event }
+import ../rules/journal { Entry }
 import ../rules/tax_return { ReturnId }
 import ./dates { LongDate }
 import ./words
 
-fn events_on(day: Int) -> List<Event> {
-  game.current.journal.filter(entry => entry.day == day).map(entry => entry.event)
-}
+fn entries_on(day: Int) -> List<Entry> { game.current.journal.filter(entry => entry.day == day) }
 
 fn client(id: ReturnId) -> Text { game.firm.caseload.returns[id].client }
 
 fn clients(ids: [ReturnId]) -> Text { words.list(ids.map(id => client(id))) }
 
-fn sentence(event: Event) -> Text {
-  match event {
+fn sentence(entry: Entry) -> Text {
+  who = if entry.is_by_plan { "The plan" } else { "You" }
+  match entry.event {
     :arrived(id, paper) => "{client(id)} sent their {paper.label.lower_ascii()}."
     :corrected(id, paper, reopened) => {
       outcome = if reopened.is_empty() {
@@ -28,28 +27,29 @@ fn sentence(event: Event) -> Text {
       "{client(id)} corrected their {paper.label.lower_ascii()}, {outcome}."
     }
     :filed(id) => "Filed the return for {client(id)}."
-    :reminded(id) => "You reminded {client(id)}."
-    :hired(help) => "You hired the {help.title.lower_ascii()}."
+    :reminded(id) => "{who} reminded {client(id)}."
+    :hired(help) => "{who} hired the {help.title.lower_ascii()}."
     :extended(ids) => "You put {clients(ids)} on extension."
+    :replanned(:chase_daily(is_on)) => "You turned {if is_on { "on" } else { "off" }} Chase daily."
   }
 }
 
 pub view Diary() {
   for day in reverse 0..=game.firm.today {
-    events = events_on(day)
-    if not events.is_empty() {
+    entries = entries_on(day)
+    if not entries.is_empty() {
       <section class="day">
         <h3><LongDate day={day}/></h3>
         <ul>
-          for at, happened in events key at { <Line happened={happened}/> }
+          for at, happened in entries key at { <Line happened={happened}/> }
         </ul>
       </section>
     }
   }
 }
 
-view Line(happened: Event) {
-  match happened {
+view Line(happened: Entry) {
+  match happened.event {
     :arrived(_, _) => <li class="arrived"><Icon name={icons.mail}/> {sentence(happened)}</li>
     :corrected(_, _, _) => <li class="corrected">
       <Icon name={icons.rotate_ccw}/> {sentence(happened)}
@@ -60,15 +60,15 @@ view Line(happened: Event) {
 }
 
 pub view Yesterday(day: Day) {
-  live events = events_on(day)
-  live arrived = @events.count(it => it is :arrived(_, _))
-  live filed = @events.count(it => it is :filed(_))
+  live entries = entries_on(day)
+  live arrived = @entries.count(it => it.event is :arrived(_, _))
+  live filed = @entries.count(it => it.event is :filed(_))
 
   <p class="yesterday">
     <b>"On {calendar.weekday(day)}"</b>
     " the mail brought {words.counted(@arrived, "new document")}, and the firm filed {words.returns(@filed)}."
-    for at, happened in @events key at {
-      if happened is :corrected(_, _, reopened) and not reopened.is_empty() {
+    for at, happened in @entries key at {
+      if happened.event is :corrected(_, _, reopened) and not reopened.is_empty() {
         " " <span class="corrected">{sentence(happened)}</span>
       }
     }
