@@ -7,17 +7,9 @@ import ./spotlight
 const time_to_look = 900ms
 
 pub var is_playing = false
-pub var sends_reminders = false
 
 pub fn toggle() { @is_playing = not @is_playing }
 pub fn pause() { @is_playing = false }
-pub fn set_sends_reminders(is_on: Bool) { @sends_reminders = is_on }
-
-// Sends as many of the forecast's best reminders as are left today.
-fn send_best_reminders() {
-  advised = (forecaster.latest?.reminders else []).map(advice => advice.id)
-  for id in advised { game.decide(:remind(id)) }
-}
 
 // Each day is shown with its own forecast before it ends. Time stands still while a file is open.
 task play_a_day {
@@ -25,7 +17,6 @@ task play_a_day {
   restart on game.firm
 
   await sleep(time_to_look)
-  if @sends_reminders { send_best_reminders() }
   game.end_day()
 }
 

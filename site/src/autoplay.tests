@@ -1,7 +1,6 @@
 import test_tabs { css, open_tab, role, wait }
-import ./forecast/outlook
 import ./rules/season { Move }
-import ./visits { days, open_after, press, runs, text_of }
+import ./visits { days, open_after, press, text_of }
 
 with test_tabs
 
@@ -62,16 +61,18 @@ test "no day passes behind an open file or a question" {
   expect text_of(tab, ".today") == "Monday, April 12"
 }
 
-test "with the switch on, Play sends the two best reminders each day" {
-  tab = open_after(days(10))
-  firm = season.replay(7, days(10)).office
-  best = outlook.of(firm, runs).reminders
-  press(tab, "Send the best ones for me during Play")
-  tab.click("Play")
+test "with Chase daily on, Play and End day alike send the plan's two reminders" {
+  set_time_limit(120s)
+  tab = open_after([], seed: 22)
+  press(tab, "Chase daily")
+  tab.click(each("Play", "End day"))
   wait(1s)
   tab.click(role(:tab, "Journal"))
-  expect tab.texts(css(".decided"))
-    == best[..2].map(it => "You reminded {firm.caseload.returns[it.id].client}.")
+  expect tab.texts(css(".decided")) == [
+    "You turned on Chase daily.",
+    "The plan reminded Kestrel Print.",
+    "The plan reminded Granite Vets.",
+  ]
 }
 
 test "a season that's begun in another tab isn't played away by this one" {

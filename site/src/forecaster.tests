@@ -2,17 +2,27 @@
 import test_tabs { BrowserTab, css, role }
 import ./rules/season { Move }
 import ./views/words
-import ./visits { days, open_after, text_of }
+import ./visits { chase_daily, days, open_after, text_of }
 
 with test_tabs
 
-type Change = end_day | remind | hire | extend | undo_reminder | undo_hire | undo_extension
+type Change =
+  | end_day
+  | remind
+  | hire
+  | extend
+  | chase
+  | undo_reminder
+  | undo_hire
+  | undo_extension
+  | undo_chase
 
 fn moves_before(change: Change) -> List<Move> {
   match change {
     :undo_reminder => days(15) + [Move.decide(:remind(1))]
     :undo_hire => days(15) + [Move.decide(:hire(:assistant))]
     :undo_extension => days(15) + [Move.decide(:extend([1]))]
+    :undo_chase => days(15) + [chase_daily]
 
     // A correction reopens three filed returns on this day, and the next is the last for
     // extensions.
@@ -26,7 +36,8 @@ fn make(change: Change, tab: BrowserTab) {
     :remind => css(".reminders li:first-child .primary")
     :hire => "Hire Office assistant"
     :extend => css(".long-shots li:nth-child(2) > button")
-    :undo_reminder | :undo_hire | :undo_extension => "Undo"
+    :chase => "Chase daily"
+    :undo_reminder | :undo_hire | :undo_extension | :undo_chase => "Undo"
   })
 
   expect tab.count(css(".stale")) == 1

@@ -5,6 +5,7 @@ import ../rules/office { Office }
 import ../rules/staff { Help }
 import ../rules/tax_return { ReturnId }
 import ./forecast { Forecast, Runs }
+import ./spread
 import ./unblocking
 
 const reminders_named = 4
@@ -12,7 +13,14 @@ const reminders_named = 4
 // A gain is how many more returns a choice gets filed on time, on average.
 pub data ReminderAdvice { id: ReturnId, hours_unblocked: F64, gain: F64 }
 pub data HiringAdvice { help: Help, gain: F64 }
-pub data Outlook { forecast: Forecast, reminders: List<ReminderAdvice>, hiring: List<HiringAdvice> }
+
+pub data Outlook {
+  forecast: Forecast,
+  reminders: List<ReminderAdvice>,
+  hiring: List<HiringAdvice>,
+  // If there's a plan, this is the median number that would be late without it.
+  late_without_plan: Int?,
+}
 
 // What some decisions have added, on average, to the late returns and to the net fees.
 pub data Effect { late: F64, dollars: F64 }
@@ -35,7 +43,13 @@ pub fn of(office: Office, runs: Runs) -> Outlook uses nothing {
     }
   }
 
-  Outlook { forecast: base, reminders, hiring }
+  late_without_plan: Int? = if office.plan.is_empty() {
+    none
+  } else {
+    spread.of_late(forecast.of(office.without_plan(), futures)).middle
+  }
+
+  Outlook { forecast: base, reminders, hiring, late_without_plan }
 }
 
 // Compares a forecast with one of the same day, from before any decisions were made.

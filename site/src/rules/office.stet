@@ -205,6 +205,13 @@ pub fn Office.supposing_reminder(self, id: ReturnId) -> Office {
   office
 }
 
+pub fn Office.without_plan(self) -> Office {
+  claim result.plan == Plan {} and result.today == @today and result.caseload == @caseload
+  claim result.reminders == @reminders and result.hires == @hires
+
+  Office { ..self, plan: Plan {} }
+}
+
 // Opens the mail, does a day's work and moves on to the next morning.
 pub fn Office.work_day(edit self, mail: [Delivery]) {
   require not @is_closed()

@@ -45,3 +45,9 @@ pub fn carry_out(edit office: Office) -> List<Decision> {
 
   made
 }
+
+// The clients whom the plan will remind, if today ends as things stand.
+pub fn will_remind(office: Office) -> List<ReturnId> {
+  var evening = copy office
+  carry_out(edit evening).filter_map(made => if made is :remind(id) { some(id) } else { none })
+}

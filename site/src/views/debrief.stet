@@ -54,7 +54,7 @@ view Outcome(title: Str, ending: Office) {
   </div>
 }
 
-// A forecast supposes that nothing more is done, so it's judged against the season left alone.
+// That forecast had no plan and no decisions, so it's judged against the season left alone.
 view FirstForecast(hindsight: Hindsight) {
   live late = hindsight.left_alone.open_count()
 

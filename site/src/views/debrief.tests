@@ -2,7 +2,7 @@ import test_tabs { BrowserTab, css, wait }
 import ../forecast/outlook
 import ../rules/fees
 import ../rules/season { Move }
-import ../visits { days, open_after, press, saved_text, text_of }
+import ../visits { chase_daily, days, open_after, press, saved_text, text_of }
 
 with test_tabs
 
@@ -174,4 +174,17 @@ test "the end never quotes another season's forecast while it waits for its own"
   tab.store(:local, "season", saved_text(days(25), 3))
   expect text_of(tab, ".judgment") == "Looking back at the first forecast…"
   expect quoted_range(tab) == "8 to 21"
+}
+
+test "the season left alone, the quoted forecast and a replay have no plan" {
+  set_time_limit(120s)
+  tab = open_after([chase_daily], seed: 22)
+  tab.click("End day")
+  if each(true, false) { tab.reload() }
+  finish_with("100 futures", tab)
+  expect tab.texts(css(".outcome dd"))
+    == ["40", "0", "8", "$0", "$55,050", "31", "0", "17", "$0", "$39,300"]
+  expect quoted_range(tab) == "8 to 19"
+  tab.click(each("Replay this season", "Take on a new firm"))
+  expect not tab.is_checked("Chase daily")
 }

@@ -4,7 +4,7 @@ h2 { font-size: 1.9rem; line-height: 1.12; font-weight: 500; letter-spacing: -0.
 em { font-style: normal; font-weight: 700; color: var(--bad) }
 em.good { color: var(--good) }
 .effect { margin-top: 0.4rem; font-size: 0.82rem }
-.range { margin-top: 0.5rem; color: var(--muted-foreground) }
+.range, .unplanned { margin-top: 0.5rem; color: var(--muted-foreground) }
 
 .figures {
   display: flex;

@@ -1,5 +1,5 @@
 // The forecast in a sentence, and the firm's figures.
-import ../forecast/forecast { Forecast }
+import ../forecast/outlook { Outlook }
 import ../forecast/spread
 import ../forecaster
 import ../game
@@ -16,7 +16,7 @@ pub view Headline() {
       if game.firm.is_closed() {
         <Result/>
       } else if forecaster.latest is some(outlook) {
-        <Verdict made={outlook.forecast}/>
+        <Verdict made={outlook}/>
       } else {
         <h2>"Playing out the rest of the season…"</h2>
       }
@@ -27,8 +27,8 @@ pub view Headline() {
   </section>
 }
 
-view Verdict(made: Forecast) {
-  live late = spread.of_late(made)
+view Verdict(made: Outlook) {
+  live late = spread.of_late(made.forecast)
 
   <div class="forecasted" role="status">
     <h2>
@@ -39,9 +39,16 @@ view Verdict(made: Forecast) {
       }
     </h2>
     <p class="range">
-      "That's if you do nothing more. In at least 8 of 10 futures, the number is "
+      if made.late_without_plan is none { "That's if you do nothing more. " } else { "That's with your plan. " }
+      "In at least 8 of 10 futures, the number is "
       if @late.low == @late.high { "{@late.low}." } else { "from {@late.low} to {@late.high}." }
     </p>
+    if made.late_without_plan is some(count) {
+      <p class="unplanned">
+        "Without the plan, "
+        if count == 0 { "no return is likely to be late." } else { "about {count} would be late." }
+      </p>
+    }
     if forecaster.effect is some(effect) {
       <p class="effect">
         "Today's moves: "

@@ -1,9 +1,9 @@
 // The reminders that would unblock the most work today.
-import ../autoplay
 import ../forecast/outlook { ReminderAdvice }
 import ../forecaster
 import ../game
 import ../rules/office { reminders_a_day }
+import ../rules/planner
 import ../rules/tax_return { ReturnId }
 import ../spotlight
 import ./decision_panel { DecisionPanel }
@@ -34,16 +34,34 @@ pub view Reminders() {
     if @advised.is_empty() and forecaster.is_current {
       <p>"No other reminder would unblock any work today."</p>
     }
-    <label class="automatic">
-      <input
-        type="checkbox"
-        role="switch"
-        checked={autoplay.sends_reminders}
-        on.change={autoplay.set_sends_reminders(checked)}
-      />
-      "Send the best ones for me during Play"
-    </label>
+    <ChaseDaily/>
   </DecisionPanel>
+}
+
+view ChaseDaily() {
+  live chosen = planner.will_remind(game.firm).map(id => {
+    caseload = game.firm.caseload
+    "{caseload.returns[id].client} ({planner.hours_held_up(caseload, id)} hours held up)"
+  })
+
+  <label class="automatic">
+    <input
+      type="checkbox"
+      role="switch"
+      checked={game.firm.plan.chases_daily}
+      on.change={game.decide(:replan(:chase_daily(checked)))}
+    />
+    "Chase daily"
+  </label>
+  <p class="planned" role="status">
+    if not game.firm.plan.chases_daily {
+      "Uses any reminders that you've left as each day ends."
+    } else if @chosen.is_empty() {
+      "The plan will remind nobody today."
+    } else {
+      "Today the plan will remind {words.list(@chosen)}."
+    }
+  </p>
 }
 
 view Advice(advice: ReminderAdvice) {

@@ -1,7 +1,7 @@
-import test_tabs { css }
+import test_tabs { css, open_tab }
 import ../forecast/outlook
-import ../rules/season
-import ../visits { days, open_after, press, runs, text_of }
+import ../rules/season { Move }
+import ../visits { chase_daily, days, open_after, press, runs, text_of }
 
 with test_tabs
 
@@ -62,4 +62,68 @@ test "a double click sends one reminder, though another row slides under the poi
   tab = open_after(days(15))
   tab.double_click(css(".reminders li:nth-child(2) .primary"))
   expect tab.is_visible("1 of 2 left today")
+}
+
+test "every figure follows Chase daily, until it's undone" {
+  set_time_limit(120s)
+  tab = open_after([], seed: 22)
+  before = text_of(tab, "main")
+  figures = ".summary em, .range, .unplanned, .figures .forecasted"
+  expect tab.texts(css(figures)) == [
+    "13 returns",
+    "That's if you do nothing more. In at least 8 of 10 futures, the number is from 8 to 19.",
+    "$47,420",
+  ]
+  expect tab.is_visible("Extend all 13 under 60%") and before.contains("Chasing may still save")
+
+  press(tab, "Chase daily")
+  expect tab.texts(css(figures)) == [
+    "10 returns",
+    "That's with your plan. In at least 8 of 10 futures, the number is from 6 to 16.",
+    "Without the plan, about 13 would be late.",
+    "$53,500",
+  ]
+  expect tab.is_visible("Extend all 12 under 60%")
+  expect not text_of(tab, "main").contains("Chasing may still save")
+  expect text_of(tab, ".terms .forecasted") == "· +4.0 on time | · +3.4 on time"
+  expect tab.texts(css(".reminders li")).any(
+    it => it.starts_with("Granite Vets") and it.contains("Unblocks 11.4 hours · no more on time")
+  )
+  expect text_of(tab, ".effect").ends_with("fewer late, and $6,080 more in fees.")
+
+  press(tab, "Undo")
+  expect text_of(tab, "main") == before and not tab.is_checked("Chase daily")
+}
+
+fn in_season_22(client: Str) -> ReturnId {
+  returns = season.replay(22, []).office.caseload.returns
+  returns.find_where(it => it.client == client) else panic("no such client")
+}
+
+test "the panel says whom the plan will remind, after what's been done by hand" {
+  set_time_limit(120s)
+  wes = Move.decide(:remind(in_season_22("Wes Kerr")))
+  alder = Move.decide(:remind(in_season_22("Alder Mill")))
+  kestrel = Move.decide(:extend([in_season_22("Kestrel Print")]))
+  cases: List<(List<Move>, Text)> = [
+    ([], "Kestrel Print (32 hours held up) and Granite Vets (26 hours held up)"),
+    ([wes], "Kestrel Print (32 hours held up)"),
+    ([wes, alder], "nobody today"),
+    ([kestrel], "Granite Vets (26 hours held up) and Alder Mill (25 hours held up)"),
+  ]
+  (moves, whom) = each(cases)
+  tab = open_after([chase_daily] + moves, seed: 22)
+  expect text_of(tab, ".planned").ends_with("plan will remind {whom}.")
+}
+
+test "tabs share the switch, and it outlasts a reload and the day" {
+  set_time_limit(120s)
+  (first, second) = (open_after(days(20)), open_tab("/"))
+  first.click("Chase daily")
+  expect second.is_checked("Chase daily")
+  second.click("End day")
+  first.reload()
+  expect first.is_checked("Chase daily") and first.is_disabled("Undo")
+  second.click("Chase daily")
+  expect not first.is_checked("Chase daily")
 }
