@@ -36,6 +36,13 @@ pub type Office {
   claim @reminders.size == @caseload.returns.size
   // Each kind of help is hired once at most, so the reviewer never has more than seven hours a day.
   claim every help: Help { @hires.count(hire => hire.help == help) <= 1 }
+  // Nobody who's hired is also booked, and no booking is left once it's too late to honor it.
+  claim every help: Help {
+    if @plan.bookings.start_of(help) is some(start) {
+      @today + staff.days_to_start <= start <= deadline
+        and every hire in @hires { hire.help != help }
+    }
+  }
   claim every method { are_same_jobs(old @caseload.returns, @caseload.returns) }
 
 pub fn Office.new(caseload: Caseload) -> Office {
@@ -75,6 +82,17 @@ pub fn Office.needs_reminder(self, id: ReturnId) -> Bool {
 
 pub fn Office.hire_of(self, help: Help) -> Hire? { @hires.first_where(hire => hire.help == help) }
 
+// Whether this helper has to be hired today, to start on the day that they're booked for.
+pub fn Office.is_hire_due(self, help: Help) -> Bool {
+  @plan.bookings.start_of(help) is some(start) and start == @today + staff.days_to_start
+}
+
+pub fn Office.can_book(self, help: Help, start: Int) -> Bool {
+  claim result == (@today + 2 <= start <= deadline and every hire in @hires { hire.help != help })
+
+  @hire_of(help) is none and @today + staff.days_to_start <= start <= deadline
+}
+
 pub fn Office.takes_extensions(self) -> Bool { @today <= last_extension_day }
 
 // A day's mail is opened as that day ends, so the owner never had the chance to extend a return
@@ -112,7 +130,9 @@ pub fn Office.allows(self, decision: Decision) -> Bool {
         and items[id].standing is :open
         and (@today <= last_extension_day or was_unfiled_late(items[id]))
     }
-    :replan(change) => @today <= deadline and @plan.after(change) != @plan
+    :replan(change) => @today <= deadline and @plan.after(change) != @plan and every help: Help {
+      if @plan.after(change).bookings.start_of(help) is some(start) { @can_book(help, start) }
+    }
   }
 
   claim never panics
@@ -122,7 +142,13 @@ pub fn Office.allows(self, decision: Decision) -> Bool {
     :remind(id) => @needs_reminder(id) and @reminders_left() > 0
     :hire(help) => @hire_of(help) is none and @today + staff.days_to_start <= deadline
     :extend(ids) => not ids.is_empty() and ids.all(id => @can_extend(id))
-    :replan(change) => @plan.after(change) != @plan
+    :replan(change) => {
+      wanted = @plan.after(change)
+      wanted != @plan and Help.all.all(help => {
+        start = wanted.bookings.start_of(help) else return true
+        @can_book(help, start)
+      })
+    }
   }
 }
 
@@ -145,7 +171,7 @@ pub spec fn is_carried_out(decision: Decision, before: Office, after: Office) ->
       }
     :hire(help) => after.caseload == before.caseload
       and after.reminders == before.reminders
-      and after.plan == before.plan
+      and after.plan == before.plan.after(:cancel(help))
       and after.hires.size == before.hires.size + 1
       and after.hires[..before.hires.size] == before.hires
       and after.hires[before.hires.size].help == help
@@ -180,7 +206,10 @@ pub fn Office.decide(edit self, decision: Decision) -> Bool {
   if not @allows(decision) { return false }
   match decision {
     :remind(id) => @reminders[id].push(@today)
-    :hire(help) => @hires.push(Hire { help, starts_on: @today + staff.days_to_start })
+    :hire(help) => {
+      @hires.push(Hire { help, starts_on: @today + staff.days_to_start })
+      @plan = @plan.after(:cancel(help))
+    }
     :extend(ids) => {
       // One of these may already have been extended along with an earlier one.
       for done, id in ids {
@@ -214,7 +243,7 @@ pub fn Office.without_plan(self) -> Office {
 
 // Opens the mail, does a day's work and moves on to the next morning.
 pub fn Office.work_day(edit self, mail: [Delivery]) {
-  require not @is_closed()
+  require not @is_closed() and not Help.all.any(help => @is_hire_due(help))
   spec day = old @today
   spec before = old @caseload.returns
   claim @today == day + 1 and @reminders == old @reminders and @hires == old @hires

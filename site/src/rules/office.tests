@@ -131,3 +131,27 @@ test "a late extension takes along an owner who was never filed, though she can'
   expect office.decide(:extend([holdings]))
   expect office.caseload.returns.map(item => item.is_extended()) == [false, true, true, false]
 }
+
+fn bookable(office: Office) -> List<Day> {
+  days = List.filled_by(31, day => Day(day))
+  days.filter(day => office.allows(:replan(:book(:assistant, day))))
+}
+
+test "help can be booked from two working days ahead through April 23, unless it's hired" {
+  var office = Office(small_firm())
+  wait_until(edit office, 5)
+  expect bookable(office) == List.filled_by(23, at => Day(7 + at))
+  var staffed = copy office
+  expect staffed.decide(:hire(:assistant)) and bookable(staffed).is_empty()
+  wait_until(edit office, 27)
+  expect bookable(office) == [29]
+  office.work_day([])
+  expect bookable(office).is_empty()
+}
+
+test "a change of plan that would change nothing isn't a decision" {
+  var office = Office(small_firm())
+  for change in [PlanChange.chase_daily(true), :book(:preparer, 9), :cancel(:preparer)] {
+    expect office.decide(:replan(change)) and not office.decide(:replan(change))
+  }
+}

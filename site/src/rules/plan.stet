@@ -1,15 +1,42 @@
 // What the owner has asked to be done as each day ends. planner.stet carries it out.
 import json { Json }
+import ./calendar { Day }
+import ./staff { Help }
 
-pub data Plan { chases_daily: Bool = false }
+// The day on which each helper is booked to start.
+pub data Bookings { preparer: Day? = none, assistant: Day? = none }
+pub Bookings is Json
 
-pub type PlanChange = chase_daily(Bool)
+pub fn Bookings.start_of(self, help: Help) -> Day? {
+  match help {
+    :preparer => @preparer
+    :assistant => @assistant
+  }
+}
+
+pub fn Bookings.with_start(self, help: Help, start: Day?) -> Bookings {
+  claim every other: Help {
+    result.start_of(other) == if other == help { start } else { @start_of(other) }
+  }
+
+  match help {
+    :preparer => Bookings { ..self, preparer: start }
+    :assistant => Bookings { ..self, assistant: start }
+  }
+}
+
+pub data Plan { chases_daily: Bool = false, bookings: Bookings = Bookings {} }
+
+// Booking a helper who's already booked moves their start.
+pub type PlanChange = chase_daily(Bool) | book(help: Help, start: Day) | cancel(Help)
 pub PlanChange is Json
 
 pub fn Plan.is_empty(self) -> Bool { self == Plan {} }
 
 pub fn Plan.after(self, change: PlanChange) -> Plan {
   match change {
-    :chase_daily(is_on) => Plan { chases_daily: is_on }
+    :chase_daily(is_on) => Plan { ..self, chases_daily: is_on }
+    :book(help, start) => Plan { ..self, bookings: @bookings.with_start(help, start) }
+    :cancel(help) => Plan { ..self, bookings: @bookings.with_start(help, none) }
   }
 }

@@ -2,6 +2,7 @@
 // Office, and acts only by the decisions that the owner could have made by hand.
 import ./caseload { Caseload }
 import ./office { Decision, Office }
+import ./staff { Help }
 import ./tax_return { ReturnId }
 
 // A return's own preparation and review, and the review of each open one that rests on it.
@@ -41,6 +42,10 @@ pub fn carry_out(edit office: Office) -> List<Decision> {
     id = next_to_chase(office) else break
     if not office.decide(:remind(id)) { break }
     made.push(:remind(id))
+  }
+
+  for help in Help.all {
+    if office.is_hire_due(help) and office.decide(:hire(help)) { made.push(:hire(help)) }
   }
 
   made

@@ -29,3 +29,13 @@ test "the plan adds nothing to a day on which the advice supposes a third remind
   var office = chasing().supposing_reminder(ada).supposing_reminder(ben).supposing_reminder(mill)
   expect carry_out(edit office).is_empty()
 }
+
+test "help that's booked for the earliest day is hired that same evening" {
+  var office = Office(small_firm())
+  expect office.decide(:replan(:book(:assistant, 2)))
+    and office.decide(:replan(:book(:preparer, 3)))
+  expect carry_out(edit office) == [:hire(:assistant)]
+  office.work_day([])
+  expect carry_out(edit office) == [:hire(:preparer)]
+  expect office.hires.map(hire => hire.starts_on) == [2, 3] and office.plan.is_empty()
+}

@@ -1,6 +1,8 @@
 import ../forecast/forecast
 import ../forecast/outlook
+import ./calendar { Day }
 import ./fees
+import ./staff { Help }
 import ./tax_return { ReturnId }
 
 type Client = Int where 0 <= it < 48
@@ -11,6 +13,8 @@ type Step =
   | hire_preparer
   | hire_assistant
   | chase_daily(Bool)
+  | book(Help, Day)
+  | cancel(Help)
   | wait
   | wait_a_week
 
@@ -21,6 +25,8 @@ fn moves_for(step: Step) -> List<Move> {
     :hire_preparer => [:decide(:hire(:preparer))]
     :hire_assistant => [:decide(:hire(:assistant))]
     :chase_daily(is_on) => [:decide(:replan(:chase_daily(is_on)))]
+    :book(help, start) => [:decide(:replan(:book(help, start)))]
+    :cancel(help) => [:decide(:replan(:cancel(help)))]
     :wait => [:end_day]
     :wait_a_week => List.filled(5, Move.end_day)
   }
@@ -234,4 +240,24 @@ test "whatever the owner does, the plan reminds those whom a slow model picks" (
       expect chased_on(before.today, season) == due_a_reminder(before)
     }
   }
+}
+
+// Season 22's wages and net fees, if the owner does this and then only ends days.
+fn takings_after(steps: List<Step>) -> (Int, Int) {
+  ended = replay(22, steps.flat_map(moves_for) + List.filled(25, Move.end_day)).office
+  (ended.hires.sum(hire => hire.wages()), fees.net_fees(ended))
+}
+
+test "a booking for April 5 can be cancelled or moved for free on April 1, but not on April 2" {
+  until_april_1 = [Step.book(:assistant, 15)] + List.filled(8, Step.wait)
+  expect takings_after(until_april_1 + [Step.cancel(:assistant)]) == (0, 39_300)
+  expect takings_after(until_april_1 + [Step.book(:assistant, 29)]).0 == 120
+  for too_late in [Step.cancel(:assistant), :book(:assistant, 29)] {
+    expect takings_after(until_april_1 + [Step.wait, too_late]) == (1800, 37_500)
+  }
+}
+
+test "hiring by hand drops that helper's booking, and no other" {
+  expect takings_after([:book(:assistant, 20), :hire_assistant]).0 == 2760
+  expect takings_after([:book(:preparer, 20), :hire_assistant]).0 == 2760 + 900
 }

@@ -4,7 +4,7 @@ import ../game
 import ../rules/calendar { Day }
 import ../rules/journal { Entry }
 import ../rules/tax_return { ReturnId }
-import ./dates { LongDate }
+import ./dates { LongDate, ShortDate }
 import ./words
 
 fn entries_on(day: Int) -> List<Entry> { game.current.journal.filter(entry => entry.day == day) }
@@ -13,8 +13,9 @@ fn client(id: ReturnId) -> Text { game.firm.caseload.returns[id].client }
 
 fn clients(ids: [ReturnId]) -> Text { words.list(ids.map(id => client(id))) }
 
-fn sentence(entry: Entry) -> Text {
+view Sentence(entry: Entry) {
   who = if entry.is_by_plan { "The plan" } else { "You" }
+
   match entry.event {
     :arrived(id, paper) => "{client(id)} sent their {paper.label.lower_ascii()}."
     :corrected(id, paper, reopened) => {
@@ -31,6 +32,10 @@ fn sentence(entry: Entry) -> Text {
     :hired(help) => "{who} hired the {help.title.lower_ascii()}."
     :extended(ids) => "You put {clients(ids)} on extension."
     :replanned(:chase_daily(is_on)) => "You turned {if is_on { "on" } else { "off" }} Chase daily."
+    :replanned(:book(help, start)) => <span>
+      "You booked the {help.title.lower_ascii()} from " <ShortDate day={start}/> "."
+    </span>
+    :replanned(:cancel(help)) => "You cancelled the {help.title.lower_ascii()}'s booking."
   }
 }
 
@@ -50,12 +55,14 @@ pub view Diary() {
 
 view Line(happened: Entry) {
   match happened.event {
-    :arrived(_, _) => <li class="arrived"><Icon name={icons.mail}/> {sentence(happened)}</li>
-    :corrected(_, _, _) => <li class="corrected">
-      <Icon name={icons.rotate_ccw}/> {sentence(happened)}
+    :arrived(_, _) => <li class="arrived">
+      <Icon name={icons.mail}/> <Sentence entry={happened}/>
     </li>
-    :filed(_) => <li class="filed"><Icon name={icons.check}/> {sentence(happened)}</li>
-    else => <li class="decided"><Icon name={icons.user}/> {sentence(happened)}</li>
+    :corrected(_, _, _) => <li class="corrected">
+      <Icon name={icons.rotate_ccw}/> <Sentence entry={happened}/>
+    </li>
+    :filed(_) => <li class="filed"><Icon name={icons.check}/> <Sentence entry={happened}/></li>
+    else => <li class="decided"><Icon name={icons.user}/> <Sentence entry={happened}/></li>
   }
 }
 
@@ -69,7 +76,7 @@ pub view Yesterday(day: Day) {
     " the mail brought {words.counted(@arrived, "new document")}, and the firm filed {words.returns(@filed)}."
     for at, happened in @entries key at {
       if happened.event is :corrected(_, _, reopened) and not reopened.is_empty() {
-        " " <span class="corrected">{sentence(happened)}</span>
+        " " <span class="corrected"><Sentence entry={happened}/></span>
       }
     }
   </p>
