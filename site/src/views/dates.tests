@@ -12,10 +12,10 @@ fn dates_in(tab: BrowserTab, selector: Str) -> Int {
   ["Mar ", "March ", "Apr ", "April "].sum(month => text.split_text(month).list().size - 1)
 }
 
-// The chart's labels and the panels' notes are boxes of their own.
+// The chart's labels and the panels' notes are boxes of their own, and a select never wraps.
 fn expect_whole_dates(tab: BrowserTab) {
   boxes = ".date, .note"
-  expect dates_in(tab, "body") == dates_in(tab, boxes)
+  expect dates_in(tab, "body") == dates_in(tab, "{boxes}, select")
   for width in [320, 360, 390, 430] {
     tab.resize(width, 800)
     expect tab.bounding_boxes(css(boxes)).all(box => box.height < one_line)
@@ -25,7 +25,8 @@ fn expect_whole_dates(tab: BrowserTab) {
 
 test "every date is on one line on a phone, on the longest dates and in each part of the season" {
   set_time_limit(120s)
-  tab = open_after([Move.decide(:hire(:preparer))] + days(each(2, 22, 25)), seed: 52)
+  help = [Move.decide(:hire(:preparer)), :decide(:replan(:book(:assistant, 29)))]
+  tab = open_after(help + days(each(2, 22, 25)), seed: 52)
   tab.click(css("[data-return='0']"))
   expect_whole_dates(tab)
   tab.click("Close")

@@ -1,6 +1,7 @@
-// The work that's waiting at each desk, and the help that could be hired.
+// The work that's waiting at each desk, and the help that could be hired or booked.
 import ../forecaster
 import ../game
+import ../rules/calendar { Day, season_length }
 import ../rules/staff { Help, Hire }
 import ./dates { ShortDate }
 import ./decision_panel { DecisionPanel }
@@ -58,11 +59,13 @@ view Candidate(help: Help) {
       } else if game.firm.allows(:hire(help)) {
         wages = Hire { help, starts_on: game.firm.today + staff.days_to_start }.wages()
         <small class="terms">
+          if game.firm.plan.bookings.start_of(help) is not none { "To hire now instead: " }
           <b>"Costs {words.dollars(wages)}"</b>
           if @advice is some(known) {
             <span class="forecasted">" · {words.gain(known.gain)}"</span>
           }
         </small>
+        <Booking help={help}/>
       } else {
         <small class="terms">"Couldn't start before the deadline"</small>
       }
@@ -80,4 +83,55 @@ view Candidate(help: Help) {
       <span class="badge success">"Hired"</span>
     }
   </li>
+}
+
+// Picking a date books nothing until the button is pressed, since a day may end at any moment.
+view Booking(help: Help) {
+  var picked: Day? = none
+  live booked = game.firm.plan.bookings.start_of(help)
+  live starts =
+    List.filled_by(season_length, day => Day(day)).filter(day => game.firm.can_book(help, day))
+  live chosen = @starts.first_where(day => day == @picked) else @booked else @starts.first()
+  live verb = if @booked is none { "Book" } else { "Move" }
+
+  fn book(start: Day) {
+    game.decide(:replan(:book(help, start)))
+    @picked = none
+  }
+
+  start = @chosen else return
+
+  if @booked is some(starts_on) {
+    <small class="booked">
+      "Booked from "
+      <ShortDate day={starts_on}/>
+      ", for {words.dollars(Hire { help, starts_on }.wages())}"
+    </small>
+  }
+  <div class="booking" tabindex="-1">
+    <select aria-label="Start for {help.title}" value={start} on.change={@picked = value}>
+      for day in @starts {
+        <option value="{day}">
+          "{calendar.short_date(day)} · {words.dollars(Hire { help, starts_on: day }.wages())}"
+        </option>
+      }
+    </select>
+    <button
+      class="small"
+      aria-label="{@verb} {help.title}"
+      disabled={start == @booked}
+      on.click={book(start)}
+    >
+      {@verb}
+    </button>
+    if @booked is not none {
+      <button
+        class="small ghost"
+        aria-label="Cancel {help.title}"
+        on.click={game.decide(:replan(:cancel(help)))}
+      >
+        "Cancel"
+      </button>
+    }
+  </div>
 }
