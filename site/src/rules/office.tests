@@ -155,3 +155,9 @@ test "a change of plan that would change nothing isn't a decision" {
     expect office.decide(:replan(change)) and not office.decide(:replan(change))
   }
 }
+
+test "a set of bookings is refused whole if one of them is too soon" {
+  var office = Office(small_firm())
+  expect not office.decide(:replan(:rebook(plan.Bookings { preparer: 2, assistant: 1 })))
+  expect office == Office(small_firm())
+}

@@ -1,7 +1,7 @@
 // What the owner has asked to be done as each day ends. planner.stet carries it out.
 import json { Json }
 import ./calendar { Day }
-import ./staff { Help }
+import ./staff { Help, Hire }
 
 // The day on which each helper is booked to start.
 pub data Bookings { preparer: Day? = none, assistant: Day? = none }
@@ -25,10 +25,19 @@ pub fn Bookings.with_start(self, help: Help, start: Day?) -> Bookings {
   }
 }
 
+pub fn Bookings.hires(self) -> List<Hire> {
+  Help.all.filter_map(help => @start_of(help).map(starts_on => Hire { help, starts_on }))
+}
+
 pub data Plan { chases_daily: Bool = false, bookings: Bookings = Bookings {} }
 
-// Booking a helper who's already booked moves their start.
-pub type PlanChange = chase_daily(Bool) | book(help: Help, start: Day) | cancel(Help)
+// Booking a helper who's already booked moves their start, and `rebook` replaces every booking.
+pub type PlanChange =
+  | chase_daily(Bool)
+  | book(help: Help, start: Day)
+  | cancel(Help)
+  | rebook(Bookings)
+
 pub PlanChange is Json
 
 pub fn Plan.is_empty(self) -> Bool { self == Plan {} }
@@ -38,5 +47,6 @@ pub fn Plan.after(self, change: PlanChange) -> Plan {
     :chase_daily(is_on) => Plan { ..self, chases_daily: is_on }
     :book(help, start) => Plan { ..self, bookings: @bookings.with_start(help, start) }
     :cancel(help) => Plan { ..self, bookings: @bookings.with_start(help, none) }
+    :rebook(bookings) => Plan { ..self, bookings }
   }
 }

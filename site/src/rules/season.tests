@@ -2,6 +2,7 @@ import ../forecast/forecast
 import ../forecast/outlook
 import ./calendar { Day }
 import ./fees
+import ./plan { Bookings }
 import ./staff { Help }
 import ./tax_return { ReturnId }
 
@@ -15,6 +16,7 @@ type Step =
   | chase_daily(Bool)
   | book(Help, Day)
   | cancel(Help)
+  | rebook(Bookings)
   | wait
   | wait_a_week
 
@@ -27,6 +29,7 @@ fn moves_for(step: Step) -> List<Move> {
     :chase_daily(is_on) => [:decide(:replan(:chase_daily(is_on)))]
     :book(help, start) => [:decide(:replan(:book(help, start)))]
     :cancel(help) => [:decide(:replan(:cancel(help)))]
+    :rebook(bookings) => [:decide(:replan(:rebook(bookings)))]
     :wait => [:end_day]
     :wait_a_week => List.filled(5, Move.end_day)
   }

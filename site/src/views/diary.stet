@@ -36,6 +36,15 @@ view Sentence(entry: Entry) {
       "You booked the {help.title.lower_ascii()} from " <ShortDate day={start}/> "."
     </span>
     :replanned(:cancel(help)) => "You cancelled the {help.title.lower_ascii()}'s booking."
+    :replanned(:rebook(bookings)) => <span>
+      "You changed your bookings to "
+      if bookings.hires().is_empty() { "no more help" }
+      for at, hire in bookings.hires() key at {
+        if at > 0 { " and " }
+        "the {hire.help.title.lower_ascii()} from " <ShortDate day={hire.starts_on}/>
+      }
+      "."
+    </span>
   }
 }
 

@@ -1,0 +1,51 @@
+import ../rules/season { Move }
+import ../views/words
+import ../visits { chase_daily, days }
+
+fn office_after(moves: List<Move>) -> Office { season.replay(22, moves).office }
+
+fn figures(made: Comparison, bookings: Bookings) -> Text {
+  trial = made.trials.first_where(it => it.bookings == bookings) else panic("it wasn't tried")
+  "{trial.mean_late.to_fixed(1)}, {words.rough_dollars(trial.mean_fees)}"
+}
+
+test "with Chase daily on, season 22 does best with both helpers from April 5" {
+  made = of(office_after([chase_daily]), 100)
+  expect made.trials.size == 16
+  expect figures(made, Bookings {}) == "10.6, $53,500"
+  expect figures(made, Bookings { preparer: 7 }) == "6.6, $55,740"
+  expect figures(made, Bookings { assistant: 20 }) == "7.3, $56,100"
+  best = made.trials[made.best]
+  expect best.bookings == Bookings { preparer: 15, assistant: 15 } and best.wages == 3150
+  expect figures(made, best.bookings) == "1.4, $60,200"
+}
+
+test "with no chasing, it does best with both from April 19" {
+  made = of(office_after([]), 100)
+  best = made.trials[made.best].bookings
+  expect best == Bookings { preparer: 25, assistant: 25 } and figures(made, best) == "9.9, $50,750"
+}
+
+test "the options start on the earliest day and each later Monday, and leave out who's hired" {
+  alone = options(office_after([])).filter(it => it.assistant is none)
+  expect alone.filter_map(it => it.preparer) == [7, 10, 15, 20, 25]
+
+  hired = days(13) + [Move.decide(:hire(:preparer))]
+  expect options(office_after(hired))
+    == [Bookings {}, Bookings { assistant: 20 }, Bookings { assistant: 25 }]
+  expect options(office_after(hired + [Move.decide(:hire(:assistant))])) == [Bookings {}]
+  expect [22, 23, 25].map(ended => options(office_after(days(ended))).size) == [4, 1, 1]
+}
+
+test "what's booked already makes no difference to a comparison" {
+  booked = Move.decide(:replan(:book(:assistant, each(9, 10))))
+  expect of(office_after([chase_daily, booked]), 5) == of(office_after([chase_daily]), 5)
+}
+
+test "a tie goes to the lowest wages, and then to the first" {
+  trials = [(5, 0), (9, 300), (9, 200), (9, 200), (8, 100)].map(((total_fees, wages)) => {
+    Trial { bookings: Bookings {}, wages, mean_late: 0.0, mean_fees: 0.0, total_fees }
+  })
+
+  expect best_of(trials) == 2
+}
