@@ -17,6 +17,7 @@ limits site
   // A forecast can take seconds, so no view may run one. The forecaster runs them in a worker.
   only site/src/forecaster, site/src/forecast/ may use site/src/forecast/forecast.of, site/src/forecast/forecast.play_out, site/src/forecast/unblocking.stet
   only site/src/forecaster, site/src/rules/season may use site/src/forecast/outlook.stet
+  only site/src/forecaster may use site/src/forecast/comparison.stet
 
   // No control can end a day without the question that April 16 calls for.
   only site/src/views/end_of_day, site/src/autoplay may use site/src/game.end_day

@@ -1,6 +1,7 @@
 // Keeps the forecast up to date, in a worker so that the page stays quick.
 import storage
 import worker
+import ./forecast/comparison { Comparison }
 import ./forecast/forecast { Runs }
 import ./forecast/outlook { Effect, Outlook }
 import ./forecast/spread { Spread }
@@ -86,4 +87,11 @@ task recall_the_opening {
   (opening, count) = (copy hindsight.opening, hindsight.opening_runs)
   from_worker = await worker.run(() => forecast_late(opening, count))
   @recalled = (hindsight, from_worker else forecast_late(opening, count))
+}
+
+// This is none if the worker can't be loaded. So many forecasts would freeze the page without one.
+pub fn compare_help(known: Office, count: Runs) -> Comparison? {
+  claim never uses Storage.set
+
+  await worker.run(() => comparison.of(known, count))
 }

@@ -1,18 +1,26 @@
 // The work that's waiting at each desk, and the help that could be hired or booked.
+import ../autoplay
 import ../forecaster
 import ../game
 import ../rules/calendar { Day, season_length }
 import ../rules/staff { Help, Hire }
+import ./compare_help { CompareHelp }
 import ./dates { ShortDate }
 import ./decision_panel { DecisionPanel }
 import ./words
 
 pub view Staffing() {
+  var is_comparing = false
   live caseload = game.firm.caseload
   live to_prepare =
     @caseload.ids_where(id => @caseload.can_prepare(id)).map(id => @caseload.returns[id])
   live to_review =
     @caseload.ids_where(id => @caseload.can_review(id)).map(id => @caseload.returns[id])
+
+  fn compare() {
+    autoplay.pause()
+    @is_comparing = true
+  }
 
   <DecisionPanel title="Hire help" note="Starts in {staff.days_to_start} working days">
     <div class="desks">
@@ -30,7 +38,9 @@ pub view Staffing() {
     <ul class="hiring">
       for help in Help.all { <Candidate help={help}/> }
     </ul>
+    <button class="small" on.click={compare()}>"Compare help"</button>
   </DecisionPanel>
+  if @is_comparing { <CompareHelp on.close={@is_comparing = false}/> }
 }
 
 view Desk(name: Str, waiting: Int, hours_a_day: Int) {

@@ -1,0 +1,133 @@
+import test_tabs { css, open_tab, role, wait }
+import ../rules/season { Move }
+import ../visits { chase_daily, days, open_after, press, saved_text, text_of }
+
+with test_tabs
+
+test "each option has its figures, the best is marked, and the save is left as it was" {
+  set_time_limit(120s)
+  tab = open_after([chase_daily], seed: 22)
+  saved = tab.stored(:local, "season")
+  tab.click("Compare help")
+  expect tab.is_visible("Trying each option in 100 futures…")
+  wait(100ms)
+  cells = tab.texts(css(".options td"))
+  expect cells.size == 16 * 4
+  expect cells[..8] == [
+    "No more help", "10.6", "$53,500", "Current",
+    "Temp preparer From Mar 24, for $2,070", "6.6", "$55,740", "Book",
+  ]
+  expect cells[44..47] == ["Office assistant From Apr 12, for $1,200", "7.3", "$56,100"]
+  expect text_of(tab, "tr:has(.best) td")
+    == "Both helpers Best From Apr 5, for $3,150 | 1.4 | $60,200 | Book"
+  expect text_of(tab, ".verdict b") == "Best: both helpers from Apr 5."
+  expect tab.stored(:local, "season") == saved
+}
+
+test "one click books both helpers, and one Undo drops both" {
+  set_time_limit(120s)
+  tab = open_after([chase_daily], seed: 22)
+  press(tab, "Compare help")
+  press(tab, "Book Both helpers from Apr 5")
+  expect text_of(tab, ".booked") == "Booked from Apr 5, for $1,350 | Booked from Apr 5, for $1,800"
+  expect text_of(tab, ".summary h2") == "No return is likely to miss the deadline"
+  expect text_of(tab, ".range").ends_with("from 0 to 4.")
+  expect tab.is_visible("No return's chance is under 60%.")
+  tab.click("Undo")
+  expect tab.count(css(".booked")) == 0 and tab.is_checked("Chase daily")
+}
+
+const both_from_april_5 = Move.decide(:replan(:rebook(Bookings { preparer: 15, assistant: 15 })))
+
+test "no more help drops the bookings" {
+  set_time_limit(120s)
+  tab = open_after([both_from_april_5] + days(8), seed: 22)
+  press(tab, "Compare help")
+  press(tab, "Book No more help")
+  expect tab.count(css(".booked")) == 0 and tab.is_enabled("Undo")
+}
+
+test "Play carries out the best option" {
+  set_time_limit(5m)
+  tab = open_after([chase_daily, both_from_april_5], seed: 22)
+  for (stop, reopened) in [
+    ("Friday, April 16", ""),
+    ("Wednesday, April 21", "Imani Doyle | Gus Kowal"),
+    ("The deadline has passed", ""),
+  ] {
+    tab.click("Play")
+    wait(30s)
+    expect text_of(tab, ".today") == stop and text_of(tab, ".reopened strong") == reopened
+  }
+
+  expect tab.texts(css(".outcome dd"))[..5] == ["44", "0", "4", "$3,150", "$55,800"]
+  tab.click(role(:tab, "Journal"))
+  hires = "The plan hired the temp preparer. The plan hired the office assistant."
+  expect tab.texts(css(".day"))
+    .any(it => it.starts_with("Thursday, April 1 ") and it.contains(hires))
+  expect tab.texts(css(".decided")).has(
+    "You changed your bookings to the temp preparer from Apr 5 and the office assistant from Apr 5."
+  )
+}
+
+const preparer_hired_on_april_8 = days(13) + [Move.decide(:hire(:preparer))]
+
+test "whatever another tab changes, during a comparison or after it, those figures can't be booked" {
+  set_time_limit(120s)
+  tab = open_after(preparer_hired_on_april_8, seed: 22)
+  other = open_tab("/")
+  tab.click("Compare help")
+  if each(true, false) {
+    wait(100ms)
+    expect tab.texts(css(".options td:first-child")).map(it => it.replace(" Best", "")) == [
+      "No more help",
+      "Office assistant From Apr 12, for $1,200",
+      "Office assistant From Apr 19, for $600",
+    ]
+  }
+
+  match each("day", "plan", "futures") {
+    "day" => other.click("End day")
+    "plan" => other.click("Chase daily")
+    else => other.type("Futures to run", "400 futures")
+  }
+
+  wait(100ms)
+  expect tab.count(css(".options")) == 0 and text_of(tab, ".compare").contains("out of date")
+}
+
+test "a tab that has missed another's move books nothing, until it has compared again" {
+  set_time_limit(120s)
+  tab = open_after(preparer_hired_on_april_8, seed: 22)
+  press(tab, "Compare help")
+  saved = saved_text(preparer_hired_on_april_8 + days(1), 22)
+  tab.store(:local, "season", saved, is_heard: false)
+  press(tab, "Book Office assistant from Apr 19")
+  expect tab.stored(:local, "season") == saved
+
+  press(tab, "Compare again")
+  press(tab, "Book Office assistant from Apr 13")
+  expect text_of(tab, ".booked") == "Booked from Apr 13, for $1,080"
+}
+
+test "no day passes behind a comparison" {
+  set_time_limit(120s)
+  tab = open_after(days(20))
+  tab.click("Play")
+  tab.click("Compare help")
+  tab.press("e")
+  wait(5s)
+  expect text_of(tab, ".today") == "Monday, April 19"
+}
+
+test "every option fits with its button, even on a phone" {
+  set_time_limit(120s)
+  tab = open_after([chase_daily], seed: 22)
+  press(tab, "Compare help")
+  for width in [320, 360, 430, 1280] {
+    tab.resize(width, 740)
+    expect not tab.overflows_horizontally(css("html, .compare, .options, .options td"))
+    buttons = tab.bounding_boxes(css(".options td button"))
+    expect buttons.size == 15 and buttons.all(box => box.x + box.width <= F64(width))
+  }
+}
