@@ -69,6 +69,23 @@ pub view Guide() {
         </p>
       </section>
       <section>
+        <h3>"Your plan"</h3>
+        <p>
+          "The plan acts as each day ends, by End day or by Play, and never extends a return. "
+          "Chase daily uses the reminders that you've left, on the clients who hold up the most hours: "
+          "their own return's work, and the reviews that wait for it. "
+          "You can undo a change of plan that same day."
+        </p>
+      </section>
+      <section>
+        <h3>"Booking help"</h3>
+        <p>
+          "Book a helper's first day, and the plan hires them {staff.days_to_start} working days before it. "
+          "Until then it's free to move or cancel. "
+          "Compare help forecasts each helper, and both, from several dates, and marks the option that earns the most."
+        </p>
+      </section>
+      <section>
         <h3>"The forecast"</h3>
         <p>
           "Each client has a habit that you can't see. The console guesses it from last year and from the mail so far, "
@@ -78,8 +95,8 @@ pub view Guide() {
       <section>
         <h3>"Reading it"</h3>
         <p>
-          "The forecast supposes that you do nothing more, so early on it's gloomy. "
-          "It also undersells help, which is worth more once your reminders bring the work in. "
+          "The forecast counts on your plan, and on nothing else that you might do later. "
+          "So a reminder that the plan would send anyway shows no gain. "
           "Click any return to see what's holding it up."
         </p>
       </section>

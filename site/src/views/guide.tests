@@ -46,3 +46,11 @@ test "a key that's held, typed in a search or pressed over a file doesn't burn d
   tab.press_in(css("input[type=search]"), "e")
   expect text_of(tab, ".today") == "Tuesday, April 13"
 }
+
+test "the guide explains the plan, and says that the forecast counts on it" {
+  tab = open_after(days(24))
+  tab.press("?")
+  for phrase in ["Chase daily uses", "free to move or cancel", "The forecast counts on your plan"] {
+    expect text_of(tab, ".guide").contains(phrase)
+  }
+}
