@@ -19,6 +19,10 @@ pub type Caseload { pub readonly returns: List<TaxReturn> }
   }
   // A return only needs earlier ones, so no two can wait for each other.
   claim every id, item in @returns { item.needs.all(need => need < id) }
+  // Nothing waits for a personal return.
+  claim every item in @returns {
+    every need in item.needs { @returns[need].kind != :personal }
+  }
   // No return is left waiting for one that's been put on extension.
   claim every item in @returns { item.is_extended() or not has_extended(@returns, item.needs) }
   // No step can get around those rules by dropping a return, or a document or a business from one.
@@ -39,6 +43,7 @@ pub fn Caseload.new() -> Caseload { Caseload { returns: [] } }
 // Takes on a return, with no work done on it, and gives its id.
 pub fn Caseload.add(edit self, item: TaxReturn) -> ReturnId {
   require item.needs.all(need => need < @returns.size and not @returns[need].is_extended())
+  require item.needs.all(need => @returns[need].is_business())
   claim result == old @returns.size
   claim @returns == old @returns + [TaxReturn { ..item, prepared: 0, reviewed: 0, standing: :open }]
 

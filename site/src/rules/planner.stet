@@ -8,6 +8,9 @@ import ./tax_return { ReturnId }
 // A return's own preparation and review, and the review of each open one that rests on it.
 pub fn hours_held_up(caseload: Caseload, source: ReturnId) -> Int {
   var hours: Int = caseload.returns[source].prep_hours + caseload.returns[source].review_hours
+
+  // Forecasts ask this millions of times, and mostly of people, for whom nothing waits.
+  if not caseload.returns[source].is_business() { return hours }
   for id, is_marked in caseload.downstream(source) {
     item = caseload.returns[id]
     if is_marked and id != source and item.is_open() { hours += item.review_hours }
