@@ -3,7 +3,7 @@ import ../rules/calendar { Day, days_a_week, deadline }
 import ../rules/future { Future }
 import ../rules/office { Office }
 import ../rules/plan { Bookings }
-import ../rules/staff
+import ../rules/staff { Help }
 import ./forecast { Runs }
 
 // How the season would go with these bookings in place of the owner's. `wages` is just theirs.
@@ -19,8 +19,17 @@ pub data Trial {
 // `best` is a position in `trials`.
 pub data Comparison { trials: List<Trial>, best: Size }
 
+spec fn can_all_be_booked(bookings: Bookings, office: Office) -> Bool {
+  every help: Help {
+    if bookings.start_of(help) is some(start) { office.can_book(help, start) }
+  }
+}
+
 // No more help comes first, and then the rest by their start.
 fn options(office: Office) -> List<Bookings> {
+  claim result.first() == Bookings {}
+  claim every bookings in result { can_all_be_booked(bookings, office) }
+
   var found: List<Bookings> = [Bookings {}]
   for day in 0..=deadline {
     is_monday = day % days_a_week == 0
@@ -36,12 +45,22 @@ fn options(office: Office) -> List<Bookings> {
   found
 }
 
-fn try_out(bookings: Bookings, office: Office, futures: [Future]) -> Trial {
+// The office as it would be if the owner booked this option.
+fn rebooked(office: Office, bookings: Bookings) -> Office {
+  claim result.today == office.today and result.caseload == office.caseload
+  claim result.reminders == office.reminders and result.hires == office.hires
+  claim result.plan.chases_daily == office.plan.chases_daily
+  claim if can_all_be_booked(bookings, office) { result.plan.bookings == bookings }
+
   var booked = copy office
 
   // An option is only refused if it's what the owner has booked already.
   _ = booked.decide(:replan(:rebook(bookings)))
-  made = forecast.of(booked, futures)
+  booked
+}
+
+fn try_out(bookings: Bookings, office: Office, futures: [Future]) -> Trial {
+  made = forecast.of(rebooked(office, bookings), futures)
   Trial {
     bookings,
     wages: bookings.hires().sum(hire => hire.wages()),
@@ -51,8 +70,16 @@ fn try_out(bookings: Bookings, office: Office, futures: [Future]) -> Trial {
   }
 }
 
+spec fn is_best(trials: [Trial], at: Int) -> Bool {
+  0 <= at < trials.size and every other in trials {
+    other.total_fees < trials[at].total_fees
+      or (other.total_fees == trials[at].total_fees and other.wages >= trials[at].wages)
+  }
+}
+
 fn best_of(trials: [Trial]) -> Size {
   require not trials.is_empty()
+  claim is_best(trials, result)
 
   var best: Size = 0
   for at, trial in trials {
@@ -64,6 +91,8 @@ fn best_of(trials: [Trial]) -> Size {
 }
 
 pub fn of(office: Office, runs: Runs) -> Comparison uses nothing {
+  claim is_best(result.trials, result.best)
+
   futures = forecast.imagine_futures(office, runs)
   trials = options(office).map(bookings => try_out(bookings, office, futures))
   Comparison { best: best_of(trials), trials }

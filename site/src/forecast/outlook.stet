@@ -28,6 +28,7 @@ pub data Effect { late: F64, dollars: F64 }
 pub fn of(office: Office, runs: Runs) -> Outlook uses nothing {
   // The forecast that's shown is of the office as it stands, and not of a choice that was tried.
   claim result.forecast == forecast.of(office, forecast.imagine_futures(office, runs))
+  claim (result.late_without_plan is none) == office.plan.is_empty()
 
   futures = forecast.imagine_futures(office, runs)
   base = forecast.of(office, futures)

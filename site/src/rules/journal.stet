@@ -28,6 +28,11 @@ pub fn of_decision(decision: Decision, before: Caseload, after: Caseload) -> Eve
   }
 }
 
+// The plan's decisions leave the caseload as it was.
+pub fn of_plan(day: Day, made: [Decision], caseload: Caseload) -> List<Entry> {
+  made.map(it => Entry { day, event: of_decision(it, caseload, caseload), is_by_plan: true })
+}
+
 fn of_delivery(delivery: Delivery, before: Caseload) -> Event {
   // A correction names just the returns under it whose review the reviewer will have to do again.
   claim (result is :corrected(_, _, _)) == delivery.is_correction

@@ -43,6 +43,16 @@ pub PlanChange is Json
 pub fn Plan.is_empty(self) -> Bool { self == Plan {} }
 
 pub fn Plan.after(self, change: PlanChange) -> Plan {
+  claim result.chases_daily == if change is :chase_daily(is_on) { is_on } else { @chases_daily }
+  claim every help: Help {
+    result.bookings.start_of(help) == match change {
+      :book(named, start) if named == help => some(start)
+      :cancel(named) if named == help => none
+      :rebook(bookings) => bookings.start_of(help)
+      else => @bookings.start_of(help)
+    }
+  }
+
   match change {
     :chase_daily(is_on) => Plan { ..self, chases_daily: is_on }
     :book(help, start) => Plan { ..self, bookings: @bookings.with_start(help, start) }

@@ -112,11 +112,8 @@ fn Season.decide(edit self, decision: Decision) {
 
 fn Season.end_day(edit self) {
   before = copy @office
-  for decision in planner.carry_out(edit @office) {
-    event = journal.of_decision(decision, before.caseload, @office.caseload)
-    @journal.push(Entry { day: before.today, event, is_by_plan: true })
-  }
-
+  planned = planner.carry_out(edit @office)
+  @journal.extend(journal.of_plan(before.today, planned, before.caseload))
   mail = @hidden.mail_for(@office)
   @office.work_day(mail)
   @journal.extend(journal.of_day(before.today, mail, before.caseload, @office.caseload))
@@ -152,6 +149,19 @@ pub fn keeps_future_hidden(
   other.play(move)
   forecasts = (outlook.of(one.office, runs), outlook.of(other.office, runs))
   proof_only(look_alike(one, other) and identical(forecasts.0, forecasts.1))
+}
+
+// Whatever the day's mail turns out to be, the plan has made the same reminders and hires in both.
+// This too is only here for its claim.
+pub fn plans_without_foresight(edit one: Season, edit other: Season) -> ProofOnly<Bool> {
+  claim result
+
+  if not look_alike(one, other) { return proof_only(true) }
+  one.play(:end_day)
+  other.play(:end_day)
+  proof_only(
+    one.office.reminders == other.office.reminders and one.office.hires == other.office.hires
+  )
 }
 
 // Whether they're the same in all but the hidden future.

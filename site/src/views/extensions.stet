@@ -92,7 +92,9 @@ pub view Extensions() {
     if game.firm.takes_extensions() {
       <p>
         "An extended return keeps {fees.percent_kept_on_extension}% of its fee, and frees the staff. A late one earns nothing."
-        if not @is_last_call and not game.firm.plan.chases_daily { " Chasing may still save these." }
+        if not @is_last_call and not game.firm.plan.chases_daily {
+          " Chasing may still save these."
+        }
       </p>
       <LongShots/>
     } else {

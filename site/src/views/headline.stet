@@ -39,7 +39,11 @@ view Verdict(made: Outlook) {
       }
     </h2>
     <p class="range">
-      if made.late_without_plan is none { "That's if you do nothing more. " } else { "That's with your plan. " }
+      if made.late_without_plan is none {
+        "That's if you do nothing more. "
+      } else {
+        "That's with your plan. "
+      }
       "In at least 8 of 10 futures, the number is "
       if @late.low == @late.high { "{@late.low}." } else { "from {@late.low} to {@late.high}." }
     </p>
