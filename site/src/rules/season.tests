@@ -109,9 +109,11 @@ test "two seasons that differ only in what's hidden have the same forecast" {
 
 test "a forecast that's handed the real future foretells the season exactly" (
   seed: u32,
+  chases_daily: Bool,
+  bookings: Bookings,
   steps: List<Step>,
 ) {
-  moves = steps.flat_map(moves_for)
+  moves = ([Step.chase_daily(chases_daily), :rebook(bookings)] + steps).flat_map(moves_for)
   (now, ended) = (replay(seed, moves), replay(seed, moves + List.filled(25, Move.end_day)))
   foretold = forecast.of(now.office, [now.hidden])
   expect foretold.endings[0].filed_by_morning == ended.filed_by_morning[now.office.today..]
