@@ -9,6 +9,9 @@ Each day, send up to two reminders, hire help or put returns on extension, and w
 Then press **End day**, or **Play**. Click any return to see what's holding it up. At the end, the page
 compares your season with the same one left alone. The season is saved in your browser.
 
+You can also set a plan, which the forecast counts on: turn on **Chase daily**, and book help for a later
+day. **Compare help** shows whom it would pay to book, and from when.
+
 It's a web page with no server, written in Stet. Stet's pages are experimental, and this one has only
 been tried in Chromium.
 
@@ -50,9 +53,24 @@ office, and the compiler checks a claim that the task which runs it never writes
 season is kept. A page test checks it as well.
 
 **An imagined future follows the same rules as the live season.** Both are proved to pass each day as
-`Future.next_morning` does, with all of its mail. A forecast is proved to count the futures in which each
-return is on time or late, and each future's filed and late returns. How the futures are drawn, and
-turning those counts into percentages, are only tested.
+`Future.next_morning` does: first the plan, and then all of the mail. So if the clients behave as in one
+of the futures and you only end days, the season ends as that future did. A forecast is proved to count the
+futures in which each return is on time or late, and each future's filed and late returns. How the futures
+are drawn, turning those counts into percentages, and the figure for no plan are only tested.
+
+**The plan never breaks a limit, and never acts on what the firm doesn't know.** It's proved that the plan
+only reminds clients whom you could have, and only with Chase daily on, that it never takes a day past two
+reminders, and that it leaves none unsent that could be. It passes over nobody who holds up more hours, or
+as many and comes first by name. It hires just those who are booked to start in two working days, and changes
+no return. Nobody is ever hired twice, or both hired and booked. Two seasons that differ only in what's
+hidden get the same reminders and hires as a day ends, whatever its mail. The Chase panel's list of whom it
+will remind, and the plan's entries in the journal, are only tested.
+
+**Compare help never changes the season or the plan.** The compiler checks that the function which runs it
+never writes to storage. It's proved that each option's starts can be booked, that putting an option in place
+of your bookings changes nothing else, and that none has higher total fees than the one marked best, or the
+same for lower wages. Which options there are, their figures, and the refusal to book from old ones are only
+tested.
 
 **After April 16, only a filed return that was reopened from then on can be extended, with those that
 depend on it.** It's proved that a return is marked with the day just when the mail takes it from filed to
@@ -70,9 +88,9 @@ These are also proved:
 - Each day the preparers and the reviewer work exactly that day's hours, unless they run out of returns
   that are ready. They take businesses first, and then whoever's documents were complete first. Ties are
   only tested.
-- A decision is accepted just when the rules for reminders, hires and extensions allow it, and has just
-  its own effect on the office. A refused one changes nothing. The limits and dates come from the code's
-  constants, whose values are only tested.
+- A decision is accepted just when the rules for reminders, hires, bookings and extensions allow it, and
+  has just its own effect on the office. A refused one changes nothing. The limits and dates come from the
+  code's constants, whose values are only tested.
 - Extending a return extends all that depend on it and no others, and never takes back a filed one. An
   extended return stays extended, and gets no more work.
 - A correction's entry in the journal names just the returns under it that had some review and aren't on
@@ -102,8 +120,9 @@ work, though not who has which, so it's better calibrated than one for a real fi
   that of hiring today instead.
 - Compare help tries no more help, each helper who isn't hired and both, from the earliest day and each later
   Monday, in place of your bookings. The best has the highest average fees before rounding, then the lowest
-  wages, and then comes first in the list. It pauses Play. Its figures are out of date once the season or the
-  number of futures has changed.
+  wages, and then comes first in the list. It pauses Play. Once the season or the number of futures has
+  changed, its figures are taken down until you compare again. If its worker can't load, it says that it
+  couldn't be run.
 - A reminder's worth is the hours of preparation and review that it frees within five working days, and
   that would otherwise have stayed blocked. The four best are named. Those hours leave out the plan, but the
   "on time" gain beside them follows it.
@@ -137,8 +156,8 @@ work, though not who has which, so it's better calibrated than one for a real fi
 
 | In site/src | |
 |-|-|
-| rules/ | The firm and its clients, with no page in it. caseload.stet, mail.stet, office.stet and season.stet have the main claims |
-| forecast/ | Beliefs about clients, the futures and the advice |
+| rules/ | The firm and its clients, with no page in it. caseload.stet, mail.stet, office.stet, planner.stet and season.stet have the main claims |
+| forecast/ | Beliefs about clients, the futures, the advice and the comparison of help |
 | game.stet, forecaster.stet, autoplay.stet, spotlight.stet | The page's state |
 | views/ | Each part of the page, beside its styles and tests |
 
