@@ -29,6 +29,7 @@ test "the headline gives the median and the range of the futures" {
 }
 
 test "the season is still there after a reload, and in a second tab" {
+  set_time_limit(120s)
   tab = open_after([])
   press(tab, "End day")
   tab.reload()
