@@ -10,7 +10,8 @@ Then press **End day**, or **Play**. Click any return to see what's holding it u
 compares your season with the same one left alone. The season is saved in your browser.
 
 You can also set a plan, which the forecast counts on: turn on **Chase daily**, and book help for a later
-day. **Compare help** shows whom it would pay to book, and from when.
+day. **Compare help** shows whom it would pay to book, and from when. And when one client matters most, press
+**Rush** in their file to put their return on top of the pile.
 
 It's a web page with no server, written in Stet. Stet's pages are experimental, and this one has only
 been tried in Chromium.
@@ -19,6 +20,15 @@ been tried in Chromium.
     stet prove          # proves the claims
     stet test           # runs the tests, a few of which need Chromium
     stet release        # writes the site to site/dist
+
+## An open question
+
+**Should a rush take along the businesses that its return waits for?** Here it does, and they go just ahead of
+it. The ticket wants a rushed return "filed as soon as the firm can manage", but also says that it goes "ahead of
+businesses" and that "otherwise the order is as now". For an owner those clash, since she can't be reviewed until
+her business is filed, and none of the ticket's cases rushes one. Moving her alone would leave her business in the
+queue, and even take the preparers off it, so that a rush could file her later than no rush would. For a return
+with no business left to wait for, the order is just as the ticket says.
 
 ## The rules it keeps
 
@@ -110,7 +120,7 @@ work, though not who has which, so it's better calibrated than one for a real fi
 
 - A forecast supposes that your plan is carried out, and that you do nothing more. It always draws its futures
   from the same seed, so a figure moves only when something has happened, or you ask for a different number of
-  futures. "Left alone" and the quoted March 22 forecast have no plan.
+  futures. "Left alone" and the quoted March 22 forecast have no plan and no rush.
 - The plan acts as each day ends, before its mail, by ordinary reminders and hires. It never extends. A change
   of plan is a decision, unless it would change nothing. A replay, a new firm and an older save have no plan.
 - Chase daily uses the reminders that you've left, on those who hold up the most hours: their own preparation
@@ -128,6 +138,15 @@ work, though not who has which, so it's better calibrated than one for a real fi
   "on time" gain beside them follows it.
 - Businesses go first in each queue, and then whoever's documents were complete first. An owner's return
   can be prepared while it waits for a business, but not reviewed.
+- One open return at a time can be rushed, for free, and rushing another moves the rush. From that day it goes
+  first in each queue that it's ready for, behind only the businesses that it waits for, and work that's set
+  aside keeps its hours. Of those businesses, one that another waits for goes first. Only the return itself is
+  marked as rushed.
+- A rush ends when you stop it, when its return is filed or extended, even along with a business, and when the
+  deadline passes. A correction doesn't bring it back, and doesn't end one that's still on. "Stop rushing" names
+  its return, so it does nothing if another tab has moved the rush.
+- Rushing and stopping are decisions, and not part of the plan. Every forecast counts the rush, as do Compare help
+  and the figure without the plan. A replay, a new firm and an older save have none.
 - A reopened return needs its whole review again, and is late if it doesn't get that by the deadline.
 - Extensions close on April 16, a week before the deadline, or else you could extend every straggler on the
   last day. An extended return keeps 60% of its fee and gets no more work. A late one earns nothing.
