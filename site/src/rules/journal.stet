@@ -15,6 +15,8 @@ pub type Event =
   | hired(help: Help)
   | extended(ids: List<ReturnId>)
   | replanned(change: PlanChange)
+  | rushed(id: ReturnId)
+  | stopped_rushing(id: ReturnId)
 
 pub data Entry { day: Day, event: Event, is_by_plan: Bool = false }
 
@@ -25,6 +27,8 @@ pub fn of_decision(decision: Decision, before: Caseload, after: Caseload) -> Eve
     :extend(_) =>
       :extended(after.ids_where(id => after.returns[id].standing != before.returns[id].standing))
     :replan(change) => :replanned(change)
+    :rush(id) => :rushed(id)
+    :stop_rushing(id) => :stopped_rushing(id)
   }
 }
 

@@ -13,7 +13,14 @@ pub const reminders_a_day = 2
 // A reminder is on a client's mind for this many days, and they can't be sent another until then.
 pub const reminder_days = 3
 
-pub type Decision = remind(ReturnId) | hire(Help) | extend(List<ReturnId>) | replan(PlanChange)
+pub type Decision =
+  | remind(ReturnId)
+  | hire(Help)
+  | extend(List<ReturnId>)
+  | replan(PlanChange)
+  | rush(ReturnId)
+  | stop_rushing(ReturnId)
+
 pub Decision is Json
 
 pub type Office {
@@ -23,6 +30,7 @@ pub type Office {
   pub readonly reminders: List<List<Day>>,
   pub readonly hires: List<Hire>,
   pub readonly plan: Plan = Plan {},
+  pub readonly rushed: ReturnId? = none,
 }
   // No return stands filed on figures that came or changed after it went out, or with a date before
   // that of a return that it needs.
@@ -43,11 +51,15 @@ pub type Office {
         and every hire in @hires { hire.help != help }
     }
   }
+  // Only an open return is ever rushed, and none is after the deadline.
+  claim if @rushed is some(id) {
+    id < @caseload.returns.size and @caseload.returns[id].standing is :open and @today <= deadline
+  }
   claim every method { are_same_jobs(old @caseload.returns, @caseload.returns) }
 
 pub fn Office.new(caseload: Caseload) -> Office {
   require caseload.returns.all(item => item.is_untouched())
-  claim identical(result.caseload, caseload) and result.today == 0
+  claim identical(result.caseload, caseload) and result.today == 0 and result.rushed is none
 
   Office { today: 0, caseload, reminders: caseload.returns.map(_ => List<Day>()), hires: [] }
 }
@@ -133,6 +145,9 @@ pub fn Office.allows(self, decision: Decision) -> Bool {
     :replan(change) => @today <= deadline and @plan.after(change) != @plan and every help: Help {
       if @plan.after(change).bookings.start_of(help) is some(start) { @can_book(help, start) }
     }
+    :rush(id) =>
+      @today <= deadline and id < items.size and items[id].standing is :open and @rushed != id
+    :stop_rushing(id) => @rushed == id
   }
 
   claim never panics
@@ -149,6 +164,8 @@ pub fn Office.allows(self, decision: Decision) -> Bool {
         @can_book(help, start)
       })
     }
+    :rush(id) => @caseload.returns.get(id) is some(item) and item.is_open() and @rushed != id
+    :stop_rushing(id) => @rushed == id
   }
 }
 
@@ -159,9 +176,25 @@ spec fn is_extended_with(ids: [ReturnId], before: [TaxReturn], after: [TaxReturn
   }
 }
 
+// Whether the rush is where it was, unless that return is no longer open or the deadline has
+// passed.
+spec fn is_rush_carried_over(before: Office, after: Office) -> Bool {
+  is_on = before.rushed is some(id)
+    and after.caseload.returns[id].standing is :open
+    and after.today <= deadline
+  after.rushed == if is_on { before.rushed } else { none }
+}
+
 // All that a decision does to an office, if it's allowed.
 pub spec fn is_carried_out(decision: Decision, before: Office, after: Office) -> Bool {
-  after.today == before.today and match decision {
+  is_rush_right = match decision {
+    :rush(id) => after.rushed == id
+    :stop_rushing(_) => after.rushed is none
+    :extend(_) => is_rush_carried_over(before, after)
+    else => after.rushed == before.rushed
+  }
+
+  after.today == before.today and is_rush_right and match decision {
     :remind(reminded) => after.caseload == before.caseload
       and after.hires == before.hires
       and after.plan == before.plan
@@ -184,7 +217,16 @@ pub spec fn is_carried_out(decision: Decision, before: Office, after: Office) ->
       and after.reminders == before.reminders
       and after.hires == before.hires
       and after.plan == before.plan.after(change)
+    :rush(_) | :stop_rushing(_) => after.caseload == before.caseload
+      and after.reminders == before.reminders
+      and after.hires == before.hires
+      and after.plan == before.plan
   }
+}
+
+fn if_open(caseload: Caseload, rushed: ReturnId?) -> ReturnId? {
+  id = try rushed
+  if caseload.returns[id].is_open() { id } else { none }
 }
 
 // Returns false if the decision isn't allowed.
@@ -218,8 +260,12 @@ pub fn Office.decide(edit self, decision: Decision) -> Bool {
         proof same_needs_rest_alike(old @caseload.returns, @caseload.returns, id)
         if @caseload.returns[id].is_open() { @caseload.extend(id) }
       }
+
+      @rushed = if_open(@caseload, @rushed)
     }
     :replan(change) => @plan = @plan.after(change)
+    :rush(id) => @rushed = id
+    :stop_rushing(_) => @rushed = none
   }
 
   true
@@ -236,7 +282,7 @@ pub fn Office.supposing_reminder(self, id: ReturnId) -> Office {
 
 pub fn Office.without_plan(self) -> Office {
   claim result.plan == Plan {} and result.today == @today and result.caseload == @caseload
-  claim result.reminders == @reminders and result.hires == @hires
+  claim result.reminders == @reminders and result.hires == @hires and result.rushed == @rushed
 
   Office { ..self, plan: Plan {} }
 }
@@ -247,7 +293,7 @@ pub fn Office.work_day(edit self, mail: [Delivery]) {
   spec day = old @today
   spec before = old @caseload.returns
   claim @today == day + 1 and @reminders == old @reminders and @hires == old @hires
-  claim @plan == old @plan
+  claim @plan == old @plan and is_rush_carried_over(old self, self)
   claim is_recorded(mail, day, before, @caseload.returns)
 
   // A return that the mail reopens is only filed tonight if it was filed afresh today. No other
@@ -298,7 +344,8 @@ pub fn Office.work_day(edit self, mail: [Delivery]) {
     or every id in 0..before.size { not @caseload.can_prepare(id) }
 
   open_mail(edit @caseload, mail, @today)
-  staff.prepare_for(edit @caseload, staff.prep_hours(@hires, @today))
-  staff.review_for(edit @caseload, staff.review_hours(@hires, @today), @today)
+  staff.prepare_for(edit @caseload, @rushed, staff.prep_hours(@hires, @today))
+  staff.review_for(edit @caseload, @rushed, staff.review_hours(@hires, @today), @today)
+  @rushed = if @today < deadline { if_open(@caseload, @rushed) } else { none }
   @today += 1
 }

@@ -161,3 +161,36 @@ test "a set of bookings is refused whole if one of them is too soon" {
   expect not office.decide(:replan(:rebook(plan.Bookings { preparer: 2, assistant: 1 })))
   expect office == Office(small_firm())
 }
+
+test "a rushed return goes ahead of businesses, and the work that's set aside keeps its hours" {
+  var office = Office(small_firm())
+  office.work_day(mail_for([ben, ada, holdings, mill]))
+  expect office.decide(:rush(ben))
+  office.work_day(correction_for(mill))
+  expect standings(office) == ["4+2", "4+1", "4+0", "4+2"] and office.rushed is none
+}
+
+test "only an open return can be rushed, and only the rushed one stopped" {
+  var office = Office(small_firm())
+  office.work_day(mail_for([mill]))
+  expect office.decide(:extend([ada])) and office.decide(:rush(ben))
+  for id in [mill, ada, ben, 99] { expect not office.allows(:rush(id)) }
+  expect office.decide(:rush(holdings)) and not office.decide(:stop_rushing(ben))
+  expect office.rushed == holdings
+  expect office.decide(:stop_rushing(holdings)) and office.rushed is none
+}
+
+test "a rush ends when its return is extended along with a business, but outlasts other extensions" {
+  var office = Office(small_firm())
+  expect office.decide(:rush(ada)) and office.decide(:extend([ben])) and office.rushed == ada
+  expect office.decide(:extend([mill])) and office.rushed is none
+}
+
+test "a rush lasts through April 23, and then nothing is or can be rushed" {
+  var office = Office(small_firm())
+  expect office.decide(:rush(ben))
+  wait_until(edit office, 29)
+  expect office.rushed == ben and office.allows(:rush(ada))
+  office.work_day([])
+  expect office.rushed is none and not office.allows(:rush(ada))
+}

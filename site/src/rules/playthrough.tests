@@ -34,3 +34,12 @@ test "the number of futures is saved as the opening day ends, and a replay forge
   expect json.decode<Playthrough>(json.encode(saved)).hindsight()?.opening_runs == 100
   expect saved.restarted() == Playthrough(7)
 }
+
+test "a rush is saved and undone like any decision, and a replay has none" {
+  text = `{"seed":7,"moves":[{"decide":{"rush":0}},"end_day",{"decide":{"stop_rushing":0}}]}`
+  var saved = json.decode<Playthrough>(text)
+  expect saved == played([:decide(:rush(0)), :end_day, :decide(:stop_rushing(0))])
+  expect saved.current().office.rushed is none and saved.this_morning().rushed == 0
+  saved.undo()
+  expect saved.current().office.rushed == 0 and saved.restarted().current().office.rushed is none
+}

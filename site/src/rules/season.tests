@@ -4,7 +4,7 @@ import ./calendar { Day }
 import ./fees
 import ./plan { Bookings }
 import ./staff { Help }
-import ./tax_return { ReturnId }
+import ./tax_return { ReturnId, TaxReturn }
 
 type Client = Int where 0 <= it < 48
 
@@ -17,6 +17,8 @@ type Step =
   | book(Help, Day)
   | cancel(Help)
   | rebook(Bookings)
+  | rush(Client)
+  | stop_rushing(Client)
   | wait
   | wait_a_week
 
@@ -30,6 +32,8 @@ fn moves_for(step: Step) -> List<Move> {
     :book(help, start) => [:decide(:replan(:book(help, start)))]
     :cancel(help) => [:decide(:replan(:cancel(help)))]
     :rebook(bookings) => [:decide(:replan(:rebook(bookings)))]
+    :rush(id) => [:decide(:rush(id))]
+    :stop_rushing(id) => [:decide(:stop_rushing(id))]
     :wait => [:end_day]
     :wait_a_week => List.filled(5, Move.end_day)
   }
@@ -96,7 +100,7 @@ test "the journal names the owners who were extended with a business" {
 
 test "two seasons that differ only in what's hidden have the same forecast" {
   var real = Season(7), other = Season { ..Season(7), hidden: Season(8).hidden }
-  for decision in [Decision.remind(0), :hire(:assistant), :extend([1])] {
+  for decision in [Decision.remind(0), :hire(:assistant), :extend([1]), :rush(2)] {
     real.play(:decide(decision))
     other.play(:decide(decision))
     expect outlook.of(real.office, 20) == outlook.of(other.office, 20)
@@ -112,8 +116,10 @@ test "a forecast that's handed the real future foretells the season exactly" (
   chases_daily: Bool,
   bookings: Bookings,
   steps: List<Step>,
+  rushed: Client?,
 ) {
-  moves = ([Step.chase_daily(chases_daily), :rebook(bookings)] + steps).flat_map(moves_for)
+  var moves = ([Step.chase_daily(chases_daily), :rebook(bookings)] + steps).flat_map(moves_for)
+  if rushed is some(id) { moves.push(:decide(:rush(id))) }
   (now, ended) = (replay(seed, moves), replay(seed, moves + List.filled(25, Move.end_day)))
   foretold = forecast.of(now.office, [now.hidden])
   expect foretold.endings[0].filed_by_morning == ended.filed_by_morning[now.office.today..]
@@ -265,4 +271,61 @@ test "a booking for April 5 can be cancelled or moved for free on April 1, but n
 test "hiring by hand drops that helper's booking, and no other" {
   expect takings_after([:book(:assistant, 20), :hire_assistant]).0 == 2760
   expect takings_after([:book(:preparer, 20), :hire_assistant]).0 == 2760 + 900
+}
+
+fn Season.rush(edit self, client: Str) { @play(:decide(:rush(id_of(client, self)))) }
+
+fn Season.return_of(self, client: Str) -> TaxReturn {
+  @office.caseload.returns[id_of(client, self)]
+}
+
+fn Season.work_on(self, client: Str) -> Text {
+  item = @return_of(client)
+  "{item.prepared} of {item.prep_hours}, {item.reviewed} of {item.review_hours}"
+}
+
+test "Faye Okafor, rushed on March 22, is filed that day in place of Fern & Flint" {
+  expect left_alone(22, 1).return_of("Fern & Flint").is_filed()
+  var season = Season(22)
+  season.rush("Faye Okafor")
+  season.play(:end_day)
+  expect season.return_of("Faye Okafor").standing == :filed(5) and season.office.rushed is none
+  expect season.work_on("Fern & Flint") == "14 of 14, 3 of 4"
+}
+
+test "rushing Priya Lindt takes the rush from Faye Okafor" {
+  var season = Season(22)
+  season.rush("Faye Okafor")
+  season.rush("Priya Lindt")
+  season.play(:end_day)
+  expect season.return_of("Priya Lindt").standing == :filed(5)
+  expect season.work_on("Faye Okafor") == "2 of 4, 0 of 2"
+}
+
+test "Granite Vets, rushed on March 24, sets Kestrel Print aside until it's filed or the rush stops" {
+  var season = replay(22, [chase_daily, :end_day, :end_day])
+  season.rush("Granite Vets")
+  season.play(:end_day)
+  granite = id_of("Granite Vets", season)
+  expect season.office.rushed == granite and season.work_on("Granite Vets") == "10 of 15, 0 of 4"
+  expect season.work_on("Kestrel Print") == "10 of 13, 0 of 4"
+
+  var stopped = copy season
+  season.play(:end_day)
+  expect season.return_of("Granite Vets").standing == :filed(8)
+  stopped.play(:decide(:stop_rushing(granite)))
+  stopped.play(:end_day)
+  expect stopped.work_on("Granite Vets") == "15 of 15, 0 of 4"
+  expect stopped.work_on("Kestrel Print") == "13 of 13, 1 of 4"
+}
+
+test "in season 2, Priya Joshi's rush doesn't come back when a correction reopens her return" {
+  var season = left_alone(2, 2)
+  season.rush("Priya Joshi")
+  season.play(:end_day)
+  expect season.return_of("Priya Joshi").standing == :filed(7)
+  for _ in 0..2 { season.play(:end_day) }
+  priya = season.return_of("Priya Joshi")
+  expect priya.is_open() and priya.unfiled_on == 9 and season.office.rushed is none
+  expect (priya.reviewed, priya.review_hours) == (1, 3)
 }

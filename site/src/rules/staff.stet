@@ -58,31 +58,48 @@ pub fn place_in_line(item: TaxReturn) -> Int {
   if item.is_business() { complete_on } else { season_length + 1 + complete_on }
 }
 
-fn next_in_line(caseload: Caseload, is_ready: fn(ReturnId) -> Bool) -> ReturnId? {
+// A rush outranks a return's place in line.
+fn urgency(rushed: ReturnId?, id: ReturnId) -> Int { Int(rushed == id) }
+
+spec fn goes_before(caseload: Caseload, rushed: ReturnId?, one: ReturnId, other: ReturnId) -> Bool {
+  lead = urgency(rushed, one) - urgency(rushed, other)
+  lead > 0
+    or (lead == 0 and place_in_line(caseload.returns[one]) < place_in_line(caseload.returns[other]))
+}
+
+fn next_in_line(
+  caseload: Caseload,
+  rushed: ReturnId?,
+  is_ready: fn(ReturnId) -> Bool,
+) -> ReturnId? {
   claim (result is none) == every id in 0..caseload.returns.size { not is_ready(id) }
   claim if result is some(first) {
-    first < caseload.returns.size and is_ready(first) and every id, item in caseload.returns {
-      if is_ready(id) {
-        place_in_line(caseload.returns[first]) <= place_in_line(item)
-      }
+    first < caseload.returns.size and is_ready(first) and every id, _ in caseload.returns {
+      if is_ready(id) { not goes_before(caseload, rushed, id, first) }
     }
   }
 
-  var first: ReturnId? = none, first_place = Int.max_value()
+  var first: ReturnId? = none, first_urgency = 0, first_place = Int.max_value()
   for id, item in caseload.returns {
     invariant match first {
-      some(best) =>
-        best < id and is_ready(best) and first_place == place_in_line(caseload.returns[best])
-      none => first_place == Int.max_value()
+      some(best) => best < id
+        and is_ready(best)
+        and first_urgency == urgency(rushed, best)
+        and first_place == place_in_line(caseload.returns[best])
+      none => first_urgency == 0 and first_place == Int.max_value()
     }
 
     invariant every earlier in 0..id {
-      if is_ready(earlier) { first_place <= place_in_line(caseload.returns[earlier]) }
+      if is_ready(earlier) {
+        first is some(best) and not goes_before(caseload, rushed, earlier, best)
+      }
     }
 
     if not is_ready(id) { continue }
-    place = place_in_line(item)
-    if place < first_place { (first, first_place) = (id, place) }
+    (urgent, place) = (urgency(rushed, id), place_in_line(item))
+    if urgent > first_urgency or (urgent == first_urgency and place < first_place) {
+      (first, first_urgency, first_place) = (id, urgent, place)
+    }
   }
 
   first
@@ -96,7 +113,7 @@ pub spec fn hours_reviewed(caseload: Caseload) -> Int {
   caseload.returns.sum(item => item.reviewed)
 }
 
-pub fn prepare_for(edit caseload: Caseload, hours: Hours) {
+pub fn prepare_for(edit caseload: Caseload, rushed: ReturnId?, hours: Hours) {
   // The preparers use all of their hours and no more, unless they run out of work.
   spec most = hours_prepared(old caseload) + hours
   claim hours_prepared(caseload) <= most
@@ -105,10 +122,8 @@ pub fn prepare_for(edit caseload: Caseload, hours: Hours) {
 
   // No return that's ready is passed over for one that's further back in line.
   claim before Caseload.prepare(current, chosen, _) {
-    chosen < current.returns.size and every id, item in current.returns {
-      if current.can_prepare(id) {
-        place_in_line(current.returns[chosen]) <= place_in_line(item)
-      }
+    chosen < current.returns.size and every id, _ in current.returns {
+      if current.can_prepare(id) { not goes_before(current, rushed, id, chosen) }
     }
   }
 
@@ -127,13 +142,13 @@ pub fn prepare_for(edit caseload: Caseload, hours: Hours) {
   while left > 0 {
     invariant hours_prepared(caseload) + left == most
 
-    id = next_in_line(caseload, id => caseload.can_prepare(id)) else return
+    id = next_in_line(caseload, rushed, id => caseload.can_prepare(id)) else return
     left -= caseload.prepare(id, left)
   }
 }
 
 // The line is looked at afresh after each return, since filing a business lets its owners join it.
-pub fn review_for(edit caseload: Caseload, hours: Hours, today: Day) {
+pub fn review_for(edit caseload: Caseload, rushed: ReturnId?, hours: Hours, today: Day) {
   // However many returns are waiting, they share the one reviewer's hours.
   spec most = hours_reviewed(old caseload) + hours
   claim hours_reviewed(caseload) <= most
@@ -144,10 +159,8 @@ pub fn review_for(edit caseload: Caseload, hours: Hours, today: Day) {
 
   // No return that's ready is passed over for one that's further back in line.
   claim before Caseload.review(current, chosen, _, _) {
-    chosen < current.returns.size and every id, item in current.returns {
-      if current.can_review(id) {
-        place_in_line(current.returns[chosen]) <= place_in_line(item)
-      }
+    chosen < current.returns.size and every id, _ in current.returns {
+      if current.can_review(id) { not goes_before(current, rushed, id, chosen) }
     }
   }
 
@@ -167,7 +180,7 @@ pub fn review_for(edit caseload: Caseload, hours: Hours, today: Day) {
     invariant hours_reviewed(caseload) + left == most
     decreases (left, caseload.returns.count(item => item.is_open()))
 
-    id = next_in_line(caseload, id => caseload.can_review(id)) else return
+    id = next_in_line(caseload, rushed, id => caseload.can_review(id)) else return
     left -= caseload.review(id, left, today)
   }
 }

@@ -31,6 +31,8 @@ view Sentence(entry: Entry) {
     :reminded(id) => "{who} reminded {client(id)}."
     :hired(help) => "{who} hired the {help.title.lower_ascii()}."
     :extended(ids) => "You put {clients(ids)} on extension."
+    :rushed(id) => "You rushed {client(id)}."
+    :stopped_rushing(id) => "You stopped rushing {client(id)}."
     :replanned(:chase_daily(is_on)) => "You turned {if is_on { "on" } else { "off" }} Chase daily."
     :replanned(:book(help, start)) => <span>
       "You booked the {help.title.lower_ascii()} from " <ShortDate day={start}/> "."
