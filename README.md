@@ -27,8 +27,9 @@ been tried in Chromium.
 it. The ticket wants a rushed return "filed as soon as the firm can manage", but also says that it goes "ahead of
 businesses" and that "otherwise the order is as now". For an owner those clash, since she can't be reviewed until
 her business is filed, and none of the ticket's cases rushes one. Moving her alone would leave her business in the
-queue, and even take the preparers off it, so that a rush could file her later than no rush would. For a return
-with no business left to wait for, the order is just as the ticket says.
+queue, and even take the preparers off it. In season 2, Tariq Reyes is filed on April 7 with no rush. Rushed on
+April 5, he's filed on April 6, but it would be April 8 if he were moved alone. For a return with no business left
+to wait for, the order is just as the ticket says. The choice is made in `urgency`, in rules/staff.stet.
 
 ## The rules it keeps
 

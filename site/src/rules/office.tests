@@ -194,3 +194,23 @@ test "a rush lasts through April 23, and then nothing is or can be rushed" {
   office.work_day([])
   expect office.rushed is none and not office.allows(:rush(ada))
 }
+
+test "a rush takes along the businesses that its return waits for, the farthest first" {
+  var caseload = Caseload()
+  _ = caseload.add(TaxReturn { ..sample_return("Mill", :partnership), prep_hours: 8 })
+  _ = caseload.add(TaxReturn { ..small_firm().returns[holdings], prep_hours: 14 })
+  for item in small_firm().returns[ada..] { _ = caseload.add(item) }
+  bakery = caseload.add(TaxReturn { ..sample_return("Bakery", :partnership), prep_hours: 20 })
+  var office = Office(caseload)
+  office.work_day(mail_for([bakery, ben]))
+  expect office.decide(:rush(ada))
+
+  // Her preparation goes ahead of the Bakery's while her businesses have sent nothing.
+  office.work_day(mail_for([ada]))
+  expect standings(office) == ["0+0", "0+0", "4+0", "0+0", "16+0"]
+  office.work_day(mail_for([holdings]))
+  office.work_day(mail_for([mill]))
+  expect standings(office) == ["8+2", "12+0", "4+0", "0+0", "16+0"] and office.rushed == ada
+  office.work_day([])
+  expect standings(office) == ["8+2", "14+2", "4+2", "4+0", "20+1"] and office.rushed is none
+}

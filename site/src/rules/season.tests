@@ -2,6 +2,7 @@ import ../forecast/forecast
 import ../forecast/outlook
 import ./calendar { Day }
 import ./fees
+import ./mail
 import ./plan { Bookings }
 import ./staff { Help }
 import ./tax_return { ReturnId, TaxReturn }
@@ -328,4 +329,121 @@ test "in season 2, Priya Joshi's rush doesn't come back when a correction reopen
   priya = season.return_of("Priya Joshi")
   expect priya.is_open() and priya.unfiled_on == 9 and season.office.rushed is none
   expect (priya.reviewed, priya.review_hours) == (1, 3)
+}
+
+// The day on which a return is next filed if the owner only ends days, or else 30.
+fn next_filed(take season: Season, id: ReturnId) -> Int {
+  while not season.office.is_closed() {
+    season.play(:end_day)
+    if season.office.caseload.returns[id].standing is :filed(day) { return day }
+  }
+
+  30
+}
+
+// If he went ahead of his own business, he wouldn't be filed until April 8.
+test "in season 2, rushing Tariq Reyes on April 5 files him on April 6 and not April 7" {
+  var season = left_alone(2, 10)
+  tariq = id_of("Tariq Reyes", season)
+  expect next_filed(season, tariq) == 17
+  season.rush("Tariq Reyes")
+  expect next_filed(season, tariq) == 16
+}
+
+test "a rush never files its return later than no rush would, or than rushing its business would" (
+  seed: u32,
+  steps: List<Step>,
+  id: Client,
+) {
+  var calm = replay(seed, steps.flat_map(moves_for))
+  if calm.office.rushed is some(other) { calm.play(:decide(:stop_rushing(other))) }
+  var rushed = copy calm
+  rushed.play(:decide(:rush(id)))
+  soonest = next_filed(rushed, id)
+  expect soonest <= next_filed(calm, id)
+  if calm.office.caseload.returns[id].needs is [business] {
+    calm.play(:decide(:rush(business)))
+    expect soonest <= next_filed(calm, id)
+  }
+}
+
+// The rushed return, then the businesses that it waits for, then theirs.
+fn rush_circles(returns: [TaxReturn], rushed: ReturnId?) -> List<List<ReturnId>> {
+  var circles = List<List<ReturnId>>(), circle = List<ReturnId>()
+  if rushed is some(id) { circle.push(id) }
+  while not circle.is_empty() {
+    circles.push(circle)
+    circle = circle.flat_map(id => returns[id].needs)
+  }
+
+  circles
+}
+
+// A slow model of a day's work, from the tickets' words. It chooses afresh for every hour.
+fn worked(take returns: List<TaxReturn>, rushed: ReturnId?, office: Office) -> List<TaxReturn> {
+  circles = rush_circles(returns, rushed)
+  line = List
+    .filled_by(returns.size, id => ReturnId(id))
+    .filter(id => returns[id].missing_count() == 0)
+    .sorted_by(id => {
+      complete_on = returns[id].documents.filter_map(it => it.received_on).max() else 0
+      circle = circles.find_last_where(it => it.has(id)).map(at => Int(at)) else -1
+      (-circle, returns[id].kind == :personal, complete_on)
+    })
+
+  helpers = office.hires.filter(it => it.starts_on <= office.today).map(it => it.help)
+  for _ in 0..(if helpers.has(:preparer) { 16 } else { 10 }) {
+    id = line.first_where(it => returns[it].is_open() and not returns[it].is_prepared()) else break
+    returns[id].prepared += 1
+  }
+
+  for _ in 0..(if helpers.has(:assistant) { 7 } else { 5 }) {
+    id = line.first_where(it => {
+      item = returns[it]
+      item.is_open() and item.is_prepared() and item.needs.all(need => returns[need].is_filed())
+    }) else break
+
+    edit chosen = returns[id]
+    chosen.reviewed += 1
+    if chosen.reviewed == chosen.review_hours { chosen.standing = :filed(office.today) }
+  }
+
+  returns
+}
+
+test "whatever the owner rushes, each day's work and the rush itself are as a slow model has them" (
+  seed: u32,
+  steps: List<Step>,
+  daily: List<Client?>,
+) {
+  var moves = steps.flat_map(moves_for)
+  for chosen in daily + List.filled(25, none) {
+    if chosen is some(id) { moves.push(:decide(:rush(id))) }
+    moves.push(:end_day)
+  }
+
+  var season = Season(seed), rushed: ReturnId? = none
+  for move in moves {
+    if season.office.is_closed() { break }
+    var before = copy season.office
+    season.play(move)
+    returns = season.office.caseload.returns
+    match move {
+      :decide(:rush(id)) if returns[id].is_open() => rushed = id
+      :decide(:stop_rushing(id)) if rushed == id => rushed = none
+      :end_day => {
+        _ = planner.carry_out(edit before)
+        var opened = copy before.caseload
+        mail.open_mail(edit opened, season.hidden.mail_for(before), before.today)
+        expect returns == worked(opened.returns, rushed, before)
+      }
+      else => {}
+    }
+
+    if rushed is some(id) and (not returns[id].is_open() or season.office.is_closed()) {
+      rushed = none
+    }
+
+    expect season.office.rushed == rushed
+  }
 }

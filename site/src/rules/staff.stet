@@ -58,11 +58,18 @@ pub fn place_in_line(item: TaxReturn) -> Int {
   if item.is_business() { complete_on } else { season_length + 1 + complete_on }
 }
 
-// A rush outranks a return's place in line.
-fn urgency(rushed: ReturnId?, id: ReturnId) -> Int { Int(rushed == id) }
+// Urgency outranks a place in line. The rushed return has 1. It can't be reviewed until its
+// businesses are filed, so they have 2, theirs have 3, and so on. Every other return has 0.
+pub fn urgency(caseload: Caseload, rushed: ReturnId?, id: ReturnId) -> Int {
+  top = rushed else return 0
+  if id == top { return 1 }
+  var most = 0
+  for need in caseload.returns[top].needs { most = max(most, urgency(caseload, need, id)) }
+  if most > 0 { most + 1 } else { 0 }
+}
 
 spec fn goes_before(caseload: Caseload, rushed: ReturnId?, one: ReturnId, other: ReturnId) -> Bool {
-  lead = urgency(rushed, one) - urgency(rushed, other)
+  lead = urgency(caseload, rushed, one) - urgency(caseload, rushed, other)
   lead > 0
     or (lead == 0 and place_in_line(caseload.returns[one]) < place_in_line(caseload.returns[other]))
 }
@@ -84,7 +91,7 @@ fn next_in_line(
     invariant match first {
       some(best) => best < id
         and is_ready(best)
-        and first_urgency == urgency(rushed, best)
+        and first_urgency == urgency(caseload, rushed, best)
         and first_place == place_in_line(caseload.returns[best])
       none => first_urgency == 0 and first_place == Int.max_value()
     }
@@ -96,7 +103,7 @@ fn next_in_line(
     }
 
     if not is_ready(id) { continue }
-    (urgent, place) = (urgency(rushed, id), place_in_line(item))
+    (urgent, place) = (urgency(caseload, rushed, id), place_in_line(item))
     if urgent > first_urgency or (urgent == first_urgency and place < first_place) {
       (first, first_urgency, first_place) = (id, urgent, place)
     }
