@@ -1,6 +1,7 @@
 .file { width: min(29rem, 100%) }
 .pages { display: grid; gap: 0.9rem }
 header { display: flex; align-items: start; justify-content: space-between; gap: 0.5rem }
+.name { display: flex; flex-wrap: wrap; align-items: center; gap: 0 0.6rem }
 h2 { font-size: 1.6rem }
 h3 { margin-bottom: 0.4rem; font-size: 1.05rem }
 section { padding-top: 0.8rem; border-top: 1px solid var(--border) }

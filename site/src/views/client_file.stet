@@ -14,6 +14,7 @@ import ./dates { ShortDate }
 import ./extensions { ExtendButton }
 import ./prospects { Prospects }
 import ./reminders { RemindButton }
+import ./rush { RushChoice, RushMark }
 import ./tile { Tile }
 import ./words
 
@@ -24,7 +25,7 @@ pub view ClientFile(id: ReturnId) {
     <div class="pages" key={id}>
       <header>
         <div>
-          <h2>{@item.client}</h2>
+          <div class="name"><h2>{@item.client}</h2> <RushMark id={id}/></div>
           <p class="about">
             "{@item.kind.label} · {words.dollars(fees.fee(@item))} fee · "
             <b>
@@ -44,7 +45,10 @@ pub view ClientFile(id: ReturnId) {
         if forecaster.latest is some(outlook) {
           <Prospects made={outlook.forecast} id={id} is_filed={@item.is_filed()}/>
         }
-        if @item.is_open() { <Choices id={id}/> }
+        if @item.is_open() {
+          <Choices id={id}/>
+          <RushChoice id={id}/>
+        }
       }
       <Papers item={@item}/>
       <Related title="Waits for" ids={@item.needs}/>

@@ -102,5 +102,5 @@ test "the keyboard can read how many futures file a return on each day" {
 
   // The whole chart is one stop.
   tab.press("tab")
-  expect tab.is_focused(css("[aria-label='Waits for'] .tile"))
+  expect tab.is_focused("Rush")
 }
