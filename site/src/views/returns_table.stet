@@ -6,6 +6,7 @@ import ../game
 import ../rules/fees
 import ../rules/stage
 import ../rules/tax_return { ReturnId, Standing }
+import ./rush { RushMark }
 import ./tile { ClientLink }
 import ./tones
 import ./words
@@ -26,6 +27,8 @@ table outcome_of(standing: Standing) -> Outcome {
 data Line {
   id: ReturnId,
   client: Text,
+  // This is only here so that a search for "rushed" finds the return, whichever page it's on.
+  mark: Text,
   kind: Text,
   stage: Text,
   missing: Int,
@@ -46,6 +49,7 @@ fn line_for(id: ReturnId) -> Line {
   Line {
     id,
     client: item.client,
+    mark: if game.firm.rushed == id { "Rushed" } else { "" },
     kind: item.kind.label,
     stage: stage.of(caseload, id).label,
     missing: item.missing_count(),
@@ -67,7 +71,7 @@ pub view ReturnsTable() {
   }
 
   live columns = [
-    data_table.column("client", "Client"),
+    data_table.column("client", "Client", also_shows: ["mark"]),
     @verdict,
     data_table.column("kind", "Kind", filter: true),
     data_table.column("stage", "Stage", filter: true, cell_class: "wrap"),
@@ -82,7 +86,10 @@ pub view ReturnsTable() {
   <data_table.DataTable table={@table} label="Returns" class="returns">
     view cell(line, field) {
       match field {
-        "client" => <ClientLink id={line.id}/>
+        "client" => {
+          <ClientLink id={line.id}/>
+          <RushMark id={line.id}/>
+        }
         "chance" => if line.chance is some(share) {
           <b class="forecasted" data-tone={tones.of(line.id)}>{words.chance(share)}</b>
         }

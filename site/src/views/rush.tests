@@ -5,6 +5,7 @@ import ../visits { chase_daily, days, open_after, press, saved_text, text_of }
 with test_tabs
 
 // These are in season 22.
+const granite_vets = 6
 const faye_okafor = 34
 const priya_lindt = 47
 
@@ -61,4 +62,107 @@ test "a tab that has missed another's move doesn't stop the rush that it hasn't 
   press(tab, "Stop rushing")
   open_file(tab, "Priya Lindt")
   expect tab.is_visible("Stop rushing")
+}
+
+fn press_in_file(tab: BrowserTab, client: Str, label: Str) {
+  open_file(tab, client)
+  press(tab, label)
+  tab.click("Close")
+}
+
+// Whoever the Map marks as rushed, once the List has been seen to mark the same.
+fn marked(tab: BrowserTab) -> Text {
+  tab.click(role(:tab, "List"))
+  tab.type("Rows per page", "50")
+  listed = text_of(tab, "td:has(.rush-mark) .client-link")
+  tab.click(role(:tab, "Map"))
+  expect text_of(tab, ".tile:has(.rush-mark) .client") == listed
+  listed
+}
+
+fn status_of(tab: BrowserTab, client: Str) -> Text {
+  open_file(tab, client)
+  status = text_of(tab, ".about b, dd.work, .file dd:last-child")
+  tab.click("Close")
+  status
+}
+
+test "the mark goes when the rushed return is filed" {
+  tab = open_after([], seed: 22)
+  press_in_file(tab, "Faye Okafor", "Rush")
+  expect marked(tab) == "Faye Okafor" and text_of(tab, ".tile .rush-mark") == "Rushed"
+  press(tab, "End day")
+  expect marked(tab) == ""
+  expect status_of(tab, "Faye Okafor") == "Filed Mar 22 | 4 of 4 h done | 2 of 2 h done"
+  expect status_of(tab, "Fern & Flint") == "With the reviewer | 14 of 14 h done | 3 of 4 h done"
+}
+
+test "rushing another moves the mark in every tab, and Undo moves it back" {
+  set_time_limit(120s)
+  tab = open_after([], seed: 22)
+  other = open_tab("/")
+  press_in_file(tab, "Faye Okafor", "Rush")
+  press_in_file(other, "Priya Lindt", "Rush")
+  expect marked(tab) == "Priya Lindt" and marked(other) == "Priya Lindt"
+  press(tab, "Undo")
+  expect marked(tab) == "Faye Okafor" and marked(other) == "Faye Okafor"
+  press_in_file(tab, "Priya Lindt", "Rush")
+  press(tab, "End day")
+  expect status_of(tab, "Priya Lindt").starts_with("Filed Mar 22")
+  expect status_of(tab, "Faye Okafor") == "With the preparers | 2 of 4 h done | 0 of 2 h done"
+}
+
+test "a rush outlasts the day and a reload, and can then be stopped but not undone" {
+  set_time_limit(120s)
+  tab = open_after([chase_daily] + days(2), seed: 22)
+  press_in_file(tab, "Granite Vets", "Rush")
+  press(tab, "End day")
+  tab.reload()
+  expect marked(tab) == "Granite Vets" and tab.is_disabled("Undo")
+  press_in_file(tab, "Granite Vets", "Stop rushing")
+  expect marked(tab) == ""
+  press(tab, "End day")
+  expect status_of(tab, "Granite Vets") == "With the reviewer | 15 of 15 h done | 0 of 4 h done"
+  expect status_of(tab, "Kestrel Print") == "With the reviewer | 13 of 13 h done | 1 of 4 h done"
+}
+
+test "extending the rushed return ends the rush, and Undo brings both back" {
+  tab = open_after([], seed: 22)
+  press_in_file(tab, "Faye Okafor", "Rush")
+  press_in_file(tab, "Faye Okafor", css(".choices button", text: "Extend"))
+  expect marked(tab) == "" and status_of(tab, "Faye Okafor").starts_with("On extension")
+  press(tab, "Undo")
+  expect marked(tab) == "Faye Okafor"
+  expect status_of(tab, "Faye Okafor").starts_with("With the preparers")
+}
+
+test "only the owner is marked when her businesses go with her, and a search finds her" {
+  tab = open_after([], seed: 22)
+  press_in_file(tab, "Bea Lowe", "Rush")
+  expect marked(tab) == "Bea Lowe"
+  tab.click(role(:tab, "List"))
+  tab.type(css("input[type=search]"), "rushed")
+  wait(1s)
+  expect tab.texts(css("td .client-link")) == ["Bea Lowe"]
+}
+
+fn expect_mark_seen(tab: BrowserTab, within: Str) {
+  for width in [320, 390, 769, 1250] {
+    tab.resize(width, 800)
+    mark = tab.bounding_box(css("{within} .rush-mark"))
+    expect mark.width > 40.0 and mark.x >= 0.0 and mark.x + mark.width <= F64(width)
+    expect not tab.overflows_horizontally(css("html, {within}"))
+  }
+}
+
+test "the mark is seen whole on the Map, in the List and in the file, even on a phone" {
+  set_time_limit(120s)
+  tab = open_after([Move.decide(:rush(each(1, granite_vets, priya_lindt)))], seed: 22)
+  expect_mark_seen(tab, ".tile")
+  tab.click(role(:tab, "List"))
+  tab.type("Rows per page", "50")
+  expect_mark_seen(tab, ".data-table")
+  tab.click(css("td:has(.rush-mark) .client-link"))
+  wait(1s)
+  expect_mark_seen(tab, ".file")
 }

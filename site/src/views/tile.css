@@ -23,6 +23,10 @@
 .tile[data-tone="filed"] { background: var(--card); border-color: var(--border); color: var(--muted-foreground) }
 .tile[data-tone="extended"] { background: var(--card); border-style: dashed; color: var(--muted-foreground) }
 
+/* A tile has no room to spare, so the mark sits on its top edge. */
+.tile.rushed { position: relative; border-color: var(--foreground) }
+.tile :global(.rush-mark) { position: absolute; top: -0.5rem; inset-inline-end: 0.35rem; line-height: 1.15 }
+
 .client { grid-column: 1 / -1; overflow: hidden; text-overflow: ellipsis; white-space: nowrap }
 .business .client { font-weight: 700 }
 .stage { display: flex; align-items: center; gap: 0.3rem; font-size: 0.72rem; color: var(--muted-foreground) }

@@ -5,6 +5,7 @@ import ../game
 import ../rules/stage
 import ../rules/tax_return { ReturnId }
 import ../spotlight
+import ./rush { RushMark }
 import ./tones
 import ./words
 
@@ -16,6 +17,7 @@ pub view Tile(id: ReturnId) {
   <button
     class="plain tile"
     class.business={@item.is_business()}
+    class.rushed={game.firm.rushed == id}
     class.lit={spotlight.lit.get(id) == true}
     data-return={id}
     data-tone={tones.of(id)}
@@ -25,6 +27,7 @@ pub view Tile(id: ReturnId) {
     on.pointerleave={spotlight.point_at(none)}
   >
     <span class="client">{@item.client}</span>
+    <RushMark id={id}/>
     <span class="stage">
       if @where_now == :documents {
         <Documents id={id}/>
