@@ -69,6 +69,21 @@ pub view Guide() {
         </p>
       </section>
       <section>
+        <h3>"Rushing a return"</h3>
+        <p>
+          "Press Rush in an open return's file, and from that day it goes first with the preparers and the reviewer, "
+          "along with any businesses that it waits for. It still needs its documents. "
+          "A rush is free, work that's set aside keeps its hours, and the forecast counts it."
+        </p>
+      </section>
+      <section>
+        <h3>"One rush at a time"</h3>
+        <p>
+          "Rushing another return moves the rush, and Stop rushing drops it. "
+          "It also ends when its return is filed or extended, and doesn't come back if a correction reopens that return."
+        </p>
+      </section>
+      <section>
         <h3>"Your plan"</h3>
         <p>
           "The plan acts as each day ends, by End day or by Play, and never extends a return. "

@@ -54,3 +54,11 @@ test "the guide explains the plan, and says that the forecast counts on it" {
     expect text_of(tab, ".guide").contains(phrase)
   }
 }
+
+test "the guide explains a rush" {
+  tab = open_after(days(24))
+  tab.press("?")
+  for phrase in ["Press Rush", "any businesses that it waits for", "Stop rushing drops it"] {
+    expect text_of(tab, ".guide").contains(phrase)
+  }
+}

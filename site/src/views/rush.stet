@@ -35,7 +35,7 @@ fn explanation(id: ReturnId) -> Text {
   place = if businesses.is_empty() {
     "first with the preparers and the reviewer"
   } else {
-    "first, just behind {words.list(businesses)}, which it waits for"
+    "first, along with {words.list(businesses)}, which it waits for"
   }
 
   match game.firm.rushed {

@@ -28,11 +28,11 @@ test "a file rushes its return and stops, and the journal tells of both" {
   expect text_of(tab, ".decided") == "You rushed Faye Okafor. | You stopped rushing Faye Okafor."
 }
 
-test "a file says whose rush it would take, and which open businesses would go ahead of it" {
+test "a file says whose rush it would take, and which open businesses would go with it" {
   tab = open_after([Move.decide(:rush(faye_okafor))], seed: 22)
   open_file(tab, "Bea Lowe")
   expect text_of(tab, ".rush small")
-    == "Takes the rush from Faye Okafor, and puts it first, just behind Kestrel Print and Orchard Realty, which it waits for."
+    == "Takes the rush from Faye Okafor, and puts it first, along with Kestrel Print and Orchard Realty, which it waits for."
 
   // Fern & Flint is filed on March 22.
   later = open_after(days(1), seed: 22)
