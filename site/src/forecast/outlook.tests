@@ -1,5 +1,7 @@
-import ../rules/samples { ada, ben, holdings, mill, mail_for, small_firm }
+import ../rules/caseload { Caseload }
+import ../rules/samples { ada, ben, holdings, mill, mail_for, sample_return, small_firm }
 import ../rules/season { Season }
+import ../rules/tax_return { TaxReturn }
 
 test "the business that holds up its owners is named first" {
   var office = Office(small_firm())
@@ -56,4 +58,18 @@ test "deciding nothing has no effect, however many futures are played" {
     expect effect_since(office, of(office, runs).forecast, runs)
       == Effect { late: 0.0, dollars: 0.0 }
   }
+}
+
+test "a rush isn't a plan, and the figure without the plan keeps it" {
+  var caseload = Caseload()
+  _ = caseload.add(TaxReturn { ..sample_return("Mill", :partnership), prep_hours: 30 })
+  rushed = caseload.add(sample_return("Cora", :personal))
+  var office = Office(caseload)
+  while office.today < 28 { office.work_day([]) }
+  office.work_day(mail_for([mill, rushed]))
+
+  // The Mill can't be finished on the last day, and would keep the preparers from Cora.
+  expect of(office, 20).forecast.mean_late() == 2.0
+  expect office.decide(:rush(rushed)) and of(office, 20).late_without_plan is none
+  expect office.decide(:replan(:chase_daily(true))) and of(office, 20).late_without_plan == 1
 }

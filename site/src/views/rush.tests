@@ -6,6 +6,7 @@ with test_tabs
 
 // These are in season 22.
 const granite_vets = 6
+const greta_walsh = 30
 const faye_okafor = 34
 const priya_lindt = 47
 
@@ -165,4 +166,40 @@ test "the mark is seen whole on the Map, in the List and in the file, even on a 
   tab.click(css("td:has(.rush-mark) .client-link"))
   wait(1s)
   expect_mark_seen(tab, ".file")
+}
+
+const until_april_19 = [chase_daily] + days(20)
+
+test "rushing Greta Walsh on April 19 moves her chance, the fees, today's moves and Compare help" {
+  set_time_limit(120s)
+  tab = open_after(until_april_19, seed: 22)
+  open_file(tab, "Greta Walsh")
+  expect text_of(tab, ".odds span, .figures .forecasted")
+    == "$52,760 | On time in 0 of 100 futures."
+  press(tab, "Rush")
+  expect text_of(tab, ".odds span, .figures .forecasted")
+    == "$53,040 | On time in 97 of 100 futures."
+  expect text_of(tab, ".effect") == "Today's moves: 0.3 fewer late, and $280 more in fees."
+
+  tab.click("Close")
+  press(tab, "Compare help")
+  expect tab.texts(css(".options td"))[..3] == ["No more help", "10.2", "$53,040"]
+  expect text_of(tab, "tr:has(.best) td")
+    == "Both helpers Best From Apr 21, for $630 | 7.1 | $56,100 | Book"
+}
+
+test "with Greta Walsh rushed, season 22 ends with 41 on time, and the season left alone is as ever" {
+  set_time_limit(120s)
+  tab = open_after(until_april_19 + [Move.decide(:rush(greta_walsh))] + days(5), seed: 22)
+  expect status_of(tab, "Greta Walsh").starts_with("Filed Apr 19")
+  expect text_of(tab, ".outcome dd") == "41 | 0 | 7 | $0 | $56,100 | 31 | 0 | 17 | $0 | $39,300"
+}
+
+test "a rush on March 22 is left out of the quoted forecast, and out of a replay or a new firm" {
+  set_time_limit(120s)
+  quoted = text_of(open_after(days(25), seed: 22), ".judgment")
+  tab = open_after([Move.decide(:rush(1))] + days(25), seed: 22)
+  expect quoted.starts_with("On Mar 22") and text_of(tab, ".judgment") == quoted
+  press(tab, each("Replay this season", "Take on a new firm"))
+  expect text_of(tab, ".today") == "Monday, March 22" and marked(tab) == ""
 }
