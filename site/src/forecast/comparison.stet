@@ -49,7 +49,7 @@ fn options(office: Office) -> List<Bookings> {
 fn rebooked(office: Office, bookings: Bookings) -> Office {
   claim result.today == office.today and result.caseload == office.caseload
   claim result.reminders == office.reminders and result.hires == office.hires
-  claim result.plan.chases_daily == office.plan.chases_daily
+  claim result.plan.chases_daily == office.plan.chases_daily and result.rushed == office.rushed
   claim if can_all_be_booked(bookings, office) { result.plan.bookings == bookings }
 
   var booked = copy office

@@ -313,6 +313,13 @@ pub fn Office.work_day(edit self, mail: [Delivery]) {
     reopens(mail, before, id) or @caseload.returns[id].reviewed >= was.reviewed
   }
 
+  // Whatever is rushed or set aside, no preparation is ever lost.
+  claim every id, was in before { @caseload.returns[id].prepared >= was.prepared }
+
+  // Both queues follow the rush that the morning had.
+  claim before staff.prepare_for(_, rushed, _) { rushed == old @rushed }
+  claim before staff.review_for(_, rushed, _, _) { rushed == old @rushed }
+
   // A return is marked as having lost its filing just when the mail takes that away.
   claim every id, was in before {
     @caseload.returns[id].unfiled_on

@@ -110,8 +110,9 @@ spec fn is_left_alone(help: Help, before: Office, after: Office) -> Bool {
 pub fn carry_out(edit office: Office) -> List<Decision> {
   spec before = old office
 
-  // The plan never extends a return, or does anything else to one.
+  // The plan never extends a return, or does anything else to one, and it leaves the rush alone.
   claim office.today == before.today and office.caseload == before.caseload
+  claim office.rushed == before.rushed
 
   // It only reminds a client whom the owner could have, and never goes past two in a day.
   claim every id, days in before.reminders {

@@ -36,7 +36,7 @@ fn clients_of(seed: u32) -> Caseload {
 
 // The season as the console finds it, on the opening day.
 pub fn Season.new(seed: u32) -> Season {
-  claim result.office.today == opening_day
+  claim result.office.today == opening_day and result.office.rushed is none
 
   // All that the office has had from the hidden future is the first week's mail.
   claim result.hidden.after_days(Office(clients_of(seed)), opening_day) == some(result.office)

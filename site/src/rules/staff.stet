@@ -1,7 +1,7 @@
 // Who does the work, and in what order.
 import json { Json }
 import ./calendar { Day, season_length }
-import ./caseload { Caseload }
+import ./caseload { Caseload, rests_on }
 import ./tax_return { Hours, ReturnId, TaxReturn }
 
 pub const own_prep_hours = 10
@@ -61,11 +61,42 @@ pub fn place_in_line(item: TaxReturn) -> Int {
 // Urgency outranks a place in line. The rushed return has 1. It can't be reviewed until its
 // businesses are filed, so they have 2, theirs have 3, and so on. Every other return has 0.
 pub fn urgency(caseload: Caseload, rushed: ReturnId?, id: ReturnId) -> Int {
+  require id < caseload.returns.size
+  claim result >= 0 and (result == 1) == (rushed == id)
+  claim (result > 0) == (rushed is some(top) and rests_on(caseload.returns, top, id))
+  decreases rushed else 0
+
   top = rushed else return 0
   if id == top { return 1 }
-  var most = 0
-  for need in caseload.returns[top].needs { most = max(most, urgency(caseload, need, id)) }
+  most = caseload.returns[top].needs.map(need => urgency(caseload, need, id)).max() else 0
   if most > 0 { most + 1 } else { 0 }
+}
+
+// A rush never takes the staff off a business for the sake of a return that has to wait for it.
+pub proof fn businesses_stay_ahead(
+  caseload: Caseload,
+  rushed: ReturnId,
+  id: ReturnId,
+  need: ReturnId,
+) {
+  require rests_on(caseload.returns, rushed, id) and caseload.returns[id].needs.has(need)
+  claim if urgency(caseload, rushed, id) returns own {
+    if urgency(caseload, rushed, need) returns ahead { ahead > own }
+  }
+
+  decreases rushed
+
+  if id != rushed {
+    prove every between in caseload.returns[rushed].needs {
+      if urgency(caseload, between, id) returns own {
+        if urgency(caseload, between, need) returns ahead { own == 0 or ahead > own }
+      }
+    } by {
+      if rests_on(caseload.returns, between, id) {
+        businesses_stay_ahead(caseload, between, id, need)
+      }
+    }
+  }
 }
 
 spec fn goes_before(caseload: Caseload, rushed: ReturnId?, one: ReturnId, other: ReturnId) -> Bool {
