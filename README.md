@@ -65,9 +65,16 @@ season is kept. A page test checks it as well.
 
 **An imagined future follows the same rules as the live season.** Both are proved to pass each day as
 `Future.next_morning` does: first the plan, and then all of the mail. So if the clients behave as in one
-of the futures and you only end days, the season ends as that future did. A forecast is proved to count the
-futures in which each return is on time or late, and each future's filed and late returns. How the futures
-are drawn, turning those counts into percentages, and the figure for no plan are only tested.
+of the futures and you only end days, the season ends as that future did, rush and all. A forecast is proved to
+count the futures in which each return is on time or late, and each future's filed and late returns. How the
+futures are drawn, turning those counts into percentages, and the figure for no plan are only tested.
+
+**A rush never gives the firm more hours, and never loses work.** Whatever is rushed, it's proved that a day has
+just its own hours, that no preparation is ever lost, and that only a correction undoes a review. It's proved that
+the rushed return and the businesses that it waits for go ahead of all others, each business ahead of those that
+wait for it. A rush is proved to last until you move or stop it, its return is filed or extended, or the deadline
+passes, and nothing but your own decision starts one. That a rush never files its return later than it would have
+been is only tested, as are the marks on the page and the journal's entries.
 
 **The plan never breaks a limit, and never acts on what the firm doesn't know.** It's proved that the plan
 only reminds clients whom you could have, and only with Chase daily on, that it never takes a day past two
@@ -97,11 +104,11 @@ from them, is only tested. The limits in package.stet let no view run a forecast
 These are also proved:
 
 - Each day the preparers and the reviewer work exactly that day's hours, unless they run out of returns
-  that are ready. They take businesses first, and then whoever's documents were complete first. Ties are
-  only tested.
-- A decision is accepted just when the rules for reminders, hires, bookings and extensions allow it, and
-  has just its own effect on the office. A refused one changes nothing. The limits and dates come from the
-  code's constants, whose values are only tested.
+  that are ready. Apart from a rush, they take businesses first, and then whoever's documents were complete
+  first. Ties are only tested.
+- A decision is accepted just when the rules for reminders, hires, bookings, extensions and rushes allow it,
+  and has just its own effect on the office. A refused one changes nothing. The limits and dates come from
+  the code's constants, whose values are only tested.
 - Extending a return extends all that depend on it and no others, and never takes back a filed one. An
   extended return stays extended, and gets no more work.
 - A correction's entry in the journal names just the returns under it that had some review and aren't on
@@ -142,7 +149,7 @@ work, though not who has which, so it's better calibrated than one for a real fi
 - One open return at a time can be rushed, for free, and rushing another moves the rush. From that day it goes
   first in each queue that it's ready for, behind only the businesses that it waits for, and work that's set
   aside keeps its hours. Of those businesses, one that another waits for goes first. Only the return itself is
-  marked as rushed.
+  marked as rushed, and a search of the List for "rushed" finds it.
 - A rush ends when you stop it, when its return is filed or extended, even along with a business, and when the
   deadline passes. A correction doesn't bring it back, and doesn't end one that's still on. "Stop rushing" names
   its return, so it does nothing if another tab has moved the rush.
@@ -176,7 +183,7 @@ work, though not who has which, so it's better calibrated than one for a real fi
 
 | In site/src | |
 |-|-|
-| rules/ | The firm and its clients, with no page in it. caseload.stet, mail.stet, office.stet, planner.stet and season.stet have the main claims |
+| rules/ | The firm and its clients, with no page in it. caseload.stet, mail.stet, office.stet, planner.stet, season.stet and staff.stet have the main claims |
 | forecast/ | Beliefs about clients, the futures, the advice and the comparison of help |
 | game.stet, forecaster.stet, autoplay.stet, spotlight.stet | The page's state |
 | views/ | Each part of the page, beside its styles and tests |
