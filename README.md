@@ -71,10 +71,10 @@ futures are drawn, turning those counts into percentages, and the figure for no 
 
 **A rush never gives the firm more hours, and never loses work.** Whatever is rushed, it's proved that a day has
 just its own hours, that no preparation is ever lost, and that only a correction undoes a review. It's proved that
-the rushed return and the businesses that it waits for go ahead of all others, each business ahead of those that
-wait for it. A rush is proved to last until you move or stop it, its return is filed or extended, or the deadline
-passes, and nothing but your own decision starts one. That a rush never files its return later than it would have
-been is only tested, as are the marks on the page and the journal's entries.
+the rushed return and the businesses that it waits for go ahead of all others whenever they're ready, each business
+ahead of those that wait for it. A rush is proved to last until you move or stop it, its return is filed or
+extended, or the deadline passes, and nothing but your own decision starts one. That a rush never files its return
+later than it would have been is only tested, as are the marks on the page and the journal's entries.
 
 **The plan never breaks a limit, and never acts on what the firm doesn't know.** It's proved that the plan
 only reminds clients whom you could have, and only with Chase daily on, that it never takes a day past two
