@@ -33,73 +33,69 @@ to wait for, the order is just as the ticket says. The choice is made in `urgenc
 
 ## The rules it keeps
 
-A proof here is about the calls that return. Indexes, sums and `require` lines that aren't proved are
-checked as the page runs, and no claim says what the page draws.
+The proofs are about the firm's rules and the forecast. What the page draws, and the limits and dates that are set
+in the code's constants, are only tested. A proof also doesn't rule out a step stopping with an error: indexes, sums
+and `require` lines that aren't proved are checked as the page runs.
 
 **No return is filed before its documents are in and the returns that it depends on are filed.** This is
-proved of every caseload, live or imagined. So is that a filed return has been fully prepared and
-reviewed, that no move or day changes the documents and businesses that a return needs, and that a
-document is marked as received just when it's in the day's mail. Which documents and businesses a return
-starts with is only tested.
+proved of the live season and of every imagined one. It's also proved that a filed return has been fully prepared
+and reviewed, that a document counts as received just when it has come in the mail, and that the documents and
+businesses that a return needs never change. Which ones it starts with is only tested.
 
-**A corrected document reopens every dependent return for review.** It's proved that each correction in
-a day's mail reopens its own return and all that depend on it, however indirectly, and undoes no other
-work. A reopened return keeps its preparation and loses all of its review. If it was filed, it can be
-reviewed again as soon as its businesses are filed. One that's on extension stays there. It's also proved
-that no return stands filed with a date before a correction to its own documents or its businesses'.
+**A corrected document reopens every dependent return for review.** It's proved that each correction reopens its
+own return and all that depend on it, however indirectly, and undoes no other work. A reopened return keeps its
+preparation and loses all of its review. If it was filed, it can be reviewed again as soon as its businesses are
+filed. One that's on extension stays there. It's also proved that a filed return's date is never earlier than a
+correction to its own documents or its businesses'.
 
-**Forecasts never use clients' hidden future behavior.** It's proved that the opening office has had
-nothing from the hidden future but the first week's mail. And if two seasons differ only in what's hidden,
-then after any move they still do and have the same forecast, unless it ended a day on which their mail
-differed. The clients' real habits and the season left alone are proved to be withheld until the end, and
-Undo never to take back a day.
+**Forecasts never use clients' hidden future behavior.** It's proved that you start out knowing nothing of that but
+the first week's mail. From then on, two seasons that differ only in what's hidden give the same forecast, move for
+move, until their mail differs. It's also proved that the clients' real habits and the season left alone are
+withheld until the end, and that Undo never takes back a day.
 
-The compiler keeps the hidden future and the seed private, and by the limits in package.stet it stops the
-code in forecast/ from making, replaying or reading a season. That the page hands the forecast today's
-office, and never shows one from a later day after a replay, is only tested. None of this stops someone
-from reading the seed in their browser's storage.
+The compiler keeps the hidden future and the seed private, and the limits in package.stet stop the forecast's code
+from making, replaying or reading a season. It's only tested that the forecast is given what the firm knows today,
+and that a replay never shows a forecast from a later day. Anyone can still read the seed in their browser's storage.
 
-**Running a forecast never alters the live season.** A forecast is a pure function of a copy of the
-office, and the compiler checks a claim that the task which runs it never writes to storage, where the
-season is kept. A page test checks it as well.
+**Running a forecast never alters the live season.** A forecast works on a copy of what the firm knows. The
+compiler checks that the code which runs it never writes to storage, where the season is kept.
 
-**An imagined future follows the same rules as the live season.** Both are proved to pass each day as
-`Future.next_morning` does: first the plan, and then all of the mail. So if the clients behave as in one
-of the futures and you only end days, the season ends as that future did, rush and all. A forecast is proved to
-count the futures in which each return is on time or late, and each future's filed and late returns. How the
-futures are drawn, turning those counts into percentages, and the figure for no plan are only tested.
+**An imagined future follows the same rules as the live season.** It's proved that both pass each day in the same
+way: first the plan, then the mail, then the work. So if the clients behave as in one of the futures and you only end
+days, the season ends as that future did, rush and all. It's also proved that a forecast rightly counts the futures
+in which each return is on time or late, and the filed and late returns in each future. How the futures are drawn,
+the percentages and the figure without the plan are only tested.
 
-**A rush never gives the firm more hours, and never loses work.** Whatever is rushed, it's proved that a day has
-just its own hours, that no preparation is ever lost, and that only a correction undoes a review. It's proved that
-the rushed return and the businesses that it waits for go ahead of all others whenever they're ready, each business
-ahead of those that wait for it. A rush is proved to last until you move or stop it, its return is filed or
-extended, or the deadline passes, and nothing but your own decision starts one. That a rush never files its return
-later than it would have been is only tested, as are the marks on the page and the journal's entries.
+**A rush never gives the firm more hours, and never loses work.** It's proved that a rush adds no hours to a day,
+that no preparation is ever lost, and that only a correction undoes a review. It's also proved that the rushed return
+and the businesses that it waits for go first whenever they're ready, each business ahead of those that wait for it.
+Only you can start a rush, and it lasts until you move or stop it, its return is filed or extended, or the deadline
+passes. That's proved too.
 
-**The plan never breaks a limit, and never acts on what the firm doesn't know.** It's proved that the plan
-only reminds clients whom you could have, and only with Chase daily on, that it never takes a day past two
-reminders, and that it leaves none unsent that could be. It passes over nobody who holds up more hours, or
-as many and comes first by name. It hires just those who are booked to start in two working days, and changes
-no return. Nobody is ever hired twice, or both hired and booked. Two seasons that differ only in what's
-hidden get the same reminders and hires as a day ends, whatever its mail. The Chase panel's list of whom it
-will remind, and the plan's entries in the journal, are only tested.
+That a rush never puts off its return's next filing is only tested. It promises nothing after that: if a correction
+reopens the return, it can end up later than with no rush, and even miss the deadline, unless you rush it again.
 
-**Compare help never changes the season or the plan.** The compiler checks that the function which runs it
-never writes to storage. It's proved that each option's starts can be booked, that putting an option in place
-of your bookings changes nothing else, and that none has higher total fees than the one marked best, or the
-same for lower wages. Which options there are, their figures, and the refusal to book from old ones are only
-tested.
+**The plan never breaks a limit, and never acts on what the firm doesn't know.** It's proved that the plan only
+sends reminders with Chase daily on, and only to clients whom you could have reminded. It sends as many as it can,
+up to the day's two, to those who hold up the most hours, with ties going by name. It hires just those who are booked
+to start in two working days, and changes no return. Nobody is ever hired twice, or both hired and booked. Its
+reminders and hires don't depend on anything that's hidden, even that day's mail.
 
-**After April 16, only a filed return that was reopened from then on can be extended, with those that
-depend on it.** It's proved that a return is marked with the day just when the mail takes it from filed to
-open, that a later request is accepted just when every return that it names is open and so marked, and that
-it touches no others but their dependents. It's also proved that such a return can be extended on each
-morning that it's still open, through April 23. The panel, the files and Play's stops are only tested.
+**Compare help never changes the season or the plan.** The compiler checks that the code which runs it never writes
+to storage. It's proved that each option can be booked, and that trying one replaces your bookings and nothing else.
+It's also proved that the best has the highest net fees of the options, and the lowest wages in a tie. Dates that it
+doesn't try, including your own bookings, may do better. Which options there are, their figures, and the refusal to
+book from old ones are only tested.
 
-**The end of the season quotes the forecast that March 22 really gave.** It's proved that the number of
-futures that's given as March 22 ends is kept, that no later move changes it, and that the ending is handed
-that number and the opening office. That the page gives the number that's chosen, and runs the same forecast
-from them, is only tested. The limits in package.stet let no view run a forecast, which would freeze the page.
+**After April 16, you can only extend a filed return that was reopened on or after that day, with those that depend
+on it.** It's proved that no other return can be extended then, and that such a return can be, on each morning that
+it's still open, through April 23. A correction in April 23's own mail comes too late for that. That Play stops for
+these returns is only tested.
+
+**The end of the season quotes the forecast that March 22 gave before any decision.** It's proved that the number of
+futures is saved as March 22 ends, that no later move changes it, and that the ending is given that number and the
+firm as it stood that morning. It's only tested that this is the number you chose, and that the same forecast is run
+from them.
 
 These are also proved:
 
@@ -107,20 +103,20 @@ These are also proved:
   that are ready. Apart from a rush, they take businesses first, and then whoever's documents were complete
   first. Ties are only tested.
 - A decision is accepted just when the rules for reminders, hires, bookings, extensions and rushes allow it,
-  and has just its own effect on the office. A refused one changes nothing. The limits and dates come from
-  the code's constants, whose values are only tested.
+  and has no effect but its own. A refused one changes nothing.
 - Extending a return extends all that depend on it and no others, and never takes back a filed one. An
   extended return stays extended, and gets no more work.
-- A correction's entry in the journal names just the returns under it that had some review and aren't on
-  extension. That it's made from that morning's caseload, and its wording, are only tested.
+- A correction's entry in the journal names just the returns that it reopened which had some review and aren't on
+  extension. That it goes by that morning's reviews is only tested.
 - No move changes the clients' hidden habits or luck.
-- The live season is rebuilt from its seed and a list of moves, and each of those is played once, in order.
-  That it's given all the saved moves, and the season left alone none of them, is only tested.
-- At most a tenth of the values that an 8-in-10 range is made from lie beyond each of its ends.
+- A season is rebuilt from its seed and a list of moves, each played once and in order. It's only tested that the
+  live season gets all of your saved moves, and the season left alone none of your decisions.
+- In an "8 in 10" range, at most a tenth of the figures fall below it, and at most a tenth above. That these are
+  the right figures from each future is only tested.
 
 Everything else is only tested. That includes how often documents and corrections come, the odds of each
-habit, the advice on reminders and hires, the day on which a return is likely to be filed and what holds
-it up, fees, the rest of the journal, End day's question, the List, and saving. One test checks that
+habit, the advice on reminders and hires, the list of whom the plan will remind, the day on which a return is likely
+to be filed and what holds it up, fees, the rest of the journal, End day's question, and saving. One test checks that
 chances come true about as often as they say, over 60 seasons. The forecast knows how the simulated habits
 work, though not who has which, so it's better calibrated than one for a real firm would be.
 
@@ -187,6 +183,8 @@ work, though not who has which, so it's better calibrated than one for a real fi
 | forecast/ | Beliefs about clients, the futures, the advice and the comparison of help |
 | game.stet, forecaster.stet, autoplay.stet, spotlight.stet | The page's state |
 | views/ | Each part of the page, beside its styles and tests |
+
+The limits in package.stet let no view run a forecast, which would freeze the page.
 
 The page uses Stet's look, data table, dialogs, tabs, toasts, tooltips, shortcuts, list keys and icons.
 The map isn't an extra/tree_view, because an owner can have two businesses, and it reflows in place of
