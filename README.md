@@ -21,16 +21,6 @@ been tried in Chromium.
     stet test           # runs the tests, a few of which need Chromium
     stet release        # writes the site to site/dist
 
-## An open question
-
-**Should a rush take along the businesses that its return waits for?** Here it does, and they go just ahead of
-it. The ticket wants a rushed return "filed as soon as the firm can manage", but also says that it goes "ahead of
-businesses" and that "otherwise the order is as now". For an owner those clash, since she can't be reviewed until
-her business is filed, and none of the ticket's cases rushes one. Moving her alone would leave her business in the
-queue, and even take the preparers off it. In season 2, Tariq Reyes is filed on April 7 with no rush. Rushed on
-April 5, he's filed on April 6, but it would be April 8 if he were moved alone. For a return with no business left
-to wait for, the order is just as the ticket says. The choice is made in `urgency`, in rules/staff.stet.
-
 ## The rules it keeps
 
 The proofs are about the firm's rules and the forecast. What the page draws, and the limits and dates that are set
@@ -66,11 +56,13 @@ days, the season ends as that future did, rush and all. It's also proved that a 
 in which each return is on time or late, and the filed and late returns in each future. How the futures are drawn,
 the percentages and the figure without the plan are only tested.
 
+**A rush takes along the businesses that its return waits for.** An owner can't be reviewed until they're filed, so
+moving her alone would only take the preparers off them. It's proved that the rushed return and those businesses go
+first whenever they're ready, each business ahead of those that wait for it.
+
 **A rush never gives the firm more hours, and never loses work.** It's proved that a rush adds no hours to a day,
-that no preparation is ever lost, and that only a correction undoes a review. It's also proved that the rushed return
-and the businesses that it waits for go first whenever they're ready, each business ahead of those that wait for it.
-Only you can start a rush, and it lasts until you move or stop it, its return is filed or extended, or the deadline
-passes. That's proved too.
+that no preparation is ever lost, and that only a correction undoes a review. Only you can start a rush, and it lasts
+until you move or stop it, its return is filed or extended, or the deadline passes. That's proved too.
 
 That a rush never puts off its return's next filing is only tested. It promises nothing after that: if a correction
 reopens the return, it can end up later than with no rush, and even miss the deadline, unless you rush it again.
