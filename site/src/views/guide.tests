@@ -1,4 +1,4 @@
-import test_tabs { css, role }
+import test_tabs { css, role, wait }
 import ../rules/season { Move }
 import ../visits { days, open_after, press, text_of }
 
@@ -45,6 +45,23 @@ test "a key that's held, typed in a search or pressed over a file doesn't burn d
   tab.click(role(:tab, "List"))
   tab.press_in(css("input[type=search]"), "e")
   expect text_of(tab, ".today") == "Tuesday, April 13"
+}
+
+test "typing in one of the List's menus plays nothing, and the keys work again once it's closed" {
+  set_time_limit(120s)
+  tab = open_after([], seed: 22)
+  press(tab, "Remind Granite Vets")
+  tab.click(role(:tab, "List"))
+  tab.click(role(:button, each("Filter by Kind", "Filter by Stage", "Columns")))
+  if each(false, true) { tab.focus(css(".table-choices label:first-child input")) }
+  for key in "personalu?".chars { tab.press("{key}") }
+  wait(5s)
+  expect text_of(tab, ".today") == "Monday, March 22" and tab.is_visible("Play")
+  expect tab.count(css(".guide")) == 0 and tab.is_visible("Sent today")
+
+  tab.press("escape")
+  tab.press("e")
+  expect text_of(tab, ".today") == "Tuesday, March 23"
 }
 
 test "the guide explains the plan, and says that the forecast counts on it" {
