@@ -32,6 +32,12 @@ pub fn press(tab: BrowserTab, label: Str) {
 
 pub fn text_of(tab: BrowserTab, selector: Str) -> Text { tab.texts(css(selector)).join(" | ") }
 
+// The labels in `screen()` that stand between these marks, such as '[' and ']' for the buttons.
+pub fn labels_between(tab: BrowserTab, opening: u8, closing: u8) -> List<Text> {
+  screen = tab.screen()
+  screen.split(opening).list()[1..].map(rest => Text(rest.cut(closing).0))
+}
+
 // The one percentage in an element's own style, which is how long a bar is drawn.
 pub fn drawn_percent(tab: BrowserTab, selector: Str) -> Int {
   style = tab.attribute(css(selector), "style") else panic("it has no style")

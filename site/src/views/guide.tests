@@ -1,6 +1,6 @@
-import test_tabs { css, role, wait }
+import test_tabs { BrowserTab, css, role, wait }
 import ../rules/season { Move }
-import ../visits { days, open_after, press, text_of }
+import ../visits { days, labels_between, open_after, press, text_of }
 
 with test_tabs
 
@@ -62,6 +62,51 @@ test "typing in one of the List's menus plays nothing, and the keys work again o
   tab.press("escape")
   tab.press("e")
   expect text_of(tab, ".today") == "Tuesday, March 23"
+}
+
+fn expect_shortcuts_idle(tab: BrowserTab) {
+  saved = tab.stored(:local, "season")
+  for command in commands {
+    tab.press(command.keys)
+    expect tab.stored(:local, "season") == saved
+    expect tab.is_visible("Play") and tab.count(css("dialog")) == 0
+  }
+}
+
+// This finds the menus and fields on the page, so it also covers any that are added.
+test "no shortcut does anything in any menu or field" {
+  set_time_limit(120s)
+  tab = open_after(days(each(15, 19, 25)) + [Move.decide(:hire(:assistant))])
+  tab.click(role(:tab, "List"))
+  openers = "[popovertarget], [aria-haspopup]"
+  (menus, fields) = (tab.texts(css(openers)), labels_between(tab, '<', ':'))
+  expect menus.size >= 3 and fields.size >= 2
+
+  for field in fields {
+    tab.focus(field)
+    expect_shortcuts_idle(tab)
+    if field == "Search" { tab.type(field, "") }
+  }
+
+  for menu in menus {
+    tab.click(css(openers, text: menu))
+    expect_shortcuts_idle(tab)
+    tab.press("tab")
+    expect_shortcuts_idle(tab)
+    tab.press("escape")
+  }
+
+  tab.press("?")
+  expect tab.count(css(".guide")) == 1
+}
+
+test "a tooltip isn't a menu, so the keys work while one shows" {
+  tab = open_after(days(15))
+  tab.hover("Guide")
+  wait(2s)
+  expect tab.is_visible("How it works")
+  tab.press("e")
+  expect text_of(tab, ".today") == "Tuesday, April 13"
 }
 
 test "the guide explains the plan, and says that the forecast counts on it" {
