@@ -89,6 +89,9 @@ futures is saved as March 22 ends, that no later move changes it, and that the e
 firm as it stood that morning. It's only tested that this is the number you chose, and that the same forecast is run
 from them.
 
+**A key that's typed in a menu or a field never ends a day, starts Play or undoes a decision.** While a menu is open,
+no shortcut works, wherever the focus is. This is only tested.
+
 These are also proved:
 
 - Each day the preparers and the reviewer work exactly that day's hours, unless they run out of returns

@@ -16,15 +16,20 @@ import ./views/reminders { Reminders }
 import ./views/staffing { Staffing }
 import ./views/top_bar { TopBar }
 
+// A menu's button keeps the focus when it opens, so where a key was pressed doesn't tell. Toasts and
+// tooltips are popovers too, but manual ones.
+fn is_menu_open() -> Bool {
+  not Window.find("[popover=auto]:popover-open", "id").is_empty()
+}
+
 view Page() {
   var keys = shortcuts.Listener()
 
   <div
     class.stale={not forecaster.is_current}
     on.keydown={
-      if not event.repeat and @keys.press(event, guide.commands) is some(shortcut) {
-        guide.run(shortcut)
-      }
+      if event.repeat or is_menu_open() { return }
+      if @keys.press(event, guide.commands) is some(shortcut) { guide.run(shortcut) }
     }
   >
     <TopBar/>
