@@ -22,6 +22,9 @@ limits site
   // No control can end a day without the question that April 16 calls for.
   only site/src/views/end_of_day, site/src/autoplay may use site/src/game.end_day
 
+  // Every question is asked by the code that refuses a yes once another tab has changed the season.
+  only site/src/views/questions may use widgets/dialog.confirm
+
   // Days pass only in the code that's proved to follow Future.next_morning.
   only site/src/rules/future, site/src/rules/season, site/src/forecast/forecast may use site/src/rules/office.Office.work_day
 

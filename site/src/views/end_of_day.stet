@@ -1,9 +1,7 @@
 // Ending the day by hand, with the button or the key.
-import widgets/dialog
-import widgets/toasts
-import ../autoplay
 import ../game
 import ../rules/calendar { last_extension_day }
+import ./questions
 import ./words
 
 // A day can't be taken back, so the one that closes extensions is asked about first.
@@ -12,23 +10,16 @@ pub action request() {
 
   game.catch_up()
   if game.firm.today == last_extension_day and game.firm.open_count() > 0 {
-    autoplay.pause()
-    changes = game.changes_from_other_tabs
-    is_sure = await dialog.confirm(
+    is_sure = await questions.confirm(
       "End the last day for extensions?",
       detail: "Extensions will close, with {words.returns(game.firm.open_count())} still open. "
         + "After today you can only extend a filed return that a correction reopens.",
       accept: "End the day",
+      outcome: "no day was ended",
       decline: "Not yet",
       is_destructive: true,
     )
     if not is_sure { return }
-
-    game.catch_up()
-    if game.changes_from_other_tabs != changes {
-      toasts.show("The season moved on, so no day was ended.", kind: :warning)
-      return
-    }
   }
 
   game.end_day()
