@@ -92,6 +92,11 @@ from them.
 **A key that's typed in a menu or a field never ends a day, starts Play or undoes a decision.** While a menu is open,
 no shortcut works, wherever the focus is. This is only tested.
 
+**Your answer to a question never acts on a season that another tab has changed since it was asked.** Start over, End
+the day and Extend them then change nothing, and say so. The limits in package.stet let only one function ask a
+question, and what that does is only tested. A change that was made and undone counts, unless the tab was frozen for
+both.
+
 These are also proved:
 
 - Each day the preparers and the reviewer work exactly that day's hours, unless they run out of returns
@@ -154,8 +159,7 @@ work, though not who has which, so it's better calibrated than one for a real fi
   filed. A request that names any other return is refused whole. April 23's own mail comes too late.
 - After April 16 the Extend panel lists every such return, a banner counts them and leads there, and Play stops
   on a morning that brings a new one.
-- On April 16, if any return is open, End day asks first, and ends no day if another tab changes the season
-  meanwhile. No other day asks, and nor does Play.
+- On April 16, if any return is open, End day asks first. No other day asks, and nor does Play.
 - "Was the forecast right?" quotes March 22's forecast from before any decision, at the number of futures
   that was chosen when that day ended. A season that was saved without that number uses 400.
 - After the deadline, the List says which returns were late, puts them first and can be filtered to them.
@@ -166,6 +170,8 @@ work, though not who has which, so it's better calibrated than one for a real fi
 - While a forecast is being run, the last one's figures stay up, faded. A return that it had on extension
   shows no chance until the new one comes.
 - Tabs share one season, and Play stops when another tab changes it. Play goes on in a hidden tab.
+- New season asks first if the saved season is under way, even in a tab that has missed its start. A tab that has
+  missed another's move refuses to replay.
 - The season is in ordinary browser storage, so a browser that's killed can lose the last minute of moves.
 - If the saved season can't be read, the page says so and opens the first one. At the next move, the old
   text is kept in the browser's storage as `season.unread`.

@@ -1,6 +1,4 @@
 // Putting returns on extension: the least likely to finish, and later those that are reopened.
-import widgets/dialog
-import widgets/toasts
 import ../autoplay
 import ../forecaster
 import ../game
@@ -10,6 +8,7 @@ import ../rules/tax_return { ReturnId }
 import ../spotlight
 import ./dates { LongDate }
 import ./decision_panel { DecisionPanel }
+import ./questions
 import ./tile { ClientLink }
 import ./tones
 import ./words
@@ -181,9 +180,9 @@ action extend(ids: List<ReturnId>) {
 
   autoplay.pause()
   spotlight.point_at(none)
-  (shown, swept) = (copy game.firm, swept_up(ids))
+  swept = swept_up(ids)
   if swept.size > 1 {
-    names = words.list(swept.map(id => shown.caseload.returns[id].client))
+    names = words.list(swept.map(id => game.firm.caseload.returns[id].client))
     reason = if swept.size > ids.size {
       "Those who wait for an extended business are extended with it. "
     } else {
@@ -191,18 +190,14 @@ action extend(ids: List<ReturnId>) {
     }
 
     detail = "{reason}This covers {names}, and gives up {words.dollars(fees_lost(swept))} in fees."
-    is_sure = await dialog.confirm(
+    is_sure = await questions.confirm(
       "Put {swept.size} returns on extension?",
       detail: detail,
       accept: "Extend them",
+      outcome: "nothing was extended",
     )
     if not is_sure { return }
   }
 
-  // The season can move on in another tab while the question is open.
-  if game.firm == shown {
-    game.decide(:extend(ids))
-  } else {
-    toasts.show("The season moved on, so nothing was extended.", kind: :warning)
-  }
+  game.decide(:extend(ids))
 }

@@ -1,8 +1,8 @@
 // Starting over.
-import widgets/dialog
 import ../autoplay
 import ../game
 import ../spotlight
+import ./questions
 
 fn clear_the_desk() {
   autoplay.pause()
@@ -10,6 +10,7 @@ fn clear_the_desk() {
 }
 
 pub fn with_same_clients() {
+  if not questions.is_unchanged_since(game.changes_from_other_tabs, "it wasn't replayed") { return }
   clear_the_desk()
   game.restart()
 }
@@ -18,13 +19,14 @@ pub fn with_same_clients() {
 pub action with_new_clients() {
   skip if running
 
-  autoplay.pause()
+  game.catch_up()
   if game.has_begun and not game.firm.is_closed() {
     detail = "You'll get a new firm with new clients, and this season will be lost."
-    is_sure = await dialog.confirm(
+    is_sure = await questions.confirm(
       "Give up this season?",
       detail: detail,
       accept: "Start over",
+      outcome: "no new one was started",
       is_destructive: true,
     )
     if not is_sure { return }

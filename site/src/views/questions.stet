@@ -26,7 +26,8 @@ pub fn confirm(
   is_sure and is_unchanged_since(changes, outcome)
 }
 
-fn is_unchanged_since(changes: Int, outcome: Str) -> Bool {
+// `changes` is what game.changes_from_other_tabs was. This looks for any that the tab has missed.
+pub fn is_unchanged_since(changes: Int, outcome: Str) -> Bool {
   game.catch_up()
   if game.changes_from_other_tabs == changes { return true }
   toasts.show("The season moved on, so {outcome}.", kind: :warning)
