@@ -84,6 +84,32 @@ INKED = """async (picture, selector, y) => {
   });
 }"""
 
+# A mark is anything that tells by its paint and not by words. This lists every element and ::before, so that two
+# lists line up, with the kinds of paint that each has and a description of how it looks.
+PAINTS = """() => {
+  const elements = [...document.querySelectorAll("body *:not(svg *, input, select, [popover], [popover] *)")];
+  const background = matchMedia("(prefers-color-scheme: dark)").matches ? "(0, 0, 0" : "(255, 255, 255";
+  return elements.flatMap(it => [null, "::before"].map(part => {
+    const style = getComputedStyle(it, part);
+    const color = style.backgroundColor;
+    const fill = color.includes(background) || /^rgba.*, 0[)]$/.test(color) ? "" : color;
+    const paints = Object.entries({
+      fill,
+      gradient: style.backgroundImage.includes("gradient"),
+      stripe: style.boxShadow.includes("inset"),
+    }).filter(([_, has]) => has).map(([kind]) => kind);
+    const is_wordless = part ? style.content != "none" : !it.textContent && !it.matches("button, svg");
+    const is_in_picture = !part && !!it.parentElement.closest("[aria-hidden=true]");
+    return {
+      name: `${it.parentElement.className} > ${it.localName}.${it.className}${part ?? ""}`,
+      group: `${elements.indexOf(it.parentElement)}${part}`,
+      is_mark: it.checkVisibility() && (is_wordless || is_in_picture),
+      paints,
+      look: [fill, style.color, style.backgroundImage, style.boxShadow, style.borderTop].join(),
+    };
+  }));
+}"""
+
 
 @contextlib.contextmanager
 def open_tab(chromium):
@@ -132,6 +158,32 @@ def check_march_22(tab, scheme):
     expect("Kestrel Print's dots in a file", dots(".file", kestrel_print), "●○●")
 
 
+def check_marks(tab, scheme):
+    """Whatever is on the screen, no mark loses its paint, and no two that stand together come to look alike."""
+    tab.set_colors(scheme, is_forced=False)
+    usual = tab.run(PAINTS)
+    tab.set_colors(scheme, is_forced=True)
+    faults, first_looks = set(), {}
+    for before, after in zip(usual, tab.run(PAINTS), strict=True):
+        needed = [it for it in before["paints"] if before["is_mark"] or it == "gradient"]
+        faults.update(f"{before['name']} loses its {it}" for it in needed if it not in after["paints"])
+        if before["is_mark"] and first_looks.setdefault((after["group"], after["look"]), before["look"]) != before["look"]:
+            faults.add(f"{before['name']} looks like its neighbor")
+    assert any(it["is_mark"] for it in usual)
+    return faults
+
+
+def check_every_screen(tab, scheme):
+    faults = set()
+    decisions = [{"decide": {"extend": [2]}}, {"decide": {"rush": 1}}]
+    for moves in ([], ["end_day"] * 19 + decisions, decisions + ["end_day"] * 25):
+        tab.open_after(moves)
+        faults |= check_marks(tab, scheme)
+        tab.open_file("Orchard Realty")
+        faults |= check_marks(tab, scheme)
+    expect(f"the marks that are lost in {scheme}", sorted(faults), [])
+
+
 def main():
     chromium = os.environ.get("CHROME_PATH") or shutil.which("chromium") or shutil.which("google-chrome")
     if not chromium:
@@ -141,6 +193,7 @@ def main():
 
     with open_tab(chromium) as tab:
         for scheme in ("light", "dark"):
+            check_every_screen(tab, scheme)
             check_march_22(tab, scheme)
 
 
