@@ -19,6 +19,7 @@ been tried in Chromium.
     stet run --watch    # serves it at http://127.0.0.1:8080
     stet prove          # proves the claims
     stet test           # runs the tests, a few of which need Chromium
+    stet test --scripts # also checks high contrast, which needs Python too
     stet release        # writes the site to site/dist
 
 ## The rules it keeps
@@ -96,6 +97,11 @@ no shortcut works, wherever the focus is. This is only tested.
 the day and Extend them then change nothing, and say so. The limits in package.stet let only one function ask a
 question, and what that does is only tested. A change that was made and undone counts, unless the tab was frozen for
 both.
+
+**In high contrast, the dots, bars and charts tell what they do in ordinary colors.** Each has the class `graphic`, so it
+keeps its green, amber and red, and takes its other colors from your theme. Stet's page tests can't turn high contrast
+on, so test/high_contrast.py checks this in Chromium's emulation of it, light and dark. The lines of the Map and the
+fan chart were only checked by eye, and nothing has been tried in a real Windows theme.
 
 These are also proved:
 

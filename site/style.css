@@ -36,6 +36,21 @@ h2, h3 { font-family: var(--font-heading) }
 .forecasted { transition: opacity 200ms }
 .stale .forecasted { opacity: 0.6; transition-delay: 250ms }
 
+/* High contrast removes backgrounds, and gives all text and borders one color. A graphic tells by its
+   paint, so it keeps its tones, and takes the rest of its colors from the person's theme. */
+@media (forced-colors: active) {
+  .graphic {
+    forced-color-adjust: none;
+    color: CanvasText;
+    --foreground: CanvasText;
+    --muted-foreground: CanvasText;
+    --border: CanvasText;
+    --card: Canvas;
+  }
+
+  .graphic:focus-visible, .graphic :focus-visible { outline: 2px solid Highlight; outline-offset: 2px }
+}
+
 @media (prefers-reduced-motion: reduce) {
   * { transition: none !important; animation: none !important }
 }

@@ -60,7 +60,7 @@ class Tab:
         saved = {"futures": "100", "season": json.dumps({"seed": 22, "moves": moves})}
         self.run("saved => { Object.assign(localStorage, saved) }", saved)
         self.call("Page.navigate", url=self.address)
-        self.wait_for(":is(.range, .debrief):not(.stale *)")
+        self.wait_for(":is(.range, .judgment .date):not(.stale *)")
 
     def open_file(self, client):
         self.run("name => [...document.querySelectorAll('.client')].find(it => it.innerText == name).click()", client)

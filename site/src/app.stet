@@ -16,8 +16,8 @@ import ./views/reminders { Reminders }
 import ./views/staffing { Staffing }
 import ./views/top_bar { TopBar }
 
-// A menu's button keeps the focus when it opens, so where a key was pressed doesn't tell. Toasts and
-// tooltips are popovers too, but manual ones.
+// A menu's button keeps the focus when it opens, so where a key was pressed doesn't tell. Toasts
+// and tooltips are popovers too, but manual ones.
 fn is_menu_open() -> Bool {
   not Window.find("[popover=auto]:popover-open", "id").is_empty()
 }

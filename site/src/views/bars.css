@@ -3,3 +3,7 @@ li { display: grid; grid-column: 1 / -1; grid-template-columns: subgrid; align-i
 .track { height: 0.45rem; border-radius: 1rem; background: var(--secondary); overflow: hidden }
 i { display: block; height: 100%; background: var(--bar, var(--muted-foreground)); transition: width 400ms }
 b { text-align: end; font-weight: 600; font-variant-numeric: tabular-nums }
+
+@media (forced-colors: active) {
+  .track { outline: 1px solid }
+}

@@ -8,7 +8,7 @@ pub view Bars(label: Str, shares: [Share]) {
     for it in shares {
       <li>
         <span>{it.label}</span>
-        <span class="track"><i style.width="{it.share * 100.0}%"></i></span>
+        <span class="track graphic"><i style.width="{it.share * 100.0}%"></i></span>
         <b>{words.chance(it.share)}</b>
       </li>
     }

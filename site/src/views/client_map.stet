@@ -19,7 +19,7 @@ pub view ClientMap() {
 }
 
 view Legend() {
-  <div class="legend">
+  <div class="legend graphic">
     <h3>"Businesses, and the owners who wait for them"</h3>
     <span class="documents">"Documents: ● in, ○ missing"</span>
     <span>"Chance on time:"</span>

@@ -39,7 +39,7 @@ pub view Debrief(hindsight: Hindsight) {
 view Outcome(title: Str, ending: Office) {
   <div class="outcome">
     <h3>{title}</h3>
-    <div class="squares" aria-hidden="true">
+    <div class="squares graphic" aria-hidden="true">
       for _ in 0..ending.filed_count() { <i data-tone="filed"></i> }
       for _ in 0..ending.extended_count() { <i data-tone="extended"></i> }
       for _ in 0..ending.open_count() { <i data-tone="unlikely"></i> }

@@ -47,12 +47,12 @@ view Caption() {
   <figcaption>
     <strong>"Returns filed"</strong>
     if game.firm.is_closed() {
-      <span class="key so-far">"With you"</span>
-      <span class="key left-alone">"Left alone"</span>
+      <span class="graphic key so-far">"With you"</span>
+      <span class="graphic key left-alone">"Left alone"</span>
     } else {
-      <span class="key so-far">"So far"</span>
-      <span class="key middle">"Median"</span>
-      <span class="key band">"8 in 10"</span>
+      <span class="graphic key so-far">"So far"</span>
+      <span class="graphic key middle">"Median"</span>
+      <span class="graphic key band">"8 in 10"</span>
       <select
         aria-label="Futures to run"
         value={forecaster.runs}

@@ -6,3 +6,7 @@ h3 { margin: 0.8rem 0 0.35rem; font: 600 0.8rem var(--font-sans); color: var(--m
 .days i { flex: 1; background: linear-gradient(var(--good), var(--good)) bottom / 100% var(--height) no-repeat }
 .days i:hover, .days i:focus-visible { background-color: var(--secondary) }
 .ends { display: flex; justify-content: space-between; font-size: 0.72rem; color: var(--muted-foreground) }
+
+@media (forced-colors: active) {
+  .days { border-color: currentColor }
+}

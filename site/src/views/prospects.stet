@@ -48,7 +48,7 @@ view FilingDays(made: Forecast, id: ReturnId) {
   }
 
   <h3>"The day it's filed, across the futures"</h3>
-  <div class="days" role="group" aria-label="How many futures file it on each day">
+  <div class="days graphic" role="group" aria-label="How many futures file it on each day">
     for at, count in @counts key at {
       label = "{calendar.short_date(made.today + at)}: {count.with_noun("future", "futures")}"
       <i

@@ -40,3 +40,8 @@ i.in { background: currentColor }
 
 .client-link { display: inline; width: auto; font: inherit; font-weight: 600; text-align: start }
 .client-link:hover { text-decoration: underline; background: none }
+
+@media (forced-colors: active) {
+  .tile { border-color: var(--tone) }
+  .chance, .stage b { color: inherit }
+}

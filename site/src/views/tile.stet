@@ -15,7 +15,7 @@ pub view Tile(id: ReturnId) {
   live chance = forecaster.chance(id)
 
   <button
-    class="plain tile"
+    class="plain tile graphic"
     class.business={@item.is_business()}
     class.rushed={game.firm.rushed == id}
     class.lit={spotlight.lit.get(id) == true}

@@ -57,3 +57,15 @@ span.deadline { color: #ffab9b }
   li { height: 0.6rem; font-size: 0 }
   .strip p { flex-wrap: wrap; gap: 0 0.6rem; font-size: 0.7rem }
 }
+
+/* In high contrast the bar isn't always dark, so the strip's tones have to follow the theme. */
+@media (forced-colors: active) {
+  ol, span.cutoff, span.deadline { forced-color-adjust: none; color-scheme: light dark }
+  li, li.past { background: color-mix(in srgb, currentColor 13%, Canvas); outline: 1px solid; outline-offset: -1px }
+  li.past { color: GrayText; outline-style: dotted }
+  li.now { background: Highlight; color: HighlightText }
+  li.cutoff { box-shadow: inset 0 -4px var(--shaky) }
+  li.deadline { box-shadow: inset 0 -4px var(--bad) }
+  span.cutoff { color: var(--shaky) }
+  span.deadline { color: var(--bad) }
+}

@@ -56,7 +56,7 @@ pub view TopBar() {
 
 view DayStrip(today: Day) {
   <div class="strip">
-    <ol aria-hidden="true">
+    <ol class="graphic" aria-hidden="true">
       for day in 0..season_length {
         <li
           class.past={day < today}
