@@ -70,6 +70,45 @@ test "Play carries out the best option" {
   )
 }
 
+const preparer_from_april_7 = [chase_daily] + days(5) + [Move.decide(:replan(:book(:preparer, 17)))]
+
+const and_assistant_from_april_8 =
+  preparer_from_april_7 + [Move.decide(:replan(:book(:assistant, 18)))]
+
+test "bookings that aren't an option get the first row, and can be the best" {
+  set_time_limit(120s)
+  tab = open_after(and_assistant_from_april_8, seed: 22)
+  saved = tab.stored(:local, "season")
+  press(tab, "Compare help")
+  expect text_of(tab, ".verdict b") == "Best: keep your bookings."
+  expect tab.texts(css(".options td"))[..4] == [
+    "Your bookings Best Temp preparer from Apr 7 and office assistant from Apr 8, for $2,610",
+    "1.7",
+    "$60,460",
+    "Current",
+  ]
+  expect tab.count(css(".options tbody tr")) == 14 and tab.count(css(".options td button")) == 13
+  expect tab.texts(css(".options tbody tr"))
+    .has("Both helpers From Apr 12, for $2,100 2.3 $60,340 Book")
+  expect text_of(tab, ".figures .forecasted") == "$60,460" and tab.stored(:local, "season") == saved
+}
+
+test "your bookings can lose, and their row goes once an option is booked" {
+  set_time_limit(120s)
+  tab = open_after(preparer_from_april_7, seed: 22)
+  press(tab, "Compare help")
+  expect tab.texts(css(".options td"))[..4]
+    == ["Your bookings Temp preparer from Apr 7, for $1,170", "8.6", "$54,390", "Current"]
+  expect text_of(tab, ".verdict b") == "Best: both helpers from Apr 12."
+
+  press(tab, "Book Both helpers from Apr 12")
+  press(tab, "Compare help")
+  expect tab.count(css(".options tbody tr")) == 13
+    and not text_of(tab, ".options").contains("Your bookings")
+  expect text_of(tab, "tr:has(.best) td")
+    == "Both helpers Best From Apr 12, for $2,100 | 2.3 | $60,340 | Current"
+}
+
 const preparer_hired_on_april_8 = days(13) + [Move.decide(:hire(:preparer))]
 
 test "whatever another tab changes, during a comparison or after it, those figures can't be booked" {
@@ -122,12 +161,14 @@ test "no day passes behind a comparison" {
 
 test "every option fits with its button, even on a phone" {
   set_time_limit(120s)
-  tab = open_after([chase_daily], seed: 22)
+  unbooked: List<Move> = [chase_daily]
+  (moves, bookable) = each((unbooked, 15), (and_assistant_from_april_8, 13))
+  tab = open_after(moves, seed: 22)
   press(tab, "Compare help")
-  for width in [320, 360, 430, 1280] {
+  for width in [320, 360, 390, 430, 1280] {
     tab.resize(width, 740)
     expect not tab.overflows_horizontally(css("html, .compare, .options, .options td"))
     buttons = tab.bounding_boxes(css(".options td button"))
-    expect buttons.size == 15 and buttons.all(box => box.x + box.width <= F64(width))
+    expect buttons.size == bookable and buttons.all(box => box.x + box.width <= F64(width))
   }
 }
