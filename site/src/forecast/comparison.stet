@@ -93,6 +93,10 @@ fn best_of(trials: [Trial]) -> Size {
 pub fn of(office: Office, runs: Runs) -> Comparison uses nothing {
   claim is_best(result.trials, result.best)
 
+  // Whoever follows the best is never likely to earn less than by leaving their bookings alone.
+  spec as_booked = forecast.of(office, forecast.imagine_futures(office, runs))
+  claim result.trials[result.best].total_fees >= as_booked.endings.sum(ending => ending.net_fees)
+
   futures = forecast.imagine_futures(office, runs)
   trials = options(office).map(bookings => try_out(bookings, office, futures))
   Comparison { best: best_of(trials), trials }
