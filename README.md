@@ -76,9 +76,11 @@ reminders and hires don't depend on anything that's hidden, even that day's mail
 
 **Compare help never changes the season or the plan.** The compiler checks that the code which runs it never writes
 to storage. It's proved that each option can be booked, and that trying one replaces your bookings and nothing else.
-It's also proved that the best has the highest net fees of the options, and the lowest wages in a tie. Dates that it
-doesn't try, including your own bookings, may do better. Which options there are, their figures, and the refusal to
-book from old ones are only tested.
+It's also proved that the best has the highest net fees of the rows, and the lowest wages in a tie. Dates that it
+doesn't try may do better. Which options there are, their figures, and the refusal to book from old ones are only tested.
+
+**Compare help's Best never has lower likely net fees than your present bookings.** This is proved of the total over
+the futures, against the forecast of the firm as it stands. That the page shows those totals' averages is only tested.
 
 **After April 16, you can only extend a filed return that was reopened on or after that day, with those that depend
 on it.** It's proved that no other return can be extended then, and that such a return can be, on each morning that
@@ -139,7 +141,8 @@ work, though not who has which, so it's better calibrated than one for a real fi
   day two working days before that. Hiring by hand drops the booking, so a booked helper's "on time" gain is
   that of hiring today instead.
 - Compare help tries no more help, each helper who isn't hired and both, from the earliest day and each later
-  Monday, in place of your bookings. The best has the highest average fees before rounding, then the lowest
+  Monday, in place of your bookings. If those aren't one of the options, they get the first row, "Your bookings",
+  which can't be booked but can be the best. The best has the highest average fees before rounding, then the lowest
   wages, and then comes first in the list. It pauses Play. Once the season or the number of futures has
   changed, its figures are taken down until you compare again. If its worker can't load, it says that it
   couldn't be run.

@@ -16,8 +16,8 @@ pub data Trial {
   total_fees: Int,
 }
 
-// `best` is a position in `trials`.
-pub data Comparison { trials: List<Trial>, best: Size }
+// `best` is a position in `trials`. If the owner's own bookings aren't an option, they come first.
+pub data Comparison { trials: List<Trial>, best: Size, starts_with_own: Bool }
 
 spec fn can_all_be_booked(bookings: Bookings, office: Office) -> Bool {
   every help: Help {
@@ -98,6 +98,9 @@ pub fn of(office: Office, runs: Runs) -> Comparison uses nothing {
   claim result.trials[result.best].total_fees >= as_booked.endings.sum(ending => ending.net_fees)
 
   futures = forecast.imagine_futures(office, runs)
-  trials = options(office).map(bookings => try_out(bookings, office, futures))
-  Comparison { best: best_of(trials), trials }
+  var tried = options(office)
+  starts_with_own = not tried.has(office.plan.bookings)
+  if starts_with_own { tried.insert(0, office.plan.bookings) }
+  trials = tried.map(bookings => try_out(bookings, office, futures))
+  Comparison { best: best_of(trials), trials, starts_with_own }
 }

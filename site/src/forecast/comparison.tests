@@ -37,9 +37,28 @@ test "the options start on the earliest day and each later Monday, and leave out
   expect [22, 23, 25].map(ended => options(office_after(days(ended))).size) == [4, 1, 1]
 }
 
-test "what's booked already makes no difference to a comparison" {
-  booked = Move.decide(:replan(:book(:assistant, each(9, 10))))
-  expect of(office_after([chase_daily, booked]), 5) == of(office_after([chase_daily]), 5)
+test "what's booked already makes no difference to the options, and comes first if it isn't one" {
+  (start, added) = each((9, 1), (10, 0))
+  booked = of(office_after([chase_daily, :decide(:replan(:book(:assistant, Day(start))))]), 5)
+  unbooked = of(office_after([chase_daily]), 5)
+  expect booked.trials[added..] == unbooked.trials and booked.starts_with_own == (added == 1)
+  if added == 0 { expect booked == unbooked }
+}
+
+type DaysEnded = Size where it < 25
+
+test "any bookings are tried just once, and get the forecast's own figures" (
+  ended: DaysEnded,
+  wanted: Bookings,
+) {
+  office = office_after([chase_daily, :decide(:replan(:rebook(wanted)))] + days(ended))
+  made = of(office, 2)
+  shown = forecast.of(office, forecast.imagine_futures(office, 2))
+  own = made.trials.filter(it => it.bookings == office.plan.bookings)
+  expect own.map(it => (it.mean_late, it.mean_fees)) == [(shown.mean_late(), shown.mean_fees())]
+  expect made.trials[made.best].mean_fees >= shown.mean_fees()
+  expect made.starts_with_own == not options(office).has(office.plan.bookings)
+  if made.starts_with_own { expect made.trials[0] == own[0] }
 }
 
 test "a tie goes to the lowest wages, and then to the first" {

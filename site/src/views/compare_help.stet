@@ -66,24 +66,34 @@ view Setback(why: Str, on.retry) {
   </p>
 }
 
-// `at` is the option's position in the comparison.
-data Line { at: Size, help: Text, start: Day?, late: F64, fees: F64 }
+// `at` is the trial's position in the comparison. An option's helpers all have the one `start`.
+data Line { at: Size, is_own: Bool, help: Text, start: Day?, late: F64, fees: F64 }
 Line is fields.Fields
 
 fn line_for(made: Comparison, at: Size) -> Line {
   trial = made.trials[at]
   hires = trial.bookings.hires()
+  is_own = made.starts_with_own and at == 0
   help = match hires {
+    _ if is_own => "Your bookings"
     [] => "No more help"
     [only] => only.help.title
     else => "Both helpers"
   }
 
-  Line { at, help, start: hires.first()?.starts_on, late: trial.mean_late, fees: trial.mean_fees }
+  start = if is_own { none } else { hires.first()?.starts_on }
+  Line { at, is_own, help, start, late: trial.mean_late, fees: trial.mean_fees }
 }
 
 fn Line.label(self) -> Text {
   if @start is some(day) { "{@help} from {calendar.short_date(day)}" } else { @help }
+}
+
+view Starts(bookings: Bookings) {
+  for at, hire in bookings.hires() key at {
+    if at == 0 { {hire.help.title} } else { " and {hire.help.title.lower_ascii()}" }
+    " from " <ShortDate day={hire.starts_on}/>
+  }
 }
 
 view Options(made: Comparison, on.book: Bookings) {
@@ -99,7 +109,7 @@ view Options(made: Comparison, on.book: Bookings) {
 
   <p class="verdict" role="status">
     <b>
-      "Best: {@best.help.lower_ascii()}"
+      "Best: {if @best.is_own { "keep " } else { "" }}{@best.help.lower_ascii()}"
       if @best.start is some(day) { " from " <ShortDate day={day}/> }
       "."
     </b>
@@ -114,7 +124,9 @@ view Options(made: Comparison, on.book: Bookings) {
         "help" => {
           <strong>{line.help}</strong>
           if line.at == made.best { " " <span class="badge success best">"Best"</span> }
-          if line.start is some(day) {
+          if line.is_own {
+            <small><Starts bookings={trial.bookings}/> ", for {words.dollars(trial.wages)}"</small>
+          } else if line.start is some(day) {
             <small>"From " <ShortDate day={day}/> ", for {words.dollars(trial.wages)}"</small>
           }
         }

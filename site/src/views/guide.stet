@@ -97,7 +97,7 @@ pub view Guide() {
         <p>
           "Book a helper's first day, and the plan hires them {staff.days_to_start} working days before it. "
           "Until then it's free to move or cancel. "
-          "Compare help forecasts each helper, and both, from several dates, and marks the option that earns the most."
+          "Compare help forecasts each helper, and both, from several dates, beside your own bookings, and marks what earns the most."
         </p>
       </section>
       <section>
