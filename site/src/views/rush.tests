@@ -113,6 +113,32 @@ test "rushing another moves the mark in every tab, and Undo moves it back" {
   expect status_of(tab, "Faye Okafor") == "With the preparers | 2 of 4 h done | 0 of 2 h done"
 }
 
+test "a double click on Rush or on Stop rushing acts once" {
+  set_time_limit(120s)
+  tab = open_after([Move.decide(:rush(priya_lindt))], seed: 22)
+  for (client, label, rushed) in [
+    ("Faye Okafor", "Rush", "Faye Okafor"), ("Priya Lindt", "Stop rushing", ""),
+  ] {
+    open_file(tab, client)
+    tab.double_click(label)
+    tab.click("Close")
+    expect marked(tab) == rushed
+    press(tab, "Undo")
+    expect marked(tab) == "Priya Lindt"
+  }
+}
+
+test "each press of a key on Rush counts, however quick" {
+  tab = open_after([], seed: 22)
+  open_file(tab, "Faye Okafor")
+  tab.focus("Rush")
+  key = each("enter", "space")
+  for label in ["Stop rushing", "Rush", "Stop rushing"] {
+    tab.press(key)
+    expect tab.is_focused(label)
+  }
+}
+
 test "a rush outlasts the day and a reload, and can then be stopped but not undone" {
   set_time_limit(120s)
   tab = open_after([chase_daily] + days(2), seed: 22)
