@@ -175,6 +175,8 @@ work, though not who has which, so it's better calibrated than one for a real fi
 - The journal says that a correction reopened each return under it that had any review that morning, unless
   it's on extension. So two corrections on one day can name the same return.
 - Hired help never reviews. An assistant gives the one reviewer two more hours a day.
+- A double click acts once on Rush, Stop rushing, Play and Pause, as it does on Remind. End day, Undo and the Chase
+  daily switch count both clicks.
 - Undo takes back today's decisions, but never a day.
 - While a forecast is being run, the last one's figures stay up, faded. A return that it had on extension
   shows no chance until the new one comes.

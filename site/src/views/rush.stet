@@ -3,6 +3,7 @@ import icons { Icon }
 import ../game
 import ../rules/staff
 import ../rules/tax_return { ReturnId }
+import ./clicks
 import ./words
 
 pub view RushMark(id: ReturnId) {
@@ -14,11 +15,10 @@ pub view RushMark(id: ReturnId) {
 pub view RushChoice(id: ReturnId) {
   live is_rushed = game.firm.rushed == id
 
+  fn toggle() { game.decide(if @is_rushed { :stop_rushing(id) } else { :rush(id) }) }
+
   <div class="rush">
-    <button
-      class="small"
-      on.click={game.decide(if @is_rushed { :stop_rushing(id) } else { :rush(id) })}
-    >
+    <button class="small" on.click={if clicks.is_first(event) { toggle() }}>
       if @is_rushed { "Stop rushing" } else { "Rush" }
     </button>
     <small role="status">{explanation(id)}</small>

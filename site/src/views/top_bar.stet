@@ -3,6 +3,7 @@ import icons { Icon }
 import ../autoplay
 import ../game
 import ../rules/calendar { Day, deadline, last_extension_day, season_length }
+import ./clicks
 import ./dates { LongDate, ShortDate }
 import ./end_of_day
 import ./guide
@@ -42,7 +43,7 @@ pub view TopBar() {
         class="ghost"
         aria-label={@play_label}
         disabled={game.firm.is_closed()}
-        on.click={autoplay.toggle()}
+        on.click={if clicks.is_first(event) { autoplay.toggle() }}
       >
         <Icon name={if autoplay.is_playing { icons.pause } else { icons.play }}/>
         <span class="wide-only">{@play_label}</span>
