@@ -15,7 +15,9 @@ pub view RushMark(id: ReturnId) {
 pub view RushChoice(id: ReturnId) {
   live is_rushed = game.firm.rushed == id
 
-  fn toggle() { game.decide(if @is_rushed { :stop_rushing(id) } else { :rush(id) }) }
+  fn toggle() {
+    game.decide(if @is_rushed { :stop_rushing(id) } else { :rush(id) })
+  }
 
   <div class="rush">
     <button class="small" on.click={if clicks.is_first(event) { toggle() }}>
