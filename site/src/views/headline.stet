@@ -56,13 +56,9 @@ view Verdict(made: Outlook) {
     if forecaster.effect is some(effect) {
       <p class="effect">
         "Today's moves: "
-        <b>
-          "{effect.late.abs().to_fixed(1)} {if effect.late > 0.0 { "more" } else { "fewer" }} late"
-        </b>
+        <b>{words.change_in_late(effect.late)}</b>
         ", and "
-        <b>
-          "{words.rough_dollars(effect.dollars.abs())} {if effect.dollars < 0.0 { "less" } else { "more" }}"
-        </b>
+        <b>{words.change_in_dollars(effect.dollars)}</b>
         " in fees."
       </p>
     }

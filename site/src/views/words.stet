@@ -29,6 +29,14 @@ pub fn gain(count: F64) -> Text {
   "{if tenths > 0 { "+" } else { "−" }}{count.abs().to_fixed(1)} on time"
 }
 
+pub fn change_in_late(count: F64) -> Text {
+  "{count.abs().to_fixed(1)} {if count > 0.0 { "more" } else { "fewer" }} late"
+}
+
+pub fn change_in_dollars(amount: F64) -> Text {
+  "{rough_dollars(amount.abs())} {if amount < 0.0 { "less" } else { "more" }}"
+}
+
 // No forecast is certain, so this never says 0% or 100%.
 pub fn chance(share: F64) -> Text {
   match whole(share * 100.0) {
