@@ -178,6 +178,7 @@ work, though not who has which, so it's better calibrated than one for a real fi
 - A double click acts once on Rush, Stop rushing, Play and Pause, as it does on Remind. End day, Undo and the Chase
   daily switch count both clicks.
 - Undo takes back today's decisions, but never a day.
+- "Today's moves" says "no change" of a figure that would show as 0.0 or $0.
 - While a forecast is being run, the last one's figures stay up, faded. A return that it had on extension
   shows no chance until the new one comes.
 - Tabs share one season, and Play stops when another tab changes it. Play goes on in a hidden tab.

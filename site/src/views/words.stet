@@ -30,11 +30,15 @@ pub fn gain(count: F64) -> Text {
 }
 
 pub fn change_in_late(count: F64) -> Text {
-  "{count.abs().to_fixed(1)} {if count > 0.0 { "more" } else { "fewer" }} late"
+  size = count.abs().to_fixed(1)
+  if size == "0.0" { return "no change in the number late" }
+  "{size} {if count > 0.0 { "more" } else { "fewer" }} late"
 }
 
 pub fn change_in_dollars(amount: F64) -> Text {
-  "{rough_dollars(amount.abs())} {if amount < 0.0 { "less" } else { "more" }}"
+  size = rough_dollars(amount.abs())
+  if size == "$0" { return "no change" }
+  "{size} {if amount < 0.0 { "less" } else { "more" }}"
 }
 
 // No forecast is certain, so this never says 0% or 100%.
