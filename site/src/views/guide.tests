@@ -64,6 +64,34 @@ test "typing in one of the List's menus plays nothing, and the keys work again o
   expect text_of(tab, ".today") == "Tuesday, March 23"
 }
 
+test "typing the whole name of any choice in a menu plays nothing, even if it has spaces" {
+  set_time_limit(120s)
+  tab = open_after([Move.decide(:remind(6))], seed: 22)
+  saved = tab.stored(:local, "season")
+  tab.click(role(:tab, "List"))
+  tab.click(role(:button, each("Filter by Kind", "Filter by Stage", "Columns")))
+  choices = tab.texts(css(".table-choices label span"))
+  expect choices.any(choice => choice.has(' '))
+  for choice in choices {
+    for key in choice.lower_ascii().chars {
+      tab.press(if key == ' ' { "space" } else { "{key}" })
+    }
+
+    expect tab.stored(:local, "season") == saved and tab.is_visible("Play")
+    expect tab.texts(css(".table-choices label span")) == choices
+  }
+}
+
+test "Space still opens a menu, ticks a choice and closes it" {
+  tab = open_after([], seed: 22)
+  tab.click(role(:tab, "List"))
+  tab.press_in("Filter by Kind", "space")
+  for key in ["x", "tab", "space"] { tab.press(key) }
+  expect tab.is_checked("Partnership")
+  for key in ["shift+tab", "space"] { tab.press(key) }
+  expect tab.texts(css(".table-choices label")).is_empty()
+}
+
 fn expect_shortcuts_idle(tab: BrowserTab) {
   saved = tab.stored(:local, "season")
   for command in commands {
