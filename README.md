@@ -93,7 +93,8 @@ firm as it stood that morning. It's only tested that this is the number you chos
 from them.
 
 **A key that's typed in a menu or a field never ends a day, starts Play or undoes a decision.** While a menu is open,
-no shortcut works, wherever the focus is. This is only tested.
+no shortcut works, wherever the focus is. A space that follows a letter, as in "S corporation", leaves the menu open.
+This is only tested.
 
 **Your answer to a question never acts on a season that another tab has changed since it was asked.** Start over, End
 the day and Extend them then change nothing, and say so. The limits in package.stet let only one function ask a

@@ -24,14 +24,20 @@ fn is_menu_open() -> Bool {
 
 view Page() {
   var keys = shortcuts.Listener()
+  var is_spelling_a_choice = false
 
-  <div
-    class.stale={not forecaster.is_current}
-    on.keydown={
-      if event.repeat or is_menu_open() { return }
-      if @keys.press(event, guide.commands) is some(shortcut) { guide.run(shortcut) }
-    }
-  >
+  fn press(key: KeyEvent) {
+    is_in_menu = is_menu_open()
+
+    // The space in "S corporation" would close the menu, and leave the rest to the shortcuts.
+    if is_in_menu and @is_spelling_a_choice and key.key == " " { key.prevent_default() }
+    @is_spelling_a_choice = is_in_menu and key.key != " " and key.key.char_count() == 1
+
+    if key.repeat or is_in_menu { return }
+    if @keys.press(key, guide.commands) is some(shortcut) { guide.run(shortcut) }
+  }
+
+  <div class.stale={not forecaster.is_current} on.keydown={press(event)}>
     <TopBar/>
     <main>
       <div class="headline">
