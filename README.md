@@ -57,8 +57,8 @@ days, the season ends as that future did, rush and all. It's also proved that a 
 in which each return is on time or late, and the filed and late returns in each future. How the futures are drawn,
 the percentages and the figure without the plan are only tested.
 
-**A rush takes along the businesses that its return waits for.** An owner can't be reviewed until they're filed, so
-moving her alone would only take the preparers off them. It's proved that the rushed return and those businesses go
+**A rush takes along the businesses that its return waits for.** An owner can't be reviewed until those are filed,
+so moving her alone would only take the preparers off them. It's proved that the rushed return and those businesses go
 first whenever they're ready, each business ahead of those that wait for it.
 
 **A rush never gives the firm more hours, and never loses work.** It's proved that a rush adds no hours to a day,
@@ -97,9 +97,9 @@ no shortcut works, wherever the focus is. A space that follows a letter, as in "
 This is only tested.
 
 **Your answer to a question never acts on a season that another tab has changed since it was asked.** Start over, End
-the day and Extend them then change nothing, and say so. The limits in package.stet let only one function ask a
-question, and what that does is only tested. A change that was made and undone counts, unless the tab was frozen for
-both.
+the day and Extend them then change nothing, and say so. The limits in package.stet let only views/questions.stet
+open such a question, and its check is only tested. A change that was made and then undone counts too, unless this tab
+was frozen all the while and so finds the season just as it left it.
 
 **In high contrast, the dots, bars and charts tell what they do in ordinary colors.** Each has the class `graphic`, so it
 keeps its green, amber and red, and takes its other colors from your theme. Stet's page tests can't turn high contrast

@@ -1,5 +1,8 @@
 # Reviews
 
+Since these were written, the bug in high contrast and points 4, 5, 7 and 8 have been fixed, and the owner has ruled
+that a rush takes its return's businesses along. The other points stand.
+
 ## 2027-01-09, after Rush
 
 **I found no bug in the program.** One sentence of README.md was wrong, which is the first item below.
