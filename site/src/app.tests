@@ -1,8 +1,10 @@
 import test_tabs { BrowserTab, css, open_blank_tab, open_tab, role, wait }
 import ./forecast/outlook
+import ./rules/calendar { april, march, the_end }
+import ./rules/moves { until }
 import ./rules/season { Move }
 import ./views/words
-import ./visits { days, labels_between, open_after, press, runs, saved_text, text_of }
+import ./visits { labels_between, open_after, press, runs, saved_text, text_of }
 
 with test_tabs
 
@@ -15,8 +17,8 @@ test "a first visit opens five weeks before the deadline, and then shows a forec
 }
 
 test "the headline gives the median and the range of the futures" {
-  tab = open_after(days(10))
-  firm = season.replay(7, days(10)).office
+  tab = open_after(until(april(5)))
+  firm = season.replay(7, until(april(5))).office
   endings = outlook.of(firm, runs).forecast.endings
   late = endings.map(it => it.late).sorted()
   expect text_of(tab, ".summary h2") == "About {late[50]} returns will miss the deadline"
@@ -40,7 +42,7 @@ test "the season is still there after a reload, and in a second tab" {
 
 test "a save that can't be read gives the first season, and a warning until that's played" {
   set_time_limit(120s)
-  tab = open_after(days(2))
+  tab = open_after(until(march(24)))
   tab.store(:local, "season", "nonsense")
   tab.reload()
   expect text_of(tab, ".today") == "Monday, March 22"
@@ -79,12 +81,14 @@ test "the season goes on when it can't be saved" {
 }
 
 test "today's moves are compared with the morning's forecast, until they're undone or the day ends" {
-  tab = open_after(days(15))
+  tab = open_after(until(april(12)))
   expect tab.count(css(".effect")) == 0
   press(tab, "Hire Office assistant")
-  before = outlook.of(season.replay(7, days(15)).office, runs).forecast
-  after =
-    outlook.of(season.replay(7, days(15) + [Move.decide(:hire(:assistant))]).office, runs).forecast
+  before = outlook.of(season.replay(7, until(april(12))).office, runs).forecast
+  after = outlook.of(
+    season.replay(7, until(april(12)) + [Move.decide(:hire(:assistant))]).office,
+    runs,
+  ).forecast
   fewer = (before.mean_late() - after.mean_late()).to_fixed(1)
   more = words.rough_dollars(after.mean_fees() - before.mean_fees())
   expect text_of(tab, ".effect") == "Today's moves: {fewer} fewer late, and {more} more in fees."
@@ -97,7 +101,7 @@ test "today's moves are compared with the morning's forecast, until they're undo
 
 test "every tab fits a phone, with End day in reach" {
   set_time_limit(120s)
-  tab = open_after(days(19))
+  tab = open_after(until(april(16)))
   tab.resize(360, 740)
   for book in ["Map", "List", "Journal"] {
     tab.click(role(:tab, book))
@@ -108,7 +112,7 @@ test "every tab fits a phone, with End day in reach" {
 }
 
 test "everything that has a tooltip can be given the keyboard's focus" {
-  tab = open_after(days(each(19, 25)))
+  tab = open_after(until(each(april(16), the_end)))
   for target in [
     role(:tab, "List"), role(:tab, "Journal"), role(:tab, "Map"), css("[data-return='18']"),
   ] {
@@ -120,7 +124,7 @@ test "everything that has a tooltip can be given the keyboard's focus" {
 
 test "running forecasts leaves the season as it would have been without them" {
   set_time_limit(120s)
-  tab = open_after(days(21))
+  tab = open_after(until(april(20)))
   saved = tab.stored(:local, "season")
   for choice in ["400 futures", "100 futures"] {
     tab.type("Futures to run", choice)
@@ -131,13 +135,13 @@ test "running forecasts leaves the season as it would have been without them" {
   for _ in 0..4 { press(tab, "End day") }
 
   // No forecast is ever run on this season.
-  returns = season.replay(7, days(25)).office.caseload.returns
+  returns = season.replay(7, until(the_end)).office.caseload.returns
   filed = returns.filter(item => item.is_filed()).map(item => item.client)
   expect tab.texts(css(".tile[data-tone=filed] .client")).sorted() == filed.sorted()
 }
 
 test "a forecast is marked as stale until it has the number of futures that was asked for" {
-  tab = open_after(days(23))
+  tab = open_after(until(april(22)))
   tab.type("Futures to run", "400 futures")
   expect tab.count(css(".stale")) == 1
   wait(100ms)
@@ -145,7 +149,7 @@ test "a forecast is marked as stale until it has the number of futures that was 
 }
 
 test "two tabs share the day's two reminders" {
-  first = open_after(days(15))
+  first = open_after(until(april(12)))
   second = open_tab("/")
   wait(100ms)
   first.click(css(".reminders li:nth-child(1) .primary"))
@@ -158,12 +162,12 @@ test "two tabs share the day's two reminders" {
 
 test "clicking about at random breaks nothing" {
   set_time_limit(10m)
-  open_after(days(each(14, 19, 24))).run_random_steps(40)
+  open_after(until(each(april(9), april(16), april(23)))).run_random_steps(40)
 }
 
 test "on a phone, Wednesday, April 7 is on one line" {
   set_time_limit(120s)
-  tab = open_after(days(12))
+  tab = open_after(until(april(7)))
   tab.resize(390, 800)
   expect text_of(tab, ".today") == "Wednesday, April 7"
   expect tab.bounding_box(css(".today")).height < 26.0
@@ -192,7 +196,7 @@ const counts_each_click: List<Text> = ["End day", "Undo", "Chase daily", "New se
 test "a double click on a button does just what one click does" {
   set_time_limit(5m)
   scene = each(Scene.all)
-  moves = days(21) + [Move.decide(:rush(1)), :decide(:replan(:book(:assistant, 29)))]
+  moves = until(april(20)) + [Move.decide(:rush(1)), :decide(:replan(:book(:assistant, april(23))))]
   clients = season.replay(22, moves).office.caseload.returns.map(it => it.client)
   tab = open_after(moves, seed: 22)
   set_scene(tab, scene, moves)

@@ -1,11 +1,13 @@
 import test_tabs { css, open_tab, role, wait }
+import ./rules/calendar { april }
+import ./rules/moves { until }
 import ./rules/season { Move }
-import ./visits { days, open_after, press, text_of }
+import ./visits { open_after, press, text_of }
 
 with test_tabs
 
 test "Play ends a day about once a second, until it's paused" {
-  tab = open_after(days(10))
+  tab = open_after(until(april(5)))
   tab.click("Play")
   wait(2s)
   expect text_of(tab, ".today") == "Wednesday, April 7"
@@ -15,7 +17,7 @@ test "Play ends a day about once a second, until it's paused" {
 }
 
 test "Play stops on the last day for extensions, and again at the end" {
-  tab = open_after(days(17))
+  tab = open_after(until(april(14)))
   expect tab.count(css(".last-call")) == 0
   tab.click("Play")
   wait(20s)
@@ -30,7 +32,7 @@ test "Play stops on the last day for extensions, and again at the end" {
 
 test "Play stops on a morning that brings a reopened return to extend, and goes on when it's pressed" {
   set_time_limit(120s)
-  tab = open_after(days(19), seed: 52)
+  tab = open_after(until(april(16)), seed: 52)
   tab.click("Play")
   wait(5s)
   expect text_of(tab, ".today") == "Monday, April 19" and tab.is_visible("Play")
@@ -43,7 +45,7 @@ test "Play stops on a morning that brings a reopened return to extend, and goes 
 }
 
 test "Play doesn't run past the last day for extensions after End day is pressed" {
-  tab = open_after(days(18))
+  tab = open_after(until(april(15)))
   tab.click("Play")
   tab.click("End day")
   wait(5s)
@@ -51,7 +53,7 @@ test "Play doesn't run past the last day for extensions after End day is pressed
 }
 
 test "no day passes behind an open file or a question" {
-  tab = open_after(days(15))
+  tab = open_after(until(april(12)))
   tab.click("Play")
   tab.click(css("[data-return='1']"))
   wait(5s)
@@ -77,7 +79,7 @@ test "with Chase daily on, Play and End day alike send the plan's two reminders"
 
 test "a season that's begun in another tab isn't played away by this one" {
   set_time_limit(120s)
-  playing = open_after(days(15))
+  playing = open_after(until(april(12)))
   other = open_tab("/")
   playing.click("Play")
   other.click("New season")
@@ -88,7 +90,7 @@ test "a season that's begun in another tab isn't played away by this one" {
 
 test "whatever another tab does to the season, Play stops, and leaves the season as that tab did" {
   set_time_limit(120s)
-  playing = open_after(days(20) + [Move.decide(:hire(:preparer))])
+  playing = open_after(until(april(19)) + [Move.decide(:hire(:preparer))])
   other = open_tab("/")
   playing.click("Play")
   for label in each(
@@ -106,7 +108,7 @@ test "whatever another tab does to the season, Play stops, and leaves the season
 }
 
 test "when two tabs are both told to play, one does, and days pass no faster" {
-  tabs = [open_after(days(20)), open_tab("/")]
+  tabs = [open_after(until(april(19))), open_tab("/")]
   for tab in tabs { tab.click("Play") }
   wait(2s)
   expect text_of(tabs[0], ".today") == "Wednesday, April 21"

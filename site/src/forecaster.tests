@@ -1,8 +1,10 @@
 // What the page shows between a change to the season and the forecast that follows it.
 import test_tabs { BrowserTab, css, role }
+import ./rules/calendar { april }
+import ./rules/moves { chase_daily, until }
 import ./rules/season { Move }
 import ./views/words
-import ./visits { chase_daily, days, open_after, text_of }
+import ./visits { open_after, text_of }
 
 with test_tabs
 
@@ -19,14 +21,14 @@ type Change =
 
 fn moves_before(change: Change) -> List<Move> {
   match change {
-    :undo_reminder => days(15) + [Move.decide(:remind(1))]
-    :undo_hire => days(15) + [Move.decide(:hire(:assistant))]
-    :undo_extension => days(15) + [Move.decide(:extend([1]))]
-    :undo_chase => days(15) + [chase_daily]
+    :undo_reminder => until(april(12)) + [Move.decide(:remind(1))]
+    :undo_hire => until(april(12)) + [Move.decide(:hire(:assistant))]
+    :undo_extension => until(april(12)) + [Move.decide(:extend([1]))]
+    :undo_chase => until(april(12)) + [chase_daily]
 
     // A correction reopens three filed returns on this day, and the next is the last for
     // extensions.
-    else => days(18)
+    else => until(april(15))
   }
 }
 
@@ -59,7 +61,7 @@ test "until the next forecast, a return has a chance just if the last had it on 
 }
 
 test "yesterday's chances are faded on the last day for extensions, until today's come" {
-  tab = open_after(days(18))
+  tab = open_after(until(april(15)))
   tab.click("End day")
 
   // A correction has just reopened this return, whose chance is about to fall to 87%.

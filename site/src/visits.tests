@@ -20,10 +20,6 @@ pub fn open_after(moves: List<Move>, seed: Int = 7) -> BrowserTab {
   tab
 }
 
-pub fn days(count: Size) -> List<Move> { List.filled(count, Move.end_day) }
-
-pub const chase_daily = Move.decide(:replan(:chase_daily(true)))
-
 // Clicks, and waits for the forecast to catch up.
 pub fn press(tab: BrowserTab, label: Str) {
   tab.click(label)

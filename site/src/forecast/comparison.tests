@@ -1,6 +1,7 @@
+import ../rules/calendar { april, march, opening_day, the_end }
+import ../rules/moves { chase_daily, until }
 import ../rules/season { Move }
 import ../views/words
-import ../visits { chase_daily, days }
 
 fn office_after(moves: List<Move>) -> Office { season.replay(22, moves).office }
 
@@ -13,45 +14,49 @@ test "with Chase daily on, season 22 does best with both helpers from April 5" {
   made = of(office_after([chase_daily]), 100)
   expect made.trials.size == 16
   expect figures(made, Bookings {}) == "10.6, $53,500"
-  expect figures(made, Bookings { preparer: 7 }) == "6.6, $55,740"
-  expect figures(made, Bookings { assistant: 20 }) == "7.3, $56,100"
+  expect figures(made, Bookings { preparer: march(24) }) == "6.6, $55,740"
+  expect figures(made, Bookings { assistant: april(12) }) == "7.3, $56,100"
   best = made.trials[made.best]
-  expect best.bookings == Bookings { preparer: 15, assistant: 15 } and best.wages == 3150
+  expect best.bookings == Bookings { preparer: april(5), assistant: april(5) }
+    and best.wages == 3150
   expect figures(made, best.bookings) == "1.4, $60,200"
 }
 
 test "with no chasing, it does best with both from April 19" {
   made = of(office_after([]), 100)
   best = made.trials[made.best].bookings
-  expect best == Bookings { preparer: 25, assistant: 25 } and figures(made, best) == "9.9, $50,750"
+  expect best == Bookings { preparer: april(19), assistant: april(19) }
+    and figures(made, best) == "9.9, $50,750"
 }
 
 test "the options start on the earliest day and each later Monday, and leave out who's hired" {
   alone = options(office_after([])).filter(it => it.assistant is none)
-  expect alone.filter_map(it => it.preparer) == [7, 10, 15, 20, 25]
+  expect alone.filter_map(it => it.preparer)
+    == [march(24), march(29), april(5), april(12), april(19)]
 
-  hired = days(13) + [Move.decide(:hire(:preparer))]
+  hired = until(april(8)) + [Move.decide(:hire(:preparer))]
   expect options(office_after(hired))
-    == [Bookings {}, Bookings { assistant: 20 }, Bookings { assistant: 25 }]
+    == [Bookings {}, Bookings { assistant: april(12) }, Bookings { assistant: april(19) }]
   expect options(office_after(hired + [Move.decide(:hire(:assistant))])) == [Bookings {}]
-  expect [22, 23, 25].map(ended => options(office_after(days(ended))).size) == [4, 1, 1]
+  expect [april(21), april(22), the_end].map(day => options(office_after(until(day))).size)
+    == [4, 1, 1]
 }
 
 test "what's booked already makes no difference to the options, and comes first if it isn't one" {
-  (start, added) = each((9, 1), (10, 0))
-  booked = of(office_after([chase_daily, :decide(:replan(:book(:assistant, Day(start))))]), 5)
+  (start, added) = each((march(26), 1), (march(29), 0))
+  booked = of(office_after([chase_daily, :decide(:replan(:book(:assistant, start)))]), 5)
   unbooked = of(office_after([chase_daily]), 5)
   expect booked.trials[added..] == unbooked.trials and booked.starts_with_own == (added == 1)
   if added == 0 { expect booked == unbooked }
 }
 
-type DaysEnded = Size where it < 25
+type OpenDay = Int where opening_day <= it <= deadline
 
 test "any bookings are tried just once, and get the forecast's own figures" (
-  ended: DaysEnded,
+  day: OpenDay,
   wanted: Bookings,
 ) {
-  office = office_after([chase_daily, :decide(:replan(:rebook(wanted)))] + days(ended))
+  office = office_after([chase_daily, :decide(:replan(:rebook(wanted)))] + until(day))
   made = of(office, 2)
   shown = forecast.of(office, forecast.imagine_futures(office, 2))
   own = made.trials.filter(it => it.bookings == office.plan.bookings)

@@ -1,5 +1,8 @@
+import ../rules/calendar { april, the_end }
 import ../rules/caseload { Caseload }
-import ../rules/samples { ada, ben, holdings, mill, mail_for, sample_return, small_firm }
+import ../rules/samples {
+  ada, ben, holdings, mail_for, mill, sample_return, small_firm, small_office_on, wait_until,
+}
 import ../rules/season { Season }
 import ../rules/tax_return { TaxReturn }
 
@@ -33,9 +36,7 @@ test "help that has nothing to do gains nothing" {
 }
 
 test "a finished season has one ending and no advice" {
-  var office = Office(small_firm())
-  while not office.is_closed() { office.work_day([]) }
-  outlook = of(office, 10)
+  outlook = of(small_office_on(the_end), 10)
   expect outlook.forecast.mean_late() == 4.0
     and outlook.reminders.is_empty()
     and outlook.hiring.is_empty()
@@ -52,8 +53,7 @@ test "a gain is the difference that really making the choice makes to the foreca
 }
 
 test "deciding nothing has no effect, however many futures are played" {
-  var office = Office(small_firm())
-  while office.today < 20 { office.work_day([]) }
+  office = small_office_on(april(12))
   for runs in [7, 150] {
     expect effect_since(office, of(office, runs).forecast, runs)
       == Effect { late: 0.0, dollars: 0.0 }
@@ -65,7 +65,7 @@ test "a rush isn't a plan, and the figure without the plan keeps it" {
   _ = caseload.add(TaxReturn { ..sample_return("Mill", :partnership), prep_hours: 30 })
   rushed = caseload.add(sample_return("Cora", :personal))
   var office = Office(caseload)
-  while office.today < 28 { office.work_day([]) }
+  wait_until(edit office, april(22))
   office.work_day(mail_for([mill, rushed]))
 
   // The Mill can't be finished on the last day, and would keep the preparers from Cora.

@@ -1,5 +1,8 @@
 import random
-import ../rules/samples { ada, ben, cora, firm_with_cora, holdings, mill, mail_for, small_firm }
+import ../rules/calendar { april, march, the_end }
+import ../rules/samples {
+  ada, ben, cora, firm_with_cora, holdings, mail_for, mill, small_firm, small_office_on,
+}
 
 test "a business's documents unblock its own work and its owners' reviews" {
   office = Office(small_firm())
@@ -49,12 +52,11 @@ test "a reminder is worth the work behind it, times the difference that it makes
 test "the week that a reminder is judged by goes as it would if it were played" (seed: u32) {
   var rng = random.new(seed)
   imagined = future.draw(List.filled(4, [0.25, 0.25, 0.25, 0.25]), edit rng)
-  for start in [0, 22, 25, 26, 29] {
-    var office = Office(small_firm())
-    while office.today < start { office.work_day([]) }
+  for start in [march(15), april(14), april(19), april(20), april(23)] {
+    var office = small_office_on(start)
     expect office.decide(:remind(ada))
     var played = copy office
-    for _ in 0..min(5, 30 - start) { played.work_day(imagined.mail_for(played)) }
+    for _ in 0..min(5, the_end - start) { played.work_day(imagined.mail_for(played)) }
     for id, item in played.caseload.returns {
       expect completes_this_week(office, id, imagined) == item.has_documents()
     }

@@ -1,7 +1,6 @@
-import ./samples { ada, ben, holdings, mill, mail_for, sample_return, small_firm }
-
-fn wait_until(edit office: Office, day: Day) {
-  while office.today < day { office.work_day([]) }
+import ./calendar { april, march }
+import ./samples {
+  ada, ben, holdings, mail_for, mill, sample_return, small_firm, small_office_on, wait_until,
 }
 
 fn standings(office: Office) -> List<Text> {
@@ -43,8 +42,7 @@ test "help starts two days after it's hired, and can be hired once" {
 }
 
 test "nobody is hired who would start after the deadline" {
-  var office = Office(small_firm())
-  wait_until(edit office, 27)
+  var office = small_office_on(april(21))
   expect office.allows(:hire(:preparer))
   office.work_day([])
   expect not office.allows(:hire(:preparer))
@@ -68,8 +66,7 @@ test "a client who owes nothing, is on extension or doesn't exist isn't reminded
 }
 
 test "extensions close a week before the deadline" {
-  var office = Office(small_firm())
-  wait_until(edit office, 24)
+  var office = small_office_on(april(16))
   expect office.decide(:extend([holdings, ada])) and office.extended_count() == 2
   office.work_day([])
   expect not office.decide(:extend([ben]))
@@ -103,7 +100,7 @@ fn extendable(office: Office) -> List<ReturnId> {
 }
 
 test "a return that loses its filing from April 16 on can be extended until it's filed again" {
-  var office = corrected_on(24)
+  var office = corrected_on(april(16))
   expect extendable(office) == [mill, holdings]
   office.work_day([])
   expect extendable(office) == [mill, holdings]
@@ -112,22 +109,22 @@ test "a return that loses its filing from April 16 on can be extended until it's
 }
 
 test "a return that lost its filing before April 16 gets no more time, even if it's corrected again" {
-  var office = corrected_on(23)
+  var office = corrected_on(april(15))
   office.work_day(correction_for(mill))
   expect office.open_count() == 4 and extendable(office).is_empty()
 }
 
 test "April 23 is the last day to extend a reopened return" {
-  var office = corrected_on(28)
+  var office = corrected_on(april(22))
   expect extendable(office) == [mill, holdings]
   office.work_day([])
-  expect extendable(office).is_empty() and extendable(corrected_on(29)).is_empty()
+  expect extendable(office).is_empty() and extendable(corrected_on(april(23))).is_empty()
 }
 
 test "a late extension takes along an owner who was never filed, though she can't be named" {
-  var office = corrected_on(24)
+  var office = corrected_on(april(16))
   for other in [ada, ben, 99] { expect not office.decide(:extend([holdings, other])) }
-  expect office == corrected_on(24)
+  expect office == corrected_on(april(16))
   expect office.decide(:extend([holdings]))
   expect office.caseload.returns.map(item => item.is_extended()) == [false, true, true, false]
 }
@@ -138,13 +135,12 @@ fn bookable(office: Office) -> List<Day> {
 }
 
 test "help can be booked from two working days ahead through April 23, unless it's hired" {
-  var office = Office(small_firm())
-  wait_until(edit office, 5)
-  expect bookable(office) == List.filled_by(23, at => Day(7 + at))
+  var office = small_office_on(march(22))
+  expect bookable(office) == List.filled_by(23, at => Day(march(24) + at))
   var staffed = copy office
   expect staffed.decide(:hire(:assistant)) and bookable(staffed).is_empty()
-  wait_until(edit office, 27)
-  expect bookable(office) == [29]
+  wait_until(edit office, april(21))
+  expect bookable(office) == [april(23)]
   office.work_day([])
   expect bookable(office).is_empty()
 }
@@ -189,7 +185,7 @@ test "a rush ends when its return is extended along with a business, but outlast
 test "a rush lasts through April 23, and then nothing is or can be rushed" {
   var office = Office(small_firm())
   expect office.decide(:rush(ben))
-  wait_until(edit office, 29)
+  wait_until(edit office, april(23))
   expect office.rushed == ben and office.allows(:rush(ada))
   office.work_day([])
   expect office.rushed is none and not office.allows(:rush(ada))

@@ -1,3 +1,6 @@
+import ./calendar { april, the_end }
+import ./moves { until }
+
 fn played(moves: [Move]) -> Playthrough {
   var saved = Playthrough(7)
   for move in moves { saved.play(move, 400) }
@@ -19,10 +22,10 @@ test "undo goes back to this morning, and no further" {
 }
 
 test "hindsight comes only at the end, and leaves out the owner's decisions" {
-  var saved = played([Move.decide(:extend([1]))] + List.filled(24, Move.end_day))
+  var saved = played([Move.decide(:extend([1]))] + until(april(23)))
   expect saved.hindsight() is none
   saved.play(:end_day, 400)
-  expect saved.hindsight()?.left_alone == played(List.filled(25, Move.end_day)).current().office
+  expect saved.hindsight()?.left_alone == played(until(the_end)).current().office
   expect saved.hindsight()?.opening == saved.restarted().current().office
 }
 

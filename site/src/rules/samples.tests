@@ -1,6 +1,8 @@
 // Small caseloads that the tests share.
+import ./calendar { Day }
 import ./caseload { Caseload }
 import ./mail { Delivery }
+import ./office { Office }
 import ./tax_return { Document, Kind, ReturnId, TaxReturn }
 
 // It has two documents, and takes four hours to prepare and two to review.
@@ -47,4 +49,16 @@ pub fn push_through(edit caseload: Caseload, id: ReturnId) {
 // Both documents of each of these sample returns.
 pub fn mail_for(ids: [ReturnId]) -> List<Delivery> {
   ids.flat_map(id => [Delivery { id, document: 0 }, Delivery { id, document: 1 }])
+}
+
+// Lets the days go by with no mail, until this one's morning.
+pub fn wait_until(edit office: Office, day: Day) {
+  while office.today < day { office.work_day([]) }
+}
+
+// The small firm on this day's morning, if none of its clients has sent anything.
+pub fn small_office_on(day: Day) -> Office {
+  var office = Office(small_firm())
+  wait_until(edit office, day)
+  office
 }

@@ -1,8 +1,9 @@
 import ../forecast/forecast
 import ../forecast/outlook
-import ./calendar { Day }
+import ./calendar { Day, april, march, the_end }
 import ./fees
 import ./mail
+import ./moves { chase_daily, until }
 import ./plan { Bookings }
 import ./staff { Help }
 import ./tax_return { ReturnId, TaxReturn }
@@ -76,7 +77,7 @@ test "whatever the owner does, the journal shows that the rules were kept" (
   seed: u32,
   steps: List<Step>,
 ) {
-  season = replay(seed, steps.flat_map(moves_for) + List.filled(25, Move.end_day))
+  season = replay(seed, steps.flat_map(moves_for) + until(the_end))
   expect season.office.is_closed()
   filed = audit(season)
   for id, item in season.office.caseload.returns { expect item.is_filed() == filed.has(id) }
@@ -84,14 +85,14 @@ test "whatever the owner does, the journal shows that the rules were kept" (
 
 test "the console opens a week in, with the clients' habits hidden" {
   season = Season(1)
-  expect season.office.today == 5 and season.filed_by_morning.size == 6
+  expect season.office.today == march(22) and season.filed_by_morning.size == 6
   expect season.true_habits() is none
-  expect replay(1, List.filled(25, Move.end_day)).true_habits() is not none
+  expect replay(1, until(the_end)).true_habits() is not none
 }
 
 test "a move that isn't allowed changes nothing" {
   expect replay(1, [:decide(:remind(999)), :decide(:extend([]))]) == Season(1)
-  expect replay(1, List.filled(40, Move.end_day)) == replay(1, List.filled(25, Move.end_day))
+  expect replay(1, List.filled(40, Move.end_day)) == replay(1, until(the_end))
 }
 
 test "the journal names the owners who were extended with a business" {
@@ -121,7 +122,7 @@ test "a forecast that's handed the real future foretells the season exactly" (
 ) {
   var moves = ([Step.chase_daily(chases_daily), :rebook(bookings)] + steps).flat_map(moves_for)
   if rushed is some(id) { moves.push(:decide(:rush(id))) }
-  (now, ended) = (replay(seed, moves), replay(seed, moves + List.filled(25, Move.end_day)))
+  (now, ended) = (replay(seed, moves), replay(seed, moves + until(the_end)))
   foretold = forecast.of(now.office, [now.hidden])
   expect foretold.endings[0].filed_by_morning == ended.filed_by_morning[now.office.today..]
   expect foretold.endings[0].net_fees == fees.net_fees(ended.office)
@@ -142,14 +143,15 @@ test "in the last week, a return can be extended just if it's open and has stood
   late: List<(Client, Bool)>,
 ) {
   var season = Season(seed), seen_filed = Set<ReturnId>()
-  for move in early.flat_map(moves_for) + List.filled(19, Move.end_day) {
-    if season.office.today < 24 { season.play(move) }
+  for move in early.flat_map(moves_for) + until(april(16)) {
+    if season.office.today < april(16) { season.play(move) }
   }
 
   for (chosen, ends_day) in late + List.filled(7, (Client(0), true)) {
     for id, item in season.office.caseload.returns {
       if item.is_filed() { _ = seen_filed.add(id) }
-      is_in_time = season.office.today == 24 or (season.office.today < 30 and seen_filed.has(id))
+      is_in_time =
+        season.office.today == april(16) or (season.office.today < the_end and seen_filed.has(id))
       expect season.allows(:decide(:extend([id]))) == (item.is_open() and is_in_time)
     }
 
@@ -168,37 +170,38 @@ test "a morning in the last week has a new return to extend just if that was fil
     reopened = now.caseload.ids_where(
       id => before.caseload.returns[id].is_filed() and now.caseload.returns[id].is_open()
     )
-    expect now.has_newly_extendable() == (25 <= now.today <= 29 and not reopened.is_empty())
+    expect now.has_newly_extendable()
+      == (april(19) <= now.today <= april(23) and not reopened.is_empty())
   }
 }
 
-fn left_alone(seed: u32, days: Size) -> Season { replay(seed, List.filled(days, Move.end_day)) }
+fn left_alone(seed: u32, day: Day) -> Season { replay(seed, until(day)) }
 
 fn id_of(client: Str, season: Season) -> ReturnId {
   season.office.caseload.returns.find_where(it => it.client == client) else panic("no such client")
 }
 
 test "in season 52, a request for a reopened return and another is refused whole" {
-  var season = left_alone(52, 20)
+  var season = left_alone(52, april(19))
   (jonas, dina) = (id_of("Jonas Haddad", season), id_of("Dina Walsh", season))
   expect season.allows(:decide(:extend([jonas]))) and season.office.caseload.returns[dina].is_open()
   season.play(:decide(:extend([jonas, dina])))
-  expect season == left_alone(52, 20)
+  expect season == left_alone(52, april(19))
 }
 
 test "a reopened return can be extended from the mail of April 16 to that of April 22" {
-  for (seed, days, client, is_allowed) in [
-    (1, 20, "Jonas Joshi", false), (37, 24, "Olga Doyle", true), (15, 25, "Carl Zeller", false),
+  for (seed, day, client, is_allowed) in [
+    (1, april(19), "Jonas Joshi", false),
+    (37, april(23), "Olga Doyle", true),
+    (15, the_end, "Carl Zeller", false),
   ] {
-    season = left_alone(u32(seed), days)
+    season = left_alone(u32(seed), day)
     id = id_of(client, season)
     expect season.office.caseload.returns[id].is_open()
     expect season.office.caseload.returns[id].was_reopened
     expect season.allows(:decide(:extend([id]))) == is_allowed
   }
 }
-
-const chase_daily = Move.decide(:replan(:chase_daily(true)))
 
 fn chased_on(day: Int, season: Season) -> List<Text> {
   season.journal.filter(it => it.day == day and it.is_by_plan).filter_map(entry => {
@@ -208,8 +211,8 @@ fn chased_on(day: Int, season: Season) -> List<Text> {
 }
 
 test "season 22, chased daily, ends with 40 on time" {
-  season = replay(22, [chase_daily] + List.filled(25, Move.end_day))
-  expect [5, 6, 7, 8].map(day => chased_on(day, season).join(", ")) == [
+  season = replay(22, [chase_daily] + until(the_end))
+  expect [22, 23, 24, 25].map(date => chased_on(march(date), season).join(", ")) == [
     "Kestrel Print, Granite Vets",
     "Alder Mill, Juniper Bakery",
     "Orchard Realty, Maple Row Cafe",
@@ -245,7 +248,7 @@ test "whatever the owner does, the plan reminds those whom a slow model picks" (
   steps: List<Step>,
 ) {
   var season = Season(seed)
-  for move in [chase_daily] + steps.flat_map(moves_for) + List.filled(25, Move.end_day) {
+  for move in [chase_daily] + steps.flat_map(moves_for) + until(the_end) {
     before = copy season.office
     season.play(move)
     if move == :end_day {
@@ -256,22 +259,22 @@ test "whatever the owner does, the plan reminds those whom a slow model picks" (
 
 // Season 22's wages and net fees, if the owner does this and then only ends days.
 fn takings_after(steps: List<Step>) -> (Int, Int) {
-  ended = replay(22, steps.flat_map(moves_for) + List.filled(25, Move.end_day)).office
+  ended = replay(22, steps.flat_map(moves_for) + until(the_end)).office
   (ended.hires.sum(hire => hire.wages()), fees.net_fees(ended))
 }
 
 test "a booking for April 5 can be cancelled or moved for free on April 1, but not on April 2" {
-  until_april_1 = [Step.book(:assistant, 15)] + List.filled(8, Step.wait)
+  until_april_1 = [Step.book(:assistant, april(5))] + List.filled(april(1) - march(22), Step.wait)
   expect takings_after(until_april_1 + [Step.cancel(:assistant)]) == (0, 39_300)
-  expect takings_after(until_april_1 + [Step.book(:assistant, 29)]).0 == 120
-  for too_late in [Step.cancel(:assistant), :book(:assistant, 29)] {
+  expect takings_after(until_april_1 + [Step.book(:assistant, april(23))]).0 == 120
+  for too_late in [Step.cancel(:assistant), :book(:assistant, april(23))] {
     expect takings_after(until_april_1 + [Step.wait, too_late]) == (1800, 37_500)
   }
 }
 
 test "hiring by hand drops that helper's booking, and no other" {
-  expect takings_after([:book(:assistant, 20), :hire_assistant]).0 == 2760
-  expect takings_after([:book(:preparer, 20), :hire_assistant]).0 == 2760 + 900
+  expect takings_after([:book(:assistant, april(12)), :hire_assistant]).0 == 2760
+  expect takings_after([:book(:preparer, april(12)), :hire_assistant]).0 == 2760 + 900
 }
 
 fn Season.rush(edit self, client: Str) { @play(:decide(:rush(id_of(client, self)))) }
@@ -286,11 +289,12 @@ fn Season.work_on(self, client: Str) -> Text {
 }
 
 test "Faye Okafor, rushed on March 22, is filed that day in place of Fern & Flint" {
-  expect left_alone(22, 1).return_of("Fern & Flint").is_filed()
+  expect left_alone(22, march(23)).return_of("Fern & Flint").is_filed()
   var season = Season(22)
   season.rush("Faye Okafor")
   season.play(:end_day)
-  expect season.return_of("Faye Okafor").standing == :filed(5) and season.office.rushed is none
+  expect season.return_of("Faye Okafor").standing == :filed(march(22))
+    and season.office.rushed is none
   expect season.work_on("Fern & Flint") == "14 of 14, 3 of 4"
 }
 
@@ -299,12 +303,12 @@ test "rushing Priya Lindt takes the rush from Faye Okafor" {
   season.rush("Faye Okafor")
   season.rush("Priya Lindt")
   season.play(:end_day)
-  expect season.return_of("Priya Lindt").standing == :filed(5)
+  expect season.return_of("Priya Lindt").standing == :filed(march(22))
   expect season.work_on("Faye Okafor") == "2 of 4, 0 of 2"
 }
 
 test "Granite Vets, rushed on March 24, sets Kestrel Print aside until it's filed or the rush stops" {
-  var season = replay(22, [chase_daily, :end_day, :end_day])
+  var season = replay(22, [chase_daily] + until(march(24)))
   season.rush("Granite Vets")
   season.play(:end_day)
   granite = id_of("Granite Vets", season)
@@ -313,7 +317,7 @@ test "Granite Vets, rushed on March 24, sets Kestrel Print aside until it's file
 
   var stopped = copy season
   season.play(:end_day)
-  expect season.return_of("Granite Vets").standing == :filed(8)
+  expect season.return_of("Granite Vets").standing == :filed(march(25))
   stopped.play(:decide(:stop_rushing(granite)))
   stopped.play(:end_day)
   expect stopped.work_on("Granite Vets") == "15 of 15, 0 of 4"
@@ -321,33 +325,33 @@ test "Granite Vets, rushed on March 24, sets Kestrel Print aside until it's file
 }
 
 test "in season 2, Priya Joshi's rush doesn't come back when a correction reopens her return" {
-  var season = left_alone(2, 2)
+  var season = left_alone(2, march(24))
   season.rush("Priya Joshi")
   season.play(:end_day)
-  expect season.return_of("Priya Joshi").standing == :filed(7)
+  expect season.return_of("Priya Joshi").standing == :filed(march(24))
   for _ in 0..2 { season.play(:end_day) }
   priya = season.return_of("Priya Joshi")
-  expect priya.is_open() and priya.unfiled_on == 9 and season.office.rushed is none
+  expect priya.is_open() and priya.unfiled_on == march(26) and season.office.rushed is none
   expect (priya.reviewed, priya.review_hours) == (1, 3)
 }
 
-// The day on which a return is next filed if the owner only ends days, or else 30.
+// The day on which a return is next filed if the owner only ends days, or else `the_end`.
 fn next_filed(take season: Season, id: ReturnId) -> Int {
   while not season.office.is_closed() {
     season.play(:end_day)
     if season.office.caseload.returns[id].standing is :filed(day) { return day }
   }
 
-  30
+  the_end
 }
 
 // If he went ahead of his own business, he wouldn't be filed until April 8.
 test "in season 2, rushing Tariq Reyes on April 5 files him on April 6 and not April 7" {
-  var season = left_alone(2, 10)
+  var season = left_alone(2, april(5))
   tariq = id_of("Tariq Reyes", season)
-  expect next_filed(season, tariq) == 17
+  expect next_filed(season, tariq) == april(7)
   season.rush("Tariq Reyes")
-  expect next_filed(season, tariq) == 16
+  expect next_filed(season, tariq) == april(6)
 }
 
 test "a rush never files its return later than no rush would, or than rushing its business would" (

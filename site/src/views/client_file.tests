@@ -1,7 +1,9 @@
 import test_tabs { css, role, wait }
 import ../forecast/outlook
+import ../rules/calendar { april }
+import ../rules/moves { until }
 import ../rules/season { Move }
-import ../visits { days, drawn_percent, open_after, press, runs, text_of }
+import ../visits { drawn_percent, open_after, press, runs, text_of }
 
 with test_tabs
 
@@ -16,9 +18,9 @@ test "a file gives a return's chance, its filing days and the ways that it's lat
   expect text_of(tab, ".odds span") == "On time in {prospect.on_time()} of 100 futures."
   expect tab.count(css(".days i")) == 25
   expect drawn_percent(tab, ".days i:nth-child(24)")
-    == prospect.filed_on[28] * 100 / (prospect.filed_on.max() else 1)
+    == prospect.filed_on[april(22)] * 100 / (prospect.filed_on.max() else 1)
   expect tab.attribute(css(".days i:last-child"), "data-tip")
-    == "Apr 23: {prospect.filed_on[29]} futures"
+    == "Apr 23: {prospect.filed_on[april(23)]} futures"
 
   // He has sent everything and been prepared, so only the last two steps can hold him up.
   late = "[aria-label='How it ends up late']"
@@ -81,19 +83,21 @@ test "extending a business from its file warns that its owners go with it" {
 }
 
 test "a corrected document has the day of its correction, and its return the day it was filed again" {
-  tab = open_after(days(19))
+  tab = open_after(until(april(16)))
   tab.click(tile(4))
   expect text_of(tab, ".about b") == "Filed Apr 15"
   expect tab.texts(css(".file dd")).count(text => text.ends_with(", corrected Apr 15")) == 1
 }
 
 test "the keyboard can read how many futures file a return on each day" {
-  tab = open_after(days(20))
+  tab = open_after(until(april(19)))
   tab.click(tile(18))
-  filed_on = outlook.of(season.replay(7, days(20)).office, runs).forecast.prospects[18].filed_on
+  filed_on =
+    outlook.of(season.replay(7, until(april(19))).office, runs).forecast.prospects[18].filed_on
   tab.press("tab")
   for (key, date, day) in [
-    ("", "Apr 19", 25), ("right", "Apr 20", 26), ("end", "Apr 23", 29), ("left", "Apr 22", 28),
+    ("", "Apr 19", april(19)), ("right", "Apr 20", april(20)), ("end", "Apr 23", april(23)),
+    ("left", "Apr 22", april(22)),
   ] {
     if key != "" { tab.press(key) }
     wait(1s)

@@ -1,13 +1,15 @@
 import test_tabs { css }
 import ../forecast/outlook
+import ../rules/calendar { april }
+import ../rules/moves { until }
 import ../rules/season { Move }
-import ../visits { days, drawn_percent, open_after, runs, text_of }
+import ../visits { drawn_percent, open_after, runs, text_of }
 
 with test_tabs
 
 test "each open return's tile has its own chance, and the color for that" {
-  tab = open_after(days(8))
-  firm = season.replay(7, days(8)).office
+  tab = open_after(until(april(1)))
+  firm = season.replay(7, until(april(1))).office
   prospects = outlook.of(firm, runs).forecast.prospects
   for id, item in firm.caseload.returns {
     tile = "[data-return='{id}']"

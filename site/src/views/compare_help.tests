@@ -1,6 +1,8 @@
 import test_tabs { css, open_tab, role, wait }
+import ../rules/calendar { april, march }
+import ../rules/moves { chase_daily, until }
 import ../rules/season { Move }
-import ../visits { chase_daily, days, open_after, press, saved_text, text_of }
+import ../visits { open_after, press, saved_text, text_of }
 
 with test_tabs
 
@@ -37,11 +39,12 @@ test "one click books both helpers, and one Undo drops both" {
   expect tab.count(css(".booked")) == 0 and tab.is_checked("Chase daily")
 }
 
-const both_from_april_5 = Move.decide(:replan(:rebook(Bookings { preparer: 15, assistant: 15 })))
+const both_from_april_5 =
+  Move.decide(:replan(:rebook(Bookings { preparer: april(5), assistant: april(5) })))
 
 test "no more help drops the bookings" {
   set_time_limit(120s)
-  tab = open_after([both_from_april_5] + days(8), seed: 22)
+  tab = open_after([both_from_april_5] + until(april(1)), seed: 22)
   press(tab, "Compare help")
   press(tab, "Book No more help")
   expect tab.count(css(".booked")) == 0 and tab.is_enabled("Undo")
@@ -70,10 +73,11 @@ test "Play carries out the best option" {
   )
 }
 
-const preparer_from_april_7 = [chase_daily] + days(5) + [Move.decide(:replan(:book(:preparer, 17)))]
+const preparer_from_april_7 =
+  [chase_daily] + until(march(29)) + [Move.decide(:replan(:book(:preparer, april(7))))]
 
 const and_assistant_from_april_8 =
-  preparer_from_april_7 + [Move.decide(:replan(:book(:assistant, 18)))]
+  preparer_from_april_7 + [Move.decide(:replan(:book(:assistant, april(8))))]
 
 test "bookings that aren't an option get the first row, and can be the best" {
   set_time_limit(120s)
@@ -109,7 +113,7 @@ test "your bookings can lose, and their row goes once an option is booked" {
     == "Both helpers Best From Apr 12, for $2,100 | 2.3 | $60,340 | Current"
 }
 
-const preparer_hired_on_april_8 = days(13) + [Move.decide(:hire(:preparer))]
+const preparer_hired_on_april_8 = until(april(8)) + [Move.decide(:hire(:preparer))]
 
 test "whatever another tab changes, during a comparison or after it, those figures can't be booked" {
   set_time_limit(120s)
@@ -139,7 +143,7 @@ test "a tab that has missed another's move books nothing, until it has compared 
   set_time_limit(120s)
   tab = open_after(preparer_hired_on_april_8, seed: 22)
   press(tab, "Compare help")
-  saved = saved_text(preparer_hired_on_april_8 + days(1), 22)
+  saved = saved_text(preparer_hired_on_april_8 + [Move.end_day], 22)
   tab.store(:local, "season", saved, is_heard: false)
   press(tab, "Book Office assistant from Apr 19")
   expect tab.stored(:local, "season") == saved
@@ -151,7 +155,7 @@ test "a tab that has missed another's move books nothing, until it has compared 
 
 test "no day passes behind a comparison" {
   set_time_limit(120s)
-  tab = open_after(days(20))
+  tab = open_after(until(april(19)))
   tab.click("Play")
   tab.click("Compare help")
   tab.press("e")

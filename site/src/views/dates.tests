@@ -1,6 +1,8 @@
 import test_tabs { BrowserTab, css, role }
+import ../rules/calendar { april, march, the_end }
+import ../rules/moves { until }
 import ../rules/season { Move }
-import ../visits { days, open_after, text_of }
+import ../visits { open_after, text_of }
 
 with test_tabs
 
@@ -25,8 +27,8 @@ fn expect_whole_dates(tab: BrowserTab) {
 
 test "every date is on one line on a phone, on the longest dates and in each part of the season" {
   set_time_limit(120s)
-  help = [Move.decide(:hire(:preparer)), :decide(:replan(:book(:assistant, 29)))]
-  tab = open_after(help + days(each(2, 22, 25)), seed: 52)
+  help = [Move.decide(:hire(:preparer)), :decide(:replan(:book(:assistant, april(23))))]
+  tab = open_after(help + until(each(march(24), april(21), the_end)), seed: 52)
   tab.click(css("[data-return='0']"))
   expect_whole_dates(tab)
   tab.click("Close")

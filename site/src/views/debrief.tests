@@ -1,8 +1,10 @@
 import test_tabs { BrowserTab, css, wait }
 import ../forecast/outlook
+import ../rules/calendar { april, march, the_end }
 import ../rules/fees
+import ../rules/moves { chase_daily, until }
 import ../rules/season { Move }
-import ../visits { chase_daily, days, open_after, press, saved_text, text_of }
+import ../visits { open_after, press, saved_text, text_of }
 
 with test_tabs
 
@@ -13,11 +15,11 @@ fn figures_of(moves: List<Move>, wages: Text) -> List<Text> {
 }
 
 test "the last day leads to a comparison with the season left alone" {
-  moves = [Move.decide(:extend([1])), :decide(:hire(:preparer))] + days(24)
+  moves = [Move.decide(:extend([1])), :decide(:hire(:preparer))] + until(april(23))
   tab = open_after(moves)
   expect tab.count(css(".debrief")) == 0
   press(tab, "End day")
-  (mine, alone) = (figures_of(moves + days(1), "$2,070"), figures_of(days(25), "$0"))
+  (mine, alone) = (figures_of(moves + [Move.end_day], "$2,070"), figures_of(until(the_end), "$0"))
   expect tab.texts(css(".outcome dd")) == mine + alone
   expect text_of(tab, ".summary h2") == "{mine[2]} returns missed the deadline"
   expect "{tab.count(css(".tile .chance", text: "Late"))}" == mine[2]
@@ -29,12 +31,14 @@ test "the last day leads to a comparison with the season left alone" {
 }
 
 test "help that came too late to matter just costs its wages" {
-  tab = open_after(days(22) + [Move.decide(:hire(:preparer))] + days(3))
+  tab = open_after(
+    until(april(21)) + [Move.decide(:hire(:preparer))] + until(the_end, from: april(21))
+  )
   expect text_of(tab, ".worth") == "Your choices cost the firm $90."
 }
 
 test "the first forecast is judged against the season left alone" {
-  tab = open_after(days(25))
+  tab = open_after(until(the_end))
   late = outlook.of(season.replay(7, []).office, 400).forecast.endings.map(it => it.late).sorted()
   expect text_of(tab, ".worth") == "The firm earned the same as if you had done nothing."
   expect text_of(tab, ".judgment").contains("odds of {late[40]} to {late[359]} late returns")
@@ -43,18 +47,18 @@ test "the first forecast is judged against the season left alone" {
 }
 
 test "a client's real habit is told only when the season is over" {
-  tab = open_after(days(24))
+  tab = open_after(until(april(23)))
   tab.click(css("[data-return='2']"))
   expect tab.count(css(".truth")) == 0
   tab.click("Close")
   press(tab, "End day")
   tab.click(css("[data-return='2']"))
-  habits = season.replay(7, days(25)).true_habits() else panic("the season isn't over")
+  habits = season.replay(7, until(the_end)).true_habits() else panic("the season isn't over")
   expect text_of(tab, ".truth b") == habits[2].label.lower_ascii()
 }
 
 test "a replay has the same clients, and never shows the finished season's chances" {
-  tab = open_after(days(25))
+  tab = open_after(until(the_end))
   clients = text_of(tab, ".tile .client")
   tab.click("Replay this season")
   expect text_of(tab, ".today") == "Monday, March 22" and text_of(tab, ".tile .client") == clients
@@ -62,7 +66,7 @@ test "a replay has the same clients, and never shows the finished season's chanc
 }
 
 test "a replay never shows a forecast from a later day, which has seen what the clients will do" {
-  tab = open_after(days(24))
+  tab = open_after(until(april(23)))
 
   // The last forecast to finish is that of the deadline's morning.
   tab.click("End day")
@@ -72,7 +76,7 @@ test "a replay never shows a forecast from a later day, which has seen what the 
 }
 
 test "giving up a season asks first, and then brings new clients" {
-  tab = open_after(days(1))
+  tab = open_after(until(march(23)))
   clients = text_of(tab, ".tile .client")
   press(tab, "New season")
   press(tab, "Cancel")
@@ -83,7 +87,7 @@ test "giving up a season asks first, and then brings new clients" {
 }
 
 test "a season that ends inside the first forecast's range is said to" {
-  tab = open_after(days(25), seed: 22)
+  tab = open_after(until(the_end), seed: 22)
   expect text_of(tab, ".judgment").ends_with("have been 17, which is in that range.")
 }
 
@@ -155,13 +159,13 @@ test "however March 22 ends, the end quotes what it showed before any decision" 
 
 test "a season that was saved past March 22 with no number of futures is quoted at 400" {
   set_time_limit(120s)
-  tab = open_after(days(1), seed: 3)
+  tab = open_after(until(march(23)), seed: 3)
   finish_with("100 futures", tab)
   expect quoted_range(tab) == "8 to 21"
 }
 
 test "the end of the season is shown without waiting for March 22's forecast to be run again" {
-  tab = open_after(days(24))
+  tab = open_after(until(april(23)))
   tab.click("End day")
   expect tab.is_visible("How it went") and not text_of(tab, ".judgment").contains("odds of")
   expect quoted_range(tab) == "16 to 27"
@@ -169,9 +173,9 @@ test "the end of the season is shown without waiting for March 22's forecast to 
 
 test "the end never quotes another season's forecast while it waits for its own" {
   set_time_limit(120s)
-  tab = open_after(days(25))
+  tab = open_after(until(the_end))
   expect quoted_range(tab) == "16 to 27"
-  tab.store(:local, "season", saved_text(days(25), 3))
+  tab.store(:local, "season", saved_text(until(the_end), 3))
   expect text_of(tab, ".judgment") == "Looking back at the first forecast…"
   expect quoted_range(tab) == "8 to 21"
 }

@@ -1,17 +1,19 @@
 import test_tabs { BrowserTab, css, role }
+import ../rules/calendar { april, march }
+import ../rules/moves { until }
 import ../rules/season { Move }
-import ../visits { days, open_after, press, text_of }
+import ../visits { open_after, press, text_of }
 
 with test_tabs
 
 test "yesterday's line counts the mail and the filings" {
-  tab = open_after(days(22))
+  tab = open_after(until(april(21)))
   expect text_of(tab, ".yesterday")
     == "On Tuesday the mail brought 3 new documents, and the firm filed 2 returns."
 }
 
 test "a correction is announced, and the owners that it reopens go back to the reviewer" {
-  tab = open_after(days(18))
+  tab = open_after(until(april(15)))
   expect tab.attribute(css("[data-return='18']"), "data-tone") == "filed"
   press(tab, "End day")
   expect text_of(tab, ".yesterday .corrected")
@@ -25,7 +27,7 @@ test "a correction is announced, and the owners that it reopens go back to the r
 
 test "the journal has the latest day first, and loses a decision that's undone" {
   tab = open_after(
-    days(1) + [Move.decide(:remind(0)), :decide(:hire(:assistant)), :decide(:extend([7]))]
+    until(march(23)) + [Move.decide(:remind(0)), :decide(:hire(:assistant)), :decide(:extend([7]))]
   )
   tab.click(role(:tab, "Journal"))
   expect tab.texts(css(".day h3"))[..2] == ["Tuesday, March 23", "Monday, March 22"]
@@ -40,7 +42,7 @@ test "the journal has the latest day first, and loses a decision that's undone" 
 }
 
 test "a return that stays on extension isn't said to be reopened" {
-  tab = open_after(days(5), seed: 35)
+  tab = open_after(until(march(29)), seed: 35)
   extend_and_end_day("Uma Vance", tab)
   sentence = "Pike Surveying corrected their inventory count, which reopened Pike Surveying."
   expect text_of(tab, ".yesterday .corrected") == sentence
@@ -48,7 +50,7 @@ test "a return that stays on extension isn't said to be reopened" {
 }
 
 test "no review is redone for a correction whose only return is on extension" {
-  tab = open_after(days(11), seed: 11)
+  tab = open_after(until(april(6)), seed: 11)
   extend_and_end_day("Ada Amari", tab)
   expect tab.texts(css(".day .corrected"))
     .has("Ada Amari corrected their childcare receipts, but no review had to be redone.")

@@ -1,12 +1,13 @@
 import test_tabs { BrowserTab, css, open_tab, wait }
-import ../rules/calendar
+import ../rules/calendar { april, march, the_end }
+import ../rules/moves { until }
 import ../rules/season { Move }
-import ../visits { days, open_after, press, saved_text, text_of }
+import ../visits { open_after, press, saved_text, text_of }
 
 with test_tabs
 
 test "a double click on End day on April 15 doesn't lose the last day for extensions" {
-  tab = open_after(days(18), seed: 22)
+  tab = open_after(until(april(15)), seed: 22)
   tab.double_click("End day")
   expect text_of(tab, ".today") == "Friday, April 16"
   expect text_of(tab, "dialog").contains("Extensions will close")
@@ -25,11 +26,11 @@ test "by button or by key, End day asks on April 16, and on no other day" {
   set_time_limit(120s)
   way = each(Way.all)
   tab = open_after([], seed: 52)
-  for day in 5..30 {
+  for day in march(22)..the_end {
     expect text_of(tab, ".today") == calendar.long_date(day)
     end_day_by(way, tab)
-    expect tab.count(css("dialog")) == if day == 24 { 1 } else { 0 }
-    if day == 24 {
+    expect tab.count(css("dialog")) == if day == april(16) { 1 } else { 0 }
+    if day == april(16) {
       expect tab.is_focused("Not yet")
       tab.click("End the day")
     }
@@ -40,7 +41,7 @@ test "by button or by key, End day asks on April 16, and on no other day" {
 
 test "Not yet and Escape change nothing, and no day passes behind the question" {
   set_time_limit(120s)
-  tab = open_after(days(19), seed: 22)
+  tab = open_after(until(april(16)), seed: 22)
   saved = tab.stored(:local, "season")
   tab.click("Play")
   end_day_by(each(Way.all), tab)
@@ -50,16 +51,16 @@ test "Not yet and Escape change nothing, and no day passes behind the question" 
 }
 
 test "End day doesn't ask on April 16 if no return is open" {
-  caseload = season.replay(22, days(19)).office.caseload
+  caseload = season.replay(22, until(april(16))).office.caseload
   open = caseload.ids_where(id => caseload.returns[id].is_open())
-  tab = open_after(days(19) + [Move.decide(:extend(open))], seed: 22)
+  tab = open_after(until(april(16)) + [Move.decide(:extend(open))], seed: 22)
   tab.click("End day")
   expect text_of(tab, ".today") == "Monday, April 19"
 }
 
 test "whatever another tab does while End day is asking, a yes ends no day" {
   set_time_limit(120s)
-  asking = open_after(days(19) + [Move.decide(:hire(:preparer))], seed: 22)
+  asking = open_after(until(april(16)) + [Move.decide(:hire(:preparer))], seed: 22)
   other = open_tab("/")
   asking.click("End day")
   for label in each(
@@ -79,10 +80,10 @@ test "whatever another tab does while End day is asking, a yes ends no day" {
 
 test "a tab that has missed another's move still asks, and still gives way" {
   set_time_limit(120s)
-  tab = open_after(days(18), seed: 22)
-  tab.store(:local, "season", saved_text(days(19), 22), is_heard: false)
+  tab = open_after(until(april(15)), seed: 22)
+  tab.store(:local, "season", saved_text(until(april(16)), 22), is_heard: false)
   tab.click("End day")
-  tab.store(:local, "season", saved_text(days(20), 22), is_heard: false)
+  tab.store(:local, "season", saved_text(until(april(19)), 22), is_heard: false)
   press(tab, "End the day")
   expect text_of(tab, ".today") == "Monday, April 19"
 }

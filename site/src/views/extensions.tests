@@ -1,13 +1,15 @@
 import test_tabs { BrowserTab, css, open_tab, wait }
 import ../forecast/outlook
+import ../rules/calendar { Day, april, march, the_end }
+import ../rules/moves { until }
 import ../rules/season { Move }
-import ../visits { days, open_after, press, runs, text_of }
+import ../visits { open_after, press, runs, text_of }
 
 with test_tabs
 
 // The open returns that are on time in fewer than 60 of the 100 futures, with the worst first.
-fn worst_after(count: Size) -> List<(Int, Text, Int)> {
-  firm = season.replay(7, days(count)).office
+fn worst_on(day: Day) -> List<(Int, Text, Int)> {
+  firm = season.replay(7, until(day)).office
   prospects = outlook.of(firm, runs).forecast.prospects
   var worst = List<(Int, Text, Int)>()
   for id, item in firm.caseload.returns {
@@ -22,7 +24,7 @@ fn worst_after(count: Size) -> List<(Int, Text, Int)> {
 
 test "the longest shots are listed, and one is extended without a question" {
   tab = open_after([])
-  worst = worst_after(0)
+  worst = worst_on(march(22))
   (percent, client, hours) = worst[0]
   expect tab.texts(css(".long-shots strong")) == worst[..3].map(it => it.1)
 
@@ -34,8 +36,8 @@ test "the longest shots are listed, and one is extended without a question" {
 }
 
 test "all the long shots are extended after a yes, and one undo brings them back" {
-  tab = open_after(days(19))
-  worst = worst_after(19)
+  tab = open_after(until(april(16)))
+  worst = worst_on(april(16))
   label = "Extend all {worst.size} under 60%"
   expect tab.is_visible("Last day")
   press(tab, label)
@@ -53,8 +55,8 @@ test "all the long shots are extended after a yes, and one undo brings them back
 }
 
 test "a yes comes too late if another tab has ended the day" {
-  tab = open_after(days(18))
-  press(tab, "Extend all {worst_after(18).size} under 60%")
+  tab = open_after(until(april(15)))
+  press(tab, "Extend all {worst_on(april(15)).size} under 60%")
   press(open_tab("/"), "End day")
   press(tab, "Extend them")
   expect tab.is_visible("The season moved on, so nothing was extended.")
@@ -62,7 +64,7 @@ test "a yes comes too late if another tab has ended the day" {
 }
 
 test "nothing can be extended in the last week, if no filed return has been reopened in it" {
-  tab = open_after(days(20))
+  tab = open_after(until(april(19)))
   expect tab.is_visible("Closed") and tab.count(css("[aria-label=Extend] button")) == 0
 }
 
@@ -84,10 +86,10 @@ test "a return whose extension is undone isn't called a long shot for having bee
 fn open_file_of(client: Str, tab: BrowserTab) { tab.click(css("main .tile .client", text: client)) }
 
 test "in the last week, the panel lists each reopened return with its chance and its cost" {
-  tab = open_after(days(23), seed: 2)
+  tab = open_after(until(april(22)), seed: 2)
   clients: List<Text> = ["Pike Surveying", "Faye Ulrich", "Olga Ibarra", "Sam Yoon"]
   expect tab.texts(css("[aria-label=Extend] strong")) == clients and tab.is_visible("Until Apr 23")
-  firm = season.replay(2, days(23)).office
+  firm = season.replay(2, until(april(22))).office
   prospects = outlook.of(firm, runs).forecast.prospects
   for at, client in clients {
     id = firm.caseload.returns.find_where(it => it.client == client) else panic("no such client")
@@ -99,7 +101,7 @@ test "in the last week, the panel lists each reopened return with its chance and
 }
 
 test "a file offers Extend in the last week only if it's one of those" {
-  tab = open_after(days(23), seed: 2)
+  tab = open_after(until(april(22)), seed: 2)
   open_file_of("Milo Eriksen", tab)
   expect tab.count(css(".choices button", text: "Extend")) == 0
   tab.click("Close")
@@ -110,7 +112,7 @@ test "a file offers Extend in the last week only if it's one of those" {
 
 test "a reopened business takes all its owners with it, and keeps 60% of their fees" {
   set_time_limit(120s)
-  tab = open_after(days(23), seed: 2)
+  tab = open_after(until(april(22)), seed: 2)
   press(tab, "Extend Pike Surveying")
   expect text_of(tab, "dialog").contains("Put 4 returns on extension?")
   expect text_of(tab, "dialog")
@@ -124,7 +126,7 @@ test "a reopened business takes all its owners with it, and keeps 60% of their f
 }
 
 test "a late extension that's undone is listed again at once, and gets its chance with the forecast" {
-  tab = open_after(days(23), seed: 2)
+  tab = open_after(until(april(22)), seed: 2)
   listed = tab.texts(css(".reopened li"))
   press(tab, "Extend Pike Surveying")
   press(tab, "Extend them")
@@ -138,14 +140,14 @@ test "a late extension that's undone is listed again at once, and gets its chanc
 }
 
 test "the panel leaves out a return that's filed again, or was reopened before April 16" {
-  expect text_of(open_after(days(20), seed: 52), ".reopened strong")
+  expect text_of(open_after(until(april(19)), seed: 52), ".reopened strong")
     == "Lantern Books | Dev Eriksen | Nora Ito | Tariq Amari | Jonas Haddad"
-  expect not text_of(open_after(days(20), seed: 1), ".reopened").contains("Jonas Joshi")
-  expect open_after(days(24), seed: 37).is_enabled("Extend Olga Doyle")
+  expect not text_of(open_after(until(april(19)), seed: 1), ".reopened").contains("Jonas Joshi")
+  expect open_after(until(april(23)), seed: 37).is_enabled("Extend Olga Doyle")
 }
 
 test "with no long shots left on April 16, the banner says so" {
-  tab = open_after(days(19))
+  tab = open_after(until(april(16)))
   press(tab, "Extend the long shots")
   press(tab, "Extend them")
   expect text_of(tab, ".last-call") == "Extensions close today. No return's chance is under 60%."
@@ -161,8 +163,8 @@ test "the banner and the panel agree on how many long shots are left, down to no
 
   // These long shots have nothing to do with a business, so they stay open when all the rest are
   // extended.
-  caseload = season.replay(7, days(19)).office.caseload
-  worst = worst_after(19).map(it => it.1)
+  caseload = season.replay(7, until(april(16))).office.caseload
+  worst = worst_on(april(16)).map(it => it.1)
   kept = worst.filter(
     client => caseload.returns.any(
       it => it.client == client and it.needs.is_empty() and not it.is_business()
@@ -171,32 +173,32 @@ test "the banner and the panel agree on how many long shots are left, down to no
   others = caseload.ids_where(
     id => caseload.returns[id].is_open() and not kept.has(caseload.returns[id].client)
   )
-  tab = open_after(days(19) + [Move.decide(:extend(others))])
+  tab = open_after(until(april(16)) + [Move.decide(:extend(others))])
   expect tab.count(css(".long-shots li")) == left
   expect text_of(tab, ".last-call .forecasted") == sentence
 }
 
 test "a banner counts the returns that can be extended after April 16, while there are any" {
   set_time_limit(120s)
-  (seed, ended, counted) = each(
-    (52, 19, ""),
-    (52, 20, "5 returns can still be extended,"),
-    (7, 20, ""),
-    (37, 24, "1 return can still be extended,"),
-    (37, 25, ""),
+  (seed, day, counted) = each(
+    (52, april(16), ""),
+    (52, april(19), "5 returns can still be extended,"),
+    (7, april(19), ""),
+    (37, april(23), "1 return can still be extended,"),
+    (37, the_end, ""),
   )
-  expect text_of(open_after(days(ended), seed: seed), ".second-chance b") == counted
+  expect text_of(open_after(until(day), seed: seed), ".second-chance b") == counted
 }
 
 test "the banner goes when its last return is extended" {
-  tab = open_after(days(24), seed: 37)
+  tab = open_after(until(april(23)), seed: 37)
   tab.click("Extend Olga Doyle")
   expect tab.count(css(".second-chance")) == 0
 }
 
 test "the banner is seen without scrolling, and leads to the panel" {
   set_time_limit(120s)
-  tab = open_after(days(20), seed: 52)
+  tab = open_after(until(april(19)), seed: 52)
   tab.resize(each(1280, 360), 800)
   bar = tab.bounding_box(css("header.dark"))
   banner = tab.bounding_box(css(".second-chance"))

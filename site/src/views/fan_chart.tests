@@ -1,7 +1,9 @@
 import test_tabs { BrowserTab, css, wait }
 import ../forecast/outlook
+import ../rules/calendar { april, march, the_end }
+import ../rules/moves { until }
 import ../rules/season { Move }
-import ../visits { days, drawn_percent, open_after, runs, text_of }
+import ../visits { drawn_percent, open_after, runs, text_of }
 
 with test_tabs
 
@@ -10,16 +12,16 @@ fn points_of(tab: BrowserTab, selector: Str) -> List<Text> {
 }
 
 test "the line so far has a point for each morning" {
-  tab = open_after(days(3))
-  expected = [0, 1, 2, 3].map(
-    ended => "{5 + ended},{48 - season.replay(7, days(ended)).office.filed_count()}"
+  tab = open_after(until(march(25)))
+  expected = [march(22), march(23), march(24), march(25)].map(
+    day => "{day},{48 - season.replay(7, until(day)).office.filed_count()}"
   )
   drawn = points_of(tab, "polyline.so-far")
-  expect drawn[0] == "0,48" and drawn[5..] == expected
+  expect drawn[0] == "0,48" and drawn[march(22)..] == expected
 }
 
 test "the fan opens from today's count, and ends at the futures' median and range" {
-  moves = [Move.decide(:extend([1]))] + days(10)
+  moves = [Move.decide(:extend([1]))] + until(april(5))
   tab = open_after(moves)
   firm = season.replay(7, moves).office
   filed = outlook.of(firm, runs).forecast.endings.map(it => 44 - it.late).sorted()
@@ -37,10 +39,10 @@ test "the fan opens from today's count, and ends at the futures' median and rang
 }
 
 test "the number of futures can be changed, and is remembered" {
-  tab = open_after(days(23))
+  tab = open_after(until(april(22)))
   tab.type("Futures to run", "2,000 futures")
   wait(100ms)
-  endings = outlook.of(season.replay(7, days(23)).office, 2000).forecast.endings
+  endings = outlook.of(season.replay(7, until(april(22))).office, 2000).forecast.endings
   most_late = endings.map(it => it.late).max()
   expect tab.attribute(css(".endings rect:first-of-type"), "width")
     == "{endings.count(it => it.late == most_late)}"
@@ -49,7 +51,7 @@ test "the number of futures can be changed, and is remembered" {
 }
 
 test "at the end, the season left alone is drawn beside the real one" {
-  tab = open_after([Move.decide(:extend([2]))] + days(25))
+  tab = open_after([Move.decide(:extend([2]))] + until(the_end))
   expect points_of(tab, "polyline.left-alone")[30] == "30,11"
   expect points_of(tab, "polyline.so-far")[30] != "30,11" and tab.count(css("polygon")) == 0
 }

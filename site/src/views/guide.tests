@@ -1,6 +1,8 @@
 import test_tabs { BrowserTab, css, role, wait }
+import ../rules/calendar { april, the_end }
+import ../rules/moves { until }
 import ../rules/season { Move }
-import ../visits { days, labels_between, open_after, press, text_of }
+import ../visits { labels_between, open_after, press, text_of }
 
 with test_tabs
 
@@ -15,7 +17,7 @@ test "the welcome leads to the guide, and gives way to the news after a day" {
 }
 
 test "the guide says how long a reopened return can be extended" {
-  tab = open_after(days(24))
+  tab = open_after(until(april(23)))
   tab.press("?")
   expect text_of(tab, ".guide").contains(
     "reopens a filed return in the mail of Apr 16 or later, you can still extend it while it's open, through Apr 23"
@@ -23,7 +25,7 @@ test "the guide says how long a reopened return can be extended" {
 }
 
 test "each key does what the guide says" {
-  tab = open_after(days(15) + [Move.decide(:hire(:assistant))])
+  tab = open_after(until(april(12)) + [Move.decide(:hire(:assistant))])
   tab.press("u")
   expect tab.is_enabled("Hire Office assistant")
   tab.press("p")
@@ -35,7 +37,7 @@ test "each key does what the guide says" {
 }
 
 test "a key that's held, typed in a search or pressed over a file doesn't burn days" {
-  tab = open_after(days(15))
+  tab = open_after(until(april(12)))
   tab.key_down("e")
   tab.key_repeat("e")
   tab.key_up("e")
@@ -104,7 +106,7 @@ fn expect_shortcuts_idle(tab: BrowserTab) {
 // This finds the menus and fields on the page, so it also covers any that are added.
 test "no shortcut does anything in any menu or field" {
   set_time_limit(120s)
-  tab = open_after(days(each(15, 19, 25)) + [Move.decide(:hire(:assistant))])
+  tab = open_after(until(each(april(12), april(16), the_end)) + [Move.decide(:hire(:assistant))])
   tab.click(role(:tab, "List"))
   openers = "[popovertarget], [aria-haspopup]"
   (menus, fields) = (tab.texts(css(openers)), labels_between(tab, '<', ':'))
@@ -129,7 +131,7 @@ test "no shortcut does anything in any menu or field" {
 }
 
 test "a tooltip isn't a menu, so the keys work while one shows" {
-  tab = open_after(days(15))
+  tab = open_after(until(april(12)))
   tab.hover("Guide")
   wait(2s)
   expect tab.is_visible("How it works")
@@ -138,7 +140,7 @@ test "a tooltip isn't a menu, so the keys work while one shows" {
 }
 
 test "the guide explains the plan, and says that the forecast counts on it" {
-  tab = open_after(days(24))
+  tab = open_after(until(april(23)))
   tab.press("?")
   for phrase in ["Chase daily uses", "free to move or cancel", "The forecast counts on your plan"] {
     expect text_of(tab, ".guide").contains(phrase)
@@ -146,7 +148,7 @@ test "the guide explains the plan, and says that the forecast counts on it" {
 }
 
 test "the guide explains a rush" {
-  tab = open_after(days(24))
+  tab = open_after(until(april(23)))
   tab.press("?")
   for phrase in ["Press Rush", "any businesses that it waits for", "Stop rushing drops it"] {
     expect text_of(tab, ".guide").contains(phrase)

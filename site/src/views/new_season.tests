@@ -1,5 +1,7 @@
 import test_tabs { css, open_tab }
-import ../visits { days, open_after, press, saved_text, text_of }
+import ../rules/calendar { april, march, the_end }
+import ../rules/moves { until }
+import ../visits { open_after, press, saved_text, text_of }
 
 with test_tabs
 
@@ -7,7 +9,7 @@ const refusal = "The season moved on, so no new one was started."
 
 test "Start over spares a firm that another tab has begun since the question" {
   set_time_limit(120s)
-  tab = open_after(days(2), seed: 22)
+  tab = open_after(until(march(24)), seed: 22)
   tab.click("New season")
   other = open_tab("/")
   other.click("New season")
@@ -26,7 +28,7 @@ test "Start over spares a firm that another tab has begun since the question" {
 
 test "Start over gives way to another tab's reminder, and works when it's asked again" {
   set_time_limit(120s)
-  tab = open_after(days(2), seed: 22)
+  tab = open_after(until(march(24)), seed: 22)
   clients = text_of(tab, ".tile .client")
   other = open_tab("/")
   press(tab, "New season")
@@ -41,13 +43,13 @@ test "Start over gives way to another tab's reminder, and works when it's asked 
 
 test "a tab that has missed the start of another's season doesn't drop it unasked" {
   set_time_limit(120s)
-  (ended, label, reply) = each(
-    (0, "New season", "Give up this season?"),
-    (25, "Take on a new firm", "Give up this season?"),
-    (25, "Replay this season", "The season moved on, so it wasn't replayed."),
+  (day, label, reply) = each(
+    (march(22), "New season", "Give up this season?"),
+    (the_end, "Take on a new firm", "Give up this season?"),
+    (the_end, "Replay this season", "The season moved on, so it wasn't replayed."),
   )
-  tab = open_after(days(ended))
-  saved = saved_text(days(6), 22)
+  tab = open_after(until(day))
+  saved = saved_text(until(march(30)), 22)
   tab.store(:local, "season", saved, is_heard: false)
   press(tab, label)
   expect tab.stored(:local, "season") == saved and tab.is_visible(reply)
@@ -55,7 +57,7 @@ test "a tab that has missed the start of another's season doesn't drop it unaske
 
 test "a new season starts even when nothing can be saved" {
   set_time_limit(120s)
-  tab = open_after(days(15))
+  tab = open_after(until(april(12)))
   tab.set_storage_full(true)
   tab.click("End day")
   tab.click("New season")

@@ -1,11 +1,13 @@
 import test_tabs { open_tab }
+import ../rules/calendar { april, march }
+import ../rules/moves { until }
 import ../rules/season { Move }
-import ../visits { days, open_after, press, saved_text }
+import ../visits { open_after, press, saved_text }
 
 with test_tabs
 
 // April 16 has every question.
-const april_16 = days(19) + [Move.decide(:hire(:preparer))]
+const april_16 = until(april(16)) + [Move.decide(:hire(:preparer))]
 
 table Question | opener: Str             | yes: Str      | outcome: Str {
   end_day      | "End day"               | "End the day" | "no day was ended"
@@ -32,8 +34,9 @@ test "a yes acts just when no other tab has changed the season, whether or not t
       moves = april_16 + [Move.decide(:remind(1))]
       tab.store(:local, "season", saved_text(moves, 22), is_heard: false)
     }
-    :day_unheard => tab.store(:local, "season", saved_text(april_16 + days(1), 22), is_heard: false)
-    :firm_unheard => tab.store(:local, "season", saved_text(days(6), 7), is_heard: false)
+    :day_unheard =>
+      tab.store(:local, "season", saved_text(april_16 + [Move.end_day], 22), is_heard: false)
+    :firm_unheard => tab.store(:local, "season", saved_text(until(march(30)), 7), is_heard: false)
   }
 
   saved = tab.stored(:local, "season")

@@ -1,7 +1,9 @@
 import test_tabs { css, open_tab }
 import ../forecast/outlook
+import ../rules/calendar { april, march }
+import ../rules/moves { chase_daily, until }
 import ../rules/season { Move }
-import ../visits { chase_daily, days, open_after, press, runs, text_of }
+import ../visits { open_after, press, runs, text_of }
 
 with test_tabs
 
@@ -45,7 +47,7 @@ test "a client who's been reminded leaves the list at once, before the forecast 
 }
 
 test "undo takes back today's reminder and its forecast, but not a day" {
-  tab = open_after(days(1))
+  tab = open_after(until(march(23)))
   before = text_of(tab, "main")
   expect tab.is_disabled("Undo")
   press(tab, css(".reminders li:first-child .primary"))
@@ -59,7 +61,7 @@ test "undo takes back today's reminder and its forecast, but not a day" {
 }
 
 test "a double click sends one reminder, though another row slides under the pointer" {
-  tab = open_after(days(15))
+  tab = open_after(until(april(12)))
   tab.double_click(css(".reminders li:nth-child(2) .primary"))
   expect tab.is_visible("1 of 2 left today")
 }
@@ -118,7 +120,7 @@ test "the panel says whom the plan will remind, after what's been done by hand" 
 
 test "tabs share the switch, and it outlasts a reload and the day" {
   set_time_limit(120s)
-  (first, second) = (open_after(days(20)), open_tab("/"))
+  (first, second) = (open_after(until(april(19))), open_tab("/"))
   first.click("Chase daily")
   expect second.is_checked("Chase daily")
   second.click("End day")

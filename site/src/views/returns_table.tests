@@ -1,14 +1,16 @@
 import test_tabs { css, role, wait }
 import ../forecast/outlook
+import ../rules/calendar { april, march, the_end }
+import ../rules/moves { until }
 import ../rules/season { Move }
-import ../visits { days, open_after, press, runs, text_of }
+import ../visits { open_after, press, runs, text_of }
 
 with test_tabs
 
 test "the list starts with the returns that are least likely to finish" {
-  tab = open_after(days(5))
+  tab = open_after(until(march(29)))
   tab.click(role(:tab, "List"))
-  firm = season.replay(7, days(5)).office
+  firm = season.replay(7, until(march(29))).office
   prospects = outlook.of(firm, runs).forecast.prospects
   open = firm.caseload.ids_where(id => firm.caseload.returns[id].is_open())
   worst = open.sorted_by(id => prospects[id].on_time())[..10]
@@ -34,7 +36,7 @@ test "a search finds a business and those who wait for it, and a name opens its 
 }
 
 test "nobody is listed as waiting for a business that's been filed" {
-  tab = open_after(days(19))
+  tab = open_after(until(april(16)))
   tab.click(role(:tab, "List"))
   tab.type(css("input[type=search]"), "bright dental")
   wait(1s)
@@ -42,7 +44,7 @@ test "nobody is listed as waiting for a business that's been filed" {
 }
 
 test "after the deadline the late returns come first, with their stages, and can be shown alone" {
-  tab = open_after(days(24), seed: 22)
+  tab = open_after(until(april(23)), seed: 22)
   tab.click(role(:tab, "List"))
   expect tab.count(css("td", text: "Late")) == 0
   press(tab, "End day")
@@ -52,7 +54,7 @@ test "after the deadline the late returns come first, with their stages, and can
 
   tab.click("Filter by Outcome")
   tab.click(css("label", showing: "Late"))
-  returns = season.replay(22, days(25)).office.caseload.returns
+  returns = season.replay(22, until(the_end)).office.caseload.returns
   expect tab.texts(css("td .client-link"))
     == returns.filter(item => item.is_open()).map(item => item.client)
 
@@ -63,10 +65,10 @@ test "after the deadline the late returns come first, with their stages, and can
 }
 
 test "a return that's on extension isn't listed as late" {
-  tab = open_after([Move.decide(:extend([1]))] + days(25))
+  tab = open_after([Move.decide(:extend([1]))] + until(the_end))
   tab.click(role(:tab, "List"))
   tab.type("Rows per page", "50")
-  firm = season.replay(7, [Move.decide(:extend([1]))] + days(25)).office
+  firm = season.replay(7, [Move.decide(:extend([1]))] + until(the_end)).office
   expect tab.texts(css("td b"))
     == List.filled(firm.open_count(), Text("Late"))
       + List.filled(4, Text("Extended"))
@@ -75,7 +77,7 @@ test "a return that's on extension isn't listed as late" {
 
 test "at 1280 px a fee is seen whole, with no scrolling sideways" {
   set_time_limit(120s)
-  tab = open_after(days(25), seed: 22)
+  tab = open_after(until(the_end), seed: 22)
   tab.click(role(:tab, "List"))
   fee = css("tbody tr:first-child td:last-child")
   (cell, frame) = (tab.bounding_box(fee), tab.bounding_box(css(".data-table")))
@@ -87,7 +89,7 @@ test "at 1280 px a fee is seen whole, with no scrolling sideways" {
 // decisions move beside it.
 test "every column fits, on a tablet or anything wider, early in the season and after it" {
   set_time_limit(120s)
-  tab = open_after(days(each(0, 25)), seed: each(7, 22))
+  tab = open_after(until(each(march(22), the_end)), seed: each(7, 22))
   tab.click(role(:tab, "List"))
   tab.type("Rows per page", "50")
   for width in [768, 769, 1024, 1250, 1280, 1920] {

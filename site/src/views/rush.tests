@@ -1,6 +1,8 @@
 import test_tabs { BrowserTab, css, open_tab, role, wait }
+import ../rules/calendar { april, march, the_end }
+import ../rules/moves { chase_daily, until }
 import ../rules/season { Move }
-import ../visits { chase_daily, days, open_after, press, saved_text, text_of }
+import ../visits { open_after, press, saved_text, text_of }
 
 with test_tabs
 
@@ -36,7 +38,7 @@ test "a file says whose rush it would take, and which open businesses would go w
     == "Takes the rush from Faye Okafor, and puts it first, along with Kestrel Print and Orchard Realty, which it waits for."
 
   // Fern & Flint is filed on March 22.
-  later = open_after(days(1), seed: 22)
+  later = open_after(until(march(23)), seed: 22)
   open_file(later, "Olga Vance")
   expect text_of(later, ".rush small") == "Puts it first with the preparers and the reviewer."
 }
@@ -48,7 +50,7 @@ test "there's no Rush for a return that's filed, extended or late" {
     expect tab.count(css(".rush")) == count
   }
 
-  late = open_after(days(24) + [Move.decide(:rush(1)), :end_day], seed: 22)
+  late = open_after(until(april(23)) + [Move.decide(:rush(1)), :end_day], seed: 22)
   open_file(late, "Orchard Realty")
   expect text_of(late, ".about b") == "Missed the deadline"
   expect late.count(css(".rush, .rush-mark")) == 0
@@ -141,7 +143,7 @@ test "each press of a key on Rush counts, however quick" {
 
 test "a rush outlasts the day and a reload, and can then be stopped but not undone" {
   set_time_limit(120s)
-  tab = open_after([chase_daily] + days(2), seed: 22)
+  tab = open_after([chase_daily] + until(march(24)), seed: 22)
   press_in_file(tab, "Granite Vets", "Rush")
   press(tab, "End day")
   tab.reload()
@@ -194,7 +196,7 @@ test "the mark is seen whole on the Map, in the List and in the file, even on a 
   expect_mark_seen(tab, ".file")
 }
 
-const until_april_19 = [chase_daily] + days(20)
+const until_april_19 = [chase_daily] + until(april(19))
 
 test "rushing Greta Walsh on April 19 moves her chance, the fees, today's moves and Compare help" {
   set_time_limit(120s)
@@ -222,22 +224,25 @@ test "today's moves say so when a rush changes nothing that would show" {
     ("Zoe Amari", "no change in the number late, and no change in fees"),
     ("Nils Gallo", "0.4 more late, and $440 less in fees"),
   )
-  tab = open_after([chase_daily] + days(12), seed: 22)
+  tab = open_after([chase_daily] + until(april(7)), seed: 22)
   press_in_file(tab, client, "Rush")
   expect text_of(tab, ".effect") == "Today's moves: {effect}."
 }
 
 test "with Greta Walsh rushed, season 22 ends with 41 on time, and the season left alone is as ever" {
   set_time_limit(120s)
-  tab = open_after(until_april_19 + [Move.decide(:rush(greta_walsh))] + days(5), seed: 22)
+  tab = open_after(
+    until_april_19 + [Move.decide(:rush(greta_walsh))] + until(the_end, from: april(19)),
+    seed: 22,
+  )
   expect status_of(tab, "Greta Walsh").starts_with("Filed Apr 19")
   expect text_of(tab, ".outcome dd") == "41 | 0 | 7 | $0 | $56,100 | 31 | 0 | 17 | $0 | $39,300"
 }
 
 test "a rush on March 22 is left out of the quoted forecast, and out of a replay or a new firm" {
   set_time_limit(120s)
-  quoted = text_of(open_after(days(25), seed: 22), ".judgment")
-  tab = open_after([Move.decide(:rush(1))] + days(25), seed: 22)
+  quoted = text_of(open_after(until(the_end), seed: 22), ".judgment")
+  tab = open_after([Move.decide(:rush(1))] + until(the_end), seed: 22)
   expect quoted.starts_with("On Mar 22") and text_of(tab, ".judgment") == quoted
   press(tab, each("Replay this season", "Take on a new firm"))
   expect text_of(tab, ".today") == "Monday, March 22" and marked(tab) == ""

@@ -1,14 +1,16 @@
 import test_tabs { css, role }
 import ../forecast/outlook
+import ../rules/calendar { april }
+import ../rules/moves { until }
 import ../rules/season { Move }
 import ../rules/stage
-import ../visits { days, open_after, press, runs, text_of }
+import ../visits { open_after, press, runs, text_of }
 
 with test_tabs
 
 test "each desk shows the hours that are ready for it" {
-  tab = open_after(days(12))
-  caseload = season.replay(7, days(12)).office.caseload
+  tab = open_after(until(april(7)))
+  caseload = season.replay(7, until(april(7))).office.caseload
   var to_prepare = 0, to_review = 0
   for id, item in caseload.returns {
     if stage.of(caseload, id) == :preparation {
@@ -24,8 +26,9 @@ test "each desk shows the hours that are ready for it" {
 }
 
 test "an assistant is offered with wages and a gain, and adds review hours two days later" {
-  tab = open_after(days(15))
-  gains = outlook.of(season.replay(7, days(15)).office, runs).hiring.map(it => words.gain(it.gain))
+  tab = open_after(until(april(12)))
+  gains = outlook.of(season.replay(7, until(april(12))).office, runs).hiring
+    .map(it => words.gain(it.gain))
 
   // They would work the last eight days, at $90 and $120.
   expect tab.texts(css(".terms")) == ["Costs $720 · {gains[0]}", "Costs $960 · {gains[1]}"]
@@ -39,7 +42,7 @@ test "an assistant is offered with wages and a gain, and adds review hours two d
 }
 
 test "it's too late to hire in the last two days" {
-  tab = open_after(days(23))
+  tab = open_after(until(april(22)))
   expect tab.is_disabled("Hire Temp preparer")
   expect tab.texts(css(".terms"))[0] == "Couldn't start before the deadline"
 }
@@ -62,7 +65,7 @@ test "a booking is shown with its date and wages, and can be moved, cancelled an
   tab.click("Move Office assistant")
   expect text_of(tab, ".booked") == "Booked from Apr 12, for $1,200"
   tab.click("Undo")
-  expect tab.value("Start for Office assistant") == "15"
+  expect tab.value("Start for Office assistant") == "{april(5)}"
   tab.click("Cancel Office assistant")
   expect tab.count(css(".booked")) == 0
 
@@ -75,7 +78,7 @@ test "a booking is shown with its date and wages, and can be moved, cancelled an
 
 test "a helper who's booked for April 5 is hired as April 1 ends" {
   set_time_limit(120s)
-  tab = open_after([Move.decide(:replan(:book(:assistant, 15)))] + days(8), seed: 22)
+  tab = open_after([Move.decide(:replan(:book(:assistant, april(5))))] + until(april(1)), seed: 22)
   expect text_of(tab, ".today") == "Thursday, April 1" and tab.is_visible("Cancel Office assistant")
   tab.click("End day")
   expect tab.texts(css(".terms"))[1] == "From Apr 5, for $1,800" and tab.is_visible("Hired")
@@ -83,11 +86,11 @@ test "a helper who's booked for April 5 is hired as April 1 ends" {
 }
 
 test "on April 21 only April 23 can be booked, and on April 22 nothing can" {
-  tab = open_after(days(21), seed: 22)
+  tab = open_after(until(april(20)), seed: 22)
   for start in ["Apr 23 · $90", "Apr 22 · $180"] { tab.type("Start for Temp preparer", start) }
   tab.click("End day")
   expect text_of(tab, ".hiring option") == "Apr 23 · $90 | Apr 23 · $120"
-  expect tab.value("Start for Temp preparer") == "29"
+  expect tab.value("Start for Temp preparer") == "{april(23)}"
   tab.click("End day")
   expect tab.count(css(".booking")) == 0
 }
