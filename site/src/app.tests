@@ -1,10 +1,10 @@
 import test_tabs { BrowserTab, css, open_blank_tab, open_tab, role, wait }
 import ./forecast/outlook
 import ./rules/calendar { april, march, the_end }
-import ./rules/moves { until }
+import ./rules/moves { id_of, season_22, until }
 import ./rules/season { Move }
 import ./views/words
-import ./visits { labels_between, open_after, press, runs, saved_text, text_of }
+import ./visits { labels_between, open_after, press, runs, saved_text, text_of, tile }
 
 with test_tabs
 
@@ -114,7 +114,7 @@ test "every tab fits a phone, with End day in reach" {
 test "everything that has a tooltip can be given the keyboard's focus" {
   tab = open_after(until(each(april(16), the_end)))
   for target in [
-    role(:tab, "List"), role(:tab, "Journal"), role(:tab, "Map"), css("[data-return='18']"),
+    role(:tab, "List"), role(:tab, "Journal"), role(:tab, "Map"), css(tile(id_of("Uma Abbott"))),
   ] {
     tab.click(target)
     expect tab.count(css("[data-tip]")) > 0
@@ -182,8 +182,8 @@ fn set_scene(tab: BrowserTab, scene: Scene, moves: List<Move>) {
   match scene {
     :paused => {}
     :playing => tab.press("p")
-    :rushed_file => tab.press_in(css("[data-return='1']"), "enter")
-    :other_file => tab.press_in(css("[data-return='2']"), "enter")
+    :rushed_file => tab.press_in(css(tile(id_of("Orchard Realty", season_22))), "enter")
+    :other_file => tab.press_in(css(tile(id_of("Juniper Bakery", season_22))), "enter")
   }
 
   wait(500ms)
@@ -196,7 +196,10 @@ const counts_each_click: List<Text> = ["End day", "Undo", "Chase daily", "New se
 test "a double click on a button does just what one click does" {
   set_time_limit(5m)
   scene = each(Scene.all)
-  moves = until(april(20)) + [Move.decide(:rush(1)), :decide(:replan(:book(:assistant, april(23))))]
+  moves = until(april(20)) + [
+    Move.decide(:rush(id_of("Orchard Realty", season_22))),
+    :decide(:replan(:book(:assistant, april(23)))),
+  ]
   clients = season.replay(22, moves).office.caseload.returns.map(it => it.client)
   tab = open_after(moves, seed: 22)
   set_scene(tab, scene, moves)

@@ -2,7 +2,7 @@ import test_tabs { css, open_tab, role, wait }
 import ./rules/calendar { april }
 import ./rules/moves { until }
 import ./rules/season { Move }
-import ./visits { open_after, press, text_of }
+import ./visits { open_after, open_file, press, text_of }
 
 with test_tabs
 
@@ -55,7 +55,7 @@ test "Play doesn't run past the last day for extensions after End day is pressed
 test "no day passes behind an open file or a question" {
   tab = open_after(until(april(12)))
   tab.click("Play")
-  tab.click(css("[data-return='1']"))
+  open_file(tab, "Ironwood Builders")
   wait(5s)
   tab.click("Close")
   tab.click("New season")

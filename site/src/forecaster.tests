@@ -1,10 +1,10 @@
 // What the page shows between a change to the season and the forecast that follows it.
 import test_tabs { BrowserTab, css, role }
 import ./rules/calendar { april }
-import ./rules/moves { chase_daily, until }
+import ./rules/moves { chase_daily, id_of, until }
 import ./rules/season { Move }
 import ./views/words
-import ./visits { open_after, text_of }
+import ./visits { open_after, text_of, tile }
 
 with test_tabs
 
@@ -21,9 +21,9 @@ type Change =
 
 fn moves_before(change: Change) -> List<Move> {
   match change {
-    :undo_reminder => until(april(12)) + [Move.decide(:remind(1))]
+    :undo_reminder => until(april(12)) + [Move.decide(:remind(id_of("Ironwood Builders")))]
     :undo_hire => until(april(12)) + [Move.decide(:hire(:assistant))]
-    :undo_extension => until(april(12)) + [Move.decide(:extend([1]))]
+    :undo_extension => until(april(12)) + [Move.decide(:extend([id_of("Ironwood Builders")]))]
     :undo_chase => until(april(12)) + [chase_daily]
 
     // A correction reopens three filed returns on this day, and the next is the last for
@@ -52,10 +52,9 @@ test "until the next forecast, a return has a chance just if the last had it on 
   tab = open_after(moves_before(change))
   make(change, tab)
   for id, prospect in prospects {
-    tile = "[data-return='{id}']"
-    if tab.attribute(css(tile), "data-tone") is some("filed" | "extended") { continue }
+    if tab.attribute(css(tile(id)), "data-tone") is some("filed" | "extended") { continue }
     judged = prospect.on_time() + prospect.late()
-    expect text_of(tab, "{tile} .chance")
+    expect text_of(tab, "{tile(id)} .chance")
       == if judged == 0 { "" } else { words.chance(F64(prospect.on_time()) / F64(judged)) }
   }
 }
@@ -65,8 +64,9 @@ test "yesterday's chances are faded on the last day for extensions, until today'
   tab.click("End day")
 
   // A correction has just reopened this return, whose chance is about to fall to 87%.
-  expect text_of(tab, "[data-return='18'] .stage") == "Reopened"
-  expect text_of(tab, ".stale [data-return='18'] .forecasted") == "94%"
+  uma = tile(id_of("Uma Abbott"))
+  expect text_of(tab, "{uma} .stage") == "Reopened"
+  expect text_of(tab, ".stale {uma} .forecasted") == "94%"
   expect text_of(tab, ".stale .last-call .forecasted").starts_with("The forecast gives ")
 }
 

@@ -2,6 +2,7 @@
 import json
 import test_tabs { BrowserTab, css, open_blank_tab, wait }
 import ./rules/season { Move }
+import ./rules/tax_return { ReturnId }
 
 // The tests ask for the fewest futures that the page offers, to keep them quick.
 pub const runs = 100
@@ -25,6 +26,15 @@ pub fn press(tab: BrowserTab, label: Str) {
   tab.click(label)
   wait(100ms)
 }
+
+// Opens a client's file from the Map, in place of any that's open.
+pub fn open_file(tab: BrowserTab, client: Str) {
+  if tab.count(css(".file")) > 0 { tab.click("Close") }
+  tab.click(css("main .tile .client", text: client))
+}
+
+// The selector for a return's tile.
+pub fn tile(id: ReturnId) -> Text { "[data-return='{id}']" }
 
 pub fn text_of(tab: BrowserTab, selector: Str) -> Text { tab.texts(css(selector)).join(" | ") }
 

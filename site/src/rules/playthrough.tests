@@ -1,5 +1,5 @@
 import ./calendar { april, the_end }
-import ./moves { until }
+import ./moves { id_of, until }
 
 fn played(moves: [Move]) -> Playthrough {
   var saved = Playthrough(7)
@@ -14,7 +14,12 @@ test "a season that was saved before is still read" {
 
 test "undo goes back to this morning, and no further" {
   yesterday: List<Move> = [:decide(:hire(:preparer)), :end_day]
-  var saved = played(yesterday + [Move.decide(:remind(0)), :decide(:extend([1]))])
+  var saved = played(
+    yesterday + [
+      Move.decide(:remind(id_of("Juniper Bakery"))),
+      :decide(:extend([id_of("Ironwood Builders")])),
+    ]
+  )
   expect saved.this_morning() == replay(7, yesterday).office
   expect saved.this_morning() != saved.current().office
   for _ in 0..3 { saved.undo() }
@@ -22,7 +27,7 @@ test "undo goes back to this morning, and no further" {
 }
 
 test "hindsight comes only at the end, and leaves out the owner's decisions" {
-  var saved = played([Move.decide(:extend([1]))] + until(april(23)))
+  var saved = played([Move.decide(:extend([id_of("Ironwood Builders")]))] + until(april(23)))
   expect saved.hindsight() is none
   saved.play(:end_day, 400)
   expect saved.hindsight()?.left_alone == played(until(the_end)).current().office
@@ -31,7 +36,7 @@ test "hindsight comes only at the end, and leaves out the owner's decisions" {
 
 test "the number of futures is saved as the opening day ends, and a replay forgets it" {
   var saved = Playthrough(7)
-  saved.play(:decide(:remind(0)), 2000)
+  saved.play(:decide(:remind(id_of("Juniper Bakery"))), 2000)
   saved.play(:end_day, 100)
   for _ in 0..24 { saved.play(:end_day, 2000) }
   expect json.decode<Playthrough>(json.encode(saved)).hindsight()?.opening_runs == 100
@@ -41,8 +46,10 @@ test "the number of futures is saved as the opening day ends, and a replay forge
 test "a rush is saved and undone like any decision, and a replay has none" {
   text = `{"seed":7,"moves":[{"decide":{"rush":0}},"end_day",{"decide":{"stop_rushing":0}}]}`
   var saved = json.decode<Playthrough>(text)
-  expect saved == played([:decide(:rush(0)), :end_day, :decide(:stop_rushing(0))])
-  expect saved.current().office.rushed is none and saved.this_morning().rushed == 0
+  juniper = id_of("Juniper Bakery")
+  expect saved == played([:decide(:rush(juniper)), :end_day, :decide(:stop_rushing(juniper))])
+  expect saved.current().office.rushed is none and saved.this_morning().rushed == juniper
   saved.undo()
-  expect saved.current().office.rushed == 0 and saved.restarted().current().office.rushed is none
+  expect saved.current().office.rushed == juniper
+    and saved.restarted().current().office.rushed is none
 }

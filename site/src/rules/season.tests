@@ -3,7 +3,7 @@ import ../forecast/outlook
 import ./calendar { Day, april, march, the_end }
 import ./fees
 import ./mail
-import ./moves { chase_daily, until }
+import ./moves { chase_daily, id_of, until }
 import ./plan { Bookings }
 import ./staff { Help }
 import ./tax_return { ReturnId, TaxReturn }
@@ -96,13 +96,20 @@ test "a move that isn't allowed changes nothing" {
 }
 
 test "the journal names the owners who were extended with a business" {
-  season = replay(1, [:decide(:extend([1]))])
-  expect season.journal.last()?.event == :extended([1, 10, 11, 12])
+  var season = Season(1)
+  ids = ["Northside Tile", "Keiko Abbott", "Rosa Farah", "Milo Yoon"].map(it => id_of(it, season))
+  season.play(:decide(:extend([ids[0]])))
+  expect season.journal.last()?.event == :extended(ids)
 }
 
 test "two seasons that differ only in what's hidden have the same forecast" {
   var real = Season(7), other = Season { ..Season(7), hidden: Season(8).hidden }
-  for decision in [Decision.remind(0), :hire(:assistant), :extend([1]), :rush(2)] {
+  for decision in [
+    Decision.remind(id_of("Juniper Bakery")),
+    :hire(:assistant),
+    :extend([id_of("Ironwood Builders")]),
+    :rush(id_of("Maple Row Cafe")),
+  ] {
     real.play(:decide(decision))
     other.play(:decide(decision))
     expect outlook.of(real.office, 20) == outlook.of(other.office, 20)
@@ -176,10 +183,6 @@ test "a morning in the last week has a new return to extend just if that was fil
 }
 
 fn left_alone(seed: u32, day: Day) -> Season { replay(seed, until(day)) }
-
-fn id_of(client: Str, season: Season) -> ReturnId {
-  season.office.caseload.returns.find_where(it => it.client == client) else panic("no such client")
-}
 
 test "in season 52, a request for a reopened return and another is refused whole" {
   var season = left_alone(52, april(19))

@@ -1,18 +1,16 @@
 import test_tabs { css, role, wait }
 import ../forecast/outlook
 import ../rules/calendar { april }
-import ../rules/moves { until }
+import ../rules/moves { id_of, season_7, until }
 import ../rules/season { Move }
-import ../visits { drawn_percent, open_after, press, runs, text_of }
+import ../visits { drawn_percent, open_after, open_file, press, runs, text_of }
 
 with test_tabs
 
-fn tile(id: Int) -> Text { css("main [data-return='{id}']") }
-
 test "a file gives a return's chance, its filing days and the ways that it's late" {
   tab = open_after([])
-  tab.click(tile(10))
-  prospect = outlook.of(season.replay(7, []).office, runs).forecast.prospects[10]
+  open_file(tab, "Nils Brandt")
+  prospect = outlook.of(season_7.office, runs).forecast.prospects[id_of("Nils Brandt")]
   expect text_of(tab, ".file h2") == "Nils Brandt"
     and text_of(tab, ".about b") == "Held for a business"
   expect text_of(tab, ".odds span") == "On time in {prospect.on_time()} of 100 futures."
@@ -31,7 +29,7 @@ test "a file gives a return's chance, its filing days and the ways that it's lat
 
 test "a file lists the documents, the work and the odds of each habit" {
   tab = open_after([])
-  tab.click(tile(0))
+  open_file(tab, "Juniper Bakery")
   expect text_of(tab, ".about") == "Partnership · $3,150 fee · Waiting for documents"
   expect text_of(tab, ".file dd")
     == "Came Mar 17 | Missing | Missing | 0 of 16 h done | 0 of 5 h done"
@@ -42,7 +40,7 @@ test "a file lists the documents, the work and the odds of each habit" {
 
 test "the returns that a file names open in its place, and Escape closes it" {
   tab = open_after([])
-  tab.click(tile(1))
+  open_file(tab, "Ironwood Builders")
   expect text_of(tab, "[aria-label='Needed by'] .client") == "Nils Brandt | Vera Lowe | Xena Frost"
   tab.click(css("[aria-label='Waits for'] .tile"))
   expect text_of(tab, ".file h2") == "Juniper Bakery" and tab.is_focused("Close")
@@ -51,28 +49,27 @@ test "the returns that a file names open in its place, and Escape closes it" {
 }
 
 test "a file says why a reminder can't be sent" {
-  tab = open_after([Move.decide(:remind(0))])
-  tab.click(tile(1))
+  tab = open_after([Move.decide(:remind(id_of("Juniper Bakery")))])
+  open_file(tab, "Ironwood Builders")
   press(tab, css(".choices .primary"))
-  for (id, reason) in [
-    (1, "Their last reminder is still fresh."),
-    (2, "Today's reminders are used up."),
-    (10, "They owe no documents."),
+  for (client, reason) in [
+    ("Ironwood Builders", "Their last reminder is still fresh."),
+    ("Maple Row Cafe", "Today's reminders are used up."),
+    ("Nils Brandt", "They owe no documents."),
   ] {
-    tab.click("Close")
-    tab.click(tile(id))
+    open_file(tab, client)
     expect text_of(tab, ".choices small") == reason and tab.is_disabled(css(".choices .primary"))
   }
 }
 
 test "extending a business from its file warns that its owners go with it" {
   tab = open_after([])
-  tab.click(tile(1))
+  open_file(tab, "Ironwood Builders")
   press(tab, css(".choices button", text: "Extend"))
   expect text_of(tab, "dialog.confirm")
     .contains("Ironwood Builders, Nils Brandt, Vera Lowe and Xena Frost")
-  hours = [1, 10, 11, 12].sum(id => {
-    item = season.replay(7, []).office.caseload.returns[id]
+  hours = ["Ironwood Builders", "Nils Brandt", "Vera Lowe", "Xena Frost"].sum(client => {
+    item = season_7.office.caseload.returns[id_of(client)]
     item.prep_hours + item.review_hours
   })
 
@@ -84,16 +81,16 @@ test "extending a business from its file warns that its owners go with it" {
 
 test "a corrected document has the day of its correction, and its return the day it was filed again" {
   tab = open_after(until(april(16)))
-  tab.click(tile(4))
+  open_file(tab, "Bright Dental")
   expect text_of(tab, ".about b") == "Filed Apr 15"
   expect tab.texts(css(".file dd")).count(text => text.ends_with(", corrected Apr 15")) == 1
 }
 
 test "the keyboard can read how many futures file a return on each day" {
   tab = open_after(until(april(19)))
-  tab.click(tile(18))
-  filed_on =
-    outlook.of(season.replay(7, until(april(19))).office, runs).forecast.prospects[18].filed_on
+  open_file(tab, "Uma Abbott")
+  prospects = outlook.of(season.replay(7, until(april(19))).office, runs).forecast.prospects
+  filed_on = prospects[id_of("Uma Abbott")].filed_on
   tab.press("tab")
   for (key, date, day) in [
     ("", "Apr 19", april(19)), ("right", "Apr 20", april(20)), ("end", "Apr 23", april(23)),

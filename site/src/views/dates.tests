@@ -2,7 +2,7 @@ import test_tabs { BrowserTab, css, role }
 import ../rules/calendar { april, march, the_end }
 import ../rules/moves { until }
 import ../rules/season { Move }
-import ../visits { open_after, text_of }
+import ../visits { open_after, open_file, text_of }
 
 with test_tabs
 
@@ -29,7 +29,7 @@ test "every date is on one line on a phone, on the longest dates and in each par
   set_time_limit(120s)
   help = [Move.decide(:hire(:preparer)), :decide(:replan(:book(:assistant, april(23))))]
   tab = open_after(help + until(each(march(24), april(21), the_end)), seed: 52)
-  tab.click(css("[data-return='0']"))
+  open_file(tab, "Bright Dental")
   expect_whole_dates(tab)
   tab.click("Close")
   tab.click(role(:tab, "Journal"))

@@ -2,9 +2,9 @@ import test_tabs { BrowserTab, css, wait }
 import ../forecast/outlook
 import ../rules/calendar { april, march, the_end }
 import ../rules/fees
-import ../rules/moves { chase_daily, until }
+import ../rules/moves { chase_daily, id_of, season_7, until }
 import ../rules/season { Move }
-import ../visits { open_after, press, saved_text, text_of }
+import ../visits { open_after, open_file, press, saved_text, text_of }
 
 with test_tabs
 
@@ -15,7 +15,8 @@ fn figures_of(moves: List<Move>, wages: Text) -> List<Text> {
 }
 
 test "the last day leads to a comparison with the season left alone" {
-  moves = [Move.decide(:extend([1])), :decide(:hire(:preparer))] + until(april(23))
+  moves = [Move.decide(:extend([id_of("Ironwood Builders")])), :decide(:hire(:preparer))]
+    + until(april(23))
   tab = open_after(moves)
   expect tab.count(css(".debrief")) == 0
   press(tab, "End day")
@@ -39,7 +40,7 @@ test "help that came too late to matter just costs its wages" {
 
 test "the first forecast is judged against the season left alone" {
   tab = open_after(until(the_end))
-  late = outlook.of(season.replay(7, []).office, 400).forecast.endings.map(it => it.late).sorted()
+  late = outlook.of(season_7.office, 400).forecast.endings.map(it => it.late).sorted()
   expect text_of(tab, ".worth") == "The firm earned the same as if you had done nothing."
   expect text_of(tab, ".judgment").contains("odds of {late[40]} to {late[359]} late returns")
   expect text_of(tab, ".judgment")
@@ -48,13 +49,13 @@ test "the first forecast is judged against the season left alone" {
 
 test "a client's real habit is told only when the season is over" {
   tab = open_after(until(april(23)))
-  tab.click(css("[data-return='2']"))
+  open_file(tab, "Maple Row Cafe")
   expect tab.count(css(".truth")) == 0
   tab.click("Close")
   press(tab, "End day")
-  tab.click(css("[data-return='2']"))
+  open_file(tab, "Maple Row Cafe")
   habits = season.replay(7, until(the_end)).true_habits() else panic("the season isn't over")
-  expect text_of(tab, ".truth b") == habits[2].label.lower_ascii()
+  expect text_of(tab, ".truth b") == habits[id_of("Maple Row Cafe")].label.lower_ascii()
 }
 
 test "a replay has the same clients, and never shows the finished season's chances" {

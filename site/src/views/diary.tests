@@ -1,8 +1,8 @@
 import test_tabs { BrowserTab, css, role }
 import ../rules/calendar { april, march }
-import ../rules/moves { until }
+import ../rules/moves { id_of, until }
 import ../rules/season { Move }
-import ../visits { open_after, press, text_of }
+import ../visits { open_after, open_file, press, text_of, tile }
 
 with test_tabs
 
@@ -14,21 +14,24 @@ test "yesterday's line counts the mail and the filings" {
 
 test "a correction is announced, and the owners that it reopens go back to the reviewer" {
   tab = open_after(until(april(15)))
-  expect tab.attribute(css("[data-return='18']"), "data-tone") == "filed"
+  expect tab.attribute(css(tile(id_of("Uma Abbott"))), "data-tone") == "filed"
   press(tab, "End day")
   expect text_of(tab, ".yesterday .corrected")
     == "Bright Dental corrected their equipment purchases, which reopened Bright Dental, Uma Abbott and Olga Gallo."
 
   // Bright Dental itself was reviewed again that same day.
   expect text_of(tab, ".tile:has(.stage b) .client") == "Uma Abbott | Olga Gallo"
-  tab.click(css("[data-return='18']"))
+  open_file(tab, "Uma Abbott")
   expect text_of(tab, ".about b") == "With the reviewer, after a correction"
 }
 
 test "the journal has the latest day first, and loses a decision that's undone" {
-  tab = open_after(
-    until(march(23)) + [Move.decide(:remind(0)), :decide(:hire(:assistant)), :decide(:extend([7]))]
-  )
+  decisions: List<Move> = [
+    :decide(:remind(id_of("Juniper Bakery"))),
+    :decide(:hire(:assistant)),
+    :decide(:extend([id_of("Alder Mill")])),
+  ]
+  tab = open_after(until(march(23)) + decisions)
   tab.click(role(:tab, "Journal"))
   expect tab.texts(css(".day h3"))[..2] == ["Tuesday, March 23", "Monday, March 22"]
   expect tab.texts(css(".day li"))[..4] == [
@@ -43,7 +46,7 @@ test "the journal has the latest day first, and loses a decision that's undone" 
 
 test "a return that stays on extension isn't said to be reopened" {
   tab = open_after(until(march(29)), seed: 35)
-  extend_and_end_day("Uma Vance", tab)
+  extend_and_end_day(tab, "Uma Vance")
   sentence = "Pike Surveying corrected their inventory count, which reopened Pike Surveying."
   expect text_of(tab, ".yesterday .corrected") == sentence
   expect tab.texts(css(".day .corrected")).has(sentence)
@@ -51,13 +54,13 @@ test "a return that stays on extension isn't said to be reopened" {
 
 test "no review is redone for a correction whose only return is on extension" {
   tab = open_after(until(april(6)), seed: 11)
-  extend_and_end_day("Ada Amari", tab)
+  extend_and_end_day(tab, "Ada Amari")
   expect tab.texts(css(".day .corrected"))
     .has("Ada Amari corrected their childcare receipts, but no review had to be redone.")
 }
 
-fn extend_and_end_day(client: Str, tab: BrowserTab) {
-  tab.click(css(".tile .client", text: client))
+fn extend_and_end_day(tab: BrowserTab, client: Str) {
+  open_file(tab, client)
   tab.click(css(".choices button", text: "Extend"))
   tab.click("Close")
   tab.click("End day")

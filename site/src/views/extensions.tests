@@ -1,9 +1,9 @@
-import test_tabs { BrowserTab, css, open_tab, wait }
+import test_tabs { css, open_tab, wait }
 import ../forecast/outlook
 import ../rules/calendar { Day, april, march, the_end }
-import ../rules/moves { until }
+import ../rules/moves { id_of, until }
 import ../rules/season { Move }
-import ../visits { open_after, press, runs, text_of }
+import ../visits { open_after, open_file, press, runs, text_of, tile }
 
 with test_tabs
 
@@ -75,25 +75,24 @@ test "a double click extends one return, though another row slides under the poi
 }
 
 test "a return whose extension is undone isn't called a long shot for having been extended" {
-  tab = open_after([Move.decide(:extend([0]))])
+  juniper = id_of("Juniper Bakery")
+  tab = open_after([Move.decide(:extend([juniper]))])
   tab.click("Undo")
   expect not text_of(tab, ".long-shots").contains("Juniper Bakery")
-  expect text_of(tab, "[data-return='0'] .chance") == ""
+  expect text_of(tab, "{tile(juniper)} .chance") == ""
   wait(100ms)
-  expect text_of(tab, "[data-return='0'] .chance") == "79%"
+  expect text_of(tab, "{tile(juniper)} .chance") == "79%"
 }
-
-fn open_file_of(client: Str, tab: BrowserTab) { tab.click(css("main .tile .client", text: client)) }
 
 test "in the last week, the panel lists each reopened return with its chance and its cost" {
   tab = open_after(until(april(22)), seed: 2)
   clients: List<Text> = ["Pike Surveying", "Faye Ulrich", "Olga Ibarra", "Sam Yoon"]
   expect tab.texts(css("[aria-label=Extend] strong")) == clients and tab.is_visible("Until Apr 23")
-  firm = season.replay(2, until(april(22))).office
-  prospects = outlook.of(firm, runs).forecast.prospects
+  played = season.replay(2, until(april(22)))
+  prospects = outlook.of(played.office, runs).forecast.prospects
   for at, client in clients {
-    id = firm.caseload.returns.find_where(it => it.client == client) else panic("no such client")
-    item = firm.caseload.returns[id]
+    id = id_of(client, played)
+    item = played.office.caseload.returns[id]
     chance = words.chance(F64(prospects[id].on_time()) / 100.0)
     cost = if at == 0 { "2,220" } else { "{(item.prep_hours + item.review_hours) * 60}" }
     expect tab.texts(css(".reopened small"))[at] == "{chance} chance · gives up ${cost}"
@@ -102,10 +101,9 @@ test "in the last week, the panel lists each reopened return with its chance and
 
 test "a file offers Extend in the last week only if it's one of those" {
   tab = open_after(until(april(22)), seed: 2)
-  open_file_of("Milo Eriksen", tab)
+  open_file(tab, "Milo Eriksen")
   expect tab.count(css(".choices button", text: "Extend")) == 0
-  tab.click("Close")
-  open_file_of("Sam Yoon", tab)
+  open_file(tab, "Sam Yoon")
   press(tab, css(".choices button", text: "Extend"))
   expect text_of(tab, ".about b") == "On extension"
 }

@@ -1,7 +1,7 @@
 import test_tabs { BrowserTab, css, wait }
 import ../forecast/outlook
 import ../rules/calendar { april, march, the_end }
-import ../rules/moves { until }
+import ../rules/moves { id_of, until }
 import ../rules/season { Move }
 import ../visits { drawn_percent, open_after, runs, text_of }
 
@@ -21,7 +21,7 @@ test "the line so far has a point for each morning" {
 }
 
 test "the fan opens from today's count, and ends at the futures' median and range" {
-  moves = [Move.decide(:extend([1]))] + until(april(5))
+  moves = [Move.decide(:extend([id_of("Ironwood Builders")]))] + until(april(5))
   tab = open_after(moves)
   firm = season.replay(7, moves).office
   filed = outlook.of(firm, runs).forecast.endings.map(it => 44 - it.late).sorted()
@@ -51,7 +51,7 @@ test "the number of futures can be changed, and is remembered" {
 }
 
 test "at the end, the season left alone is drawn beside the real one" {
-  tab = open_after([Move.decide(:extend([2]))] + until(the_end))
+  tab = open_after([Move.decide(:extend([id_of("Maple Row Cafe")]))] + until(the_end))
   expect points_of(tab, "polyline.left-alone")[30] == "30,11"
   expect points_of(tab, "polyline.so-far")[30] != "30,11" and tab.count(css("polygon")) == 0
 }

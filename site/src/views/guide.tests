@@ -1,8 +1,8 @@
 import test_tabs { BrowserTab, css, role, wait }
 import ../rules/calendar { april, the_end }
-import ../rules/moves { until }
+import ../rules/moves { id_of, season_22, until }
 import ../rules/season { Move }
-import ../visits { labels_between, open_after, press, text_of }
+import ../visits { labels_between, open_after, open_file, press, text_of }
 
 with test_tabs
 
@@ -41,7 +41,7 @@ test "a key that's held, typed in a search or pressed over a file doesn't burn d
   tab.key_down("e")
   tab.key_repeat("e")
   tab.key_up("e")
-  tab.click(css("[data-return='1']"))
+  open_file(tab, "Ironwood Builders")
   tab.press("e")
   tab.click("Close")
   tab.click(role(:tab, "List"))
@@ -68,7 +68,7 @@ test "typing in one of the List's menus plays nothing, and the keys work again o
 
 test "typing the whole name of any choice in a menu plays nothing, even if it has spaces" {
   set_time_limit(120s)
-  tab = open_after([Move.decide(:remind(6))], seed: 22)
+  tab = open_after([Move.decide(:remind(id_of("Granite Vets", season_22)))], seed: 22)
   saved = tab.stored(:local, "season")
   tab.click(role(:tab, "List"))
   tab.click(role(:button, each("Filter by Kind", "Filter by Stage", "Columns")))

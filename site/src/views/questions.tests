@@ -1,6 +1,6 @@
 import test_tabs { open_tab }
 import ../rules/calendar { april, march }
-import ../rules/moves { until }
+import ../rules/moves { id_of, season_22, until }
 import ../rules/season { Move }
 import ../visits { open_after, press, saved_text }
 
@@ -31,7 +31,7 @@ test "a yes acts just when no other tab has changed the season, whether or not t
       other.click("Undo")
     }
     :reminder_unheard => {
-      moves = april_16 + [Move.decide(:remind(1))]
+      moves = april_16 + [Move.decide(:remind(id_of("Orchard Realty", season_22)))]
       tab.store(:local, "season", saved_text(moves, 22), is_heard: false)
     }
     :day_unheard =>

@@ -1,13 +1,13 @@
 import test_tabs { css, open_tab }
 import ../forecast/outlook
 import ../rules/calendar { april, march }
-import ../rules/moves { chase_daily, until }
+import ../rules/moves { chase_daily, id_of, season_22, season_7, until }
 import ../rules/season { Move }
 import ../visits { open_after, press, runs, text_of }
 
 with test_tabs
 
-const firm = season.replay(7, []).office
+const firm = season_7.office
 
 fn advised_names() -> List<Text> {
   outlook.of(firm, runs).reminders.map(it => firm.caseload.returns[it.id].client)
@@ -97,16 +97,11 @@ test "every figure follows Chase daily, until it's undone" {
   expect text_of(tab, "main") == before and not tab.is_checked("Chase daily")
 }
 
-fn in_season_22(client: Str) -> ReturnId {
-  returns = season.replay(22, []).office.caseload.returns
-  returns.find_where(it => it.client == client) else panic("no such client")
-}
-
 test "the panel says whom the plan will remind, after what's been done by hand" {
   set_time_limit(120s)
-  wes = Move.decide(:remind(in_season_22("Wes Kerr")))
-  alder = Move.decide(:remind(in_season_22("Alder Mill")))
-  kestrel = Move.decide(:extend([in_season_22("Kestrel Print")]))
+  wes = Move.decide(:remind(id_of("Wes Kerr", season_22)))
+  alder = Move.decide(:remind(id_of("Alder Mill", season_22)))
+  kestrel = Move.decide(:extend([id_of("Kestrel Print", season_22)]))
   cases: List<(List<Move>, Text)> = [
     ([], "Kestrel Print (32 hours held up) and Granite Vets (26 hours held up)"),
     ([wes], "Kestrel Print (32 hours held up)"),

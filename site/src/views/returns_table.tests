@@ -1,7 +1,7 @@
 import test_tabs { css, role, wait }
 import ../forecast/outlook
 import ../rules/calendar { april, march, the_end }
-import ../rules/moves { until }
+import ../rules/moves { id_of, until }
 import ../rules/season { Move }
 import ../visits { open_after, press, runs, text_of }
 
@@ -65,10 +65,11 @@ test "after the deadline the late returns come first, with their stages, and can
 }
 
 test "a return that's on extension isn't listed as late" {
-  tab = open_after([Move.decide(:extend([1]))] + until(the_end))
+  moves = [Move.decide(:extend([id_of("Ironwood Builders")]))] + until(the_end)
+  tab = open_after(moves)
   tab.click(role(:tab, "List"))
   tab.type("Rows per page", "50")
-  firm = season.replay(7, [Move.decide(:extend([1]))] + until(the_end)).office
+  firm = season.replay(7, moves).office
   expect tab.texts(css("td b"))
     == List.filled(firm.open_count(), Text("Late"))
       + List.filled(4, Text("Extended"))

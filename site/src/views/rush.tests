@@ -1,21 +1,16 @@
 import test_tabs { BrowserTab, css, open_tab, role, wait }
 import ../rules/calendar { april, march, the_end }
-import ../rules/moves { chase_daily, until }
+import ../rules/moves { chase_daily, id_of, season_22, until }
 import ../rules/season { Move }
-import ../visits { open_after, press, saved_text, text_of }
+import ../visits { open_after, open_file, press, saved_text, text_of }
 
 with test_tabs
 
-// These are in season 22.
-const granite_vets = 6
-const greta_walsh = 30
-const faye_okafor = 34
-const priya_lindt = 47
-
-fn open_file(tab: BrowserTab, client: Str) {
-  if tab.count(css(".file")) > 0 { tab.click("Close") }
-  tab.click(css("main .tile .client", text: client))
-}
+const faye_okafor = id_of("Faye Okafor", season_22)
+const granite_vets = id_of("Granite Vets", season_22)
+const greta_walsh = id_of("Greta Walsh", season_22)
+const orchard_realty = id_of("Orchard Realty", season_22)
+const priya_lindt = id_of("Priya Lindt", season_22)
 
 test "a file rushes its return and stops, and the journal tells of both" {
   tab = open_after([], seed: 22)
@@ -50,7 +45,7 @@ test "there's no Rush for a return that's filed, extended or late" {
     expect tab.count(css(".rush")) == count
   }
 
-  late = open_after(until(april(23)) + [Move.decide(:rush(1)), :end_day], seed: 22)
+  late = open_after(until(april(23)) + [Move.decide(:rush(orchard_realty)), :end_day], seed: 22)
   open_file(late, "Orchard Realty")
   expect text_of(late, ".about b") == "Missed the deadline"
   expect late.count(css(".rush, .rush-mark")) == 0
@@ -186,7 +181,7 @@ fn expect_mark_seen(tab: BrowserTab, within: Str) {
 
 test "the mark is seen whole on the Map, in the List and in the file, even on a phone" {
   set_time_limit(120s)
-  tab = open_after([Move.decide(:rush(each(1, granite_vets, priya_lindt)))], seed: 22)
+  tab = open_after([Move.decide(:rush(each(orchard_realty, granite_vets, priya_lindt)))], seed: 22)
   expect_mark_seen(tab, ".tile")
   tab.click(role(:tab, "List"))
   tab.type("Rows per page", "50")
@@ -242,7 +237,7 @@ test "with Greta Walsh rushed, season 22 ends with 41 on time, and the season le
 test "a rush on March 22 is left out of the quoted forecast, and out of a replay or a new firm" {
   set_time_limit(120s)
   quoted = text_of(open_after(until(the_end), seed: 22), ".judgment")
-  tab = open_after([Move.decide(:rush(1))] + until(the_end), seed: 22)
+  tab = open_after([Move.decide(:rush(orchard_realty))] + until(the_end), seed: 22)
   expect quoted.starts_with("On Mar 22") and text_of(tab, ".judgment") == quoted
   press(tab, each("Replay this season", "Take on a new firm"))
   expect text_of(tab, ".today") == "Monday, March 22" and marked(tab) == ""
