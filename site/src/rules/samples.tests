@@ -62,3 +62,12 @@ pub fn small_office_on(day: Day) -> Office {
   wait_until(edit office, day)
   office
 }
+
+pub fn correction_for(id: ReturnId) -> List<Delivery> {
+  [Delivery { id, document: 0, is_correction: true }]
+}
+
+// The hours that each return has had, such as "4+1" for four of preparation and one of review.
+pub fn standings(office: Office) -> List<Text> {
+  office.caseload.returns.map(item => "{item.prepared}+{item.reviewed}")
+}
