@@ -1,10 +1,10 @@
-// What the page shows between a change to the season and the forecast that follows it.
-import test_tabs { BrowserTab, css, role }
-import ./rules/calendar { april }
+// Running forecasts, and what the page shows between a change and the forecast that follows it.
+import test_tabs { BrowserTab, css, role, wait }
+import ./rules/calendar { april, the_end }
 import ./rules/moves { chase_daily, id_of, until }
 import ./rules/season { Move }
 import ./views/words
-import ./visits { open_after, text_of, tile }
+import ./visits { open_after, press, text_of, tile }
 
 with test_tabs
 
@@ -91,4 +91,48 @@ test "until the next forecast, every figure that came from the last is faded" {
   show_all_of(book, tab)
   expect tab.is_visible("Playing out the rest of the season…")
   expect unfaded == digits_in(tab, "main")
+}
+
+test "a forecast is marked as stale until it has the number of futures that was asked for" {
+  tab = open_after(until(april(22)))
+  tab.type("Futures to run", "400 futures")
+  expect tab.count(css(".stale")) == 1
+  wait(100ms)
+  expect tab.count(css(".stale")) == 0
+}
+
+test "running forecasts leaves the season as it would have been without them" {
+  set_time_limit(120s)
+  tab = open_after(until(april(20)))
+  saved = tab.stored(:local, "season")
+  for choice in ["400 futures", "100 futures"] {
+    tab.type("Futures to run", choice)
+    wait(100ms)
+  }
+
+  expect tab.stored(:local, "season") == saved
+  for _ in 0..4 { press(tab, "End day") }
+
+  // No forecast is ever run on this season.
+  returns = season.replay(7, until(the_end)).office.caseload.returns
+  filed = returns.filter(item => item.is_filed()).map(item => item.client)
+  expect tab.texts(css(".tile[data-tone=filed] .client")).sorted() == filed.sorted()
+}
+
+test "a replay never shows a forecast from a later day, which has seen what the clients will do" {
+  tab = open_after(until(april(23)))
+
+  // The last forecast to finish is that of the deadline's morning.
+  tab.click("End day")
+  tab.click("Replay this season")
+  expect text_of(tab, ".today") == "Monday, March 22"
+  expect tab.is_visible("Playing out the rest of the season…")
+}
+
+test "a new firm is never shown with the last firm's chances" {
+  tab = open_after([])
+  expect tab.count(css(".tile[data-tone=unknown]")) == 0
+  tab.click("New season")
+  expect tab.is_visible("Playing out the rest of the season…")
+  expect tab.count(css(".tile[data-tone=unlikely]")) == 0
 }

@@ -47,6 +47,11 @@ test "the first forecast is judged against the season left alone" {
     .ends_with("have been 11, so this season was one of the surprises.")
 }
 
+test "a season that ends inside the first forecast's range is said to" {
+  tab = open_after(until(the_end), seed: 22)
+  expect text_of(tab, ".judgment").ends_with("have been 17, which is in that range.")
+}
+
 test "a client's real habit is told only when the season is over" {
   tab = open_after(until(april(23)))
   open_file(tab, "Maple Row Cafe")
@@ -56,48 +61,6 @@ test "a client's real habit is told only when the season is over" {
   open_file(tab, "Maple Row Cafe")
   habits = season.replay(7, until(the_end)).true_habits() else panic("the season isn't over")
   expect text_of(tab, ".truth b") == habits[id_of("Maple Row Cafe")].label.lower_ascii()
-}
-
-test "a replay has the same clients, and never shows the finished season's chances" {
-  tab = open_after(until(the_end))
-  clients = text_of(tab, ".tile .client")
-  tab.click("Replay this season")
-  expect text_of(tab, ".today") == "Monday, March 22" and text_of(tab, ".tile .client") == clients
-  expect tab.is_visible("Playing out the rest of the season…")
-}
-
-test "a replay never shows a forecast from a later day, which has seen what the clients will do" {
-  tab = open_after(until(april(23)))
-
-  // The last forecast to finish is that of the deadline's morning.
-  tab.click("End day")
-  tab.click("Replay this season")
-  expect text_of(tab, ".today") == "Monday, March 22"
-  expect tab.is_visible("Playing out the rest of the season…")
-}
-
-test "giving up a season asks first, and then brings new clients" {
-  tab = open_after(until(march(23)))
-  clients = text_of(tab, ".tile .client")
-  press(tab, "New season")
-  press(tab, "Cancel")
-  expect text_of(tab, ".today") == "Tuesday, March 23"
-  press(tab, "New season")
-  press(tab, "Start over")
-  expect text_of(tab, ".today") == "Monday, March 22" and text_of(tab, ".tile .client") != clients
-}
-
-test "a season that ends inside the first forecast's range is said to" {
-  tab = open_after(until(the_end), seed: 22)
-  expect text_of(tab, ".judgment").ends_with("have been 17, which is in that range.")
-}
-
-test "a new firm is never shown with the last firm's chances" {
-  tab = open_after([])
-  expect tab.count(css(".tile[data-tone=unknown]")) == 0
-  tab.click("New season")
-  expect tab.is_visible("Playing out the rest of the season…")
-  expect tab.count(css(".tile[data-tone=unlikely]")) == 0
 }
 
 // Goes from March 23 to the end, with another number of futures. The days before the last pass as

@@ -5,6 +5,25 @@ import ../visits { open_after, press, saved_text, text_of }
 
 with test_tabs
 
+test "giving up a season asks first, and then brings new clients" {
+  tab = open_after(until(march(23)))
+  clients = text_of(tab, ".tile .client")
+  press(tab, "New season")
+  press(tab, "Cancel")
+  expect text_of(tab, ".today") == "Tuesday, March 23"
+  press(tab, "New season")
+  press(tab, "Start over")
+  expect text_of(tab, ".today") == "Monday, March 22" and text_of(tab, ".tile .client") != clients
+}
+
+test "a replay has the same clients, and never shows the finished season's chances" {
+  tab = open_after(until(the_end))
+  clients = text_of(tab, ".tile .client")
+  tab.click("Replay this season")
+  expect text_of(tab, ".today") == "Monday, March 22" and text_of(tab, ".tile .client") == clients
+  expect tab.is_visible("Playing out the rest of the season…")
+}
+
 const refusal = "The season moved on, so no new one was started."
 
 test "Start over spares a firm that another tab has begun since the question" {

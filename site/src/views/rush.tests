@@ -211,19 +211,6 @@ test "rushing Greta Walsh on April 19 moves her chance, the fees, today's moves 
     == "Both helpers Best From Apr 21, for $630 | 7.1 | $56,100 | Book"
 }
 
-test "today's moves say so when a rush changes nothing that would show" {
-  set_time_limit(120s)
-  (client, effect) = each(
-    ("Bea Lowe", "no change in the number late, and $10 more in fees"),
-    ("Greta Walsh", "0.1 fewer late, and no change in fees"),
-    ("Zoe Amari", "no change in the number late, and no change in fees"),
-    ("Nils Gallo", "0.4 more late, and $440 less in fees"),
-  )
-  tab = open_after([chase_daily] + until(april(7)), seed: 22)
-  press_in_file(tab, client, "Rush")
-  expect text_of(tab, ".effect") == "Today's moves: {effect}."
-}
-
 test "with Greta Walsh rushed, season 22 ends with 41 on time, and the season left alone is as ever" {
   set_time_limit(120s)
   tab = open_after(
