@@ -52,11 +52,3 @@ test "clicking about at random breaks nothing" {
   set_time_limit(10m)
   open_after(until(each(april(9), april(16), april(23)))).run_random_steps(40)
 }
-
-test "on a phone, Wednesday, April 7 is on one line" {
-  set_time_limit(120s)
-  tab = open_after(until(april(7)))
-  tab.resize(390, 800)
-  expect text_of(tab, ".today") == "Wednesday, April 7"
-  expect tab.bounding_box(css(".today")).height < 26.0
-}

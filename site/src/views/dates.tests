@@ -20,7 +20,7 @@ fn expect_whole_dates(tab: BrowserTab) {
   expect dates_in(tab, "body") == dates_in(tab, "{boxes}, select")
   for width in [320, 360, 390, 430] {
     tab.resize(width, 800)
-    expect tab.bounding_boxes(css(boxes)).all(box => box.height < one_line)
+    expect tab.bounding_boxes(css("{boxes}, .today")).all(box => box.height < one_line)
     expect not tab.overflows_horizontally(css("html, .today"))
   }
 }
@@ -28,7 +28,14 @@ fn expect_whole_dates(tab: BrowserTab) {
 test "every date is on one line on a phone, on the longest dates and in each part of the season" {
   set_time_limit(120s)
   help = [Move.decide(:hire(:preparer)), :decide(:replan(:book(:assistant, april(23))))]
-  tab = open_after(help + until(each(march(24), april(21), the_end)), seed: 52)
+  (day, heading) = each(
+    (march(24), "Wednesday, March 24"),
+    (april(7), "Wednesday, April 7"),
+    (april(21), "Wednesday, April 21"),
+    (the_end, "The deadline has passed"),
+  )
+  tab = open_after(help + until(day), seed: 52)
+  expect text_of(tab, ".today") == heading
   open_file(tab, "Bright Dental")
   expect_whole_dates(tab)
   tab.click("Close")
