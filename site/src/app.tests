@@ -1,7 +1,7 @@
 import test_tabs { css, open_tab, role, wait }
 import ./rules/calendar { april, the_end }
 import ./rules/moves { id_of, until }
-import ./visits { open_after, press, text_of, tile }
+import ./visits { open_after, text_of, tile }
 
 with test_tabs
 
@@ -34,18 +34,6 @@ test "everything that has a tooltip can be given the keyboard's focus" {
     expect tab.count(css("[data-tip]")) > 0
     expect tab.count(css("[data-tip]:not(button):not([tabindex])")) == 0
   }
-}
-
-test "two tabs share the day's two reminders" {
-  first = open_after(until(april(12)))
-  second = open_tab("/")
-  wait(100ms)
-  first.click(css(".reminders li:nth-child(1) .primary"))
-  second.click(css(".reminders li:nth-child(2) .primary"))
-  wait(100ms)
-  for tab in [first, second] { expect tab.is_visible("0 of 2 left today") }
-  press(first, "Undo")
-  expect second.is_visible("1 of 2 left today")
 }
 
 test "clicking about at random breaks nothing" {

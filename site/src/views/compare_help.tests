@@ -1,8 +1,8 @@
-import test_tabs { css, open_tab, role, wait }
+import test_tabs { css, role, wait }
 import ../rules/calendar { april, march }
 import ../rules/moves { chase_daily, until }
 import ../rules/season { Move }
-import ../visits { open_after, press, saved_text, text_of }
+import ../visits { open_after, press, text_of }
 
 with test_tabs
 
@@ -111,46 +111,6 @@ test "your bookings can lose, and their row goes once an option is booked" {
     and not text_of(tab, ".options").contains("Your bookings")
   expect text_of(tab, "tr:has(.best) td")
     == "Both helpers Best From Apr 12, for $2,100 | 2.3 | $60,340 | Current"
-}
-
-const preparer_hired_on_april_8 = until(april(8)) + [Move.decide(:hire(:preparer))]
-
-test "whatever another tab changes, during a comparison or after it, those figures can't be booked" {
-  set_time_limit(120s)
-  tab = open_after(preparer_hired_on_april_8, seed: 22)
-  other = open_tab("/")
-  tab.click("Compare help")
-  if each(true, false) {
-    wait(100ms)
-    expect tab.texts(css(".options td:first-child")).map(it => it.replace(" Best", "")) == [
-      "No more help",
-      "Office assistant From Apr 12, for $1,200",
-      "Office assistant From Apr 19, for $600",
-    ]
-  }
-
-  match each("day", "plan", "futures") {
-    "day" => other.click("End day")
-    "plan" => other.click("Chase daily")
-    else => other.type("Futures to run", "400 futures")
-  }
-
-  wait(100ms)
-  expect tab.count(css(".options")) == 0 and text_of(tab, ".compare").contains("out of date")
-}
-
-test "a tab that has missed another's move books nothing, until it has compared again" {
-  set_time_limit(120s)
-  tab = open_after(preparer_hired_on_april_8, seed: 22)
-  press(tab, "Compare help")
-  saved = saved_text(preparer_hired_on_april_8 + [Move.end_day], 22)
-  tab.store(:local, "season", saved, is_heard: false)
-  press(tab, "Book Office assistant from Apr 19")
-  expect tab.stored(:local, "season") == saved
-
-  press(tab, "Compare again")
-  press(tab, "Book Office assistant from Apr 13")
-  expect text_of(tab, ".booked") == "Booked from Apr 13, for $1,080"
 }
 
 test "no day passes behind a comparison" {

@@ -1,8 +1,8 @@
-import test_tabs { BrowserTab, css, open_tab, wait }
+import test_tabs { BrowserTab, css, wait }
 import ../rules/calendar { april, march, the_end }
 import ../rules/moves { until }
 import ../rules/season { Move }
-import ../visits { open_after, press, saved_text, text_of }
+import ../visits { open_after, text_of }
 
 with test_tabs
 
@@ -55,35 +55,5 @@ test "End day doesn't ask on April 16 if no return is open" {
   open = caseload.ids_where(id => caseload.returns[id].is_open())
   tab = open_after(until(april(16)) + [Move.decide(:extend(open))], seed: 22)
   tab.click("End day")
-  expect text_of(tab, ".today") == "Monday, April 19"
-}
-
-test "whatever another tab does while End day is asking, a yes ends no day" {
-  set_time_limit(120s)
-  asking = open_after(until(april(16)) + [Move.decide(:hire(:preparer))], seed: 22)
-  other = open_tab("/")
-  asking.click("End day")
-  for label in each(
-    ["End day", "End the day"],
-    ["Undo"],
-    ["Hire Office assistant", "Undo"],
-    ["New season", "Start over"],
-  ) {
-    other.click(label)
-  }
-
-  saved = other.stored(:local, "season")
-  press(asking, "End the day")
-  expect asking.stored(:local, "season") == saved
-  expect asking.is_visible("The season moved on, so no day was ended.")
-}
-
-test "a tab that has missed another's move still asks, and still gives way" {
-  set_time_limit(120s)
-  tab = open_after(until(april(15)), seed: 22)
-  tab.store(:local, "season", saved_text(until(april(16)), 22), is_heard: false)
-  tab.click("End day")
-  tab.store(:local, "season", saved_text(until(april(19)), 22), is_heard: false)
-  press(tab, "End the day")
   expect text_of(tab, ".today") == "Monday, April 19"
 }

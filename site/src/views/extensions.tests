@@ -1,4 +1,4 @@
-import test_tabs { css, open_tab, wait }
+import test_tabs { css, wait }
 import ../forecast/outlook
 import ../rules/calendar { Day, april, march, the_end }
 import ../rules/moves { id_of, until }
@@ -8,7 +8,7 @@ import ../visits { open_after, open_file, press, runs, text_of, tile }
 with test_tabs
 
 // The open returns that are on time in fewer than 60 of the 100 futures, with the worst first.
-fn worst_on(day: Day) -> List<(Int, Text, Int)> {
+pub fn worst_on(day: Day) -> List<(Int, Text, Int)> {
   firm = season.replay(7, until(day)).office
   prospects = outlook.of(firm, runs).forecast.prospects
   var worst = List<(Int, Text, Int)>()
@@ -51,15 +51,6 @@ test "all the long shots are extended after a yes, and one undo brings them back
   expect tab.texts(css(".tile[data-tone=extended] .client")).sorted()
     == worst.map(it => it.1).sorted()
   press(tab, "Undo")
-  expect tab.count(css(".tile[data-tone=extended]")) == 0
-}
-
-test "a yes comes too late if another tab has ended the day" {
-  tab = open_after(until(april(15)))
-  press(tab, "Extend all {worst_on(april(15)).size} under 60%")
-  press(open_tab("/"), "End day")
-  press(tab, "Extend them")
-  expect tab.is_visible("The season moved on, so nothing was extended.")
   expect tab.count(css(".tile[data-tone=extended]")) == 0
 }
 

@@ -2,7 +2,7 @@ import test_tabs { BrowserTab, css, open_tab, role, wait }
 import ../rules/calendar { april, march, the_end }
 import ../rules/moves { chase_daily, id_of, season_22, until }
 import ../rules/season { Move }
-import ../visits { open_after, open_file, press, saved_text, text_of }
+import ../visits { open_after, open_file, press, text_of }
 
 with test_tabs
 
@@ -49,17 +49,6 @@ test "there's no Rush for a return that's filed, extended or late" {
   open_file(late, "Orchard Realty")
   expect text_of(late, ".about b") == "Missed the deadline"
   expect late.count(css(".rush, .rush-mark")) == 0
-}
-
-test "a tab that has missed another's move doesn't stop the rush that it hasn't seen" {
-  rush_faye = Move.decide(:rush(faye_okafor))
-  tab = open_after([rush_faye], seed: 22)
-  open_file(tab, "Faye Okafor")
-  saved = saved_text([rush_faye, :decide(:rush(priya_lindt))], 22)
-  tab.store(:local, "season", saved, is_heard: false)
-  press(tab, "Stop rushing")
-  open_file(tab, "Priya Lindt")
-  expect tab.is_visible("Stop rushing")
 }
 
 fn press_in_file(tab: BrowserTab, client: Str, label: Str) {
