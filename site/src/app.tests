@@ -1,7 +1,7 @@
 import test_tabs { css, open_tab, role, wait }
-import ./rules/calendar { april, the_end }
+import ./rules/calendar { april, march, the_end }
 import ./rules/moves { id_of, until }
-import ./visits { open_after, text_of, tile }
+import ./visits { open_after, press, text_of, tile }
 
 with test_tabs
 
@@ -11,6 +11,38 @@ test "a first visit opens five weeks before the deadline, and then shows a forec
   expect tab.is_visible("Playing out the rest of the season…")
   wait(100ms)
   expect text_of(tab, ".summary h2").starts_with("About ")
+}
+
+test "README.md's example plays as it's shown" {
+  set_time_limit(5m)
+  tab = open_tab("/")
+  wait(100ms)
+  figures = ".summary h2, .range, .figures .forecasted"
+  expect tab.texts(css(figures)) == [
+    "About 13 returns will miss the deadline",
+    "That's if you do nothing more. In at least 8 of 10 futures, the number is from 8 to 19.",
+    "$47,420",
+  ]
+
+  press(tab, "Chase daily")
+  expect tab.texts(css(figures)) == [
+    "About 11 returns will miss the deadline",
+    "That's with your plan. In at least 8 of 10 futures, the number is from 6 to 17.",
+    "$52,870",
+  ]
+
+  press(tab, "Compare help")
+  expect text_of(tab, ".verdict b") == "Best: both helpers from Apr 5."
+  expect tab.texts(css("tr:has(.best) td"))[1..3] == ["1.8", "$59,780"]
+  tab.click("Book Both helpers from Apr 5")
+  for day in march(22)..the_end {
+    tab.click("End day")
+    if day == april(16) { tab.click("End the day") }
+  }
+
+  expect tab.texts(css(".outcome dd"))
+    == ["44", "0", "4", "$3,150", "$55,800", "31", "0", "17", "$0", "$39,300"]
+  expect text_of(tab, ".worth") == "Your choices earned the firm $16,500."
 }
 
 test "every tab fits a phone, with End day in reach" {

@@ -113,6 +113,74 @@ test "your bookings can lose, and their row goes once an option is booked" {
     == "Both helpers Best From Apr 12, for $2,100 | 2.3 | $60,340 | Current"
 }
 
+fn booked_on_march_22(bookings: Bookings) -> List<Move> {
+  [chase_daily, :decide(:replan(:rebook(bookings)))]
+}
+
+test "your bookings lose their row on the day that they become an option" {
+  set_time_limit(120s)
+  booked = booked_on_march_22(Bookings { preparer: april(7), assistant: april(7) })
+  tab = open_after(booked + until(april(2)), seed: 22)
+  press(tab, "Compare help")
+  expect tab.count(css(".options tbody tr")) == 11
+  expect tab.texts(css(".options td"))[..4] == [
+    "Your bookings Best Temp preparer from Apr 7 and office assistant from Apr 7, for $2,730",
+    "1.6",
+    "$60,400",
+    "Current",
+  ]
+  expect text_of(tab, ".verdict b") == "Best: keep your bookings."
+
+  tab.click("Close")
+  tab.click("End day")
+  press(tab, "Compare help")
+  expect text_of(tab, ".today") == "Monday, April 5" and tab.count(css(".options tbody tr")) == 10
+  expect not text_of(tab, ".options").contains("Your bookings")
+  expect text_of(tab, "tr:has(.best) td")
+    == "Both helpers Best From Apr 7, for $2,730 | 1.7 | $60,280 | Current"
+}
+
+test "your bookings name the preparer first, even if the assistant starts sooner" {
+  set_time_limit(120s)
+  booked = booked_on_march_22(Bookings { preparer: april(14), assistant: april(7) })
+  tab = open_after(booked + until(april(2)), seed: 22)
+  press(tab, "Compare help")
+  expect tab.texts(css(".options td"))[..4] == [
+    "Your bookings Temp preparer from Apr 14 and office assistant from Apr 7, for $2,280",
+    "2.5",
+    "$59,940",
+    "Current",
+  ]
+  expect text_of(tab, ".verdict b") == "Best: both helpers from Apr 6."
+  expect tab.texts(css("tr:has(.best) td"))[2] == "$60,360"
+}
+
+test "no more help can beat your bookings, and the journal tells of booking it" {
+  set_time_limit(120s)
+  tab = open_after([chase_daily, :decide(:hire(:assistant))] + until(april(19)), seed: 3)
+  tab.type("Start for Temp preparer", "Apr 22 · $180")
+  tab.click("Book Temp preparer")
+  press(tab, "Compare help")
+  expect tab.texts(css(".options td:is(:nth-child(1), :nth-child(3))")) == [
+    "Your bookings Temp preparer from Apr 22, for $180",
+    "$54,650",
+    "No more help Best",
+    "$54,790",
+    "Temp preparer From Apr 21, for $270",
+    "$54,580",
+  ]
+  expect text_of(tab, ".verdict b") == "Best: no more help."
+
+  tab.click("Book No more help")
+  tab.click("Chase daily")
+  tab.click(role(:tab, "Journal"))
+  expect tab.texts(css(".day:first-of-type li")) == [
+    "You booked the temp preparer from Apr 22.",
+    "You changed your bookings to no more help.",
+    "You turned off Chase daily.",
+  ]
+}
+
 test "no day passes behind a comparison" {
   set_time_limit(120s)
   tab = open_after(until(april(19)))

@@ -49,6 +49,35 @@ test "a key that's held, typed in a search or pressed over a file doesn't burn d
   expect text_of(tab, ".today") == "Tuesday, April 13"
 }
 
+test "keys that are typed over the guide, a question or Compare help play nothing" {
+  set_time_limit(120s)
+  tab = open_after([], seed: 22)
+  press(tab, "Remind Granite Vets")
+  saved = tab.stored(:local, "season")
+  for opener in ["Guide", "New season", "Compare help"] {
+    press(tab, opener)
+    expect tab.count(css("dialog")) == 1
+    for key in ["e", "p", "u", "escape"] { tab.press(key) }
+    expect tab.count(css("dialog")) == 0
+    expect tab.stored(:local, "season") == saved and tab.is_visible("Play")
+  }
+}
+
+test "after the deadline, only the guide's key does anything" {
+  tab = open_after(
+    [Move.decide(:remind(id_of("Granite Vets", season_22)))] + until(the_end),
+    seed: 22,
+  )
+  (saved, shown) = (tab.stored(:local, "season"), tab.screen())
+  for key in ["e", "p", "u"] {
+    tab.press(key)
+    expect tab.stored(:local, "season") == saved and tab.screen() == shown
+  }
+
+  tab.press("?")
+  expect tab.count(css(".guide")) == 1
+}
+
 test "typing in one of the List's menus plays nothing, and the keys work again once it's closed" {
   set_time_limit(120s)
   tab = open_after([], seed: 22)

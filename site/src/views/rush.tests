@@ -38,6 +38,20 @@ test "a file says whose rush it would take, and which open businesses would go w
   expect text_of(later, ".rush small") == "Puts it first with the preparers and the reviewer."
 }
 
+test "a rushed owner's file stops naming a business once that's filed" {
+  tab = open_after([], seed: 22)
+  open_file(tab, "Zoe Amari")
+  press(tab, "Rush")
+  expect text_of(tab, ".rush small")
+    == "It goes first, along with Juniper Bakery and Fern & Flint, which it waits for."
+  tab.click("Close")
+  press(tab, "End day")
+  expect status_of(tab, "Fern & Flint").starts_with("Filed Mar 22")
+  open_file(tab, "Zoe Amari")
+  expect text_of(tab, ".rush small")
+    == "It goes first, along with Juniper Bakery, which it waits for."
+}
+
 test "there's no Rush for a return that's filed, extended or late" {
   tab = open_after([Move.decide(:extend([faye_okafor]))], seed: 22)
   for (client, count) in [("Priya Lindt", 1), ("Hana Mbeki", 0), ("Faye Okafor", 0)] {
