@@ -25,6 +25,9 @@ limits site
   // Every question is asked by the code that refuses a yes once another tab has changed the season.
   only site/src/views/questions may use widgets/dialog.confirm
 
+  // A control catches up with other tabs in just one way, beside the advice on when to.
+  only site/src/views/other_tabs may use site/src/game.read_again
+
   // Days pass only in the code that's proved to follow Future.next_morning.
   only site/src/rules/future, site/src/rules/season, site/src/forecast/forecast may use site/src/rules/office.Office.work_day
 

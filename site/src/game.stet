@@ -9,6 +9,7 @@ import ./rules/season { Move }
 // Everyone's first season is this one.
 const first_seed = 22
 
+// This counts the changes that this tab hears of, and those that it finds by reading again.
 pub var changes_from_other_tabs = 0
 
 live store =
@@ -22,8 +23,8 @@ pub live can_undo = @store.value.can_undo()
 pub live has_begun = @store.value.has_begun()
 pub live is_save_unreadable = @store.is_unreadable
 
-// A tab that was frozen may not have heard of another's moves.
-pub fn catch_up() { @store.read_again() }
+// A control calls this by way of views/other_tabs.stet, which says when it has to.
+pub fn read_again() { @store.read_again() }
 
 // Another tab may have moved on, so the move is tried on what's saved and not on what's shown.
 fn play(move: Move) {

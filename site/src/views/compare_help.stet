@@ -9,6 +9,7 @@ import ../game
 import ../rules/calendar { Day }
 import ../rules/plan { Bookings }
 import ./dates { ShortDate }
+import ./other_tabs
 import ./words
 
 type Progress = running | failed | done(Comparison)
@@ -31,8 +32,10 @@ pub view CompareHelp(on.close) {
     (@known, @runs, @progress) = (game.firm, forecaster.runs, :running)
   }
 
+  // The figures hold for as long as the office is the same, even if another tab has made a move and
+  // undone it. If they don't, the dialog says so itself.
   fn book(bookings: Bookings) {
-    game.catch_up()
+    other_tabs.catch_up()
     if not @is_current { return }
     game.decide(:replan(:rebook(bookings)))
     on.close()

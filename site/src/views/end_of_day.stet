@@ -1,6 +1,7 @@
 // Ending the day by hand, with the button or the key.
 import ../game
 import ../rules/calendar { last_extension_day }
+import ./other_tabs
 import ./questions
 import ./words
 
@@ -8,7 +9,7 @@ import ./words
 pub action request() {
   skip if running
 
-  game.catch_up()
+  other_tabs.catch_up()
   if game.firm.today == last_extension_day and game.firm.open_count() > 0 {
     is_sure = await questions.confirm(
       "End the last day for extensions?",

@@ -2,6 +2,7 @@
 import ../autoplay
 import ../game
 import ../spotlight
+import ./other_tabs
 import ./questions
 
 fn clear_the_desk() {
@@ -9,8 +10,13 @@ fn clear_the_desk() {
   spotlight.close()
 }
 
+// Replay asks no question, so it mustn't drop a season that the person hasn't seen.
 pub fn with_same_clients() {
-  if not questions.is_unchanged_since(game.changes_from_other_tabs, "it wasn't replayed") { return }
+  if other_tabs.catch_up() == :was_behind {
+    other_tabs.say_season_moved_on("it wasn't replayed")
+    return
+  }
+
   clear_the_desk()
   game.restart()
 }
@@ -19,7 +25,7 @@ pub fn with_same_clients() {
 pub action with_new_clients() {
   skip if running
 
-  game.catch_up()
+  other_tabs.catch_up()
   if game.has_begun and not game.firm.is_closed() {
     detail = "You'll get a new firm with new clients, and this season will be lost."
     is_sure = await questions.confirm(

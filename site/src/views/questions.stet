@@ -1,8 +1,8 @@
 // Asking before a step. The limits in package.stet let no other code ask.
 import widgets/dialog
-import widgets/toasts
 import ../autoplay
 import ../game
+import ./other_tabs
 
 // A yes is about the season that was shown when the question was asked. If another tab has changed
 // that since, this is false, and the person is told the `outcome`, such as "no day was ended".
@@ -15,7 +15,7 @@ pub fn confirm(
   is_destructive: Bool = false,
 ) -> Bool {
   autoplay.pause()
-  changes = game.changes_from_other_tabs
+  changes_when_asked = game.changes_from_other_tabs
   is_sure = await dialog.confirm(
     title,
     detail: detail,
@@ -23,13 +23,11 @@ pub fn confirm(
     decline: decline,
     is_destructive: is_destructive,
   )
-  is_sure and is_unchanged_since(changes, outcome)
-}
+  if not is_sure { return false }
 
-// `changes` is what game.changes_from_other_tabs was. This looks for any that the tab has missed.
-pub fn is_unchanged_since(changes: Int, outcome: Str) -> Bool {
-  game.catch_up()
-  if game.changes_from_other_tabs == changes { return true }
-  toasts.show("The season moved on, so {outcome}.", kind: :warning)
+  // Going by the count refuses even a change that was then undone.
+  other_tabs.catch_up()
+  if game.changes_from_other_tabs == changes_when_asked { return true }
+  other_tabs.say_season_moved_on(outcome)
   false
 }
