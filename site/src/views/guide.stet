@@ -1,38 +1,19 @@
-// The welcome on the opening day, the page that explains the console, and its keyboard shortcuts.
+// The welcome on the opening day, and the page that explains the console.
 import widgets/dialog
-import widgets/shortcuts { Command }
+import widgets/shortcuts
 import ../autoplay
-import ../game
 import ../rules/calendar { deadline, last_extension_day }
 import ../rules/fees
 import ../rules/office { reminder_days, reminders_a_day }
 import ../rules/staff
 import ./dates { ShortDate }
-import ./end_of_day
-
-pub type Shortcut = end_day | play | undo | guide
-
-pub const commands: List<Command<Shortcut>> = [
-  Command { id: :end_day, label: "End the day", keys: "e" },
-  Command { id: :play, label: "Play or pause", keys: "p" },
-  Command { id: :undo, label: "Undo today's last decision", keys: "u" },
-  Command { id: :guide, label: "Show this guide", keys: "?" },
-]
+import ./keyboard
 
 pub var is_open = false
 
 pub fn open() {
   autoplay.pause()
   @is_open = true
-}
-
-pub fn run(shortcut: Shortcut) {
-  match shortcut {
-    :end_day => end_of_day.request()
-    :play => if not game.firm.is_closed() { autoplay.toggle() }
-    :undo => game.undo()
-    :guide => open()
-  }
 }
 
 pub view Welcome() {
@@ -116,7 +97,7 @@ pub view Guide() {
         </p>
       </section>
     </div>
-    <shortcuts.Sheet commands={commands}/>
+    <shortcuts.Sheet commands={keyboard.commands}/>
     <footer>
       <small>"The firm, its clients, the deadline and the rules are all invented."</small>
       <button class="primary" on.click={@is_open = false}>"Got it"</button>
