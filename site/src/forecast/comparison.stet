@@ -6,8 +6,22 @@ import ../rules/plan { Bookings }
 import ../rules/staff { Help }
 import ./forecast { Runs }
 
-// How the season would go with these bookings in place of the owner's. `wages` is just theirs.
+// What the owner could do about help. The first three are the options, which replace any bookings.
+// `keep` stands for the owner's own bookings, and is only tried if no option is the same.
+pub type Choice = no_more_help | one(help: Help, start: Day) | both(start: Day) | keep(Bookings)
+
+fn Choice.bookings(self) -> Bookings {
+  match self {
+    :no_more_help => Bookings {}
+    :one(help, start) => Bookings {}.with_start(help, start)
+    :both(start) => Bookings { preparer: start, assistant: start }
+    :keep(bookings) => bookings
+  }
+}
+
+// How the season would go with this choice. `wages` is just those of its bookings.
 pub data Trial {
+  choice: Choice,
   bookings: Bookings,
   wages: Int,
   mean_late: F64,
@@ -16,8 +30,8 @@ pub data Trial {
   total_fees: Int,
 }
 
-// `best` is a position in `trials`. If the owner's own bookings aren't an option, they come first.
-pub data Comparison { trials: List<Trial>, best: Size, starts_with_own: Bool }
+// `best` and `current` are positions in `trials`. The current one has what the owner has booked.
+pub data Comparison { trials: List<Trial>, best: Size, current: Size }
 
 spec fn can_all_be_booked(bookings: Bookings, office: Office) -> Bool {
   every help: Help {
@@ -26,20 +40,20 @@ spec fn can_all_be_booked(bookings: Bookings, office: Office) -> Bool {
 }
 
 // No more help comes first, and then the rest by their start.
-fn options(office: Office) -> List<Bookings> {
-  claim result.first() == Bookings {}
-  claim every bookings in result { can_all_be_booked(bookings, office) }
+fn options(office: Office) -> List<Choice> {
+  claim result.first() is some(first) and first.bookings() == Bookings {}
+  claim every option in result { can_all_be_booked(option.bookings(), office) }
 
-  var found: List<Bookings> = [Bookings {}]
+  var found: List<Choice> = [:no_more_help]
   for day in 0..=deadline {
     is_monday = day % days_a_week == 0
     if not is_monday and day != office.today + staff.days_to_start { continue }
     start = Day(day)
     (can_prepare, can_assist) =
       (office.can_book(:preparer, start), office.can_book(:assistant, start))
-    if can_prepare { found.push(Bookings { preparer: start }) }
-    if can_assist { found.push(Bookings { assistant: start }) }
-    if can_prepare and can_assist { found.push(Bookings { preparer: start, assistant: start }) }
+    if can_prepare { found.push(:one(:preparer, start)) }
+    if can_assist { found.push(:one(:assistant, start)) }
+    if can_prepare and can_assist { found.push(:both(start)) }
   }
 
   found
@@ -59,9 +73,11 @@ fn rebooked(office: Office, bookings: Bookings) -> Office {
   booked
 }
 
-fn try_out(bookings: Bookings, office: Office, futures: [Future]) -> Trial {
+fn try_out(choice: Choice, office: Office, futures: [Future]) -> Trial {
+  bookings = choice.bookings()
   made = forecast.of(rebooked(office, bookings), futures)
   Trial {
+    choice,
     bookings,
     wages: bookings.hires().sum(hire => hire.wages()),
     mean_late: made.mean_late(),
@@ -98,9 +114,9 @@ pub fn of(office: Office, runs: Runs) -> Comparison uses nothing {
   claim result.trials[result.best].total_fees >= as_booked.endings.sum(ending => ending.net_fees)
 
   futures = forecast.imagine_futures(office, runs)
-  var tried = options(office)
-  starts_with_own = not tried.has(office.plan.bookings)
-  if starts_with_own { tried.insert(0, office.plan.bookings) }
-  trials = tried.map(bookings => try_out(bookings, office, futures))
-  Comparison { best: best_of(trials), trials, starts_with_own }
+  var choices = options(office)
+  current = choices.find_where(option => option.bookings() == office.plan.bookings)
+  if current is none { choices.insert(0, :keep(office.plan.bookings)) }
+  trials = choices.map(choice => try_out(choice, office, futures))
+  Comparison { best: best_of(trials), trials, current: current else 0 }
 }

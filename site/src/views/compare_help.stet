@@ -3,11 +3,12 @@ import fields
 import icons { Icon }
 import extra/data_table
 import widgets/dialog
-import ../forecast/comparison { Comparison }
+import ../forecast/comparison { Choice, Comparison, Trial }
 import ../forecaster
 import ../game
-import ../rules/calendar { Day }
+import ../rules/calendar
 import ../rules/plan { Bookings }
+import ./bookings { Starts }
 import ./dates { ShortDate }
 import ./other_tabs
 import ./words
@@ -69,34 +70,54 @@ view Setback(why: Str, on.retry) {
   </p>
 }
 
-// `at` is the trial's position in the comparison. An option's helpers all have the one `start`.
-data Line { at: Size, is_own: Bool, help: Text, start: Day?, late: F64, fees: F64 }
+fn name(choice: Choice) -> Text {
+  match choice {
+    :no_more_help => "No more help"
+    :one(help, _) => help.title
+    :both(_) => "Both helpers"
+    :keep(_) => "Your bookings"
+  }
+}
+
+fn book_label(choice: Choice) -> Text {
+  match choice {
+    :one(_, start) | :both(start) => "Book {name(choice)} from {calendar.short_date(start)}"
+    else => "Book {name(choice)}"
+  }
+}
+
+view Verdict(best: Choice) {
+  match best {
+    :no_more_help => "Best: no more help."
+    :one(help, start) => {
+      "Best: {help.title.lower_ascii()} from " <ShortDate day={start}/> "."
+    }
+    :both(start) => {
+      "Best: both helpers from " <ShortDate day={start}/> "."
+    }
+    :keep(_) => "Best: keep your bookings."
+  }
+}
+
+view Terms(trial: Trial) {
+  wages = words.dollars(trial.wages)
+
+  match trial.choice {
+    :no_more_help => {}
+    :one(_, start) | :both(start) => <small>"From " <ShortDate day={start}/> ", for {wages}"</small>
+    :keep(bookings) => <small>
+      <Starts bookings={bookings} setting={:caption}/> ", for {wages}"
+    </small>
+  }
+}
+
+// `at` is the trial's position in the comparison.
+data Line { at: Size, help: Text, late: F64, fees: F64 }
 Line is fields.Fields
 
 fn line_for(made: Comparison, at: Size) -> Line {
   trial = made.trials[at]
-  hires = trial.bookings.hires()
-  is_own = made.starts_with_own and at == 0
-  help = match hires {
-    _ if is_own => "Your bookings"
-    [] => "No more help"
-    [only] => only.help.title
-    else => "Both helpers"
-  }
-
-  start = if is_own { none } else { hires.first()?.starts_on }
-  Line { at, is_own, help, start, late: trial.mean_late, fees: trial.mean_fees }
-}
-
-fn Line.label(self) -> Text {
-  if @start is some(day) { "{@help} from {calendar.short_date(day)}" } else { @help }
-}
-
-view Starts(bookings: Bookings) {
-  for at, hire in bookings.hires() key at {
-    if at == 0 { {hire.help.title} } else { " and {hire.help.title.lower_ascii()}" }
-    " from " <ShortDate day={hire.starts_on}/>
-  }
+  Line { at, help: name(trial.choice), late: trial.mean_late, fees: trial.mean_fees }
 }
 
 view Options(made: Comparison, on.book: Bookings) {
@@ -108,14 +129,9 @@ view Options(made: Comparison, on.book: Bookings) {
   ]
   live lines = List.filled_by(made.trials.size, at => line_for(made, at))
   live table = data_table.table(@lines, line => "{line.at}", @columns)
-  live best = @lines[made.best]
 
   <p class="verdict" role="status">
-    <b>
-      "Best: {if @best.is_own { "keep " } else { "" }}{@best.help.lower_ascii()}"
-      if @best.start is some(day) { " from " <ShortDate day={day}/> }
-      "."
-    </b>
+    <b><Verdict best={made.trials[made.best].choice}/></b>
     " Each option replaces your bookings, and has Chase daily "
     if game.firm.plan.chases_daily { "on" } else { "off" }
     ". It shows the average number late, and the likely fees after wages."
@@ -127,21 +143,17 @@ view Options(made: Comparison, on.book: Bookings) {
         "help" => {
           <strong>{line.help}</strong>
           if line.at == made.best { " " <span class="badge success best">"Best"</span> }
-          if line.is_own {
-            <small><Starts bookings={trial.bookings}/> ", for {words.dollars(trial.wages)}"</small>
-          } else if line.start is some(day) {
-            <small>"From " <ShortDate day={day}/> ", for {words.dollars(trial.wages)}"</small>
-          }
+          <Terms trial={trial}/>
         }
         "late" => "{line.late.to_fixed(1)}"
         "fees" => "{words.rough_dollars(line.fees)}"
-        else => if trial.bookings == game.firm.plan.bookings {
+        else => if line.at == made.current {
           <small>"Current"</small>
         } else {
           <button
             class="small"
             class.primary={line.at == made.best}
-            aria-label="Book {line.label()}"
+            aria-label={book_label(trial.choice)}
             on.click={on.book(trial.bookings)}
           >
             "Book"

@@ -26,6 +26,13 @@ test "each option has its figures, the best is marked, and the save is left as i
   expect tab.stored(:local, "season") == saved
 }
 
+test "the verdict names a single helper, if that's the best" {
+  set_time_limit(120s)
+  tab = open_after([chase_daily, :decide(:hire(:preparer))] + until(april(8)), seed: 22)
+  press(tab, "Compare help")
+  expect text_of(tab, ".verdict b") == "Best: office assistant from Apr 12."
+}
+
 test "one click books both helpers, and one Undo drops both" {
   set_time_limit(120s)
   tab = open_after([chase_daily], seed: 22)

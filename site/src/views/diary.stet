@@ -4,6 +4,7 @@ import ../game
 import ../rules/calendar { Day }
 import ../rules/journal { Entry }
 import ../rules/tax_return { ReturnId }
+import ./bookings { Starts }
 import ./dates { LongDate, ShortDate }
 import ./words
 
@@ -41,10 +42,7 @@ view Sentence(entry: Entry) {
     :replanned(:rebook(bookings)) => <span>
       "You changed your bookings to "
       if bookings.hires().is_empty() { "no more help" }
-      for at, hire in bookings.hires() key at {
-        if at > 0 { " and " }
-        "the {hire.help.title.lower_ascii()} from " <ShortDate day={hire.starts_on}/>
-      }
+      <Starts bookings={bookings} setting={:sentence}/>
       "."
     </span>
   }
