@@ -6,7 +6,7 @@ import ../forecaster
 import ../game
 import ../rules/fees
 import ../rules/habits { Habit }
-import ../rules/stage
+import ../rules/status { Status }
 import ../rules/tax_return { Document, ReturnId, TaxReturn }
 import ../spotlight
 import ./bars { Bars, Share }
@@ -20,6 +20,7 @@ import ./words
 
 pub view ClientFile(id: ReturnId) {
   live item = game.firm.caseload.returns[id]
+  live now = status.of(game.firm, id)
 
   <dialog.Sheet side={:right} class="file" aria-label={@item.client} on.close={spotlight.close()}>
     <div class="pages" key={id}>
@@ -28,13 +29,7 @@ pub view ClientFile(id: ReturnId) {
           <div class="name"><h2>{@item.client}</h2> <RushMark id={id}/></div>
           <p class="about">
             "{@item.kind.label} · {words.dollars(fees.fee(@item))} fee · "
-            <b>
-              if @item.standing is :filed(day) {
-                "Filed " <ShortDate day={day}/>
-              } else {
-                {status(id)}
-              }
-            </b>
+            <b><Summary now={@now}/></b>
           </p>
         </div>
         <button class="icon ghost" aria-label="Close" autofocus on.click={spotlight.close()}>
@@ -45,10 +40,10 @@ pub view ClientFile(id: ReturnId) {
         if forecaster.latest is some(outlook) {
           <Prospects made={outlook.forecast} id={id} is_filed={@item.is_filed()}/>
         }
-        if @item.is_open() {
-          <Choices id={id}/>
-          <RushChoice id={id}/>
-        }
+      }
+      if @now.timing == :due {
+        <Choices id={id}/>
+        <RushChoice id={id}/>
       }
       <Papers item={@item}/>
       <Related title="Waits for" ids={@item.needs}/>
@@ -58,11 +53,15 @@ pub view ClientFile(id: ReturnId) {
   </dialog.Sheet>
 }
 
-fn status(id: ReturnId) -> Text {
-  item = game.firm.caseload.returns[id]
-  if item.is_open() and game.firm.is_closed() { return "Missed the deadline" }
-  label = stage.of(game.firm.caseload, id).label
-  if item.is_open() and item.was_reopened { "{label}, after a correction" } else { label }
+view Summary(now: Status) {
+  match now.timing {
+    :filed(day) => {
+      "Filed " <ShortDate day={day}/>
+    }
+    :late => "Missed the deadline"
+    _ if now.is_reopened => "{now.stage.label}, after a correction"
+    else => "{now.stage.label}"
+  }
 }
 
 view Choices(id: ReturnId) {

@@ -4,8 +4,8 @@ import extra/data_table
 import ../forecaster
 import ../game
 import ../rules/fees
-import ../rules/stage
-import ../rules/tax_return { ReturnId, Standing }
+import ../rules/status { Timing }
+import ../rules/tax_return { ReturnId }
 import ./rush { RushMark }
 import ./tile { ClientLink }
 import ./tones
@@ -18,8 +18,9 @@ table Outcome | label: Str {
   on_time     | "On time"
 }
 
-table outcome_of(standing: Standing) -> Outcome {
-  :open     => :late
+table outcome_of(timing: Timing) -> Outcome? {
+  :due      => none
+  :late     => :late
   :extended => :extended
   :filed(_) => :on_time
 }
@@ -44,6 +45,7 @@ Line is fields.Fields
 fn line_for(id: ReturnId) -> Line {
   caseload = game.firm.caseload
   item = caseload.returns[id]
+  now = status.of(game.firm, id)
   unfiled =
     item.needs.map(need => caseload.returns[need]).filter(business => not business.is_filed())
   Line {
@@ -51,13 +53,13 @@ fn line_for(id: ReturnId) -> Line {
     client: item.client,
     mark: if game.firm.rushed == id { "Rushed" } else { "" },
     kind: item.kind.label,
-    stage: stage.of(caseload, id).label,
+    stage: now.stage.label,
     missing: item.missing_count(),
     waits_for: words.list(unfiled.map(business => business.client)),
     hours_left: item.hours_left(),
     fee: fees.fee(item),
-    chance: if item.is_open() and not game.firm.is_closed() { forecaster.chance(id) } else { none },
-    outcome: if game.firm.is_closed() { outcome_of(item.standing) } else { none },
+    chance: if now.timing == :due { forecaster.chance(id) } else { none },
+    outcome: if game.firm.is_closed() { outcome_of(now.timing) } else { none },
   }
 }
 

@@ -3,7 +3,7 @@ import ../forecast/outlook
 import ../rules/calendar { april }
 import ../rules/moves { until }
 import ../rules/season { Move }
-import ../rules/stage
+import ../rules/status
 import ../visits { open_after, press, runs, text_of }
 
 with test_tabs
@@ -13,11 +13,11 @@ test "each desk shows the hours that are ready for it" {
   caseload = season.replay(7, until(april(7))).office.caseload
   var to_prepare = 0, to_review = 0
   for id, item in caseload.returns {
-    if stage.of(caseload, id) == :preparation {
+    if status.stage_of(caseload, id) == :preparation {
       to_prepare += item.hours_left() - item.review_hours
     }
 
-    if stage.of(caseload, id) == :review { to_review += item.hours_left() }
+    if status.stage_of(caseload, id) == :review { to_review += item.hours_left() }
   }
 
   expect to_prepare > 0 and to_review > 0 and to_prepare != to_review

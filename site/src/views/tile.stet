@@ -2,7 +2,7 @@
 import icons { Icon }
 import ../forecaster
 import ../game
-import ../rules/stage
+import ../rules/status
 import ../rules/tax_return { ReturnId }
 import ../spotlight
 import ./rush { RushMark }
@@ -11,7 +11,7 @@ import ./words
 
 pub view Tile(id: ReturnId) {
   live item = game.firm.caseload.returns[id]
-  live where_now = stage.of(game.firm.caseload, id)
+  live now = status.of(game.firm, id)
   live chance = forecaster.chance(id)
 
   <button
@@ -29,21 +29,20 @@ pub view Tile(id: ReturnId) {
     <span class="client">{@item.client}</span>
     <RushMark id={id}/>
     <span class="stage">
-      if @where_now == :documents {
+      if @now.stage == :documents {
         <Documents id={id}/>
-      } else if @item.was_reopened and @item.is_open() {
+      } else if @now.is_reopened {
         <b>"Reopened"</b>
       } else {
-        {@where_now.short_label}
+        {@now.stage.short_label}
       }
     </span>
     <span class="chance">
-      if @item.is_filed() {
-        <Icon name={icons.check}/>
-      } else if @item.is_open() and game.firm.is_closed() {
-        "Late"
-      } else if @item.is_open() and @chance is some(share) {
-        <span class="forecasted">{words.chance(share)}</span>
+      match @now.timing {
+        :filed(_) => <Icon name={icons.check}/>
+        :late => "Late"
+        :due => if @chance is some(share) { <span class="forecasted">{words.chance(share)}</span> }
+        :extended => {}
       }
     </span>
   </button>

@@ -2,6 +2,7 @@
 import ../forecaster
 import ../game
 import ../rules/fees
+import ../rules/status
 import ../rules/tax_return { ReturnId }
 import ./words
 
@@ -24,11 +25,11 @@ pub fn of_chance(chance: F64) -> Tone {
 }
 
 pub fn of(id: ReturnId) -> Tone {
-  match game.firm.caseload.returns[id].standing {
+  match status.of(game.firm, id).timing {
     :filed(_) => :filed
     :extended => :extended
-    :open if game.firm.is_closed() => :unlikely
-    :open => forecaster.chance(id).map(chance => of_chance(chance)) else :unknown
+    :late => :unlikely
+    :due => forecaster.chance(id).map(chance => of_chance(chance)) else :unknown
   }
 }
 
