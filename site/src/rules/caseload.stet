@@ -173,7 +173,7 @@ pub fn Caseload.dependents(self, source: ReturnId) -> List<ReturnId> {
 
 fn reopen(edit item: TaxReturn, today: Day) {
   if item.is_filed() { (item.standing, item.unfiled_on) = (:open, today) }
-  if item.reviewed > 0 { item.was_reopened = true }
+  if item.reviewed > 0 { item.has_lost_review = true }
   item.reviewed = 0
 }
 
@@ -183,7 +183,7 @@ pub spec fn is_reopened(before: TaxReturn, after: TaxReturn, today: Day) -> Bool
   after.standing == (if before.standing is :extended { Standing.extended } else { Standing.open })
     and after.reviewed == 0
     and after.prepared == before.prepared
-    and after.was_reopened == (before.was_reopened or before.reviewed > 0)
+    and after.has_lost_review == (before.has_lost_review or before.reviewed > 0)
     and after.unfiled_on
       == (if before.standing is :filed(_) { some(today) } else { before.unfiled_on })
 }

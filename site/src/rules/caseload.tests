@@ -43,7 +43,7 @@ test "a correction reopens the whole chain below it, and nothing else" {
   var caseload = all_filed()
   caseload.correct(mill, 1, 7)
   expect caseload.returns.map(item => item.is_filed()) == [false, false, false, true]
-  expect caseload.returns.map(item => item.was_reopened) == [true, true, true, false]
+  expect caseload.returns.map(item => item.has_lost_review) == [true, true, true, false]
   expect caseload.returns.map(item => item.hours_left()) == [2, 2, 2, 0]
   expect caseload.returns[mill].documents[1].corrected_on == 7
 
@@ -65,7 +65,7 @@ test "a review that's half done starts over after a correction" {
   _ = caseload.review(holdings, 1, 2)
   caseload.correct(mill, 0, 3)
   expect caseload.returns[holdings].reviewed == 0
-  expect not caseload.returns[ada].was_reopened
+  expect not caseload.returns[ada].has_lost_review
 }
 
 test "extending a business extends its owners, and stops the work on them" {

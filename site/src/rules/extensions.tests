@@ -88,7 +88,7 @@ test "a reopened return can be extended from the mail of April 16 to that of Apr
     season = left_alone(u32(seed), day)
     id = id_of(client, season)
     expect season.office.caseload.returns[id].is_open()
-    expect season.office.caseload.returns[id].was_reopened
+    expect season.office.caseload.returns[id].has_lost_review
     expect season.allows(:decide(:extend([id]))) == is_allowed
   }
 }

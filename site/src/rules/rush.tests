@@ -5,10 +5,11 @@ import ./caseload { Caseload }
 import ./moves { Client, Step, chase_daily, id_of, left_alone, moves_for, until }
 import ./office { Office }
 import ./samples {
-  ada, ben, correction_for, holdings, mail_for, mill, sample_return, small_firm, standings,
-  wait_until,
+  ada, ben, correction_for, holdings, mail_for, mill, push_through, sample_return, small_firm,
+  standings, wait_until,
 }
 import ./season { Season, replay }
+import ./staff
 import ./tax_return { ReturnId, TaxReturn }
 
 test "a rushed return goes ahead of businesses, and the work that's set aside keeps its hours" {
@@ -62,6 +63,15 @@ test "a rush takes along the businesses that its return waits for, the farthest 
   expect standings(office) == ["8+2", "12+0", "4+0", "0+0", "16+0"] and office.rushed == ada
   office.work_day([])
   expect standings(office) == ["8+2", "14+2", "4+2", "4+0", "20+1"] and office.rushed is none
+}
+
+test "the businesses that are said to go along are the open ones above the rushed return" {
+  var caseload = small_firm()
+  expect staff.taken_along(caseload, ada) == [mill, holdings]
+  expect staff.taken_along(caseload, mill).is_empty()
+    and staff.taken_along(caseload, ben).is_empty()
+  push_through(edit caseload, mill)
+  expect staff.taken_along(caseload, ada) == [holdings]
 }
 
 fn Season.rush(edit self, client: Str) { @play(:decide(:rush(id_of(client, self)))) }

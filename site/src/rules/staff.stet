@@ -72,6 +72,13 @@ pub fn urgency(caseload: Caseload, rushed: ReturnId?, id: ReturnId) -> Int {
   if most > 0 { most + 1 } else { 0 }
 }
 
+// The businesses that go first along with a rushed return. They're the ones that are more urgent
+// than it is, and are still open.
+pub fn taken_along(caseload: Caseload, rushed: ReturnId) -> List<ReturnId> {
+  own = urgency(caseload, rushed, rushed)
+  caseload.ids_where(id => urgency(caseload, rushed, id) > own and caseload.returns[id].is_open())
+}
+
 // A rush never takes the staff off a business for the sake of a return that has to wait for it.
 pub proof fn businesses_stay_ahead(
   caseload: Caseload,

@@ -30,7 +30,7 @@ pub fn of(office: Office, id: ReturnId) -> Status {
     :filed(day) => :filed(day)
   }
 
-  is_reopened = item.is_open() and item.was_reopened
+  is_reopened = item.is_open() and item.has_lost_review
   Status { stage: stage_of(office.caseload, id), timing, is_reopened }
 }
 

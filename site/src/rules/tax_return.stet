@@ -42,8 +42,11 @@ pub data TaxReturn {
   prepared: Hours = 0,
   reviewed: Hours = 0,
   standing: Standing = :open,
-  was_reopened: Bool = false,
-  // The last day on which a correction took it from filed back to open.
+  // Whether a correction has ever undone any of its review, even if it had never been filed. This
+  // only makes the page call it "Reopened", and no rule goes by it.
+  has_lost_review: Bool = false,
+  // The last day on which a correction took it from filed back to open. This is what allows a late
+  // extension.
   unfiled_on: Day? = none,
 }
 

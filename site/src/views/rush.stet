@@ -29,11 +29,7 @@ pub view RushChoice(id: ReturnId) {
 
 fn explanation(id: ReturnId) -> Text {
   caseload = game.firm.caseload
-  businesses = caseload
-    .ids_where(
-      other => staff.urgency(caseload, id, other) > 1 and caseload.returns[other].is_open()
-    )
-    .map(other => caseload.returns[other].client)
+  businesses = staff.taken_along(caseload, id).map(other => caseload.returns[other].client)
   place = if businesses.is_empty() {
     "first with the preparers and the reviewer"
   } else {
