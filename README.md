@@ -1,206 +1,212 @@
 # Tax Season Deadline Forecast
 
-You run a small tax firm with 48 returns, one reviewer and five weeks to an invented deadline. Clients
-send their documents in pieces, and owners' returns wait for their businesses'. The page plays out the
-rest of the season hundreds of times, gives each return a chance of being on time, and names the
-reminders that would unblock the most work.
+This page shows which of a small tax firm's returns will miss the deadline, and what you can do about it. You run the
+firm, with 48 returns, one reviewer and five weeks to go. Clients send their documents in pieces, and owners' returns
+wait for their businesses'. The page plays out the rest of the season hundreds of times, gives each return a chance of
+being on time, and names the reminders that would unblock the most work. The firm and its deadline are invented.
 
-Each day, send up to two reminders, hire help or put returns on extension, and watch the forecast move.
-Then press **End day**, or **Play**. Click any return to see what's holding it up. At the end, the page
-compares your season with the same one left alone. The season is saved in your browser.
+## Play a season
 
-You can also set a plan, which the forecast counts on: turn on **Chase daily**, and book help for a later
-day. **Compare help** shows whom it would pay to book, and from when. And when one client matters most, press
-**Rush** in their file to put their return on top of the pile.
+The page is written in Stet and has no server. Run `stet run --watch`, and open http://127.0.0.1:8080. A first visit
+always opens the same season, on March 22, so you can follow along:
 
-It's a web page with no server, written in Stet. Stet's pages are experimental, and this one has only
-been tried in Chromium.
+1. The forecast says that about 13 returns will miss the deadline, from 8 to 19, and that likely net fees are $47,420.
+2. Turn on Chase daily, which sends each day's reminders for you. Now it says about 11, from 6 to 17, and $52,870.
+3. Press Compare help. It says "Best: both helpers from Apr 5.", with 1.8 late and $59,780. Press Book in that row.
+4. Press End day until the deadline has passed. April 16 asks first, so answer End the day.
+5. You finish with 44 on time, 4 late and $55,800. Left alone, it would have been 31, 17 and $39,300, so the page says
+   "Your choices earned the firm $16,500."
 
-    stet run --watch    # serves it at http://127.0.0.1:8080
-    stet prove          # proves the claims
-    stet test           # runs the tests, a few of which need Chromium
-    stet test --scripts # also checks high contrast, which needs Python too
-    stet release        # writes the site to site/dist
+You can also click any return to see what's holding it up, and remind, extend or rush it from there. Play ends the days
+for you, and "?" opens the guide.
 
-## The rules it keeps
+## What is proved
 
-The proofs are about the firm's rules and the forecast. What the page draws, and the limits and dates that are set
-in the code's constants, are only tested. A proof also doesn't rule out a step stopping with an error: indexes, sums
-and `require` lines that aren't proved are checked as the page runs.
+Each row is about one section of [the rules](#the-rules). Whatever isn't listed as proved is only tested.
 
-**No return is filed before its documents are in and the returns that it depends on are filed.** This is
-proved of the live season and of every imagined one. It's also proved that a filed return has been fully prepared
-and reviewed, that a document counts as received just when it has come in the mail, and that the documents and
-businesses that a return needs never change. Which ones it starts with is only tested.
+| Subject | Proved | Only tested |
+|-|-|-|
+| The work | Its rule in bold, each day's hours and the order of the queues | Ties in a queue, what each return starts out needing, and how often mail comes |
+| Corrections | Its rule in bold, what a return keeps and loses, and whom the journal names | That the journal goes by that morning's reviews |
+| Decisions | When each is accepted, what it changes, and what Undo takes back | Fees and wages |
+| Extensions | Its rule in bold, when you can extend, and whom that takes along | The panel, the banner, the question and where Play stops |
+| Rushing a return | Both rules in bold, and when a rush starts and ends | That it never puts off its return's next filing |
+| The plan | Its rule in bold, and whom it reminds and hires | The list of whom it will remind |
+| The forecast | Its three rules in bold, the counts of filed and late returns, and how a range is cut | That it's given today's firm, even in a replay, how futures are drawn, the figures made from those counts, and the advice |
+| Compare help | Both rules in bold, the ranking by fees and wages, and that each option can be booked | Which options there are, the averages shown, and the refusal to book from old ones |
+| The end of the season | What's withheld until then, and that March 22's firm and number of futures are kept for it | That this is the number you chose, and that the same forecast is run again |
+| Saving and tabs | That each move in a list is replayed once and in order, against the same hidden future | That the right moves are saved and replayed, and all that concerns tabs |
+| Keys, clicks and colors | Nothing | Everything |
 
-**A corrected document reopens every dependent return for review.** It's proved that each correction reopens its
-own return and all that depend on it, however indirectly, and undoes no other work. A reopened return keeps its
-preparation and loses all of its review. If it was filed, it can be reviewed again as soon as its businesses are
-filed. One that's on extension stays there. It's also proved that a filed return's date is never earlier than a
-correction to its own documents or its businesses'.
+No proof covers what the page draws, or the limits and dates in the code's constants. Nor does one rule out a step
+stopping with an error, since unproved indexes, sums and `require` lines are checked as the page runs. That forecasts
+and Compare help change nothing rests on the compiler's check that their code never writes to storage.
 
-**Forecasts never use clients' hidden future behavior.** It's proved that you start out knowing nothing of that but
-the first week's mail. From then on, two seasons that differ only in what's hidden give the same forecast, move for
-move, until their mail differs. It's also proved that the clients' real habits and the season left alone are
-withheld until the end, and that Undo never takes back a day.
+## The rules
 
-The compiler keeps the hidden future and the seed private, and the limits in package.stet stop the forecast's code
-from making, replaying or reading a season. It's only tested that the forecast is given what the firm knows today,
-and that a replay never shows a forecast from a later day. Anyone can still read the seed in their browser's storage.
+The rules in bold must always hold.
 
-**Running a forecast never alters the live season.** A forecast works on a copy of what the firm knows. The
-compiler checks that the code which runs it never writes to storage, where the season is kept.
+### The work
 
-**An imagined future follows the same rules as the live season.** It's proved that both pass each day in the same
-way: first the plan, then the mail, then the work. So if the clients behave as in one of the futures and you only end
-days, the season ends as that future did, rush and all. It's also proved that a forecast rightly counts the futures
-in which each return is on time or late, and the filed and late returns in each future. How the futures are drawn,
-the percentages and the figure without the plan are only tested.
+- **No return is filed before its documents are in and the returns that it depends on are filed,** or before it's fully
+  prepared and reviewed. While it waits for a business, it can be prepared but not reviewed.
+- What a return needs never changes, and a document is in just when it has come in the mail.
+- Each day the preparers work ten hours and the reviewer five, unless they run out of returns that are ready. A temp
+  preparer adds six hours. Hired help never reviews, but an assistant gives the reviewer two more.
+- Apart from a rush, each queue takes businesses first, and then whoever's documents were complete first.
 
-**A rush takes along the businesses that its return waits for.** An owner can't be reviewed until those are filed,
-so moving her alone would only take the preparers off them. It's proved that the rushed return and those businesses go
-first whenever they're ready, each business ahead of those that wait for it.
+### Corrections
 
-**A rush never gives the firm more hours, and never loses work.** It's proved that a rush adds no hours to a day,
-that no preparation is ever lost, and that only a correction undoes a review. Only you can start a rush, and it lasts
-until you move or stop it, its return is filed or extended, or the deadline passes. That's proved too.
+- **A corrected document reopens every dependent return for review.** That's its own and all that depend on it, however
+  indirectly, and no others. So no filing predates a correction to that return or its businesses.
+- A reopened return keeps its preparation and loses all of its review, and is late unless it gets that again by the
+  deadline. If it was filed, it's ready for review as soon as its businesses are filed. One on extension stays there.
+- The journal says that a correction reopened each return under it that had any review that morning, unless it's on
+  extension. So two corrections on one day can name the same return.
 
-That a rush never puts off its return's next filing is only tested. It promises nothing after that: if a correction
-reopens the return, it can end up later than with no rush, and even miss the deadline, unless you rush it again.
+### Decisions
 
-**The plan never breaks a limit, and never acts on what the firm doesn't know.** It's proved that the plan only
-sends reminders with Chase daily on, and only to clients whom you could have reminded. It sends as many as it can,
-up to the day's two, to those who hold up the most hours, with ties going by name. It hires just those who are booked
-to start in two working days, and changes no return. Nobody is ever hired twice, or both hired and booked. Its
-reminders and hires don't depend on anything that's hidden, even that day's mail.
-
-**Compare help never changes the season or the plan.** The compiler checks that the code which runs it never writes
-to storage. It's proved that each option can be booked, and that trying one replaces your bookings and nothing else.
-It's also proved that the best has the highest net fees of the rows, and the lowest wages in a tie. Dates that it
-doesn't try may do better. Which options there are, their figures, and the refusal to book from old ones are only tested.
-
-**Compare help's Best never has lower likely net fees than your present bookings.** This is proved of the total over
-the futures, against the forecast of the firm as it stands. That the page shows those totals' averages is only tested.
-
-**After April 16, you can only extend a filed return that was reopened on or after that day, with those that depend
-on it.** It's proved that no other return can be extended then, and that such a return can be, on each morning that
-it's still open, through April 23. A correction in April 23's own mail comes too late for that. That Play stops for
-these returns is only tested.
-
-**The end of the season quotes the forecast that March 22 gave before any decision.** It's proved that the number of
-futures is saved as March 22 ends, that no later move changes it, and that the ending is given that number and the
-firm as it stood that morning. It's only tested that this is the number you chose, and that the same forecast is run
-from them.
-
-**A key that's typed in a menu or a field never ends a day, starts Play or undoes a decision.** While a menu is open,
-no shortcut works, wherever the focus is. A space that follows a letter, as in "S corporation", leaves the menu open.
-This is only tested.
-
-**Your answer to a question never acts on a season that another tab has changed since it was asked.** Start over, End
-the day and Extend them then change nothing, and say so. The limits in package.stet let only views/questions.stet
-open such a question, and its check is only tested. A change that was made and then undone counts too, unless this tab
-was frozen all the while and so finds the season just as it left it.
-
-**In high contrast, the dots, bars and charts tell what they do in ordinary colors.** Each has the class `graphic`, so it
-keeps its green, amber and red, and takes its other colors from your theme. Stet's page tests can't turn high contrast
-on, so test/high_contrast.py checks this in Chromium's emulation of it, light and dark. The lines of the Map and the
-fan chart were only checked by eye, and nothing has been tried in a real Windows theme.
-
-These are also proved:
-
-- Each day the preparers and the reviewer work exactly that day's hours, unless they run out of returns
-  that are ready. Apart from a rush, they take businesses first, and then whoever's documents were complete
-  first. Ties are only tested.
-- A decision is accepted just when the rules for reminders, hires, bookings, extensions and rushes allow it,
-  and has no effect but its own. A refused one changes nothing.
-- Extending a return extends all that depend on it and no others, and never takes back a filed one. An
-  extended return stays extended, and gets no more work.
-- A correction's entry in the journal names just the returns that it reopened which had some review and aren't on
-  extension. That it goes by that morning's reviews is only tested.
-- No move changes the clients' hidden habits or luck.
-- A season is rebuilt from its seed and a list of moves, each played once and in order. It's only tested that the
-  live season gets all of your saved moves, and the season left alone none of your decisions.
-- In an "8 in 10" range, at most a tenth of the figures fall below it, and at most a tenth above. That these are
-  the right figures from each future is only tested.
-
-Everything else is only tested. That includes how often documents and corrections come, the odds of each
-habit, the advice on reminders and hires, the list of whom the plan will remind, the day on which a return is likely
-to be filed and what holds it up, fees, the rest of the journal, End day's question, and saving. One test checks that
-chances come true about as often as they say, over 60 seasons. The forecast knows how the simulated habits
-work, though not who has which, so it's better calibrated than one for a real firm would be.
-
-## What the brief left open
-
-- A forecast supposes that your plan is carried out, and that you do nothing more. It always draws its futures
-  from the same seed, so a figure moves only when something has happened, or you ask for a different number of
-  futures. "Left alone" and the quoted March 22 forecast have no plan and no rush.
-- The plan acts as each day ends, before its mail, by ordinary reminders and hires. It never extends. A change
-  of plan is a decision, unless it would change nothing. A replay, a new firm and an older save have no plan.
-- Chase daily uses the reminders that you've left, on those who hold up the most hours: their own preparation
-  and review, and the review of each open return that depends on theirs. Ties go alphabetically.
-- A helper can be booked to start from two working days ahead through April 23, and is hired at the end of the
-  day two working days before that. Hiring by hand drops the booking, so a booked helper's "on time" gain is
-  that of hiring today instead.
-- Compare help tries no more help, each helper who isn't hired and both, from the earliest day and each later
-  Monday, in place of your bookings. If those aren't one of the options, they get the first row, "Your bookings",
-  which can't be booked but can be the best. The best has the highest average fees before rounding, then the lowest
-  wages, and then comes first in the list. It pauses Play. Once the season or the number of futures has
-  changed, its figures are taken down until you compare again. If its worker can't load, it says that it
-  couldn't be run.
-- A reminder's worth is the hours of preparation and review that it frees within five working days, and
-  that would otherwise have stayed blocked. The four best are named. Those hours leave out the plan, but the
-  "on time" gain beside them follows it.
-- Businesses go first in each queue, and then whoever's documents were complete first. An owner's return
-  can be prepared while it waits for a business, but not reviewed.
-- One open return at a time can be rushed, for free, and rushing another moves the rush. From that day it goes
-  first in each queue that it's ready for, behind only the businesses that it waits for, and work that's set
-  aside keeps its hours. Of those businesses, one that another waits for goes first. Only the return itself is
-  marked as rushed, and a search of the List for "rushed" finds it.
-- A rush ends when you stop it, when its return is filed or extended, even along with a business, and when the
-  deadline passes. A correction doesn't bring it back, and doesn't end one that's still on. "Stop rushing" names
-  its return, so it does nothing if another tab has moved the rush.
-- Rushing and stopping are decisions, and not part of the plan. Every forecast counts the rush, as do Compare help
-  and the figure without the plan. A replay, a new firm and an older save have none.
-- A reopened return needs its whole review again, and is late if it doesn't get that by the deadline.
-- Extensions close on April 16, a week before the deadline, or else you could extend every straggler on the
-  last day. An extended return keeps 60% of its fee and gets no more work. A late one earns nothing.
-- A return that a correction takes from filed back to open, in the mail of April 16 or later, can still be
-  extended while it's open, through April 23. It takes along all that depend on it, even one that was never
-  filed. A request that names any other return is refused whole. April 23's own mail comes too late.
-- After April 16 the Extend panel lists every such return, a banner counts them and leads there, and Play stops
-  on a morning that brings a new one.
-- On April 16, if any return is open, End day asks first. No other day asks, and nor does Play.
-- "Was the forecast right?" quotes March 22's forecast from before any decision, at the number of futures
-  that was chosen when that day ended. A season that was saved without that number uses 400.
-- After the deadline, the List says which returns were late, puts them first and can be filtered to them.
-- The journal says that a correction reopened each return under it that had any review that morning, unless
-  it's on extension. So two corrections on one day can name the same return.
-- Hired help never reviews. An assistant gives the one reviewer two more hours a day.
-- A double click acts once on Rush, Stop rushing, Play and Pause, as it does on Remind. End day, Undo and the Chase
-  daily switch count both clicks.
+- Every move but ending a day is a decision. It's accepted just when its rules allow, and has no effect but its own. A
+  refused one changes nothing.
+- You have two reminders a day, and can hire each helper once.
 - Undo takes back today's decisions, but never a day.
+
+### Extensions
+
+- An extended return keeps 60% of its fee, stays extended and gets no more work. A late one earns nothing.
+- Extending a return extends all that depend on it and no others, and never takes back a filed one.
+- Extensions close on April 16, and if any return is open then, End day asks first. No other day asks, and nor does
+  Play.
+- **After April 16, you can only extend a filed return that was reopened on or after that day, with those that depend on
+  it,** even if they were never filed. You can do so on each morning that it's open, through April 23, so that day's own
+  mail comes too late. A request that names any other return is refused whole.
+- The Extend panel then lists every such return, a banner counts them and leads there, and Play stops on a morning that
+  brings a new one.
+
+### Rushing a return
+
+- You can rush one open return at a time, for free, and rushing another moves the rush. Only you can start one.
+- **A rush takes along the businesses that its return waits for.** From that day they all go first in each queue that
+  they're ready for, each business ahead of those that wait for it.
+- **A rush never gives the firm more hours, and never loses work.** Work that's set aside keeps its hours, and only a
+  correction undoes a review. Nor does a rush put off its return's next filing.
+- A rush ends when you stop it, when its return is filed or extended, even along with a business, and when the deadline
+  passes. A correction doesn't end a rush, and doesn't bring one back.
+- Only the return itself is marked as rushed, and a search of the List for "rushed" finds it.
+
+### The plan
+
+- The plan is Chase daily and your bookings, and a rush is no part of it. It acts as each day ends, by ordinary
+  reminders and hires, and never extends or changes a return. A change of plan that would change nothing isn't a
+  decision.
+- **The plan never breaks a limit, and never acts on what the firm doesn't know,** not even that day's mail.
+- With Chase daily on, it uses all the reminders that you've left, on the clients you could remind who hold up the most
+  hours. Those are their own preparation and review, and the review of each open return that depends on theirs. Ties go
+  alphabetically.
+- A helper can be booked to start from two working days ahead through April 23, and is hired at the end of the day two
+  working days before that. Nobody is both hired and booked, since hiring by hand drops the booking. So a booked
+  helper's "on time" gain is that of hiring today instead.
+
+### The forecast
+
+- **Forecasts never use clients' hidden future behavior.** You start out knowing only the first week's mail. Two seasons
+  that differ only in what's hidden give the same forecast, move for move, until their mail differs. A replay never
+  shows a forecast from a later day.
+- **Running a forecast never alters the live season.**
+- **An imagined future follows the same rules as the live season.** In both, a day is the plan, then the mail, then the
+  work. So if the clients behave as in one future and you only end days, the season ends as that future did.
+- A forecast supposes that your plan and your rush are carried out, and that you do nothing more. The figure without the
+  plan still counts the rush. Futures are always drawn from the same seed, so a figure moves only when something has
+  happened, or you ask for another number of futures.
+- In an "8 in 10" range, at most a tenth of the futures fall below it, and at most a tenth above.
+- A reminder's worth is the hours of preparation and review that it frees within five working days, and that would
+  otherwise have stayed blocked. The four best are named. Those hours leave out the plan, but the "on time" gain beside
+  them follows it.
+- While a forecast is being run, the last one's figures stay up, faded. A return that it had on extension shows no
+  chance until the new one comes.
 - "Today's moves" says "no change" of a figure that would show as 0.0 or $0.
-- While a forecast is being run, the last one's figures stay up, faded. A return that it had on extension
-  shows no chance until the new one comes.
+
+### Compare help
+
+- Compare help tries no more help, each helper who isn't hired, and both, from the earliest day and each later Monday.
+  Each option replaces your bookings and nothing else. If your bookings aren't an option, they get the first row, "Your
+  bookings", which can't be booked but can be the best.
+- **Compare help's Best never has lower likely net fees than your present bookings.** Rows are ranked by average net
+  fees before rounding, then by the lowest wages, and then by their order. Dates that it doesn't try may do better.
+- **Compare help never changes the season or the plan,** until you press Book. Opening it pauses Play.
+- Once the season or the number of futures has changed, its figures are taken down until you compare again. If its
+  worker can't load, it says that it couldn't be run.
+
+### The end of the season
+
+- The clients' real habits and the season left alone are withheld until the deadline has passed. That season has none of
+  your decisions, plan or rush.
+- **The end of the season quotes the forecast that March 22 gave before any decision.** It uses the number of futures
+  that was chosen when that day ended, or 400 for a season that was saved without one.
+- The List then says which returns were late, puts them first and can be filtered to them.
+
+### Saving and tabs
+
+- The season is saved in your browser, as a seed and a list of moves. No move changes the clients' hidden habits or
+  luck. A replay, a new firm and a save from before plans and rushes start with neither.
+- If the save can't be read, the page says so and opens the first season. At the next move, the old text is kept in the
+  browser's storage as `season.unread`.
 - Tabs share one season, and Play stops when another tab changes it. Play goes on in a hidden tab.
-- New season asks first if the saved season is under way, even in a tab that has missed its start. A tab that has
-  missed another's move refuses to replay.
-- The season is in ordinary browser storage, so a browser that's killed can lose the last minute of moves.
-- If the saved season can't be read, the page says so and opens the first one. At the next move, the old
-  text is kept in the browser's storage as `season.unread`.
+- **Your answer to a question never acts on a season that another tab has changed since it was asked.** Start over, End
+  the day and Extend them then change nothing, and say so. A change that was made and then undone counts too, unless
+  this tab was frozen all the while.
+- New season asks first if the saved season is under way, even in a tab that has missed its start. A tab that has missed
+  another's move refuses to replay, and its Stop rushing does nothing if the rush has moved.
+
+### Keys, clicks and colors
+
+- **A key that's typed in a menu or a field never ends a day, starts Play or undoes a decision.** While a menu is open,
+  no shortcut works, wherever the focus is. A space that follows a letter, as in "S corporation", leaves the menu open.
+- A double click acts once on Remind, Rush, Stop rushing, Play and Pause. End day, Undo and the Chase daily switch count
+  both clicks.
+- **In high contrast, the dots, bars and charts tell what they do in ordinary colors.** Each has the class `graphic`,
+  which keeps its green, amber and red, and takes other colors from your theme.
+
+## Known limits
+
+- The first reminder that's named can make things worse, since reminders are ranked by the work that they unblock. Its
+  row then shows the loss, such as "−0.7 on time".
+- A rushed return that's filed and then reopened can end up later than with no rush, and even miss the deadline, unless
+  you rush it again.
+- After the deadline, New season drops the finished season without a question, and there's no way back to that firm.
+- The top bar can cover what you've moved to, such as a tile that's reached by Shift+Tab, or the Extend panel's heading
+  in a short window.
+- A browser that's killed can lose the last minute of moves.
+- Anyone can read the seed in their browser's storage, and work out the hidden future from it.
+- One test finds that chances come true about as often as they say, over 60 seasons. But the forecast knows how the
+  simulated habits work, though not who has which, so one for a real firm would do worse.
+- Stet's pages are experimental, and this one has only been tried in Chromium. High contrast is tested in Chromium's
+  emulation, and not in a real Windows theme. There the lines of the Map and the fan chart were only checked by eye.
 
 ## The code
 
-| In site/src | |
+    stet prove          # proves the claims
+    stet test           # runs the tests, a few of which need Chromium
+    stet test --scripts # also runs test/high_contrast.py, which needs Python too
+    stet release        # writes the site to site/dist
+
+| In site/src | What it has |
 |-|-|
-| rules/ | The firm and its clients, with no page in it. caseload.stet, mail.stet, office.stet, planner.stet, season.stet and staff.stet have the main claims |
+| rules/ | The firm and its clients, with no page in it. The main claims are in caseload, mail, office, planner, season and staff |
+| rules/status.stet | A return's stage, and whether it's late or reopened, for every view |
 | forecast/ | Beliefs about clients, the futures, the advice and the comparison of help |
 | game.stet, forecaster.stet, autoplay.stet, spotlight.stet | The page's state |
-| views/ | Each part of the page, beside its styles and tests |
+| app.stet, views/ | The layout, and each part of the page beside its styles |
+| views/keyboard.stet | The shortcuts, and when they're ignored |
+| views/other_tabs.stet | How a control gives way to another tab. Read it before you add a button |
 
-The limits in package.stet let no view run a forecast, which would freeze the page.
+Tests are in a file that's named for their subject, so rules/rush.tests has the rules of a rush, and views/rush.tests
+has what the page shows of one. They share dates such as `april(16)` from rules/calendar.tests, moves and clients' ids
+from rules/moves.tests, small firms from rules/samples.tests, and ways to use the page from visits.tests.
 
-The page uses Stet's look, data table, dialogs, tabs, toasts, tooltips, shortcuts, list keys and icons.
-The map isn't an extra/tree_view, because an owner can have two businesses, and it reflows in place of
-needing extra/zoomable. Undo drops the last saved move, so extra/undo's copies aren't needed. Stet has no
-part for charts, so those are drawn by hand.
+The hidden future and the seed are private. The limits in package.stet keep the forecast's code away from the season,
+let no view run a forecast, which would freeze the page, and let only views/questions.stet ask a question.
+
+The page uses Stet's look, data table, dialogs, tabs, toasts, tooltips, shortcuts, list keys and icons. The map isn't an
+extra/tree_view, because an owner can have two businesses, and it reflows in place of needing extra/zoomable. Undo drops
+the last saved move, so extra/undo's copies aren't needed. Stet has no part for charts, so those are drawn by hand.
